@@ -1,0 +1,18 @@
+# Notes
+
+## Open questions about the spec
+- **Does a refusal count as having been "asked first"?** We say no. A fact that waits for a refused
+  one isn't proposed, since a lab test shouldn't go ahead when the question about consent got no
+  answer. Any answer does count, whatever its choice.
+- **How is narrowing measured?** We count the pairs of live rows whose outcomes differ, and take all
+  of a fact's choices to be equally likely. A plain count of rows would pay to tell apart rows that
+  agree.
+
+## Rules that must always hold
+1. An early outcome is the one that the table would give however the unasked questions were answered.
+2. As soon as the outcome is settled, I'm told so, and asked nothing more.
+3. The rows that I'm told remain are exactly those that could still decide the outcome.
+4. I'm only asked a question if a live row needs it, or needs something that depends on it.
+5. A question that I refused is never proposed again.
+6. I'm not asked a question before those that must come first have been answered.
+7. Once I retract an answer, it has no effect on the outcome.
