@@ -1,0 +1,133 @@
+// A rule table as its author writes it, and the checked form in which names have become numbers.
+
+import bitset { BitSet }
+import graph
+
+import ./region { Pattern, Test }
+
+// Something that can be found out, at a cost. The facts in `after` have to be answered first.
+pub data Fact { name: Text, choices: List<Text>, cost: Int = 1, after: List<Text> = [] }
+
+// A fact's name, and the choices that satisfy the condition.
+pub type Condition = (Text, List<Text>)
+
+// A row matches if all of its conditions are satisfied, so one that has none always matches.
+pub data Row { when: List<Condition> = [], outcome: Text }
+
+// Rows are numbered from 0.
+pub type TableError =
+  | repeated_fact(fact: Text)
+  | no_choices(fact: Text)
+  | repeated_choice(fact: Text, choice: Text)
+  | negative_cost(fact: Text)
+  | unknown_prerequisite(fact: Text, prerequisite: Text)
+  | circular_prerequisites(facts: List<Text>)
+  | unknown_fact(row: Int, fact: Text)
+  | unknown_choice(row: Int, fact: Text, choice: Text)
+  | empty_condition(row: Int, fact: Text)
+  | repeated_condition(row: Int, fact: Text)
+
+TableError is Shown {
+  fn text(self) -> Text {
+    match self {
+      :repeated_fact(fact) => "two facts are named {fact}"
+      :no_choices(fact) => "{fact} has no choices"
+      :repeated_choice(fact, choice) => "{fact} has the choice {choice} twice"
+      :negative_cost(fact) => "{fact} has a negative cost"
+      :unknown_prerequisite(fact, other) => "{fact} comes after {other}, which isn't a fact"
+      :circular_prerequisites(facts) => "these facts wait for each other: {facts.join(", ")}"
+      :unknown_fact(row, fact) => "row {row} tests {fact}, which isn't a fact"
+      :unknown_choice(row, fact, choice) => "row {row} has {choice}, which isn't a choice of {fact}"
+      :empty_condition(row, fact) => "row {row} accepts no choice of {fact}"
+      :repeated_condition(row, fact) => "row {row} tests {fact} twice"
+    }
+  }
+}
+
+// An ordered table of rows, in which the first that matches gives the outcome. It never changes.
+pub type RuleTable {
+  pub readonly facts: List<Fact>,
+  pub readonly rows: List<Row>,
+
+  // For each fact, the positions of the facts in its `after`.
+  internal readonly prerequisites: List<List<Size>>,
+
+  // One for each row, and then one that matches anything, which stands for "no row matches".
+  internal readonly patterns: List<Pattern>,
+}
+
+// Checks a table, and fails with the first mistake in it.
+pub fn RuleTable.new(facts: [Fact], rows: [Row]) -> RuleTable fails TableError {
+  check_facts(facts)
+  prerequisites = facts.map(fact => prerequisites_of(fact, facts))
+  check_no_cycle(facts, prerequisites)
+
+  var patterns = List<Pattern>()
+  for number, row in rows { patterns.push(pattern_of(row, number, facts)) }
+  patterns.push(Pattern.new([]))
+
+  RuleTable { facts, rows, prerequisites, patterns }
+}
+
+internal fn find_fact(facts: [Fact], name: Str) -> Size? {
+  Size(try facts.find_where(fact => fact.name == name))
+}
+
+internal fn find_choice(fact: Fact, name: Str) -> Size? {
+  Size(try fact.choices.find_where(choice => choice == name))
+}
+
+fn check_facts(facts: [Fact]) fails TableError {
+  for at, fact in facts {
+    if find_fact(facts, fact.name) != at { fail :repeated_fact(fact.name) }
+    if fact.choices.is_empty() { fail :no_choices(fact.name) }
+    if fact.cost < 0 { fail :negative_cost(fact.name) }
+    for position, choice in fact.choices {
+      if find_choice(fact, choice) != position { fail :repeated_choice(fact.name, choice) }
+    }
+  }
+}
+
+fn prerequisites_of(fact: Fact, facts: [Fact]) -> List<Size> fails TableError {
+  fact.after.map(name => {
+    find_fact(facts, name) else fail TableError.unknown_prerequisite(fact.name, name)
+  })
+}
+
+fn check_no_cycle(facts: [Fact], prerequisites: [List<Size>]) fails TableError {
+  waits_for = graph.Graph.of(prerequisites, (edit edges, earlier) => {
+    for fact in earlier { edges.add(fact) }
+  })
+
+  _ = waits_for.reverse_toposort() catch cycle {
+    fail :circular_prerequisites(cycle.nodes.map(fact => facts[fact].name))
+  }
+}
+
+fn pattern_of(row: Row, number: Int, facts: [Fact]) -> Pattern fails TableError {
+  var tests = List<Test>()
+  for condition in row.when {
+    next = test_of(condition, number, facts)
+
+    // The author may have meant "either", and we'd silently read it as "both".
+    if tests.any(other => other.fact == next.fact) { fail :repeated_condition(number, condition.0) }
+    tests.push(next)
+  }
+
+  Pattern.new(tests)
+}
+
+fn test_of(condition: Condition, row: Int, facts: [Fact]) -> Test fails TableError {
+  (name, accepted) = condition
+  fact = find_fact(facts, name) else fail :unknown_fact(row, name)
+
+  // The author may have meant "any choice", and the row would silently never match.
+  if accepted.is_empty() { fail :empty_condition(row, name) }
+
+  var choices = BitSet.new()
+  for choice in accepted {
+    choices.add(find_choice(facts[fact], choice) else fail :unknown_choice(row, name, choice))
+  }
+
+  Test { fact, choices }
+}
