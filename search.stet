@@ -1,0 +1,86 @@
+// Looks for worlds that match none of some rows. Trying the rows one at a time isn't enough, since
+// several can cover between them what none covers alone.
+//
+// This is the satisfiability problem, so no method is quick on every input. We use backtracking
+// with unit propagation (DPLL), and try a greedy guess before each split, which is enough for most
+// rule tables.
+
+import ./region { Pattern, Region, Test }
+
+// Returns some of the worlds in `start` that match no pattern, or none if there aren't any.
+pub fn find_unmatched(start: Region, patterns: [Pattern]) -> Region? {
+  var pending: List<Region> = [start]
+
+  // How often each pattern has been in the way. Splitting on those first keeps the search from
+  // meeting the same dead end under every combination of facts that have nothing to do with it.
+  var trouble = List.filled(patterns.size, 1)
+
+  while pending.pop() is some(popped) {
+    var region = popped
+    if propagate(edit region, patterns) is some(covering) {
+      trouble[covering] += 1
+      continue
+    }
+
+    var guess = copy region
+    blocking = dodge(edit guess, patterns) else return guess
+    trouble[blocking] += 1
+
+    split = choose_split(region, patterns, trouble)
+    var passing = copy region
+    passing.keep_passing(split)
+    region.keep_failing(split)
+    pending.push(passing)
+    pending.push(region)
+  }
+
+  none
+}
+
+// Where a pattern has only one test that can still fail, drops the worlds that pass it, until there
+// are no more such patterns. If it comes to a pattern that matches all that's left, it returns that
+// pattern's position.
+pub fn propagate(edit region: Region, patterns: [Pattern]) -> Size? {
+  var has_narrowed = true
+  while has_narrowed {
+    has_narrowed = false
+    for at, pattern in patterns {
+      if not region.may_match(pattern) { continue }
+      tests = pattern.tests.value
+      open = tests.find_where(condition => region.may_fail(condition)) else return at
+      if tests[open + 1..].any(condition => region.may_fail(condition)) { continue }
+      region.keep_failing(tests[open])
+      has_narrowed = true
+    }
+  }
+
+  none
+}
+
+// Makes each pattern fail at the first test that can, with no thought for those that follow. It
+// returns the position of one that can no longer fail, or none if it has dodged them all.
+fn dodge(edit region: Region, patterns: [Pattern]) -> Size? {
+  for at, pattern in patterns {
+    if not region.may_match(pattern) { continue }
+    open = pattern.tests.value.first_where(condition => region.may_fail(condition)) else return at
+    region.keep_failing(open)
+  }
+
+  none
+}
+
+// Returns a test that may pass and may fail, from the pattern that has given the most trouble for
+// the number of such tests that it has.
+fn choose_split(region: Region, patterns: [Pattern], trouble: [Int]) -> Test {
+  var best: (Size, Int)? = none, best_urgency = 0.0
+  for at, pattern in patterns {
+    if not region.may_match(pattern) { continue }
+    tests = pattern.tests.value
+    open = tests.find_where(condition => region.may_fail(condition)) else continue
+    urgency = F64(trouble[at]) / F64(tests.count(condition => region.may_fail(condition)))
+    if urgency > best_urgency { (best, best_urgency) = ((at, open), urgency) }
+  }
+
+  (at, open) = best else panic("the pattern that blocked the guess is still undecided")
+  patterns[at].tests[open]
+}

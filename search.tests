@@ -1,0 +1,70 @@
+import bitset { BitSet }
+import random
+
+// A pattern in which each of these facts has to be the one choice that's given.
+fn pattern(choices: [(Size, Size)]) -> Pattern {
+  Pattern.new(choices.map(((fact, choice)) => Test { fact, choices: BitSet.of([choice]) }))
+}
+
+fn everything(fact_count: Size, choice_count: Size) -> Region {
+  Region.new(List.filled(fact_count, BitSet.new().complement(choice_count)))
+}
+
+fn worlds_in(region: Region) -> List<List<Size>> {
+  var worlds: List<List<Size>> = [[]]
+  for choices in region.choices {
+    worlds = worlds.flat_map(world => choices.list().map(choice => world + [choice]))
+  }
+
+  worlds
+}
+
+fn is_unmatched(world: [Size], patterns: [Pattern]) -> Bool {
+  patterns.all(row => row.tests.value.any(it => not it.choices.has(world[it.fact])))
+}
+
+test "patterns can cover between them what none covers alone" {
+  corners = [(0, 0), (0, 1), (1, 1), (1, 0)].map(((a, b)) => pattern([(0, Size(a)), (1, Size(b))]))
+  expect find_unmatched(everything(2, 2), corners) is none
+  expect find_unmatched(everything(2, 2), corners[..3]).map(found => worlds_in(found)) == [[1, 0]]
+}
+
+test "the search agrees with a look at every world" (seed: u64) {
+  var rng = random.new(seed), patterns = List<Pattern>()
+  start = everything(5, 3)
+
+  // Patterns are added until they cover everything, since the last few searches are the hard ones.
+  var unmatched = worlds_in(start)
+  while not unmatched.is_empty() {
+    found = find_unmatched(start, patterns) else panic("the search missed a world")
+    expect not worlds_in(found).is_empty()
+    expect worlds_in(found).all(world => is_unmatched(world, patterns))
+
+    added = Pattern.new(List.filled_by(3, _ => Test {
+      fact: Size(rng.below(5)),
+      choices: BitSet.of([Size(rng.below(3)), Size(rng.below(3))]),
+    }))
+
+    unmatched.retain(world => is_unmatched(world, [added]))
+    patterns.push(added)
+  }
+
+  expect find_unmatched(start, patterns) is none
+}
+
+test "a dead end isn't explored again for each combination of unrelated facts" {
+  // Each group of three facts defeats the greedy guess, and has several solutions.
+  var patterns = List<Pattern>()
+  for a in 0..180 by 3 {
+    patterns.push(pattern([(a, 0), (a + 1, 0)]))
+    patterns.push(pattern([(a, 1), (a + 2, 0)]))
+    patterns.push(pattern([(a, 1), (a + 2, 1)]))
+  }
+
+  expect find_unmatched(everything(183, 2), patterns) is not none
+  for bits in 0..8 {
+    patterns.push(pattern([(180, bits & 1), (181, bits / 2 % 2), (182, bits / 4)]))
+  }
+
+  expect find_unmatched(everything(183, 2), patterns) is none
+}
