@@ -3,6 +3,7 @@
 
 pub module
 
+import ./interview
 import ./rule_table
 
 pub type Fact = rule_table.Fact
@@ -10,3 +11,7 @@ pub type Condition = rule_table.Condition
 pub type Row = rule_table.Row
 pub type RuleTable = rule_table.RuleTable
 pub type TableError = rule_table.TableError
+
+pub type Interview = interview.Interview
+pub type Remaining = interview.Remaining
+pub type AnswerError = interview.AnswerError

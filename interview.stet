@@ -1,0 +1,77 @@
+// What's known so far about one case, and what follows from it.
+
+import bitset { BitSet }
+
+import ./live
+import ./region { Region }
+import ./rule_table { RuleTable, find_choice, find_fact }
+
+// Everything else is worked out from these when it's wanted, so a retraction has nothing to undo.
+pub type Interview { rules: RuleTable, answers: List<Size?> }
+
+// What could still happen. `rows` has the positions of the live rows, and `outcomes` has each of
+// their outcomes once. Both are in the table's order.
+pub data Remaining { rows: List<Size>, outcomes: List<Text>, may_match_nothing: Bool }
+
+pub type AnswerError = unknown_fact(fact: Text) | unknown_choice(fact: Text, choice: Text)
+
+AnswerError is Shown {
+  fn text(self) -> Text {
+    match self {
+      :unknown_fact(fact) => "{fact} isn't a fact"
+      :unknown_choice(fact, choice) => "{choice} isn't a choice of {fact}"
+    }
+  }
+}
+
+// Starts with nothing known.
+pub fn Interview.new(take rules: RuleTable) -> Interview {
+  answers: List<Size?> = List.filled(rules.facts.size, none)
+  Interview { rules, answers }
+}
+
+// Records an answer, in place of any earlier one. The question needn't have been proposed.
+pub fn Interview.answer(edit self, fact: Str, choice: Str) fails AnswerError {
+  at = @position_of(fact)
+  @answers[at] = find_choice(@rules.facts[at], choice) else fail :unknown_choice(fact, choice)
+}
+
+// Forgets this fact's answer, if it has one. All the other answers stay.
+pub fn Interview.retract(edit self, fact: Str) fails AnswerError {
+  at = @position_of(fact)
+  @answers[at] = none
+}
+
+// The choice that was given for a fact, or none if it has no answer.
+pub fn Interview.answer_to(self, fact: Str) -> Text? fails AnswerError {
+  at = @position_of(fact)
+  @rules.facts[at].choices[try @answers[at]]
+}
+
+pub fn Interview.remaining(self) -> Remaining {
+  @describe(live.live_rows(@known(), @rules.patterns))
+}
+
+fn Interview.position_of(self, fact: Str) -> Size fails AnswerError {
+  find_fact(@rules.facts, fact) else fail :unknown_fact(fact)
+}
+
+// The worlds that agree with the answers.
+fn Interview.known(self) -> Region {
+  var choices = List<BitSet>()
+  for at, fact in @rules.facts {
+    choices.push(match @answers[at] {
+      some(choice) => BitSet.of([choice])
+      none => BitSet.new().complement(fact.choices.size)
+    })
+  }
+
+  Region.new(choices)
+}
+
+fn Interview.describe(self, live_rows: [Size]) -> Remaining {
+  rows = live_rows.filter(row => row < @rules.rows.size)
+  var outcomes = List<Text>()
+  for row in rows { outcomes.push_unique(@rules.rows[row].outcome) }
+  Remaining { rows, outcomes, may_match_nothing: live_rows.has(@rules.rows.size) }
+}

@@ -1,0 +1,58 @@
+// Shorthand for writing tables, and random ones.
+
+import nextquestion { Condition, Fact, Interview, Row, RuleTable }
+import random
+
+pub fn yes_or_no(name: Str, cost: Int = 1, after: [Text] = []) -> Fact {
+  Fact { name, choices: ["yes", "no"], cost, after }
+}
+
+// Reads conditions such as "rain=yes wind=low|high".
+pub fn row(conditions: Str, outcome: Str) -> Row {
+  var when = List<Condition>()
+  for word in conditions.words() {
+    (fact, choices) = word.cut('=')
+    when.push((fact, (choices else panic("no =")).split('|').map(choice => Text(choice))))
+  }
+
+  Row { when, outcome }
+}
+
+pub fn start(facts: [Fact], rows: [Row]) -> Interview { Interview.new(RuleTable.new(facts, rows)) }
+
+// Up to five facts, whose prerequisites may come earlier or later in the list.
+pub fn random_facts(edit rng: random.Rng) -> List<Fact> {
+  var facts = List<Fact>()
+  for number in 0..2 + rng.below(4) {
+    facts.push(Fact {
+      name: "f{number}",
+      choices: List.filled_by(
+        Size(if rng.below(8) == 0 { 1 } else { 2 + rng.below(2) }),
+        n => "c{n}",
+      ),
+      cost: rng.below(6),
+      after: facts.filter(_ => rng.below(4) == 0).map(fact => fact.name),
+    })
+  }
+
+  rng.shuffle(edit facts)
+  facts
+}
+
+// Up to eight rows that overlap and share outcomes, and sometimes a last one that always matches.
+pub fn random_rows(edit rng: random.Rng, facts: [Fact]) -> List<Row> {
+  var rows = List<Row>()
+  for _ in 0..rng.below(9) {
+    var when = List<Condition>()
+    for fact in facts {
+      choices = fact.choices.filter(_ => rng.below(2) == 0)
+      if not choices.is_empty() and rng.below(4) > 0 { when.push((fact.name, choices)) }
+    }
+
+    rng.shuffle(edit when)
+    rows.push(Row { when, outcome: "o{rng.below(3)}" })
+  }
+
+  if rng.below(2) == 0 { rows.push(Row { outcome: "o{rng.below(3)}" }) }
+  rows
+}
