@@ -2,12 +2,21 @@
 
 import bitset { BitSet }
 
+import ./choose
 import ./live
 import ./region { Region }
 import ./rule_table { RuleTable, find_choice, find_fact }
 
 // Everything else is worked out from these when it's wanted, so a retraction has nothing to undo.
-pub type Interview { rules: RuleTable, answers: List<Size?> }
+pub type Interview { rules: RuleTable, answers: List<Size?>, refused: List<Bool> }
+
+pub data Question { fact: Text, choices: List<Text>, cost: Int }
+
+pub type Step =
+  | ask(Question)
+  | settled(outcome: Text)  // The table gives this, however the other questions are answered.
+  | no_match                // No row matches, however the other questions are answered.
+  | stuck(Remaining)        // Refusals stand in the way of every question that could matter.
 
 // What could still happen. `rows` has the positions of the live rows, and `outcomes` has each of
 // their outcomes once. Both are in the table's order.
@@ -27,7 +36,8 @@ AnswerError is Shown {
 // Starts with nothing known.
 pub fn Interview.new(take rules: RuleTable) -> Interview {
   answers: List<Size?> = List.filled(rules.facts.size, none)
-  Interview { rules, answers }
+  refused = List.filled(rules.facts.size, false)
+  Interview { rules, answers, refused }
 }
 
 // Records an answer, in place of any earlier one. The question needn't have been proposed.
@@ -42,6 +52,17 @@ pub fn Interview.retract(edit self, fact: Str) fails AnswerError {
   @answers[at] = none
 }
 
+// Stops this question from ever being proposed. It can still be answered, and an answer that it
+// already has stays until it's retracted.
+pub fn Interview.refuse(edit self, fact: Str) fails AnswerError {
+  at = @position_of(fact)
+  @refused[at] = true
+}
+
+pub fn Interview.is_refused(self, fact: Str) -> Bool fails AnswerError {
+  @refused[@position_of(fact)]
+}
+
 // The choice that was given for a fact, or none if it has no answer.
 pub fn Interview.answer_to(self, fact: Str) -> Text? fails AnswerError {
   at = @position_of(fact)
@@ -50,6 +71,23 @@ pub fn Interview.answer_to(self, fact: Str) -> Text? fails AnswerError {
 
 pub fn Interview.remaining(self) -> Remaining {
   @describe(live.live_rows(@known(), @rules.patterns))
+}
+
+// Says how the interview has ended, or else what to ask. It changes nothing.
+pub fn Interview.next(self) -> Step {
+  known = @known()
+  live_rows = live.live_rows(known, @rules.patterns)
+  outcome = @rules.outcomes[live_rows[0]]
+  if live_rows.all(row => @rules.outcomes[row] == outcome) {
+    return if outcome is some(text) { :settled(text) } else { :no_match }
+  }
+
+  is_open = List.filled_by(@answers.size, fact => @answers[fact] is none and not @refused[fact])
+  best =
+    choose.best_question(@rules, known, live_rows, is_open) else return :stuck(@describe(live_rows))
+
+  fact = @rules.facts[best]
+  :ask(Question { fact: fact.name, choices: fact.choices, cost: fact.cost })
 }
 
 fn Interview.position_of(self, fact: Str) -> Size fails AnswerError {

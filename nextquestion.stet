@@ -13,5 +13,7 @@ pub type RuleTable = rule_table.RuleTable
 pub type TableError = rule_table.TableError
 
 pub type Interview = interview.Interview
+pub type Step = interview.Step
+pub type Question = interview.Question
 pub type Remaining = interview.Remaining
 pub type AnswerError = interview.AnswerError

@@ -54,6 +54,9 @@ pub type RuleTable {
 
   // One for each row, and then one that matches anything, which stands for "no row matches".
   internal readonly patterns: List<Pattern>,
+
+  // Each pattern's outcome, which is none for the last.
+  internal readonly outcomes: List<Text?>,
 }
 
 // Checks a table, and fails with the first mistake in it.
@@ -66,7 +69,10 @@ pub fn RuleTable.new(facts: [Fact], rows: [Row]) -> RuleTable fails TableError {
   for number, row in rows { patterns.push(pattern_of(row, number, facts)) }
   patterns.push(Pattern.new([]))
 
-  RuleTable { facts, rows, prerequisites, patterns }
+  var outcomes: List<Text?> = rows.map(row => some(row.outcome))
+  outcomes.push(none)
+
+  RuleTable { facts, rows, prerequisites, patterns, outcomes }
 }
 
 internal fn find_fact(facts: [Fact], name: Str) -> Size? {

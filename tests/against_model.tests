@@ -7,13 +7,20 @@ import ./samples { random_facts, random_rows, start }
 // Makes the same random change to both.
 fn change_both(edit interview: Interview, edit model: Model, edit rng: random.Rng) {
   fact = model.facts[rng.below(model.facts.size)]
-  if rng.below(2) == 0 {
-    choice = fact.choices[rng.below(fact.choices.size)]
-    interview.answer(fact.name, choice)
-    model.answers[fact.name] = choice
-  } else {
-    interview.retract(fact.name)
-    _ = model.answers.swap_remove(fact.name)
+  match rng.below(5) {
+    0 | 1 => {
+      choice = fact.choices[rng.below(fact.choices.size)]
+      interview.answer(fact.name, choice)
+      model.answers[fact.name] = choice
+    }
+    2 => {
+      interview.refuse(fact.name)
+      model.refused.add(fact.name)
+    }
+    else => {
+      interview.retract(fact.name)
+      _ = model.answers.swap_remove(fact.name)
+    }
   }
 }
 
@@ -24,7 +31,9 @@ test "after any changes, an interview agrees with the model" (seed: u64) {
   var interview = start(facts, rows), model = Model { facts, rows }
   for _ in 0..8 {
     expect interview.remaining() == model.remaining()
+    expect interview.next() == model.next()
     for fact in facts {
+      expect interview.is_refused(fact.name) == model.refused.has(fact.name)
       expect interview.answer_to(fact.name) == model.answers.get(fact.name)
     }
 

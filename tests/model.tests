@@ -1,11 +1,16 @@
 // A slow, plain version of the package, which tries every way of answering. It works on names, and
 // calls none of the package's code.
 
-import nextquestion { Fact, Remaining, Row }
+import nextquestion { Fact, Question, Remaining, Row, Step }
 
 pub type Answers = Map<Text, Text>
 
-pub data Model { facts: List<Fact>, rows: List<Row>, answers: Answers = Map() }
+pub data Model {
+  facts: List<Fact>,
+  rows: List<Row>,
+  answers: Answers = Map(),
+  refused: Set<Text> = Set(),
+}
 
 // Every way to answer the questions that are still open.
 pub fn Model.worlds(self) -> List<Answers> {
@@ -38,4 +43,54 @@ pub fn Model.remaining(self) -> Remaining {
   }
 
   Remaining { rows, outcomes, may_match_nothing: firsts.has(none) }
+}
+
+// The outcome of each live row, with a none if it may be that no row matches.
+fn Model.live_outcomes(self) -> List<Text?> {
+  remaining = @remaining()
+  var outcomes: List<Text?> = remaining.rows.map(at => some(@rows[at].outcome))
+  if remaining.may_match_nothing { outcomes.push(none) }
+  outcomes
+}
+
+fn Model.doubt(self) -> Int {
+  outcomes = @live_outcomes()
+  outcomes.sum(a => outcomes.count(b => a != b)) / 2
+}
+
+// The mean over the fact's choices, times 6 to make it whole.
+fn Model.narrowing(self, fact: Fact) -> Int {
+  removed = fact.choices.sum(choice => {
+    @doubt() - Model { ..self, answers: changed(@answers, fact.name, choice) }.doubt()
+  })
+
+  removed * 6 / fact.choices.size
+}
+
+data Offer { fact: Fact, narrowing: Int, cost: Int }
+
+// The most narrowing for its cost, then the most narrowing, and then the first.
+fn best(offers: [Offer]) -> Fact? {
+  var leader = copy try offers.first()
+  for offer in offers {
+    if (offer.narrowing * leader.cost, offer.narrowing)
+        > (leader.narrowing * offer.cost, leader.narrowing) {
+      leader = offer
+    }
+  }
+
+  leader.fact
+}
+
+pub fn Model.next(self) -> Step {
+  if @doubt() == 0 {
+    return if @live_outcomes()[0] is some(outcome) { :settled(outcome) } else { :no_match }
+  }
+
+  offers = @facts
+    .filter(fact => not @answers.has(fact.name) and not @refused.has(fact.name))
+    .map(fact => Offer { fact, narrowing: @narrowing(fact), cost: fact.cost })
+
+  fact = best(offers.filter(offer => offer.narrowing > 0)) else return :stuck(@remaining())
+  :ask(Question { fact: fact.name, choices: fact.choices, cost: fact.cost })
 }

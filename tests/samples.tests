@@ -56,3 +56,8 @@ pub fn random_rows(edit rng: random.Rng, facts: [Fact]) -> List<Row> {
   if rng.below(2) == 0 { rows.push(Row { outcome: "o{rng.below(3)}" }) }
   rows
 }
+
+// The fact that's proposed, or none if the interview is over.
+pub fn asked(interview: Interview) -> Text? {
+  if interview.next() is :ask(question) { question.fact } else { none }
+}
