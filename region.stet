@@ -13,6 +13,10 @@ pub data Pattern { tests: Frozen<List<Test>> }
 
 pub fn Pattern.new(take tests: List<Test>) -> Pattern { Pattern { tests: Frozen.of(tests) } }
 
+pub fn Pattern.has_test_of(self, fact: Size) -> Bool {
+  @tests.value.any(condition => condition.fact == fact)
+}
+
 // Some choices for each fact. It stands for every world that can be made from them, and is never
 // empty.
 pub type Region { pub readonly choices: List<BitSet> }

@@ -67,6 +67,14 @@ fn Model.narrowing(self, fact: Fact) -> Int {
   removed * 6 / fact.choices.size
 }
 
+fn Model.outcome_in(self, world: Answers) -> Text? { @rows[try @first_match(world)].outcome }
+
+fn Model.matters(self, fact: Fact) -> Bool {
+  @worlds().any(world => {
+    fact.choices.any(choice => @outcome_in(changed(world, fact.name, choice)) != @outcome_in(world))
+  })
+}
+
 data Offer { fact: Fact, narrowing: Int, cost: Int }
 
 // The most narrowing for its cost, then the most narrowing, and then the first.
@@ -88,9 +96,9 @@ pub fn Model.next(self) -> Step {
   }
 
   offers = @facts
-    .filter(fact => not @answers.has(fact.name) and not @refused.has(fact.name))
+    .filter(fact => not @answers.has(fact.name) and not @refused.has(fact.name) and @matters(fact))
     .map(fact => Offer { fact, narrowing: @narrowing(fact), cost: fact.cost })
 
-  fact = best(offers.filter(offer => offer.narrowing > 0)) else return :stuck(@remaining())
+  fact = best(offers) else return :stuck(@remaining())
   :ask(Question { fact: fact.name, choices: fact.choices, cost: fact.cost })
 }

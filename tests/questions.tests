@@ -69,3 +69,23 @@ test "a refused question can be answered after all, but is never proposed again"
   expect asked(interview) == "second"
   expect interview.refuse("third") fails :unknown_fact("third")
 }
+
+test "a question isn't asked if it could only decide between rows that agree" {
+  interview = start(
+    [yes_or_no("member", 0), yes_or_no("paid", 100)],
+    [row("member=yes paid=yes", "enter"), row("paid=yes", "enter"), row("", "wait")],
+  )
+
+  expect asked(interview) == "paid"
+}
+
+test "a question isn't asked for the sake of a row that can't be reached" {
+  var interview = start(
+    [yes_or_no("a", 9), yes_or_no("b", 0)],
+    [row("a=yes", "x"), row("a=no", "y"), row("b=yes", "z")],
+  )
+
+  expect asked(interview) == "a"
+  interview.refuse("a")
+  expect interview.next() is :stuck(_)
+}
