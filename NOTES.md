@@ -16,3 +16,13 @@
 5. A question that I refused is never proposed again.
 6. I'm not asked a question before those that must come first have been answered.
 7. Once I retract an answer, it has no effect on the outcome.
+
+## Other rules
+- Between questions that promise the same for their cost, the one that narrows more is asked, and
+  then the one that's listed first. Costs are compared to about 15 digits.
+- If a fact waits for several that are ready, those are ranked in the same way, and among those that
+  narrow nothing the cheapest goes first.
+- A fact that has an answer satisfies those that wait for it, even if its own prerequisites have
+  none, or were refused.
+- Questions go on after a refusal while an answer could still affect the outcome, even if the
+  refusal means that it can no longer be settled.

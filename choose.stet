@@ -1,25 +1,48 @@
 // Picks the next question.
 
 import ./narrowing
+import ./plan { Standing, is_ready, plan_for }
 import ./region { Region }
 import ./relevance
 import ./rule_table { RuleTable }
 
-// The fact that promises the most narrowing for its cost, or none if no question can help.
-pub fn best_question(rules: RuleTable, known: Region, live_rows: [Size], is_open: [Bool]) -> Size? {
-  gains = narrowing.total_narrowing(rules, known, live_rows)
-  var candidates = List.filled_by(gains.size, fact => Size(fact))
-  candidates.retain(fact => is_open[fact] and gains[fact] > 0)
-  candidates.sort_by(fact => {
-    rank(gains[fact], rules.facts[fact].choices.size, F64(rules.facts[fact].cost))
-  })
+// The fact to ask, and the one that it's asked for, which may be the same.
+pub data Proposal { fact: Size, goal: Size }
 
-  // This takes a search, so it's left until last.
-  try candidates.first_where(fact => relevance.matters(fact, rules, known, live_rows))
+// Finds the fact that promises the most narrowing for its cost, counting the cost of all that it
+// waits for, and proposes a first step toward it. It returns none if no question can help.
+pub fn propose(
+  rules: RuleTable,
+  known: Region,
+  live_rows: [Size],
+  standings: [Standing],
+) -> Proposal? {
+  gains = narrowing.total_narrowing(rules, known, live_rows)
+  var plans = List<List<Size>>()
+  for goal, gain in gains {
+    if gain > 0 and plan_for(goal, rules, standings) is some(plan) { plans.push(plan) }
+  }
+
+  for plan in plans.sorted_by(plan => rank(plan, rules, gains)) {
+    // This takes a search, so it's left until last.
+    if not relevance.matters(plan[0], rules, known, live_rows) { continue }
+
+    ready = plan.filter(fact => is_ready(fact, rules, standings))
+    fact = ready.min_by(fact => rank([fact], rules, gains)) else panic("a table has no cycles")
+    return Proposal { fact, goal: plan[0] }
+  }
+
+  none
 }
 
-// A key that sorts the most narrowing for each unit of cost first, and breaks a tie by the
-// narrowing itself. It divides only once, so that equal ratios give equal floats.
-fn rank(total_narrowing: Int, choice_count: Size, cost: F64) -> (F64, F64) {
-  (-F64(total_narrowing) / (F64(choice_count) * cost), -F64(total_narrowing) / F64(choice_count))
+// A key that sorts the best plan first: by its goal's narrowing for each unit of cost, then by that
+// narrowing, then by cost, and then by the table's order. Floats keep large costs from overflowing,
+// and dividing only once makes equal ratios tie.
+fn rank(plan: [Size], rules: RuleTable, gains: [Int]) -> (F64, F64, F64, Size) {
+  goal = plan[0]
+  gain = F64(gains[goal])
+  choice_count = F64(rules.facts[goal].choices.size)
+  cost = plan.sum(fact => F64(rules.facts[fact].cost))
+  value = if gain == 0.0 { 0.0 } else { gain / (choice_count * cost) }  // Infinite if it's free.
+  (-value, -gain / choice_count, cost, goal)
 }

@@ -2,15 +2,17 @@
 
 import bitset { BitSet }
 
-import ./choose
+import ./choose { Proposal }
 import ./live
+import ./plan { Standing }
 import ./region { Region }
 import ./rule_table { RuleTable, find_choice, find_fact }
 
 // Everything else is worked out from these when it's wanted, so a retraction has nothing to undo.
 pub type Interview { rules: RuleTable, answers: List<Size?>, refused: List<Bool> }
 
-pub data Question { fact: Text, choices: List<Text>, cost: Int }
+// `needed_for` is the fact that a live row needs. It's either `fact`, or one that waits for `fact`.
+pub data Question { fact: Text, choices: List<Text>, cost: Int, needed_for: Text }
 
 pub type Step =
   | ask(Question)
@@ -82,12 +84,21 @@ pub fn Interview.next(self) -> Step {
     return if outcome is some(text) { :settled(text) } else { :no_match }
   }
 
-  is_open = List.filled_by(@answers.size, fact => @answers[fact] is none and not @refused[fact])
-  best =
-    choose.best_question(@rules, known, live_rows, is_open) else return :stuck(@describe(live_rows))
+  standings = List.filled_by(@answers.size, fact => @standing(fact))
+  match choose.propose(@rules, known, live_rows, standings) {
+    some(proposal) => :ask(@question_for(proposal))
+    none => :stuck(@describe(live_rows))
+  }
+}
 
-  fact = @rules.facts[best]
-  :ask(Question { fact: fact.name, choices: fact.choices, cost: fact.cost })
+fn Interview.standing(self, fact: Int) -> Standing {
+  if @answers[fact] is not none { :answered } else if @refused[fact] { :refused } else { :open }
+}
+
+fn Interview.question_for(self, proposal: Proposal) -> Question {
+  fact = @rules.facts[proposal.fact]
+  needed_for = @rules.facts[proposal.goal].name
+  Question { fact: fact.name, choices: fact.choices, cost: fact.cost, needed_for }
 }
 
 fn Interview.position_of(self, fact: Str) -> Size fails AnswerError {

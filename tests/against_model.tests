@@ -40,3 +40,38 @@ test "after any changes, an interview agrees with the model" (seed: u64) {
     change_both(edit interview, edit model, edit rng)
   }
 }
+
+// This one knows nothing of how questions are chosen. It only watches for harm.
+test "a whole interview repeats no question, and ends on the truth" (seed: u64) {
+  var rng = random.new(seed)
+  facts = random_facts(edit rng)
+  rows = random_rows(edit rng, facts)
+  for truth in Model { facts, rows }.worlds() {
+    var interview = start(facts, rows), asked = Set<Text>(), answered = Set<Text>()
+    while interview.next() is :ask(question) {
+      expect asked.add(question.fact)
+      expect facts.all(fact => fact.name != question.fact or fact.after.all(it => answered.has(it)))
+      if rng.below(6) == 0 {
+        interview.refuse(question.fact)
+      } else {
+        interview.answer(question.fact, truth[question.fact])
+        answered.add(question.fact)
+      }
+    }
+
+    outcome = Model { facts, rows }.outcome_in(truth)
+    match interview.next() {
+      :settled(early) => expect outcome == early
+      :no_match => expect outcome is none
+      :stuck(remaining) => {
+        expect asked != answered
+        expect if outcome is some(it) {
+          remaining.outcomes.has(it)
+        } else {
+          remaining.may_match_nothing
+        }
+      }
+      :ask(_) => panic("the questions have ended")
+    }
+  }
+}

@@ -67,7 +67,7 @@ fn Model.narrowing(self, fact: Fact) -> Int {
   removed * 6 / fact.choices.size
 }
 
-fn Model.outcome_in(self, world: Answers) -> Text? { @rows[try @first_match(world)].outcome }
+pub fn Model.outcome_in(self, world: Answers) -> Text? { @rows[try @first_match(world)].outcome }
 
 fn Model.matters(self, fact: Fact) -> Bool {
   @worlds().any(world => {
@@ -75,19 +75,31 @@ fn Model.matters(self, fact: Fact) -> Bool {
   })
 }
 
+// Whether a fact can't be asked until the other has been.
+fn Model.waits_for(self, fact: Fact, other: Fact) -> Bool {
+  @facts.any(earlier => {
+    fact.after.has(earlier.name)
+      and not @answers.has(earlier.name)
+      and (earlier == other or @waits_for(earlier, other))
+  })
+}
+
+// All that has to be asked to find a fact out, including itself.
+fn Model.steps_to(self, fact: Fact) -> List<Fact> {
+  @facts.filter(other => other == fact or @waits_for(fact, other))
+}
+
 data Offer { fact: Fact, narrowing: Int, cost: Int }
 
-// The most narrowing for its cost, then the most narrowing, and then the first.
-fn best(offers: [Offer]) -> Fact? {
-  var leader = copy try offers.first()
-  for offer in offers {
-    if (offer.narrowing * leader.cost, offer.narrowing)
-        > (leader.narrowing * offer.cost, leader.narrowing) {
-      leader = offer
-    }
-  }
+// The most narrowing for its cost, then the most narrowing, then the cheapest, and then the first.
+fn Model.best(self, facts: [Fact]) -> Fact? {
+  offers = facts.map(fact => {
+    Offer { fact, narrowing: @narrowing(fact), cost: @steps_to(fact).sum(step => step.cost) }
+  })
 
-  leader.fact
+  offers.first_where(a => offers.all(b => {
+    (a.narrowing * b.cost, a.narrowing, -a.cost) >= (b.narrowing * a.cost, b.narrowing, -b.cost)
+  }))?.fact
 }
 
 pub fn Model.next(self) -> Step {
@@ -95,10 +107,14 @@ pub fn Model.next(self) -> Step {
     return if @live_outcomes()[0] is some(outcome) { :settled(outcome) } else { :no_match }
   }
 
-  offers = @facts
-    .filter(fact => not @answers.has(fact.name) and not @refused.has(fact.name) and @matters(fact))
-    .map(fact => Offer { fact, narrowing: @narrowing(fact), cost: fact.cost })
+  useful = @facts.filter(fact => {
+    not @answers.has(fact.name)
+      and @matters(fact)
+      and not @steps_to(fact).any(step => @refused.has(step.name))
+  })
 
-  fact = best(offers) else return :stuck(@remaining())
-  :ask(Question { fact: fact.name, choices: fact.choices, cost: fact.cost })
+  goal = @best(useful) else return :stuck(@remaining())
+  ready = @steps_to(goal).filter(step => step.after.all(name => @answers.has(name)))
+  fact = @best(ready) else panic("the facts wait for each other")
+  :ask(Question { fact: fact.name, choices: fact.choices, cost: fact.cost, needed_for: goal.name })
 }
