@@ -24,7 +24,8 @@ pub fn matters(fact: Size, rules: RuleTable, known: Region, live_rows: [Size]) -
     for lower in live_rows[at + 1..] {
       if rules.outcomes[lower] == rules.outcomes[upper] { continue }
       pair = first.matching(twin_patterns[lower]) else continue
-      rivals = above + live.rivals(pair, twin_patterns[..lower])
+      var rivals = live.rivals(pair, twin_patterns[..lower])
+      rivals.extend(above)
       if search.find_unmatched(pair, rivals) is not none { return true }
     }
   }
