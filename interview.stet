@@ -5,11 +5,15 @@ import bitset { BitSet }
 import ./choose { Proposal }
 import ./live
 import ./plan { Standing }
-import ./region { Region }
+import ./region { Region, World }
 import ./rule_table { RuleTable, find_choice, find_fact }
 
 // Everything else is worked out from these when it's wanted, so a retraction has nothing to undo.
 pub type Interview { rules: RuleTable, answers: List<Size?>, refused: List<Bool> }
+  claim @answers.size == @rules.facts.size and @refused.size == @rules.facts.size
+  claim every at, answer in @answers {
+    if answer is some(choice) { choice < @rules.facts[at].choices.size }
+  }
 
 // `needed_for` is the fact that a live row needs. It's either `fact`, or one that waits for `fact`.
 pub data Question { fact: Text, choices: List<Text>, cost: Int, needed_for: Text }
@@ -105,10 +109,17 @@ fn Interview.position_of(self, fact: Str) -> Size fails AnswerError {
   find_fact(@rules.facts, fact) else fail :unknown_fact(fact)
 }
 
-// The worlds that agree with the answers.
 fn Interview.known(self) -> Region {
+  claim every world: World { result.has(world) == @allows(world) }
+
   var choices = List<BitSet>()
   for at, fact in @rules.facts {
+    invariant choices.size == at
+    invariant every i in 0..at { region.is_inhabited(choices[i]) }
+    invariant every i in 0..at {
+      every choice: Size { choices[i].has(choice) == @may_be(i, choice) }
+    }
+
     choices.push(match @answers[at] {
       some(choice) => BitSet.of([choice])
       none => BitSet.new().complement(fact.choices.size)
@@ -123,4 +134,21 @@ fn Interview.describe(self, live_rows: [Size]) -> Remaining {
   var outcomes = List<Text>()
   for row in rows { outcomes.push_unique(@rules.rows[row].outcome) }
   Remaining { rows, outcomes, may_match_nothing: live_rows.has(@rules.rows.size) }
+}
+
+// The claims are written in terms of these definitions, which are never compiled.
+
+// Whether this world keeps the answers so far, and gives each other fact one of its choices.
+pub spec fn Interview.allows(self, world: [Size]) -> Bool {
+  world.size == @answers.size and every fact in 0..world.size { @may_be(fact, world[fact]) }
+}
+
+spec fn Interview.may_be(self, fact: Int, choice: Int) -> Bool {
+  require 0 <= fact < @answers.size
+
+  if @answers[fact] is some(given) {
+    choice == given
+  } else {
+    choice < @rules.facts[fact].choices.size
+  }
 }

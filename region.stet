@@ -5,6 +5,8 @@
 
 import bitset { BitSet }
 
+pub type World = List<Size>
+
 // A condition, which passes if the fact is one of these choices.
 pub data Test { fact: Size, choices: BitSet }
 
@@ -20,41 +22,98 @@ pub fn Pattern.has_test_of(self, fact: Size) -> Bool {
 // Some choices for each fact. It stands for every world that can be made from them, and is never
 // empty.
 pub type Region { pub readonly choices: List<BitSet> }
+  claim every choices in @choices { is_inhabited(choices) }
 
-pub fn Region.new(take choices: List<BitSet>) -> Region { Region { choices } }
+pub fn Region.new(take choices: List<BitSet>) -> Region {
+  proved require every each in choices { is_inhabited(each) }
+
+  Region { choices }
+}
 
 pub fn Region.may_pass(self, condition: Test) -> Bool {
+  claim every world: World {
+    if @has(world) and condition.passes(world) { result }
+  }
+
   @choices[condition.fact].has_any(condition.choices)
 }
 
 pub fn Region.may_fail(self, condition: Test) -> Bool {
+  claim every world: World {
+    if @has(world) and not condition.passes(world) { result }
+  }
+
   not condition.choices.has_all(@choices[condition.fact])
 }
 
-// It's false only if no world here matches.
 pub fn Region.may_match(self, pattern: Pattern) -> Bool {
+  claim every world: World {
+    if @has(world) and pattern.matches(world) { result }
+  }
+
   pattern.tests.value.all(condition => @may_pass(condition))
 }
 
-// Keeps just the worlds that pass. Some have to.
 pub fn Region.keep_passing(edit self, condition: Test) {
+  proved require condition.fact < @choices.size and @may_pass(condition)
+  claim @choices.size == old @choices.size
+  claim every world: World {
+    @has(world) == ((old self).has(world) and condition.passes(world))
+  }
+
   @choices[condition.fact].retain_all(condition.choices)
 }
 
-// Keeps just the worlds that fail. Some have to.
 pub fn Region.keep_failing(edit self, condition: Test) {
+  proved require condition.fact < @choices.size and @may_fail(condition)
+  claim @choices.size == old @choices.size
+  claim every world: World {
+    @has(world) == ((old self).has(world) and not condition.passes(world))
+  }
+
   @choices[condition.fact].remove_all(condition.choices)
 }
 
 // The worlds here that match, if there are any.
 pub fn Region.matching(self, pattern: Pattern) -> Region? {
+  claim every world: World {
+    (result is some(inside) and inside.has(world)) == (@has(world) and pattern.matches(world))
+  }
+
   if not @may_match(pattern) { return none }
 
   var inside = copy self
-  for condition in pattern.tests.value {
+  for at, condition in pattern.tests.value {
+    invariant every world: World {
+      inside.has(world) == (@has(world) and every i in 0..at { pattern.tests[i].passes(world) })
+    }
+
     if not inside.may_pass(condition) { return none }
     inside.keep_passing(condition)
   }
 
   inside
+}
+
+// The claims are written in terms of these definitions, which are never compiled.
+
+pub spec fn Test.passes(self, world: [Size]) -> Bool {
+  @fact < world.size and @choices.has(world[@fact])
+}
+
+pub spec fn Pattern.matches(self, world: [Size]) -> Bool {
+  every condition in @tests.value { condition.passes(world) }
+}
+
+pub spec fn Region.has(self, world: [Size]) -> Bool {
+  world.size == @choices.size and every fact in 0..world.size { @choices[fact].has(world[fact]) }
+}
+
+pub spec fn is_inhabited(choices: BitSet) -> Bool { choices.first_from(0) is not none }
+
+// One of the region's worlds.
+pub spec fn Region.sample(self) -> [Size] {
+  claim @has(result)
+
+  @choices.map(choices => choices.first_from(0) else 0)
 }

@@ -58,6 +58,7 @@ pub type RuleTable {
   // Each pattern's outcome, which is none for the last.
   internal readonly outcomes: List<Text?>,
 }
+  claim every fact in @facts { fact.choices.size > 0 }
 
 // Checks a table, and fails with the first mistake in it.
 pub fn RuleTable.new(facts: [Fact], rows: [Row]) -> RuleTable fails TableError {
@@ -84,6 +85,10 @@ internal fn find_choice(fact: Fact, name: Str) -> Size? {
 }
 
 fn check_facts(facts: [Fact]) fails TableError {
+  claim if succeeds {
+    every fact in facts { fact.choices.size > 0 }
+  }
+
   for at, fact in facts {
     if find_fact(facts, fact.name) != at { fail :repeated_fact(fact.name) }
     if fact.choices.is_empty() { fail :no_choices(fact.name) }

@@ -5,10 +5,17 @@
 // with unit propagation (DPLL), and try a greedy guess before each split, which is enough for most
 // rule tables.
 
-import ./region { Pattern, Region, Test }
+import ./region { Pattern, Region, Test, World }
 
 // Returns some of the worlds in `start` that match no pattern, or none if there aren't any.
 pub fn find_unmatched(start: Region, patterns: [Pattern]) -> Region? {
+  claim every world: World {
+    match result {
+      some(found) => if found.has(world) { is_wanted(world, start, patterns) }
+      none => not is_wanted(world, start, patterns)
+    }
+  }
+
   var pending: List<Region> = [start]
 
   // How often each pattern has been in the way. Splitting on those first keeps the search from
@@ -16,6 +23,18 @@ pub fn find_unmatched(start: Region, patterns: [Pattern]) -> Region? {
   var trouble = List.filled(patterns.size, 1)
 
   while pending.pop() is some(popped) {
+    invariant every world: World {
+      every region in pending {
+        if region.has(world) { start.has(world) }
+      }
+    }
+
+    invariant every world: World {
+      if is_wanted(world, start, patterns) {
+        any region in pending { region.has(world) }
+      }
+    }
+
     var region = popped
     if propagate(edit region, patterns) is some(covering) {
       trouble[covering] += 1
@@ -41,10 +60,19 @@ pub fn find_unmatched(start: Region, patterns: [Pattern]) -> Region? {
 // are no more such patterns. If it comes to a pattern that matches all that's left, it returns that
 // pattern's position.
 pub fn propagate(edit region: Region, patterns: [Pattern]) -> Size? {
+  claim keeps_unmatched(old region, region, patterns)
+  claim if result is not none {
+    every world: World { not is_wanted(world, old region, patterns) }
+  }
+
   var has_narrowed = true
   while has_narrowed {
+    invariant keeps_unmatched(old region, region, patterns)
+
     has_narrowed = false
     for at, pattern in patterns {
+      invariant keeps_unmatched(old region, region, patterns)
+
       if not region.may_match(pattern) { continue }
       tests = pattern.tests.value
       open = tests.find_where(condition => region.may_fail(condition)) else return at
@@ -60,7 +88,17 @@ pub fn propagate(edit region: Region, patterns: [Pattern]) -> Size? {
 // Makes each pattern fail at the first test that can, with no thought for those that follow. It
 // returns the position of one that can no longer fail, or none if it has dodged them all.
 fn dodge(edit region: Region, patterns: [Pattern]) -> Size? {
+  claim every world: World {
+    if result is none and region.has(world) { is_wanted(world, old region, patterns) }
+  }
+
   for at, pattern in patterns {
+    invariant every world: World {
+      if region.has(world) {
+        (old region).has(world) and every i in 0..at { not patterns[i].matches(world) }
+      }
+    }
+
     if not region.may_match(pattern) { continue }
     open = pattern.tests.value.first_where(condition => region.may_fail(condition)) else return at
     region.keep_failing(open)
@@ -72,8 +110,18 @@ fn dodge(edit region: Region, patterns: [Pattern]) -> Size? {
 // Returns a test that may pass and may fail, from the pattern that has given the most trouble for
 // the number of such tests that it has.
 fn choose_split(region: Region, patterns: [Pattern], trouble: [Int]) -> Test {
+  claim result.fact < region.choices.size and region.may_pass(result) and region.may_fail(result)
+
   var best: (Size, Int)? = none, best_urgency = 0.0
   for at, pattern in patterns {
+    invariant if best is some((row, open)) {
+      row < patterns.size
+        and 0 <= open < patterns[row].tests.size
+        and patterns[row].tests[open].fact < region.choices.size
+        and region.may_pass(patterns[row].tests[open])
+        and region.may_fail(patterns[row].tests[open])
+    }
+
     if not region.may_match(pattern) { continue }
     tests = pattern.tests.value
     open = tests.find_where(condition => region.may_fail(condition)) else continue
@@ -83,4 +131,17 @@ fn choose_split(region: Region, patterns: [Pattern], trouble: [Int]) -> Test {
 
   (at, open) = best else panic("the pattern that blocked the guess is still undecided")
   patterns[at].tests[open]
+}
+
+// The claims are written in terms of these definitions, which are never compiled.
+
+pub spec fn is_wanted(world: [Size], region: Region, patterns: [Pattern]) -> Bool {
+  region.has(world) and every pattern in patterns { not pattern.matches(world) }
+}
+
+// Whether a region has only lost worlds, and none of those that a search is looking for.
+spec fn keeps_unmatched(before: Region, after: Region, patterns: [Pattern]) -> Bool {
+  every world: World {
+    if after.has(world) { before.has(world) } else { not is_wanted(world, before, patterns) }
+  }
 }
