@@ -3,7 +3,7 @@
 import bitset { BitSet }
 import graph
 
-import ./region { Pattern, Test }
+import ./region { Pattern, Test, World }
 
 // Something that can be found out, at a cost. The facts in `after` have to be answered first.
 pub data Fact { name: Text, choices: List<Text>, cost: Int = 1, after: List<Text> = [] }
@@ -58,16 +58,28 @@ pub type RuleTable {
   // Each pattern's outcome, which is none for the last.
   internal readonly outcomes: List<Text?>,
 }
-  claim every fact in @facts { fact.choices.size > 0 }
+  claim are_well_named(@facts)
+  claim @patterns.size == @rows.size + 1 and @outcomes.size == @rows.size + 1
+  claim @patterns[@rows.size].tests.size == 0 and @outcomes[@rows.size] is none
+  claim every at, row in @rows { @outcomes[at] == row.outcome }
+  claim every at, row in @rows { stands_for(@patterns[at], row, @facts) }
 
 // Checks a table, and fails with the first mistake in it.
 pub fn RuleTable.new(facts: [Fact], rows: [Row]) -> RuleTable fails TableError {
+  claim if succeeds { result.facts == facts and result.rows == rows }
+
   check_facts(facts)
   prerequisites = facts.map(fact => prerequisites_of(fact, facts))
   check_no_cycle(facts, prerequisites)
 
   var patterns = List<Pattern>()
-  for number, row in rows { patterns.push(pattern_of(row, number, facts)) }
+  for number, row in rows {
+    invariant patterns.size == number
+    invariant every at in 0..number { stands_for(patterns[at], rows[at], facts) }
+
+    patterns.push(pattern_of(row, number, facts))
+  }
+
   patterns.push(Pattern.new([]))
 
   var outcomes: List<Text?> = rows.map(row => some(row.outcome))
@@ -85,15 +97,19 @@ internal fn find_choice(fact: Fact, name: Str) -> Size? {
 }
 
 fn check_facts(facts: [Fact]) fails TableError {
-  claim if succeeds {
-    every fact in facts { fact.choices.size > 0 }
-  }
+  claim if succeeds { are_well_named(facts) }
 
   for at, fact in facts {
+    invariant are_well_named(facts[..at])
+
     if find_fact(facts, fact.name) != at { fail :repeated_fact(fact.name) }
     if fact.choices.is_empty() { fail :no_choices(fact.name) }
     if fact.cost < 0 { fail :negative_cost(fact.name) }
     for position, choice in fact.choices {
+      invariant every j in 0..position {
+        every i in 0..j { fact.choices[i] != fact.choices[j] }
+      }
+
       if find_choice(fact, choice) != position { fail :repeated_choice(fact.name, choice) }
     }
   }
@@ -116,8 +132,18 @@ fn check_no_cycle(facts: [Fact], prerequisites: [List<Size>]) fails TableError {
 }
 
 fn pattern_of(row: Row, number: Int, facts: [Fact]) -> Pattern fails TableError {
+  proved require are_well_named(facts)
+  claim if succeeds { stands_for(result, row, facts) }
+
   var tests = List<Test>()
-  for condition in row.when {
+  for at, condition in row.when {
+    invariant tests.size == at
+    invariant every i in 0..at {
+      every world: World {
+        tests[i].passes(world) == satisfies(world, row.when[i], facts)
+      }
+    }
+
     next = test_of(condition, number, facts)
 
     // The author may have meant "either", and we'd silently read it as "both".
@@ -129,6 +155,11 @@ fn pattern_of(row: Row, number: Int, facts: [Fact]) -> Pattern fails TableError 
 }
 
 fn test_of(condition: Condition, row: Int, facts: [Fact]) -> Test fails TableError {
+  proved require are_well_named(facts)
+  claim if succeeds {
+    every world: World { result.passes(world) == satisfies(world, condition, facts) }
+  }
+
   (name, accepted) = condition
   fact = find_fact(facts, name) else fail :unknown_fact(row, name)
 
@@ -136,9 +167,46 @@ fn test_of(condition: Condition, row: Int, facts: [Fact]) -> Test fails TableErr
   if accepted.is_empty() { fail :empty_condition(row, name) }
 
   var choices = BitSet.new()
-  for choice in accepted {
+  for at, choice in accepted {
+    invariant every n: Size {
+      choices.has(n)
+        == (n < facts[fact].choices.size and accepted[..at].has(facts[fact].choices[n]))
+    }
+
     choices.add(find_choice(facts[fact], choice) else fail :unknown_choice(row, name, choice))
   }
 
   Test { fact, choices }
+}
+
+// The claims are written in terms of these definitions, which are never compiled.
+
+// Whether this world gives the fact that the condition names one of the choices that it names.
+pub spec fn satisfies(world: [Size], condition: Condition, facts: [Fact]) -> Bool {
+  any at, fact in facts {
+    fact.name == condition.0
+      and at < world.size
+      and world[at] < fact.choices.size
+      and condition.1.has(fact.choices[world[at]])
+  }
+}
+
+pub spec fn Row.matches(self, world: [Size], facts: [Fact]) -> Bool {
+  every condition in @when { satisfies(world, condition, facts) }
+}
+
+spec fn stands_for(pattern: Pattern, row: Row, facts: [Fact]) -> Bool {
+  every world: World { pattern.matches(world) == row.matches(world, facts) }
+}
+
+// Every fact has a choice, and no name is ambiguous.
+spec fn are_well_named(facts: [Fact]) -> Bool {
+  (every j in 0..facts.size {
+    every i in 0..j { facts[i].name != facts[j].name }
+  })
+    and every fact in facts {
+      fact.choices.size > 0 and every j in 0..fact.choices.size {
+        every i in 0..j { fact.choices[i] != fact.choices[j] }
+      }
+    }
 }
