@@ -76,20 +76,34 @@ pub fn Interview.answer_to(self, fact: Str) -> Text? fails AnswerError {
 }
 
 pub fn Interview.remaining(self) -> Remaining {
-  @describe(live.live_rows(@known(), @rules.patterns))
+  claim @is_described_by(result)
+
+  @describe(@live_rows())
 }
 
 // Says how the interview has ended, or else what to ask. It changes nothing.
 pub fn Interview.next(self) -> Step {
-  known = @known()
-  live_rows = live.live_rows(known, @rules.patterns)
+  // An early outcome is the one that the table gives however the other questions are answered, and
+  // it's returned as soon as there is one.
+  claim match result {
+    :settled(outcome) => every world: World {
+      if @allows(world) { @rules.outcome_in(world) == outcome }
+    }
+    :no_match => every world: World {
+      if @allows(world) { @rules.outcome_in(world) is none }
+    }
+    :ask(_) => @is_unsettled()
+    :stuck(remaining) => @is_unsettled() and @is_described_by(remaining)
+  }
+
+  live_rows = @live_rows()
   outcome = @rules.outcomes[live_rows[0]]
   if live_rows.all(row => @rules.outcomes[row] == outcome) {
     return if outcome is some(text) { :settled(text) } else { :no_match }
   }
 
   standings = List.filled_by(@answers.size, fact => @standing(fact))
-  match choose.propose(@rules, known, live_rows, standings) {
+  match choose.propose(@rules, @known(), live_rows, standings) {
     some(proposal) => :ask(@question_for(proposal))
     none => :stuck(@describe(live_rows))
   }
@@ -107,6 +121,22 @@ fn Interview.question_for(self, proposal: Proposal) -> Question {
 
 fn Interview.position_of(self, fact: Str) -> Size fails AnswerError {
   find_fact(@rules.facts, fact) else fail :unknown_fact(fact)
+}
+
+fn Interview.live_rows(self) -> List<Size> {
+  claim every row: Size { result.has(row) == @is_live(row) }
+  claim every world: World {
+    if @allows(world) { result.has(@rules.first_match(world)) }
+  }
+
+  known = @known()
+  prove every world: World {
+    every row: Size {
+      live.is_first(row, world, @rules.patterns) == (@rules.first_match(world) == row)
+    }
+  }
+
+  live.live_rows(known, @rules.patterns)
 }
 
 fn Interview.known(self) -> Region {
@@ -130,6 +160,9 @@ fn Interview.known(self) -> Region {
 }
 
 fn Interview.describe(self, live_rows: [Size]) -> Remaining {
+  proved require every row: Size { live_rows.has(row) == @is_live(row) }
+  claim @is_described_by(result)
+
   rows = live_rows.filter(row => row < @rules.rows.size)
   var outcomes = List<Text>()
   for row in rows { outcomes.push_unique(@rules.rows[row].outcome) }
@@ -141,6 +174,30 @@ fn Interview.describe(self, live_rows: [Size]) -> Remaining {
 // Whether this world keeps the answers so far, and gives each other fact one of its choices.
 pub spec fn Interview.allows(self, world: [Size]) -> Bool {
   world.size == @answers.size and every fact in 0..world.size { @may_be(fact, world[fact]) }
+}
+
+// Whether this row could still be the first to match.
+pub spec fn Interview.is_live(self, row: Int) -> Bool {
+  any world: World { @allows(world) and @rules.first_match(world) == row }
+}
+
+pub spec fn Interview.is_unsettled(self) -> Bool {
+  any one: World {
+    any other: World {
+      @allows(one) and @allows(other) and @rules.outcome_in(one) != @rules.outcome_in(other)
+    }
+  }
+}
+
+pub spec fn Interview.is_described_by(self, remaining: Remaining) -> Bool {
+  (every row: Size {
+    remaining.rows.has(row) == (row < @rules.rows.size and @is_live(row))
+  })
+    and remaining.may_match_nothing == @is_live(@rules.rows.size)
+    and every outcome: Text {
+      remaining.outcomes.has(outcome)
+        == any row in remaining.rows { @rules.rows[row].outcome == outcome }
+    }
 }
 
 spec fn Interview.may_be(self, fact: Int, choice: Int) -> Bool {

@@ -195,6 +195,16 @@ pub spec fn Row.matches(self, world: [Size], facts: [Fact]) -> Bool {
   every condition in @when { satisfies(world, condition, facts) }
 }
 
+// The position of the first row that matches, or the number of rows if none does.
+pub spec fn RuleTable.first_match(self, world: [Size]) -> Int {
+  @rows.find_where(row => row.matches(world, @facts)) else @rows.size
+}
+
+// What the table gives when every question has been answered.
+pub spec fn RuleTable.outcome_in(self, world: [Size]) -> Text? {
+  @rows.get(@first_match(world))?.outcome
+}
+
 spec fn stands_for(pattern: Pattern, row: Row, facts: [Fact]) -> Bool {
   every world: World { pattern.matches(world) == row.matches(world, facts) }
 }
