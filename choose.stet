@@ -1,7 +1,7 @@
 // Picks the next question.
 
 import ./narrowing
-import ./plan { Standing, is_ready, plan_for }
+import ./plan { Standing, is_plan, is_ready, plan_for }
 import ./region { Region }
 import ./relevance
 import ./rule_table { RuleTable }
@@ -17,9 +17,20 @@ pub fn propose(
   live_rows: [Size],
   standings: [Standing],
 ) -> Proposal? {
+  claim if result is some(Proposal { fact, goal }) {
+    standings.get(fact) == :open
+      and standings.get(goal) == :open
+      and fact < rules.facts.size
+      and (every earlier in rules.prerequisites[fact] { standings.get(earlier) == :answered })
+      and relevance.is_tested(goal, rules, live_rows)
+      and any steps: Size { rules.depends_on(goal, fact, steps) }
+  }
+
   gains = narrowing.total_narrowing(rules, known, live_rows)
   var plans = List<List<Size>>()
   for goal, gain in gains {
+    invariant every plan in plans { is_plan(plan, rules, standings) }
+
     if gain > 0 and plan_for(goal, rules, standings) is some(plan) { plans.push(plan) }
   }
 

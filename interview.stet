@@ -96,6 +96,8 @@ pub fn Interview.next(self) -> Step {
     :stuck(remaining) => @is_unsettled() and @is_described_by(remaining)
   }
 
+  claim if result is :ask(question) { @may_ask(question.fact) and @is_needed(question) }
+
   live_rows = @live_rows()
   outcome = @rules.outcomes[live_rows[0]]
   if live_rows.all(row => @rules.outcomes[row] == outcome) {
@@ -186,6 +188,34 @@ pub spec fn Interview.is_unsettled(self) -> Bool {
     any other: World {
       @allows(one) and @allows(other) and @rules.outcome_in(one) != @rules.outcome_in(other)
     }
+  }
+}
+
+// The fact hasn't been answered or refused, and all that it has to come after has been answered.
+pub spec fn Interview.may_ask(self, name: Str) -> Bool {
+  any at, fact in @rules.facts {
+    fact.name == name
+      and @answers[at] is none
+      and not @refused[at]
+      and every i, earlier in @rules.facts {
+        if fact.after.has(earlier.name) { @answers[i] is not none }
+      }
+  }
+}
+
+// A live row tests the fact that the question is needed for, which could still be asked, and which
+// either is the question's own fact or depends on it.
+pub spec fn Interview.is_needed(self, question: Question) -> Bool {
+  any goal, wanted in @rules.facts {
+    wanted.name == question.needed_for
+      and @answers[goal] is none
+      and not @refused[goal]
+      and (any at, row in @rules.rows {
+        @is_live(at) and any condition in row.when { condition.0 == wanted.name }
+      })
+      and any at, fact in @rules.facts {
+        fact.name == question.fact and any steps: Size { @rules.depends_on(goal, at, steps) }
+      }
   }
 }
 

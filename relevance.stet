@@ -8,6 +8,8 @@ import ./search
 
 // Whether two worlds that differ only in this fact have different outcomes.
 pub fn matters(fact: Size, rules: RuleTable, known: Region, live_rows: [Size]) -> Bool {
+  claim if result { is_tested(fact, rules, live_rows) }
+
   // One search finds both worlds. They share the other facts, and the second has a twin of this
   // one.
   twin = known.choices.size
@@ -40,4 +42,12 @@ fn with_twin(pattern: Pattern, fact: Size, twin: Size) -> Pattern {
   } else {
     it
   }))
+}
+
+pub spec fn is_tested(fact: Int, rules: RuleTable, rows: [Size]) -> Bool {
+  any row in rows {
+    row < rules.rows.size
+      and 0 <= fact < rules.facts.size
+      and any condition in rules.rows[row].when { condition.0 == rules.facts[fact].name }
+  }
 }

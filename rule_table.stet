@@ -63,6 +63,8 @@ pub type RuleTable {
   claim @patterns[@rows.size].tests.size == 0 and @outcomes[@rows.size] is none
   claim every at, row in @rows { @outcomes[at] == row.outcome }
   claim every at, row in @rows { stands_for(@patterns[at], row, @facts) }
+  claim @prerequisites.size == @facts.size
+  claim every at, fact in @facts { are_positions_of(@prerequisites[at], fact.after, @facts) }
 
 // Checks a table, and fails with the first mistake in it.
 pub fn RuleTable.new(facts: [Fact], rows: [Row]) -> RuleTable fails TableError {
@@ -116,6 +118,8 @@ fn check_facts(facts: [Fact]) fails TableError {
 }
 
 fn prerequisites_of(fact: Fact, facts: [Fact]) -> List<Size> fails TableError {
+  claim if succeeds { are_positions_of(result, fact.after, facts) }
+
   fact.after.map(name => {
     find_fact(facts, name) else fail TableError.unknown_prerequisite(fact.name, name)
   })
@@ -138,6 +142,7 @@ fn pattern_of(row: Row, number: Int, facts: [Fact]) -> Pattern fails TableError 
   var tests = List<Test>()
   for at, condition in row.when {
     invariant tests.size == at
+    invariant every i in 0..at { is_position_of(tests[i].fact, row.when[i].0, facts) }
     invariant every i in 0..at {
       every world: World {
         tests[i].passes(world) == satisfies(world, row.when[i], facts)
@@ -156,6 +161,7 @@ fn pattern_of(row: Row, number: Int, facts: [Fact]) -> Pattern fails TableError 
 
 fn test_of(condition: Condition, row: Int, facts: [Fact]) -> Test fails TableError {
   proved require are_well_named(facts)
+  claim if succeeds { is_position_of(result.fact, condition.0, facts) }
   claim if succeeds {
     every world: World { result.passes(world) == satisfies(world, condition, facts) }
   }
@@ -205,8 +211,31 @@ pub spec fn RuleTable.outcome_in(self, world: [Size]) -> Text? {
   @rows.get(@first_match(world))?.outcome
 }
 
+// Whether a chain of this many `after`s leads from the goal to the fact.
+pub spec fn RuleTable.depends_on(self, goal: Int, fact: Int, steps: Int) -> Bool {
+  decreases steps
+
+  if steps <= 0 { return goal == fact }
+  0 <= fact < @facts.size and any later in 0..@facts.size {
+    @facts[later].after.has(@facts[fact].name) and @depends_on(goal, later, steps - 1)
+  }
+}
+
 spec fn stands_for(pattern: Pattern, row: Row, facts: [Fact]) -> Bool {
-  every world: World { pattern.matches(world) == row.matches(world, facts) }
+  pattern.tests.size == row.when.size
+    and (every i, condition in row.when {
+      is_position_of(pattern.tests[i].fact, condition.0, facts)
+    })
+    and every world: World { pattern.matches(world) == row.matches(world, facts) }
+}
+
+pub spec fn is_position_of(at: Int, name: Str, facts: [Fact]) -> Bool {
+  0 <= at < facts.size and facts[at].name == name
+}
+
+spec fn are_positions_of(positions: [Size], names: [Text], facts: [Fact]) -> Bool {
+  positions.size == names.size
+    and every i, name in names { is_position_of(positions[i], name, facts) }
 }
 
 // Every fact has a choice, and no name is ambiguous.
