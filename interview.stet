@@ -14,6 +14,12 @@ pub type Interview { rules: RuleTable, answers: List<Size?>, refused: List<Bool>
   claim every at, answer in @answers {
     if answer is some(choice) { choice < @rules.facts[at].choices.size }
   }
+  // The table never changes, and nothing takes back a refusal.
+  claim every method {
+    identical(@rules, old @rules) and every at, was_refused in old @refused {
+      if was_refused { @refused[at] }
+    }
+  }
 
 // `needed_for` is the fact that a live row needs. It's either `fact`, or one that waits for `fact`.
 pub data Question { fact: Text, choices: List<Text>, cost: Int, needed_for: Text }
@@ -41,6 +47,9 @@ AnswerError is Shown {
 
 // Starts with nothing known.
 pub fn Interview.new(take rules: RuleTable) -> Interview {
+  claim identical(result.rules, old rules)
+  claim result.answers.all(answer => answer is none) and not result.refused.has(true)
+
   answers: List<Size?> = List.filled(rules.facts.size, none)
   refused = List.filled(rules.facts.size, false)
   Interview { rules, answers, refused }
@@ -48,12 +57,28 @@ pub fn Interview.new(take rules: RuleTable) -> Interview {
 
 // Records an answer, in place of any earlier one. The question needn't have been proposed.
 pub fn Interview.answer(edit self, fact: Str, choice: Str) fails AnswerError {
+  claim succeeds == any each in @rules.facts { each.name == fact and each.choices.has(choice) }
+  claim @refused == old @refused
+  claim every at, each in @rules.facts {
+    if succeeds and each.name == fact {
+      @answers[at] is some(given) and each.choices[given] == choice
+    } else {
+      @answers[at] == (old @answers)[at]
+    }
+  }
+
   at = @position_of(fact)
   @answers[at] = find_choice(@rules.facts[at], choice) else fail :unknown_choice(fact, choice)
 }
 
 // Forgets this fact's answer, if it has one. All the other answers stay.
 pub fn Interview.retract(edit self, fact: Str) fails AnswerError {
+  claim succeeds == any each in @rules.facts { each.name == fact }
+  claim @refused == old @refused
+  claim every at, each in @rules.facts {
+    @answers[at] == if each.name == fact { none } else { (old @answers)[at] }
+  }
+
   at = @position_of(fact)
   @answers[at] = none
 }
@@ -61,6 +86,10 @@ pub fn Interview.retract(edit self, fact: Str) fails AnswerError {
 // Stops this question from ever being proposed. It can still be answered, and an answer that it
 // already has stays until it's retracted.
 pub fn Interview.refuse(edit self, fact: Str) fails AnswerError {
+  claim succeeds == any each in @rules.facts { each.name == fact }
+  claim @answers == old @answers
+  claim every at, each in @rules.facts { @refused[at] == (each.name == fact or (old @refused)[at]) }
+
   at = @position_of(fact)
   @refused[at] = true
 }
@@ -189,6 +218,10 @@ pub spec fn Interview.is_unsettled(self) -> Bool {
       @allows(one) and @allows(other) and @rules.outcome_in(one) != @rules.outcome_in(other)
     }
   }
+}
+
+pub spec fn Interview.has_refused(self, name: Str) -> Bool {
+  any at, fact in @rules.facts { fact.name == name and @refused[at] }
 }
 
 // The fact hasn't been answered or refused, and all that it has to come after has been answered.

@@ -1,0 +1,35 @@
+// Rules about several calls, each written as a function that makes them. This file is only here for
+// its proofs, and the package's users can't import it.
+
+import ./interview { Interview, Step }
+
+pub type Change = answer(fact: Text, choice: Text) | refuse(fact: Text) | retract(fact: Text)
+
+// A refused question is never proposed again, whatever happens in between.
+pub fn next_after_refusal(take interview: Interview, refused: Str, changes: [Change]) -> Step {
+  claim if succeeds and result is :ask(question) { question.fact != refused }
+
+  interview.refuse(refused)
+  for change in changes {
+    invariant interview.has_refused(refused)
+
+    // A caller may carry on after a change that failed.
+    match change {
+      :answer(fact, choice) => interview.answer(fact, choice) catch _ {}
+      :refuse(fact) => interview.refuse(fact) catch _ {}
+      :retract(fact) => interview.retract(fact) catch _ {}
+    }
+  }
+
+  interview.next()
+}
+
+// An answer that's retracted leaves no trace.
+pub fn answer_and_retract(edit interview: Interview, fact: Str, choice: Str) {
+  claim if succeeds and (old interview).answer_to(fact) is none {
+    identical(interview, old interview)
+  }
+
+  interview.answer(fact, choice)
+  interview.retract(fact)
+}
