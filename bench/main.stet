@@ -41,6 +41,19 @@ fn tangle(facts: [Fact], row_count: Size, width: Size, edit rng: random.Rng) -> 
   RuleTable.new(facts, rows)
 }
 
+// Many cheap facts that live rows test, but that can't change the outcome, because the row below
+// those denies whatever they do.
+fn redundant(edit rng: random.Rng) -> RuleTable {
+  var facts = facts_of(100, 4, edit rng)
+  denials = tangle(facts[..80], 500, 4, edit rng).rows
+  others = tangle(facts[80..], 500, 4, edit rng).rows
+  facts.push(Fact { name: "banned", choices: ["yes", "no"], cost: 1_000_000 })
+
+  var rows = denials.map(row => Row { when: row.when + [("banned", ["yes"])], outcome: "deny" })
+  rows.push(Row { when: [("banned", ["yes"])], outcome: "deny" })
+  RuleTable.new(facts, rows + others)
+}
+
 fn any_choice(fact: Fact, edit rng: random.Rng) -> Text {
   fact.choices[rng.below(fact.choices.size)]
 }
@@ -82,6 +95,7 @@ fn main() {
   time("grid", grid(1, 2000, edit rng), edit rng)
   time("checklist", checklist(100, edit rng), edit rng)
   time("tangle", tangle(facts_of(100, 4, edit rng), 1000, 4, edit rng), edit rng)
+  time("redundant", redundant(edit rng), edit rng)
 
   // These rows only just cover everything, which is the hardest case for a search.
   time("dense tangle", tangle(facts_of(50, 2, edit rng), 250, 3, edit rng), edit rng)
