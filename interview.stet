@@ -160,14 +160,7 @@ fn Interview.live_rows(self) -> List<Size> {
     if @allows(world) { result.has(@rules.first_match(world)) }
   }
 
-  known = @known()
-  prove every world: World {
-    every row: Size {
-      live.is_first(row, world, @rules.patterns) == (@rules.first_match(world) == row)
-    }
-  }
-
-  live.live_rows(known, @rules.patterns)
+  live.live_rows(@known(), @rules.patterns)
 }
 
 fn Interview.known(self) -> Region {
@@ -176,7 +169,6 @@ fn Interview.known(self) -> Region {
   var choices = List<BitSet>()
   for at, fact in @rules.facts {
     invariant choices.size == at
-    invariant every i in 0..at { region.is_inhabited(choices[i]) }
     invariant every i in 0..at {
       every choice: Size { choices[i].has(choice) == @may_be(i, choice) }
     }

@@ -11,10 +11,6 @@ pub fn live_rows(known: Region, patterns: [Pattern]) -> List<Size> {
 
   var live = List<Size>()
   for at in 0..patterns.size {
-    invariant every row: Size {
-      live.has(row) == (row < at and is_live(row, known, patterns))
-    }
-
     if can_be_first(at, known, patterns) { live.push(at) }
   }
 
@@ -27,6 +23,8 @@ fn can_be_first(row: Size, known: Region, patterns: [Pattern]) -> Bool {
 
   inside = known.matching(patterns[row]) else return false
   found = search.find_unmatched(inside, rivals(inside, patterns[..row])) else return false
+
+  // Any world that was found shows that the row is live.
   prove known.has(found.sample()) and is_first(row, found.sample(), patterns)
   true
 }

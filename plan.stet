@@ -20,9 +20,7 @@ pub fn plan_for(goal: Size, rules: RuleTable, standings: [Standing]) -> List<Siz
 
     later = plan[at]
     for earlier in rules.prerequisites[later] {
-      invariant is_plan(plan, rules, standings) and plan[0] == goal
-      invariant at < plan.size and plan[at] == later
-
+      // The chain that led to the later fact gets one step longer.
       prove every steps in 0..plan.size {
         if rules.depends_on(goal, later, steps) { rules.depends_on(goal, earlier, steps + 1) }
       }

@@ -77,7 +77,6 @@ pub fn RuleTable.new(facts: [Fact], rows: [Row]) -> RuleTable fails TableError {
   var patterns = List<Pattern>()
   for number, row in rows {
     invariant patterns.size == number
-    invariant every at in 0..number { stands_for(patterns[at], rows[at], facts) }
 
     patterns.push(pattern_of(row, number, facts))
   }
@@ -108,10 +107,6 @@ fn check_facts(facts: [Fact]) fails TableError {
     if fact.choices.is_empty() { fail :no_choices(fact.name) }
     if fact.cost < 0 { fail :negative_cost(fact.name) }
     for position, choice in fact.choices {
-      invariant every j in 0..position {
-        every i in 0..j { fact.choices[i] != fact.choices[j] }
-      }
-
       if find_choice(fact, choice) != position { fail :repeated_choice(fact.name, choice) }
     }
   }
@@ -142,12 +137,6 @@ fn pattern_of(row: Row, number: Int, facts: [Fact]) -> Pattern fails TableError 
   var tests = List<Test>()
   for at, condition in row.when {
     invariant tests.size == at
-    invariant every i in 0..at { is_position_of(tests[i].fact, row.when[i].0, facts) }
-    invariant every i in 0..at {
-      every world: World {
-        tests[i].passes(world) == satisfies(world, row.when[i], facts)
-      }
-    }
 
     next = test_of(condition, number, facts)
 

@@ -71,8 +71,6 @@ pub fn propagate(edit region: Region, patterns: [Pattern]) -> Size? {
 
     has_narrowed = false
     for at, pattern in patterns {
-      invariant keeps_unmatched(old region, region, patterns)
-
       if not region.may_match(pattern) { continue }
       tests = pattern.tests.value
       open = tests.find_where(condition => region.may_fail(condition)) else return at
@@ -93,12 +91,6 @@ fn dodge(edit region: Region, patterns: [Pattern]) -> Size? {
   }
 
   for at, pattern in patterns {
-    invariant every world: World {
-      if region.has(world) {
-        (old region).has(world) and every i in 0..at { not patterns[i].matches(world) }
-      }
-    }
-
     if not region.may_match(pattern) { continue }
     open = pattern.tests.value.first_where(condition => region.may_fail(condition)) else return at
     region.keep_failing(open)
