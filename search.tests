@@ -53,13 +53,9 @@ test "the search agrees with a look at every world" (seed: u64) {
 }
 
 test "a dead end isn't explored again for each combination of unrelated facts" {
-  // Each group of three facts defeats the greedy guess, and has several solutions.
+  // Each pair of facts can avoid its pattern in two ways, which makes 2^90 combinations.
   var patterns = List<Pattern>()
-  for a in 0..180 by 3 {
-    patterns.push(pattern([(a, 0), (a + 1, 0)]))
-    patterns.push(pattern([(a, 1), (a + 2, 0)]))
-    patterns.push(pattern([(a, 1), (a + 2, 1)]))
-  }
+  for a in 0..180 by 2 { patterns.push(pattern([(a, 0), (a + 1, 0)])) }
 
   expect find_unmatched(everything(183, 2), patterns) is not none
   for bits in 0..8 {

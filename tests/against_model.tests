@@ -25,7 +25,12 @@ fn change_both(edit interview: Interview, edit model: Model, edit rng: random.Rn
 }
 
 test "after any changes, an interview agrees with the model" (seed: u64) {
+  set_time_limit(120s)
   var rng = random.new(seed)
+  for _ in 0..20 { compare_on_a_random_table(edit rng) }
+}
+
+fn compare_on_a_random_table(edit rng: random.Rng) {
   facts = random_facts(edit rng)
   rows = random_rows(edit rng, facts)
   var interview = start(facts, rows), model = Model { facts, rows }

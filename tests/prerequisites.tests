@@ -77,3 +77,10 @@ test "of two prerequisites, one that may make the goal needless goes first" {
   rows = [row("lab=yes screen=yes", "a"), row("lab=yes", "b"), row("", "c")]
   expect start(facts, rows).next() is :ask(Question { fact: "screen", needed_for: "lab", .. })
 }
+
+test "of prerequisites that narrow nothing, the cheapest goes first" {
+  for cheap in [0, 1] {
+    facts = [yes_or_no("fee", 5), yes_or_no("form", cheap), yes_or_no("lab", 1, ["fee", "form"])]
+    expect asked(start(facts, [row("lab=yes", "treat")])) == "form"
+  }
+}

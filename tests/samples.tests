@@ -49,6 +49,8 @@ pub fn random_rows(edit rng: random.Rng, facts: [Fact]) -> List<Row> {
       if not choices.is_empty() and rng.below(4) > 0 { when.push((fact.name, choices)) }
     }
 
+    // A row with no conditions would hide all the rest, and leave little to test.
+    if when.is_empty() { continue }
     rng.shuffle(edit when)
     rows.push(Row { when, outcome: "o{rng.below(3)}" })
   }
