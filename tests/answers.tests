@@ -1,4 +1,4 @@
-import nextquestion { Fact, Interview, Remaining }
+import nextquestion { AnswerError, Fact, Interview, Remaining }
 
 import ./samples { row, start, yes_or_no }
 
@@ -58,4 +58,9 @@ test "a fact can have hundreds of choices" {
   interview.answer("country", "249")
   expect interview.remaining()
     == Remaining { rows: [1], outcomes: ["far"], may_match_nothing: false }
+}
+
+test "an error names what was wrong" {
+  expect "{AnswerError.unknown_fact("snow")}" == "snow isn't a fact"
+  expect "{AnswerError.unknown_choice("wind", "Calm")}" == "Calm isn't a choice of wind"
 }

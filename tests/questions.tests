@@ -89,3 +89,12 @@ test "a question isn't asked for the sake of a row that can't be reached" {
   interview.refuse("a")
   expect interview.next() is :stuck(_)
 }
+
+test "a question isn't asked if an exception above its row makes it pointless" {
+  interview = start(
+    [yes_or_no("a", 0), yes_or_no("b", 9)],
+    [row("a=yes b=yes", "y"), row("a=yes", "x"), row("b=no", "x"), row("", "y")],
+  )
+
+  expect asked(interview) == "b"
+}
