@@ -43,7 +43,8 @@ retraction.
 
 ## The table
 - A `Fact` has a name, its choices, a cost of 0 or more in any unit, and the facts that it has to
-  come `after`. It isn't proposed until those have answers, whichever choices they are.
+  come `after`. It isn't proposed until those have answers, whichever choices they are. So if a
+  "no" to consent should rule out a test, put a row for that "no" above the rows that need the test.
 - A `Row` matches if each fact in its `when` is one of the choices listed there. The first row that
   matches gives the outcome. Names are compared exactly, and rows are numbered from 0.
 - `RuleTable.new` fails with a `TableError` if a name is unknown or repeated, a cost is negative, a
