@@ -58,20 +58,19 @@ fn Model.doubt(self) -> Int {
   outcomes.sum(a => outcomes.count(b => a != b)) / 2
 }
 
-// The mean over the fact's choices, times 6 to make it whole.
-fn Model.narrowing(self, fact: Fact) -> Int {
-  removed = fact.choices.sum(choice => {
-    @doubt() - Model { ..self, answers: changed(@answers, fact.name, choice) }.doubt()
+// The doubt that an answer would remove, added up over the fact's choices.
+fn Model.doubt_removed(self, fact: Fact) -> Int {
+  now = @doubt()
+  fact.choices.sum(choice => {
+    now - Model { ..self, answers: changed(@answers, fact.name, choice) }.doubt()
   })
-
-  removed * 6 / fact.choices.size
 }
 
 pub fn Model.outcome_in(self, world: Answers) -> Text? { @rows[try @first_match(world)].outcome }
 
 fn Model.matters(self, fact: Fact) -> Bool {
   @worlds().any(world => {
-    fact.choices.any(choice => @outcome_in(changed(world, fact.name, choice)) != @outcome_in(world))
+    @outcome_in(changed(world, fact.name, fact.choices[0])) != @outcome_in(world)
   })
 }
 
@@ -89,17 +88,22 @@ fn Model.steps_to(self, fact: Fact) -> List<Fact> {
   @facts.filter(other => other == fact or @waits_for(fact, other))
 }
 
-data Offer { fact: Fact, narrowing: Int, cost: Int }
+data Offer { fact: Fact, removed: Int, cost: Int }
+
+// Narrowing is a mean over the choices. Both are multiplied by both counts, to keep them whole.
+fn is_as_good(a: Offer, b: Offer) -> Bool {
+  of_a = a.removed * b.fact.choices.size
+  of_b = b.removed * a.fact.choices.size
+  (of_a * b.cost, of_a, -a.cost) >= (of_b * a.cost, of_b, -b.cost)
+}
 
 // The most narrowing for its cost, then the most narrowing, then the cheapest, and then the first.
 fn Model.best(self, facts: [Fact]) -> Fact? {
   offers = facts.map(fact => {
-    Offer { fact, narrowing: @narrowing(fact), cost: @steps_to(fact).sum(step => step.cost) }
+    Offer { fact, removed: @doubt_removed(fact), cost: @steps_to(fact).sum(step => step.cost) }
   })
 
-  offers.first_where(a => offers.all(b => {
-    (a.narrowing * b.cost, a.narrowing, -a.cost) >= (b.narrowing * a.cost, b.narrowing, -b.cost)
-  }))?.fact
+  offers.first_where(a => offers.all(b => is_as_good(a, b)))?.fact
 }
 
 pub fn Model.next(self) -> Step {
