@@ -95,11 +95,24 @@ pub fn Interview.refuse(edit self, fact: Str) fails AnswerError {
 }
 
 pub fn Interview.is_refused(self, fact: Str) -> Bool fails AnswerError {
+  claim succeeds == any each in @rules.facts { each.name == fact }
+  claim if succeeds { result == @has_refused(fact) }
+
   @refused[@position_of(fact)]
 }
 
 // The choice that was given for a fact, or none if it has no answer.
 pub fn Interview.answer_to(self, fact: Str) -> Text? fails AnswerError {
+  claim succeeds == any each in @rules.facts { each.name == fact }
+  claim every at, each in @rules.facts {
+    if succeeds and each.name == fact {
+      match @answers[at] {
+        some(given) => result == each.choices[given]
+        none => result is none
+      }
+    }
+  }
+
   at = @position_of(fact)
   @rules.facts[at].choices[try @answers[at]]
 }
@@ -126,6 +139,13 @@ pub fn Interview.next(self) -> Step {
   }
 
   claim if result is :ask(question) { @may_ask(question.fact) and @is_needed(question) }
+  claim if result is :ask(question) {
+    every fact in @rules.facts {
+      if fact.name == question.fact {
+        question.choices == fact.choices and question.cost == fact.cost
+      }
+    }
+  }
 
   live_rows = @live_rows()
   outcome = @rules.outcomes[live_rows[0]]
@@ -156,6 +176,7 @@ fn Interview.position_of(self, fact: Str) -> Size fails AnswerError {
 
 fn Interview.live_rows(self) -> List<Size> {
   claim every row: Size { result.has(row) == @is_live(row) }
+  claim live.is_ascending(result)
   claim every world: World {
     if @allows(world) { result.has(@rules.first_match(world)) }
   }
@@ -184,6 +205,7 @@ fn Interview.known(self) -> Region {
 
 fn Interview.describe(self, live_rows: [Size]) -> Remaining {
   proved require every row: Size { live_rows.has(row) == @is_live(row) }
+  proved require live.is_ascending(live_rows)
   claim @is_described_by(result)
 
   rows = live_rows.filter(row => row < @rules.rows.size)
@@ -248,6 +270,8 @@ pub spec fn Interview.is_described_by(self, remaining: Remaining) -> Bool {
   (every row: Size {
     remaining.rows.has(row) == (row < @rules.rows.size and @is_live(row))
   })
+    and live.is_ascending(remaining.rows)
+    and remaining.outcomes.all_distinct(outcome => outcome)
     and remaining.may_match_nothing == @is_live(@rules.rows.size)
     and every outcome: Text {
       remaining.outcomes.has(outcome)

@@ -9,6 +9,8 @@ pub fn live_rows(known: Region, patterns: [Pattern]) -> List<Size> {
     result.has(row) == (row < patterns.size and is_live(row, known, patterns))
   }
 
+  claim is_ascending(result)
+
   var live = List<Size>()
   for at in 0..patterns.size {
     if can_be_first(at, known, patterns) { live.push(at) }
@@ -48,4 +50,10 @@ pub spec fn is_first(row: Int, world: [Size], patterns: [Pattern]) -> Bool {
 
 pub spec fn is_live(row: Int, known: Region, patterns: [Pattern]) -> Bool {
   any world: World { known.has(world) and is_first(row, world, patterns) }
+}
+
+pub spec fn is_ascending(rows: [Size]) -> Bool {
+  every j in 0..rows.size {
+    every i in 0..j { rows[i] < rows[j] }
+  }
 }

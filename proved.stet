@@ -33,3 +33,23 @@ pub fn answer_and_retract(edit interview: Interview, fact: Str, choice: Str) {
   interview.answer(fact, choice)
   interview.retract(fact)
 }
+
+// An answer reads back as it was given, and every other fact reads as it did before.
+pub fn answer_and_read(take interview: Interview, fact: Str, choice: Str, asked: Str) -> Text? {
+  claim if succeeds {
+    if asked == fact { result == choice } else { result == (old interview).answer_to(asked) }
+  }
+
+  interview.answer(fact, choice)
+  interview.answer_to(asked)
+}
+
+// A refusal reads back too, and only for its own fact.
+pub fn refuse_and_read(take interview: Interview, fact: Str, asked: Str) -> Bool {
+  claim if succeeds {
+    result == (asked == fact or (old interview).is_refused(asked))
+  }
+
+  interview.refuse(fact)
+  interview.is_refused(asked)
+}
