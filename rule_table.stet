@@ -1,8 +1,8 @@
 // A rule table as its author writes it, and the checked form in which names have become numbers.
 
 import bitset { BitSet }
-import graph
 
+import ./cycles
 import ./region { Pattern, Test, World }
 
 // Something that can be found out, at a cost. The facts in `after` have to be answered first.
@@ -65,9 +65,11 @@ pub type RuleTable {
   claim every at, row in @rows { stands_for(@patterns[at], row, @facts) }
   claim @prerequisites.size == @facts.size
   claim every at, fact in @facts { are_positions_of(@prerequisites[at], fact.after, @facts) }
+  claim is_sound(@facts, @rows)
 
 // Checks a table, and fails with the first mistake in it.
 pub fn RuleTable.new(facts: [Fact], rows: [Row]) -> RuleTable fails TableError {
+  claim succeeds == is_sound(facts, rows)
   claim if succeeds { result.facts == facts and result.rows == rows }
 
   check_facts(facts)
@@ -77,6 +79,7 @@ pub fn RuleTable.new(facts: [Fact], rows: [Row]) -> RuleTable fails TableError {
   var patterns = List<Pattern>()
   for number, row in rows {
     invariant patterns.size == number
+    invariant every earlier in 0..number { rows[earlier].is_sound(facts) }
 
     patterns.push(pattern_of(row, number, facts))
   }
@@ -98,7 +101,7 @@ internal fn find_choice(fact: Fact, name: Str) -> Size? {
 }
 
 fn check_facts(facts: [Fact]) fails TableError {
-  claim if succeeds { are_well_named(facts) }
+  claim succeeds == (are_well_named(facts) and every fact in facts { fact.cost >= 0 })
 
   for at, fact in facts {
     invariant are_well_named(facts[..at])
@@ -113,6 +116,7 @@ fn check_facts(facts: [Fact]) fails TableError {
 }
 
 fn prerequisites_of(fact: Fact, facts: [Fact]) -> List<Size> fails TableError {
+  claim succeeds == fact.has_known_prerequisites(facts)
   claim if succeeds { are_positions_of(result, fact.after, facts) }
 
   fact.after.map(name => {
@@ -121,17 +125,25 @@ fn prerequisites_of(fact: Fact, facts: [Fact]) -> List<Size> fails TableError {
 }
 
 fn check_no_cycle(facts: [Fact], prerequisites: [List<Size>]) fails TableError {
-  waits_for = graph.Graph.of(prerequisites, (edit edges, earlier) => {
-    for fact in earlier { edges.add(fact) }
-  })
+  proved require are_well_named(facts) and prerequisites.size == facts.size
+  proved require every at, fact in facts { are_positions_of(prerequisites[at], fact.after, facts) }
+  claim succeeds == can_be_ordered(facts)
 
-  _ = waits_for.reverse_toposort() catch cycle {
-    fail :circular_prerequisites(cycle.nodes.map(fact => facts[fact].name))
+  prove every levels: List<Size> {
+    is_order(levels, facts) == cycles.are_levels(levels, prerequisites)
   }
+
+  cycle = cycles.find_cycle(prerequisites) else return
+  prove every levels: List<Size> { not is_order(levels, facts) } by {
+    cycles.cycle_has_no_levels(cycle, levels, prerequisites)
+  }
+
+  fail :circular_prerequisites(cycle.map(fact => facts[fact].name))
 }
 
 fn pattern_of(row: Row, number: Int, facts: [Fact]) -> Pattern fails TableError {
   proved require are_well_named(facts)
+  claim succeeds == row.is_sound(facts)
   claim if succeeds { stands_for(result, row, facts) }
 
   var tests = List<Test>()
@@ -150,6 +162,7 @@ fn pattern_of(row: Row, number: Int, facts: [Fact]) -> Pattern fails TableError 
 
 fn test_of(condition: Condition, row: Int, facts: [Fact]) -> Test fails TableError {
   proved require are_well_named(facts)
+  claim succeeds == is_sound_condition(condition, facts)
   claim if succeeds { is_position_of(result.fact, condition.0, facts) }
   claim if succeeds {
     every world: World { result.passes(world) == satisfies(world, condition, facts) }
@@ -175,6 +188,45 @@ fn test_of(condition: Condition, row: Int, facts: [Fact]) -> Test fails TableErr
 }
 
 // The claims are written in terms of these definitions, which are never compiled.
+
+// Whether a table has none of the mistakes that a TableError reports.
+pub spec fn is_sound(facts: [Fact], rows: [Row]) -> Bool {
+  are_well_named(facts)
+    and (every fact in facts { fact.cost >= 0 and fact.has_known_prerequisites(facts) })
+    and can_be_ordered(facts)
+    and every row in rows { row.is_sound(facts) }
+}
+
+spec fn Fact.has_known_prerequisites(self, facts: [Fact]) -> Bool {
+  every name in @after {
+    any fact in facts { fact.name == name }
+  }
+}
+
+spec fn can_be_ordered(facts: [Fact]) -> Bool {
+  any levels: List<Size> { is_order(levels, facts) }
+}
+
+// Whether asking the facts from the lowest level up would put each after those that it waits for.
+pub spec fn is_order(levels: [Size], facts: [Fact]) -> Bool {
+  levels.size == facts.size and every later, fact in facts {
+    every earlier, other in facts {
+      if fact.after.has(other.name) { levels[earlier] < levels[later] }
+    }
+  }
+}
+
+spec fn Row.is_sound(self, facts: [Fact]) -> Bool {
+  every j, condition in @when {
+    is_sound_condition(condition, facts) and every i in 0..j { @when[i].0 != condition.0 }
+  }
+}
+
+spec fn is_sound_condition(condition: Condition, facts: [Fact]) -> Bool {
+  condition.1.size > 0 and any fact in facts {
+    fact.name == condition.0 and every choice in condition.1 { fact.choices.has(choice) }
+  }
+}
 
 // Whether this world gives the fact that the condition names one of the choices that it names.
 pub spec fn satisfies(world: [Size], condition: Condition, facts: [Fact]) -> Bool {

@@ -1,0 +1,104 @@
+// Looks for facts that wait for each other. The graph package can do that too, but it isn't proved
+// to fail only when there's a cycle, and it panics on a large enough graph.
+
+// Returns facts that each wait for the next, and the last for the first, if there are any.
+pub fn find_cycle(prerequisites: [List<Size>]) -> List<Size>? {
+  proved require are_in_range(prerequisites)
+  claim match result {
+    some(cycle) => is_cycle(cycle, prerequisites)
+    none => any levels: List<Size> { are_levels(levels, prerequisites) }
+  }
+
+  claim terminates
+
+  // A fact is cleared once all that it waits for has been. Its level is how many came before it.
+  var is_cleared = List.filled(prerequisites.size, false)
+  spec var levels: List<Size> = List.filled(prerequisites.size, 0)
+  for start in 0..prerequisites.size {
+    invariant are_levels_so_far(levels, is_cleared, prerequisites)
+    invariant every fact in 0..start { is_cleared[fact] }
+
+    if is_cleared[start] { continue }
+    var path: List<Size> = [start]
+    while path.last() is some(fact) {
+      invariant are_levels_so_far(levels, is_cleared, prerequisites)
+      invariant every other in 0..start { is_cleared[other] }
+      invariant if path.size == 0 { is_cleared[start] } else { path[0] == start }
+      invariant is_path(path, prerequisites) and path.all_distinct(step => step)
+      invariant every step in path { not is_cleared[step] }
+      decreases (is_cleared.count(it => not it), prerequisites.size - path.size)
+
+      proof pigeonhole_in_range(path, step => step, 0, prerequisites.size)
+      match prerequisites[fact].first_where(earlier => not is_cleared[earlier]) {
+        some(earlier) => {
+          if path.find(earlier) is some(at) { return copy path[at..] }
+          path.push(earlier)
+          proof pigeonhole_in_range(path, step => step, 0, prerequisites.size)
+        }
+        none => {
+          spec levels[fact] = is_cleared.count(it => it)
+          is_cleared[fact] = true
+          _ = path.pop()
+        }
+      }
+    }
+  }
+
+  prove are_levels(levels, prerequisites)
+  none
+}
+
+// Levels fall all the way along a cycle, so they can't come back to where they started.
+pub proof fn cycle_has_no_levels(cycle: [Size], levels: [Size], prerequisites: [List<Size>]) {
+  require is_cycle(cycle, prerequisites)
+  claim not are_levels(levels, prerequisites)
+
+  if are_levels(levels, prerequisites) { levels_fall(cycle, levels, prerequisites, cycle.size - 1) }
+}
+
+proof fn levels_fall(path: [Size], levels: [Size], prerequisites: [List<Size>], at: Int) {
+  require is_path(path, prerequisites), are_levels(levels, prerequisites), 0 <= at < path.size
+  claim levels[path[at]] <= levels[path[0]]
+
+  if at > 0 { levels_fall(path, levels, prerequisites, at - 1) }
+}
+
+// The claims are written in terms of these definitions, which are never compiled.
+
+pub spec fn are_in_range(prerequisites: [List<Size>]) -> Bool {
+  every earlier in prerequisites {
+    every fact in earlier { fact < prerequisites.size }
+  }
+}
+
+// Each fact has a level that's above those of the facts that it waits for.
+pub spec fn are_levels(levels: [Size], prerequisites: [List<Size>]) -> Bool {
+  levels.size == prerequisites.size and every later in 0..levels.size {
+    every earlier in prerequisites[later] {
+      earlier < levels.size and levels[earlier] < levels[later]
+    }
+  }
+}
+
+pub spec fn is_cycle(cycle: [Size], prerequisites: [List<Size>]) -> Bool {
+  cycle.size > 0
+    and is_path(cycle, prerequisites)
+    and prerequisites[cycle[cycle.size - 1]].has(cycle[0])
+}
+
+spec fn is_path(path: [Size], prerequisites: [List<Size>]) -> Bool {
+  (every fact in path { fact < prerequisites.size })
+    and every at in 1..path.size { prerequisites[path[at - 1]].has(path[at]) }
+}
+
+spec fn are_levels_so_far(levels: [Size], is_cleared: [Bool], prerequisites: [List<Size>]) -> Bool {
+  levels.size == prerequisites.size
+    and is_cleared.size == levels.size
+    and every later in 0..levels.size {
+      if is_cleared[later] {
+        levels[later] < is_cleared.count(it => it) and every earlier in prerequisites[later] {
+          earlier < levels.size and is_cleared[earlier] and levels[earlier] < levels[later]
+        }
+      }
+    }
+}
