@@ -1,5 +1,6 @@
 // Picks the next question.
 
+import ./live
 import ./narrowing
 import ./plan { Standing, is_plan, is_ready, plan_for }
 import ./region { Region }
@@ -17,6 +18,7 @@ pub fn propose(
   live_rows: [Size],
   standings: [Standing],
 ) -> Proposal? {
+  proved require live.are_live_rows(live_rows, known, rules) and standings.size == rules.facts.size
   claim if result is some(Proposal { fact, goal }) {
     standings.get(fact) == :open
       and standings.get(goal) == :open

@@ -153,6 +153,12 @@ pub fn Interview.next(self) -> Step {
     return if outcome is some(text) { :settled(text) } else { :no_match }
   }
 
+  prove every row in live_rows {
+    if @rules.outcomes[row] != outcome { @is_unsettled() }
+  } by {
+    unsettled_by(self, row, live_rows[0])
+  }
+
   standings = List.filled_by(@answers.size, fact => @standing(fact))
   match choose.propose(@rules, @known(), live_rows, standings) {
     some(proposal) => :ask(@question_for(proposal))
@@ -176,7 +182,7 @@ fn Interview.position_of(self, fact: Str) -> Size fails AnswerError {
 
 fn Interview.live_rows(self) -> List<Size> {
   claim every row: Size { result.has(row) == @is_live(row) }
-  claim live.is_ascending(result)
+  claim live.are_live_rows(result, @known(), @rules)
   claim every world: World {
     if @allows(world) { result.has(@rules.first_match(world)) }
   }
@@ -185,6 +191,7 @@ fn Interview.live_rows(self) -> List<Size> {
 }
 
 fn Interview.known(self) -> Region {
+  claim live.is_region_of(result, @rules)
   claim every world: World { result.has(world) == @allows(world) }
 
   var choices = List<BitSet>()
@@ -212,6 +219,12 @@ fn Interview.describe(self, live_rows: [Size]) -> Remaining {
   var outcomes = List<Text>()
   for row in rows { outcomes.push_unique(@rules.rows[row].outcome) }
   Remaining { rows, outcomes, may_match_nothing: live_rows.has(@rules.rows.size) }
+}
+
+proof fn unsettled_by(interview: Interview, one: Int, other: Int) {
+  require interview.is_live(one), interview.is_live(other)
+  require interview.rules.outcomes[one] != interview.rules.outcomes[other]
+  claim interview.is_unsettled()
 }
 
 // The claims are written in terms of these definitions, which are never compiled.

@@ -1,10 +1,12 @@
 // A row is *live* if it's the first to match in some world that agrees with the answers so far.
 
 import ./region { Pattern, Region, World }
+import ./rule_table { RuleTable }
 import ./search
 
 // The positions of the live patterns, in order.
 pub fn live_rows(known: Region, patterns: [Pattern]) -> List<Size> {
+  proved require known.fits(patterns)
   claim every row: Size {
     result.has(row) == (row < patterns.size and is_live(row, known, patterns))
   }
@@ -21,6 +23,7 @@ pub fn live_rows(known: Region, patterns: [Pattern]) -> List<Size> {
 
 fn can_be_first(row: Size, known: Region, patterns: [Pattern]) -> Bool {
   require row < patterns.size
+  proved require known.fits(patterns)
   claim result == is_live(row, known, patterns)
 
   inside = known.matching(patterns[row]) else return false
@@ -33,6 +36,8 @@ fn can_be_first(row: Size, known: Region, patterns: [Pattern]) -> Bool {
 
 // The patterns that a search of this region has to consider.
 pub fn rivals(region: Region, patterns: [Pattern]) -> List<Pattern> {
+  proved require region.fits(patterns)
+  claim region.fits(result)
   claim every world: World {
     search.is_wanted(world, region, result) == search.is_wanted(world, region, patterns)
   }
@@ -56,4 +61,19 @@ pub spec fn is_ascending(rows: [Size]) -> Bool {
   every j in 0..rows.size {
     every i in 0..j { rows[i] < rows[j] }
   }
+}
+
+// Whether the region is made of the table's own facts and choices.
+pub spec fn is_region_of(known: Region, rules: RuleTable) -> Bool {
+  known.choices.size == rules.facts.size and every fact in 0..known.choices.size {
+    every choice: Size {
+      if known.choices[fact].has(choice) { choice < rules.facts[fact].choices.size }
+    }
+  }
+}
+
+pub spec fn are_live_rows(rows: [Size], known: Region, rules: RuleTable) -> Bool {
+  is_region_of(known, rules)
+    and is_ascending(rows)
+    and every row: Size { rows.has(row) == is_live(row, known, rules.patterns) }
 }

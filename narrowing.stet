@@ -20,6 +20,9 @@ fn Doubt.add_outcome(edit self, rows: Int) {
 
 // Each fact's narrowing, added up over the choices that it could still have.
 pub fn total_narrowing(rules: RuleTable, known: Region, live_rows: [Size]) -> List<Int> {
+  proved require live.are_live_rows(live_rows, known, rules)
+  claim result.size == rules.facts.size
+
   var now = Doubt {}
   var after = rules.facts.map(fact => List.filled(fact.choices.size, Doubt {}))
   for _, rows in live_rows.group_by(row => rules.outcomes[row]) {
@@ -36,6 +39,9 @@ pub fn total_narrowing(rules: RuleTable, known: Region, live_rows: [Size]) -> Li
 
 // For each choice of each fact, how many of these live rows would still be live after that answer.
 fn count_survivors(rules: RuleTable, known: Region, rows: [Size]) -> List<List<Int>> {
+  proved require live.is_region_of(known, rules)
+  proved require every row in rows { live.is_live(row, known, rules.patterns) }
+
   var counts = rules.facts.map(fact => List.filled(fact.choices.size, 0))
   for row in rows {
     for fact, choices in answers_survived(known, rules.patterns, row) {
@@ -48,6 +54,9 @@ fn count_survivors(rules: RuleTable, known: Region, rows: [Size]) -> List<List<I
 
 // For each fact, the answers after which this live row would still be live.
 fn answers_survived(known: Region, patterns: [Pattern], row: Size) -> List<BitSet> {
+  proved require known.fits(patterns) and live.is_live(row, known, patterns)
+  claim never panics
+
   var inside = known.matching(patterns[row]) else panic("a live row matches somewhere")
   _ = search.propagate(edit inside, patterns[..row])
   rivals = live.rivals(inside, patterns[..row])

@@ -31,6 +31,7 @@ pub fn Region.new(take choices: List<BitSet>) -> Region {
 }
 
 pub fn Region.may_pass(self, condition: Test) -> Bool {
+  proved require condition.fact < @choices.size
   claim every world: World {
     if @has(world) and condition.passes(world) { result }
   }
@@ -39,6 +40,7 @@ pub fn Region.may_pass(self, condition: Test) -> Bool {
 }
 
 pub fn Region.may_fail(self, condition: Test) -> Bool {
+  proved require condition.fact < @choices.size
   claim every world: World {
     if @has(world) and not condition.passes(world) { result }
   }
@@ -47,6 +49,7 @@ pub fn Region.may_fail(self, condition: Test) -> Bool {
 }
 
 pub fn Region.may_match(self, pattern: Pattern) -> Bool {
+  proved require pattern.fits(@choices.size)
   claim every world: World {
     if @has(world) and pattern.matches(world) { result }
   }
@@ -76,9 +79,12 @@ pub fn Region.keep_failing(edit self, condition: Test) {
 
 // The worlds here that match, if there are any.
 pub fn Region.matching(self, pattern: Pattern) -> Region? {
+  proved require pattern.fits(@choices.size)
   claim every world: World {
     (result is some(inside) and inside.has(world)) == (@has(world) and pattern.matches(world))
   }
+
+  claim if result is some(inside) { inside.choices.size == @choices.size }
 
   if not @may_match(pattern) { return none }
 
@@ -103,6 +109,15 @@ pub spec fn Test.passes(self, world: [Size]) -> Bool {
 
 pub spec fn Pattern.matches(self, world: [Size]) -> Bool {
   every condition in @tests.value { condition.passes(world) }
+}
+
+// Whether it only tests facts that there are.
+pub spec fn Pattern.fits(self, fact_count: Int) -> Bool {
+  every condition in @tests.value { condition.fact < fact_count }
+}
+
+pub spec fn Region.fits(self, patterns: [Pattern]) -> Bool {
+  every pattern in patterns { pattern.fits(@choices.size) }
 }
 
 pub spec fn Region.has(self, world: [Size]) -> Bool {

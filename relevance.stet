@@ -2,12 +2,14 @@
 // later row gives the same outcome without that test, and asking it would be a waste.
 
 import ./live
-import ./region { Pattern, Region, Test }
+import ./region { Pattern, Region, Test, World }
 import ./rule_table { RuleTable }
 import ./search
 
 // Whether two worlds that differ only in this fact have different outcomes.
 pub fn matters(fact: Size, rules: RuleTable, known: Region, live_rows: [Size]) -> Bool {
+  proved require live.are_live_rows(live_rows, known, rules) and fact < rules.facts.size
+  claim never panics
   claim if result { is_tested(fact, rules, live_rows) }
 
   // One search finds both worlds. They share the other facts, and the second has a twin of this
@@ -20,6 +22,12 @@ pub fn matters(fact: Size, rules: RuleTable, known: Region, live_rows: [Size]) -
   // to test the fact, and is decided by the lower one.
   for at, upper in live_rows {
     if not rules.patterns[upper].has_test_of(fact) { continue }
+    prove every world: World {
+      if known.has(world) and rules.patterns[upper].matches(world) {
+        both.has(world + [world[fact]]) and rules.patterns[upper].matches(world + [world[fact]])
+      }
+    }
+
     first = both.matching(rules.patterns[upper]) else panic("a live row matches somewhere")
     above = live.rivals(first, rules.patterns[..upper])
 
@@ -36,6 +44,9 @@ pub fn matters(fact: Size, rules: RuleTable, known: Region, live_rows: [Size]) -
 }
 
 fn with_twin(pattern: Pattern, fact: Size, twin: Size) -> Pattern {
+  proved require pattern.fits(twin)
+  claim result.fits(twin + 1)
+
   if not pattern.has_test_of(fact) { return pattern }
   Pattern.new(pattern.tests.value.map(it => if it.fact == fact {
     Test { ..it, fact: twin }

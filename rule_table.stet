@@ -63,6 +63,7 @@ pub type RuleTable {
   claim @patterns[@rows.size].tests.size == 0 and @outcomes[@rows.size] is none
   claim every at, row in @rows { @outcomes[at] == row.outcome }
   claim every at, row in @rows { stands_for(@patterns[at], row, @facts) }
+  claim every pattern in @patterns { pattern.fits(@facts.size) }
   claim @prerequisites.size == @facts.size
   claim every at, fact in @facts { are_positions_of(@prerequisites[at], fact.after, @facts) }
   claim is_sound(@facts, @rows)

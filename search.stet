@@ -9,6 +9,9 @@ import ./region { Pattern, Region, Test, World }
 
 // Returns some of the worlds in `start` that match no pattern, or none if there aren't any.
 pub fn find_unmatched(start: Region, patterns: [Pattern]) -> Region? {
+  proved require start.fits(patterns)
+  claim never panics
+  claim if result is some(found) { found.choices.size == start.choices.size }
   claim every world: World {
     match result {
       some(found) => if found.has(world) { is_wanted(world, start, patterns) }
@@ -20,9 +23,11 @@ pub fn find_unmatched(start: Region, patterns: [Pattern]) -> Region? {
 
   // How often each pattern has been in the way. Splitting on those first keeps the search from
   // meeting the same dead end under every combination of facts that have nothing to do with it.
-  var trouble = List.filled(patterns.size, 1)
+  var trouble = List.filled(patterns.size, 1.0)
 
   while pending.pop() is some(popped) {
+    invariant trouble.size == patterns.size
+    invariant every region in pending { region.choices.size == start.choices.size }
     invariant every world: World {
       every region in pending {
         if region.has(world) { start.has(world) }
@@ -37,13 +42,13 @@ pub fn find_unmatched(start: Region, patterns: [Pattern]) -> Region? {
 
     var region = popped
     if propagate(edit region, patterns) is some(covering) {
-      trouble[covering] += 1
+      trouble[covering] += 1.0
       continue
     }
 
     var guess = copy region
     blocking = dodge(edit guess, patterns) else return guess
-    trouble[blocking] += 1
+    trouble[blocking] += 1.0
 
     split = choose_split(region, patterns, trouble)
     var passing = copy region
@@ -60,14 +65,27 @@ pub fn find_unmatched(start: Region, patterns: [Pattern]) -> Region? {
 // are no more such patterns. If it comes to a pattern that matches all that's left, it returns that
 // pattern's position.
 pub fn propagate(edit region: Region, patterns: [Pattern]) -> Size? {
+  proved require region.fits(patterns)
+  claim region.choices.size == old region.choices.size
+  claim if result is some(at) { at < patterns.size }
   claim keeps_unmatched(old region, region, patterns)
   claim if result is not none {
     every world: World { not is_wanted(world, old region, patterns) }
   }
 
+  claim if result is none {
+    every pattern in patterns {
+      if region.may_match(pattern) { has_open_test(pattern, region) }
+    }
+  }
+
   var has_narrowed = true
   while has_narrowed {
     invariant keeps_unmatched(old region, region, patterns)
+    invariant region.choices.size == old region.choices.size
+    invariant has_narrowed or every pattern in patterns {
+      if region.may_match(pattern) { has_open_test(pattern, region) }
+    }
 
     has_narrowed = false
     for at, pattern in patterns {
@@ -86,11 +104,21 @@ pub fn propagate(edit region: Region, patterns: [Pattern]) -> Size? {
 // Makes each pattern fail at the first test that can, with no thought for those that follow. It
 // returns the position of one that can no longer fail, or none if it has dodged them all.
 fn dodge(edit region: Region, patterns: [Pattern]) -> Size? {
+  proved require region.fits(patterns)
+  claim region.choices.size == old region.choices.size
+  claim if result is some(at) { at < patterns.size }
   claim every world: World {
     if result is none and region.has(world) { is_wanted(world, old region, patterns) }
   }
 
+  claim if result is not none {
+    any pattern in patterns { (old region).may_match(pattern) }
+  }
+
   for at, pattern in patterns {
+    invariant identical(region, old region)
+      or any earlier in patterns { (old region).may_match(earlier) }
+
     if not region.may_match(pattern) { continue }
     open = pattern.tests.value.first_where(condition => region.may_fail(condition)) else return at
     region.keep_failing(open)
@@ -101,7 +129,12 @@ fn dodge(edit region: Region, patterns: [Pattern]) -> Size? {
 
 // Returns a test that may pass and may fail, from the pattern that has given the most trouble for
 // the number of such tests that it has.
-fn choose_split(region: Region, patterns: [Pattern], trouble: [Int]) -> Test {
+fn choose_split(region: Region, patterns: [Pattern], trouble: [F64]) -> Test {
+  proved require region.fits(patterns) and trouble.size == patterns.size
+  proved require any pattern in patterns {
+    region.may_match(pattern) and has_open_test(pattern, region)
+  }
+
   claim result.fact < region.choices.size and region.may_pass(result) and region.may_fail(result)
 
   var best: (Size, Int)? = none, best_urgency = 0.0
@@ -114,11 +147,15 @@ fn choose_split(region: Region, patterns: [Pattern], trouble: [Int]) -> Test {
         and region.may_fail(patterns[row].tests[open])
     }
 
+    invariant best is not none or every earlier in patterns[..at] {
+      not (region.may_match(earlier) and has_open_test(earlier, region))
+    }
+
     if not region.may_match(pattern) { continue }
     tests = pattern.tests.value
     open = tests.find_where(condition => region.may_fail(condition)) else continue
-    urgency = F64(trouble[at]) / F64(tests.count(condition => region.may_fail(condition)))
-    if urgency > best_urgency { (best, best_urgency) = ((at, open), urgency) }
+    urgency = trouble[at] / F64(tests.count(condition => region.may_fail(condition)))
+    if best is none or urgency > best_urgency { (best, best_urgency) = ((at, open), urgency) }
   }
 
   (at, open) = best else panic("the pattern that blocked the guess is still undecided")
@@ -129,6 +166,11 @@ fn choose_split(region: Region, patterns: [Pattern], trouble: [Int]) -> Test {
 
 pub spec fn is_wanted(world: [Size], region: Region, patterns: [Pattern]) -> Bool {
   region.has(world) and every pattern in patterns { not pattern.matches(world) }
+}
+
+spec fn has_open_test(pattern: Pattern, region: Region) -> Bool {
+  pattern.fits(region.choices.size)
+    and any condition in pattern.tests.value { region.may_fail(condition) }
 }
 
 // Whether a region has only lost worlds, and none of those that a search is looking for.
