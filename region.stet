@@ -50,6 +50,7 @@ pub fn Region.may_fail(self, condition: Test) -> Bool {
 
 pub fn Region.may_match(self, pattern: Pattern) -> Bool {
   proved require pattern.fits(@choices.size)
+  claim result == every condition in pattern.tests.value { @may_pass(condition) }
   claim every world: World {
     if @has(world) and pattern.matches(world) { result }
   }
@@ -64,7 +65,11 @@ pub fn Region.keep_passing(edit self, condition: Test) {
     @has(world) == ((old self).has(world) and condition.passes(world))
   }
 
+  claim @choice_count() <= (old self).choice_count()
+  claim if (old self).may_fail(condition) { @choice_count() < (old self).choice_count() }
+
   @choices[condition.fact].retain_all(condition.choices)
+  proof subset_is_smaller(@choices[condition.fact], (old self).choices[condition.fact])
 }
 
 pub fn Region.keep_failing(edit self, condition: Test) {
@@ -74,7 +79,11 @@ pub fn Region.keep_failing(edit self, condition: Test) {
     @has(world) == ((old self).has(world) and not condition.passes(world))
   }
 
+  claim @choice_count() <= (old self).choice_count()
+  claim if (old self).may_pass(condition) { @choice_count() < (old self).choice_count() }
+
   @choices[condition.fact].remove_all(condition.choices)
+  proof subset_is_smaller(@choices[condition.fact], (old self).choices[condition.fact])
 }
 
 // The worlds here that match, if there are any.
@@ -101,6 +110,26 @@ pub fn Region.matching(self, pattern: Pattern) -> Region? {
   inside
 }
 
+proof fn subset_is_smaller(part: BitSet, whole: BitSet) {
+  require whole.has_all(part)
+  claim member_count(part) <= member_count(whole)
+  claim if not part.has_all(whole) { member_count(part) < member_count(whole) }
+
+  fewer_below(part, whole, past_every_size)
+}
+
+proof fn fewer_below(part: BitSet, whole: BitSet, limit: Int) {
+  require whole.has_all(part), limit <= past_every_size
+  claim count_below(part, limit) <= count_below(whole, limit)
+  claim if any n in 0..limit { whole.has(n) and not part.has(n) } {
+    count_below(part, limit) < count_below(whole, limit)
+  }
+
+  decreases limit
+
+  if limit > 0 { fewer_below(part, whole, limit - 1) }
+}
+
 // The claims are written in terms of these definitions, which are never compiled.
 
 pub spec fn Test.passes(self, world: [Size]) -> Bool {
@@ -122,6 +151,33 @@ pub spec fn Region.fits(self, patterns: [Pattern]) -> Bool {
 
 pub spec fn Region.has(self, world: [Size]) -> Bool {
   world.size == @choices.size and every fact in 0..world.size { @choices[fact].has(world[fact]) }
+}
+
+// How many choices are left, over all the facts. A search ends because this keeps falling.
+pub spec fn Region.choice_count(self) -> Int {
+  opaque
+
+  claim result >= 0
+
+  @choices.sum(choices => member_count(choices))
+}
+
+// Proofs don't know what BitSet's own `count` gives.
+spec fn member_count(set: BitSet) -> Int {
+  opaque
+
+  claim result >= 0
+
+  count_below(set, past_every_size)
+}
+
+const past_every_size = (1 << 56) + 1
+
+spec fn count_below(set: BitSet, limit: Int) -> Int {
+  require limit <= past_every_size
+  claim result >= 0
+
+  if limit <= 0 { 0 } else { count_below(set, limit - 1) + Int(set.has(limit - 1)) }
 }
 
 pub spec fn is_inhabited(choices: BitSet) -> Bool { choices.first_from(0) is not none }

@@ -11,6 +11,7 @@ import ./region { Pattern, Region, Test, World }
 pub fn find_unmatched(start: Region, patterns: [Pattern]) -> Region? {
   proved require start.fits(patterns)
   claim never panics
+  claim terminates
   claim if result is some(found) { found.choices.size == start.choices.size }
   claim every world: World {
     match result {
@@ -26,6 +27,7 @@ pub fn find_unmatched(start: Region, patterns: [Pattern]) -> Region? {
   var trouble = List.filled(patterns.size, 1.0)
 
   while pending.pop() is some(popped) {
+    decreases pending.sum(region => most_steps(region.choice_count()))
     invariant trouble.size == patterns.size
     invariant every region in pending { region.choices.size == start.choices.size }
     invariant every world: World {
@@ -40,6 +42,7 @@ pub fn find_unmatched(start: Region, patterns: [Pattern]) -> Region? {
       }
     }
 
+    spec popped_count = popped.choice_count()
     var region = popped
     if propagate(edit region, patterns) is some(covering) {
       trouble[covering] += 1.0
@@ -54,6 +57,7 @@ pub fn find_unmatched(start: Region, patterns: [Pattern]) -> Region? {
     var passing = copy region
     passing.keep_passing(split)
     region.keep_failing(split)
+    proof split_takes_fewer_steps(passing.choice_count(), region.choice_count(), popped_count)
     pending.push(passing)
     pending.push(region)
   }
@@ -68,6 +72,7 @@ pub fn propagate(edit region: Region, patterns: [Pattern]) -> Size? {
   proved require region.fits(patterns)
   claim region.choices.size == old region.choices.size
   claim if result is some(at) { at < patterns.size }
+  claim region.choice_count() <= (old region).choice_count()
   claim keeps_unmatched(old region, region, patterns)
   claim if result is not none {
     every world: World { not is_wanted(world, old region, patterns) }
@@ -81,18 +86,24 @@ pub fn propagate(edit region: Region, patterns: [Pattern]) -> Size? {
 
   var has_narrowed = true
   while has_narrowed {
+    decreases region.choice_count() + Int(has_narrowed)
+    invariant region.choice_count() <= (old region).choice_count()
     invariant keeps_unmatched(old region, region, patterns)
     invariant region.choices.size == old region.choices.size
     invariant has_narrowed or every pattern in patterns {
       if region.may_match(pattern) { has_open_test(pattern, region) }
     }
 
+    spec count_before = region.choice_count()
     has_narrowed = false
     for at, pattern in patterns {
+      invariant region.choice_count() + Int(has_narrowed) <= count_before
+
       if not region.may_match(pattern) { continue }
       tests = pattern.tests.value
       open = tests.find_where(condition => region.may_fail(condition)) else return at
       if tests[open + 1..].any(condition => region.may_fail(condition)) { continue }
+      prove region.may_pass(tests[open])
       region.keep_failing(tests[open])
       has_narrowed = true
     }
@@ -162,6 +173,15 @@ fn choose_split(region: Region, patterns: [Pattern], trouble: [F64]) -> Test {
   patterns[at].tests[open]
 }
 
+proof fn split_takes_fewer_steps(one: Int, other: Int, whole: Int) {
+  require 0 <= one < whole, 0 <= other < whole
+  claim most_steps(one) + most_steps(other) < most_steps(whole)
+  decreases whole
+
+  if one > 0 and other > 0 { split_takes_fewer_steps(one - 1, other - 1, whole - 1) }
+  prove every count in 0..whole { most_steps(count) <= most_steps(whole - 1) }
+}
+
 // The claims are written in terms of these definitions, which are never compiled.
 
 pub spec fn is_wanted(world: [Size], region: Region, patterns: [Pattern]) -> Bool {
@@ -178,4 +198,11 @@ spec fn keeps_unmatched(before: Region, after: Region, patterns: [Pattern]) -> B
   every world: World {
     if after.has(world) { before.has(world) } else { not is_wanted(world, before, patterns) }
   }
+}
+
+// The most regions that a search could look at, starting from one that has this many choices.
+spec fn most_steps(choice_count: Int) -> Int {
+  claim result >= 1
+
+  if choice_count <= 0 { 1 } else { 1 + 2 * most_steps(choice_count - 1) }
 }
