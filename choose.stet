@@ -31,14 +31,14 @@ pub fn propose(
       and any steps: Size { rules.depends_on(goal, fact, steps) }
   }
 
-  gains = narrowing.total_narrowing(rules, known, live_rows)
+  gains = narrowing.doubt_removed(rules, known, live_rows)
   var offers = List<Offer>()
   for goal, gain in gains {
     invariant every offer in offers {
       is_plan(offer.plan, rules, standings) and is_route(offer.plan, rules, standings)
     }
 
-    if gain > 0 and plan_for(goal, rules, standings) is some(plan) {
+    if gain.any(pairs => pairs > 0) and plan_for(goal, rules, standings) is some(plan) {
       offers.push(Offer { rank: rank(plan, rules, gains), plan })
     }
   }
@@ -56,7 +56,7 @@ pub fn propose(
 }
 
 // The best of a plan's facts that can be asked now.
-fn first_step(plan: [Size], rules: RuleTable, standings: [Standing], gains: [Int]) -> Size {
+fn first_step(plan: [Size], rules: RuleTable, standings: [Standing], gains: [List<i128>]) -> Size {
   proved require standings.size == rules.facts.size and gains.size == rules.facts.size
   proved require plan.size > 0 and is_route(plan, rules, standings)
   claim result < rules.facts.size and plan.has(result) and is_ready(result, rules, standings)
@@ -76,13 +76,13 @@ fn first_step(plan: [Size], rules: RuleTable, standings: [Standing], gains: [Int
 // A key that sorts the best plan first: by its goal's narrowing for each unit of cost, then by that
 // narrowing, then by cost, and then by the table's order. Floats keep large costs from overflowing,
 // and dividing only once makes equal ratios tie.
-fn rank(plan: [Size], rules: RuleTable, gains: [Int]) -> Rank {
+fn rank(plan: [Size], rules: RuleTable, gains: [List<i128>]) -> Rank {
   proved require gains.size == rules.facts.size
   proved require plan.size > 0 and every fact in plan { fact < rules.facts.size }
   claim never panics
 
   goal = plan[0]
-  gain = F64(gains[goal])
+  gain = gains[goal].sum(pairs => F64(pairs))
   choice_count = F64(rules.facts[goal].choices.size)
   cost = plan.sum(fact => F64(rules.facts[fact].cost))
   value = if gain == 0.0 { 0.0 } else { gain / (choice_count * cost) }  // Infinite if it's free.

@@ -3,76 +3,118 @@
 // The *doubt* is the number of pairs of live rows whose outcomes differ, so it's 0 just when the
 // outcome is settled. A fact's *narrowing* is the doubt that its answer would remove.
 
-import bitset { BitSet }
-
 import ./live
-import ./region { Pattern, Region, Test }
+import ./region { Region }
 import ./rule_table { RuleTable }
-import ./search
+import ./survival { count_survivors, is_by_choice, survivors }
+
+part proofs/narrowing
 
 // Counts the doubt among rows that are added an outcome at a time.
-type Doubt { rows: Int = 0, pairs: Int = 0 }
+type Doubt { rows: Size = 0, pairs: i128 = 0 }
+  claim 0 <= @pairs <= @rows * @rows
 
 fn Doubt.add_outcome(edit self, rows: Int) {
-  @pairs += @rows * rows
+  proved require 0 <= rows and @rows + rows <= 1 << 56
+  claim @follows(old self, rows)
+  claim never panics
+
+  @pairs += i128(@rows) * rows
   @rows += rows
 }
 
-// Each fact's narrowing, added up over the choices that it could still have.
-pub fn total_narrowing(rules: RuleTable, known: Region, live_rows: [Size]) -> List<Int> {
+// For each choice of each fact, the doubt that this answer would remove.
+pub fn doubt_removed(rules: RuleTable, known: Region, live_rows: [Size]) -> List<List<i128>> {
   proved require live.are_live_rows(live_rows, known, rules)
-  claim result.size == rules.facts.size
+  claim is_by_choice(result, rules)
+  claim every fact, removed in result {
+    every choice, pairs in removed {
+      pairs
+        == doubt(live_rows, rules) - doubt(survivors(live_rows, fact, choice, known, rules), rules)
+    }
+  }
+
+  claim never panics
+  claim terminates
 
   var now = Doubt {}
   var after = rules.facts.map(fact => List.filled(fact.choices.size, Doubt {}))
-  for _, rows in live_rows.group_by(row => rules.outcomes[row]) {
+  groups = live_rows.group_by(row => rules.outcomes[row])
+  spec var seen: List<Text?> = []
+  for outcome, rows in groups {
+    invariant every each: Text? { seen.has(each) == (groups.has(each) and not _rest.has(each)) }
+    invariant is_by_choice(after, rules) and now.is_of(with_outcomes(live_rows, seen, rules), rules)
+    invariant are_tallies(after, seen, live_rows, known, rules)
+
+    prove rows == with_outcome(live_rows, outcome, rules) by {
+      prove every row in live_rows { row < rules.outcomes.size }
+      prove rows == live_rows.filter(row => rules.outcomes[row] == outcome)
+      filter_same(
+        live_rows,
+        row => rules.outcomes[row] == outcome,
+        row => outcome_of(row, rules) == outcome,
+      )
+    }
+
+    proof one_more_outcome(live_rows, seen, outcome, rules)
     now.add_outcome(rows.size)
-    for fact, counts in count_survivors(rules, known, rows) {
-      for choice, count in counts { after[fact][choice].add_outcome(count) }
+
+    counts = count_survivors(rules, known, rows)
+    prove every fact, by_choice in counts {
+      every choice, count in by_choice { after[fact][choice].rows + count <= live_rows.size }
+    } by {
+      one_more_group(live_rows, seen, outcome, fact, choice, known, rules)
+    }
+
+    spec before = after
+    add_outcome_to_each(edit after, counts, rules)
+    proof tallies_go_on(before, after, counts, live_rows, seen, outcome, known, rules)
+    spec seen += [outcome]
+  }
+
+  proof tallies_are_complete(now, after, seen, live_rows, known, rules)
+  after.map(doubts => doubts.map(left => now.pairs - left.pairs))
+}
+
+fn add_outcome_to_each(edit doubts: List<List<Doubt>>, counts: [List<Int>], rules: RuleTable) {
+  proved require is_by_choice(doubts, rules) and is_by_choice(counts, rules)
+  proved require every fact, by_choice in counts {
+    every choice, count in by_choice { 0 <= count and doubts[fact][choice].rows + count <= 1 << 56 }
+  }
+
+  claim is_by_choice(doubts, rules)
+  claim every fact, by_choice in counts {
+    every choice, count in by_choice {
+      doubts[fact][choice].follows((old doubts)[fact][choice], count)
     }
   }
 
-  List.filled_by(after.size, fact => {
-    known.choices[fact].list().sum(choice => now.pairs - after[fact][choice].pairs)
-  })
-}
-
-// For each choice of each fact, how many of these live rows would still be live after that answer.
-fn count_survivors(rules: RuleTable, known: Region, rows: [Size]) -> List<List<Int>> {
-  proved require live.is_region_of(known, rules)
-  proved require every row in rows { live.is_live(row, known, rules.patterns) }
-
-  var counts = rules.facts.map(fact => List.filled(fact.choices.size, 0))
-  for row in rows {
-    for fact, choices in answers_survived(known, rules.patterns, row) {
-      for choice in choices.iter() { counts[fact][choice] += 1 }
-    }
-  }
-
-  counts
-}
-
-// For each fact, the answers after which this live row would still be live.
-fn answers_survived(known: Region, patterns: [Pattern], row: Size) -> List<BitSet> {
-  proved require known.fits(patterns) and live.is_live(row, known, patterns)
   claim never panics
 
-  var inside = known.matching(patterns[row]) else panic("a live row matches somewhere")
-  _ = search.propagate(edit inside, patterns[..row])
-  rivals = live.rivals(inside, patterns[..row])
-
-  // What one search finds usually shows that the row survives many other answers too.
-  var survived = List.filled(inside.choices.size, BitSet.new())
-  for fact, choices in inside.choices {
-    for choice in choices.iter() {
-      if survived[fact].has(choice) { continue }
-
-      var answered = copy inside
-      answered.keep_passing(Test { fact, choices: BitSet.of([choice]) })
-      found = search.find_unmatched(answered, rivals) else continue
-      for other, shown in found.choices { survived[other].add_all(shown) }
-    }
+  for fact, by_choice in counts {
+    for choice, count in by_choice { doubts[fact][choice].add_outcome(count) }
   }
+}
 
-  survived
+// The claims are written in terms of these definitions, which are never compiled.
+
+// How many pairs of these rows have different outcomes.
+pub spec fn doubt(rows: [Size], rules: RuleTable) -> Int {
+  claim result >= 0
+
+  last = rows.last() else return 0
+  rest = rows[..rows.size - 1]
+  doubt(rest, rules) + disagreeing(rest, last, rules)
+}
+
+spec fn disagreeing(rows: [Size], row: Size, rules: RuleTable) -> Int {
+  rows.count(other => outcome_of(other, rules) != outcome_of(row, rules))
+}
+
+spec fn outcome_of(row: Size, rules: RuleTable) -> Text? {
+  if row < rules.outcomes.size { rules.outcomes[row] } else { none }
+}
+
+spec fn Doubt.follows(self, before: Doubt, rows: Int) -> Bool {
+  @rows == before.rows + rows and @pairs == before.pairs + before.rows * rows
 }

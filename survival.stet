@@ -1,0 +1,251 @@
+// Works out which live rows would still be live after each answer that could be given.
+
+import bitset { BitSet }
+
+import ./live
+import ./region { Pattern, Region, Test, World }
+import ./rule_table { RuleTable }
+import ./search
+
+// For each choice of each fact, how many of these live rows would still be live after that answer.
+pub fn count_survivors(rules: RuleTable, known: Region, rows: [Size]) -> List<List<Int>> {
+  proved require live.is_region_of(known, rules)
+  proved require every row in rows { live.is_live(row, known, rules.patterns) }
+  claim is_by_choice(result, rules)
+  claim every fact, by_choice in result {
+    every choice, count in by_choice { count == survivors(rows, fact, choice, known, rules).size }
+  }
+
+  claim never panics
+
+  var counts = rules.facts.map(fact => List.filled(fact.choices.size, 0))
+  for at, row in rows {
+    invariant is_by_choice(counts, rules)
+    invariant every fact, by_choice in counts {
+      every choice, count in by_choice {
+        count == survivors(rows[..at], fact, choice, known, rules).size and 0 <= count <= at
+      }
+    }
+
+    count_each(edit counts, answers_survived(known, rules.patterns, row))
+  }
+
+  counts
+}
+
+fn count_each(edit counts: List<List<Int>>, answers: [BitSet]) {
+  proved require counts.size == answers.size
+  proved require every fact, choices in answers {
+    every choice: Size {
+      if choices.has(choice) { choice < counts[fact].size }
+    }
+  }
+
+  proved require every by_choice in counts {
+    every count in by_choice { count <= 1 << 56 }
+  }
+
+  claim counts.size == old counts.size
+  claim every fact, by_choice in old counts {
+    counts[fact].size == by_choice.size and every choice, count in by_choice {
+      counts[fact][choice] == count + Int(answers[fact].has(choice))
+    }
+  }
+
+  claim never panics
+
+  for fact, choices in answers {
+    invariant counts.size == old counts.size
+    invariant every other in 0..counts.size { counts[other].size == (old counts)[other].size }
+    invariant every other, by_choice in old counts {
+      every choice, count in by_choice {
+        counts[other][choice] == count + Int(other < fact and answers[other].has(choice))
+      }
+    }
+
+    count_members(edit counts[fact], choices)
+  }
+}
+
+fn count_members(edit counts: List<Int>, choices: BitSet) {
+  proved require every choice: Size {
+    if choices.has(choice) { choice < counts.size }
+  }
+
+  proved require every count in counts { count <= 1 << 56 }
+  claim counts.size == old counts.size
+  claim every choice, count in old counts { counts[choice] == count + Int(choices.has(choice)) }
+  claim never panics
+
+  listed = choices.list()
+  for at, choice in listed {
+    invariant counts.size == old counts.size
+    invariant every other, count in old counts {
+      counts[other] == count + Int(listed[..at].has(other))
+    }
+
+    prove every earlier in 0..at { listed[earlier] < choice }
+    counts[choice] += 1
+  }
+}
+
+// For each fact, the answers after which this live row would still be live.
+fn answers_survived(known: Region, patterns: [Pattern], row: Size) -> List<BitSet> {
+  proved require known.fits(patterns) and live.is_live(row, known, patterns)
+  claim result.size == known.choices.size
+  claim every fact, choices in result { known.choices[fact].has_all(choices) }
+  claim every fact, choices in result {
+    every choice: Size {
+      choices.has(choice) == survives(row, fact, choice, known, patterns)
+    }
+  }
+
+  claim never panics
+
+  var inside = known.matching(patterns[row]) else panic("a live row matches somewhere")
+  _ = search.propagate(edit inside, patterns[..row])
+  rivals = live.rivals(inside, patterns[..row])
+  prove every world: World {
+    search.is_wanted(world, inside, rivals)
+      == (known.has(world) and live.is_first(row, world, patterns))
+  }
+
+  unmatched_choices(inside, rivals)
+}
+
+// For each fact, the choices that it has in the worlds here that match no pattern.
+fn unmatched_choices(region: Region, patterns: [Pattern]) -> List<BitSet> {
+  proved require region.fits(patterns)
+  claim result.size == region.choices.size
+  claim every fact, choices in result {
+    every choice: Size {
+      choices.has(choice) == is_unmatched_with(fact, choice, region, patterns)
+    }
+  }
+
+  claim never panics
+
+  // What one search finds usually shows many other choices too.
+  var shown = List.filled(region.choices.size, BitSet.new())
+  for fact, choices in region.choices {
+    invariant are_unmatched(shown, region, patterns)
+    invariant every done in 0..fact { has_all_unmatched(shown[done], done, region, patterns) }
+
+    listed = choices.list()
+    for at, choice in listed {
+      invariant are_unmatched(shown, region, patterns)
+      invariant every done in 0..fact { has_all_unmatched(shown[done], done, region, patterns) }
+      invariant every tried in listed[..at] {
+        shown[fact].has(tried) or not is_unmatched_with(fact, tried, region, patterns)
+      }
+
+      if shown[fact].has(choice) { continue }
+      found = find_with(fact, choice, region, patterns) else continue
+      add_choices(edit shown, found)
+    }
+  }
+
+  shown
+}
+
+fn find_with(fact: Size, choice: Size, region: Region, patterns: [Pattern]) -> Region? {
+  proved require region.fits(patterns)
+    and fact < region.choices.size
+    and region.choices[fact].has(choice)
+  claim match result {
+    some(found) =>
+      are_unmatched(found.choices, region, patterns) and found.choices[fact].has(choice)
+    none => not is_unmatched_with(fact, choice, region, patterns)
+  }
+
+  claim never panics
+
+  var answered = copy region
+  answered.keep_passing(Test { fact, choices: BitSet.of([choice]) })
+  found = try search.find_unmatched(answered, patterns)
+  prove answered.has(found.sample())
+  proof each_choice_is_unmatched(found, region, patterns)
+  found
+}
+
+fn add_choices(edit sets: List<BitSet>, region: Region) {
+  proved require sets.size == region.choices.size
+  claim sets.size == old sets.size
+  claim every fact, set in sets {
+    every choice: Size {
+      set.has(choice) == ((old sets)[fact].has(choice) or region.choices[fact].has(choice))
+    }
+  }
+
+  claim never panics
+
+  for fact, choices in region.choices { sets[fact].add_all(choices) }
+}
+
+// A region holds every combination of its choices, so each of them is in one of its worlds.
+proof fn each_choice_is_unmatched(found: Region, region: Region, patterns: [Pattern]) {
+  require found.choices.size == region.choices.size
+  require every world: World {
+    if found.has(world) { search.is_wanted(world, region, patterns) }
+  }
+
+  claim every fact, set in found.choices {
+    every choice: Size {
+      if set.has(choice) { is_unmatched_with(fact, choice, region, patterns) }
+    }
+  } by {
+    prove found.has(found.sample().with_item_at(fact, choice))
+  }
+}
+
+// The claims are written in terms of these definitions, which are never compiled.
+
+// Those of these rows that would be live after this answer.
+pub spec fn survivors(
+  rows: [Size],
+  fact: Int,
+  choice: Int,
+  known: Region,
+  rules: RuleTable,
+) -> [Size] {
+  rows.filter(row => survives(row, fact, choice, known, rules.patterns))
+}
+
+pub spec fn survives(row: Int, fact: Int, choice: Int, known: Region, patterns: [Pattern]) -> Bool {
+  opaque
+
+  any world: World {
+    known.has(world)
+      and live.is_first(row, world, patterns)
+      and 0 <= fact < world.size
+      and world[fact] == choice
+  }
+}
+
+// Whether there's an item for each choice of each fact.
+pub spec fn is_by_choice<T: Exact>(items: [List<T>], rules: RuleTable) -> Bool {
+  items.size == rules.facts.size
+    and every fact in 0..items.size { items[fact].size == rules.facts[fact].choices.size }
+}
+
+spec fn is_unmatched_with(fact: Int, choice: Int, region: Region, patterns: [Pattern]) -> Bool {
+  opaque
+
+  any world: World {
+    search.is_wanted(world, region, patterns) and 0 <= fact < world.size and world[fact] == choice
+  }
+}
+
+spec fn are_unmatched(sets: [BitSet], region: Region, patterns: [Pattern]) -> Bool {
+  sets.size == region.choices.size and every fact, set in sets {
+    every choice: Size {
+      if set.has(choice) { is_unmatched_with(fact, choice, region, patterns) }
+    }
+  }
+}
+
+spec fn has_all_unmatched(set: BitSet, fact: Int, region: Region, patterns: [Pattern]) -> Bool {
+  every choice: Size {
+    if is_unmatched_with(fact, choice, region, patterns) { set.has(choice) }
+  }
+}
