@@ -45,6 +45,16 @@ pub fn rivals(region: Region, patterns: [Pattern]) -> List<Pattern> {
   patterns.filter(pattern => region.may_match(pattern))
 }
 
+// The patterns give the same row and outcome as the table that they were made from.
+pub proof fn first_match_decides(world: World, rules: RuleTable) {
+  claim is_first(rules.first_match(world), world, rules.patterns)
+  claim every row in 0..rules.patterns.size {
+    if is_first(row, world, rules.patterns) { row == rules.first_match(world) }
+  }
+
+  claim rules.outcomes[rules.first_match(world)] == rules.outcome_in(world)
+}
+
 // The claims are written in terms of these definitions, which are never compiled.
 
 pub spec fn is_first(row: Int, world: [Size], patterns: [Pattern]) -> Bool {
