@@ -2,7 +2,9 @@
 
 import ./live
 import ./narrowing
-import ./plan { Standing, is_plan, is_ready, is_route, plan_for, route_has_a_start }
+import ./plan {
+  Standing, is_exact_plan, is_ready, is_route, is_within_reach, plan_for, route_has_a_start,
+}
 import ./region { Region }
 import ./relevance
 import ./rule_table { RuleTable }
@@ -31,11 +33,60 @@ pub fn propose(
       and any steps: Size { rules.depends_on(goal, fact, steps) }
   }
 
+  claim match result {
+    some(Proposal { fact, goal }) => is_useful(goal, rules, known, standings)
+      and every route: List<Size> {
+        if route.has(goal) and is_route(route, rules, standings) { route.has(fact) }
+      }
+    none => every goal in 0..standings.size { not is_useful(goal, rules, known, standings) }
+  }
+
+  claim never panics
+
   gains = narrowing.doubt_removed(rules, known, live_rows)
+  offers = offers_for(rules, standings, gains).sorted_by(offer => offer.rank)
+  prove every offer in offers { is_exact_plan(offer.plan, rules, standings) }
+  prove every goal in 0..standings.size {
+    if is_useful(goal, rules, known, standings) {
+      any offer in offers { offer.plan[0] == goal }
+    }
+  } by {
+    narrowing.what_matters_narrows(goal, rules, known, live_rows)
+    prove any pairs in gains[goal] { pairs > 0 }
+  }
+
+  for at, offer in offers {
+    invariant every earlier in offers[..at] {
+      not relevance.could_change_outcome(earlier.plan[0], known, rules)
+    }
+
+    // This takes a search, so it's left until last.
+    goal = offer.plan[0]
+    if not relevance.matters(goal, rules, known, live_rows) { continue }
+
+    return Proposal { fact: first_step(offer.plan, rules, standings, gains), goal }
+  }
+
+  none
+}
+
+// An offer for each fact that narrows at all, unless a refusal has cut it off.
+fn offers_for(rules: RuleTable, standings: [Standing], gains: [List<i128>]) -> List<Offer> {
+  proved require standings.size == rules.facts.size and gains.size == rules.facts.size
+  claim every offer in result { is_exact_plan(offer.plan, rules, standings) }
+  claim every goal, gain in gains {
+    if (any pairs in gain { pairs > 0 }) and is_within_reach(goal, rules, standings) {
+      any offer in result { offer.plan[0] == goal }
+    }
+  }
+
   var offers = List<Offer>()
   for goal, gain in gains {
-    invariant every offer in offers {
-      is_plan(offer.plan, rules, standings) and is_route(offer.plan, rules, standings)
+    invariant every offer in offers { is_exact_plan(offer.plan, rules, standings) }
+    invariant every done in 0..goal {
+      if (any pairs in gains[done] { pairs > 0 }) and is_within_reach(done, rules, standings) {
+        any offer in offers { offer.plan[0] == done }
+      }
     }
 
     if gain.any(pairs => pairs > 0) and plan_for(goal, rules, standings) is some(plan) {
@@ -43,16 +94,7 @@ pub fn propose(
     }
   }
 
-  for offer in offers.sorted_by(offer => offer.rank) {
-    plan = offer.plan
-
-    // This takes a search, so it's left until last.
-    if not relevance.matters(plan[0], rules, known, live_rows) { continue }
-
-    return Proposal { fact: first_step(plan, rules, standings, gains), goal: plan[0] }
-  }
-
-  none
+  offers
 }
 
 // The best of a plan's facts that can be asked now.
@@ -87,4 +129,9 @@ fn rank(plan: [Size], rules: RuleTable, gains: [List<i128>]) -> Rank {
   cost = plan.sum(fact => F64(rules.facts[fact].cost))
   value = if gain == 0.0 { 0.0 } else { gain / (choice_count * cost) }  // Infinite if it's free.
   (-value, -gain / choice_count, cost, goal)
+}
+
+// Whether this fact could change the outcome, and no refusal stands in the way of asking it.
+pub spec fn is_useful(goal: Size, rules: RuleTable, known: Region, standings: [Standing]) -> Bool {
+  relevance.could_change_outcome(goal, known, rules) and is_within_reach(goal, rules, standings)
 }

@@ -5,8 +5,11 @@ import bitset { BitSet }
 import ./choose { Proposal }
 import ./live
 import ./plan { Standing }
+import ./relevance { differ_only_in }
 import ./region { Region, World }
 import ./rule_table { RuleTable, find_choice, find_fact }
+
+part proofs/interview
 
 // Everything else is worked out from these when it's wanted, so a retraction has nothing to undo.
 pub type Interview { rules: RuleTable, answers: List<Size?>, refused: List<Bool> }
@@ -138,14 +141,13 @@ pub fn Interview.next(self) -> Step {
     :stuck(remaining) => @is_unsettled() and @is_described_by(remaining)
   }
 
+  // A question is asked whenever one could help, and only then.
   claim if result is :ask(question) { @may_ask(question.fact) and @is_needed(question) }
-  claim if result is :ask(question) {
-    every fact in @rules.facts {
-      if fact.name == question.fact {
-        question.choices == fact.choices and question.cost == fact.cost
-      }
-    }
-  }
+  claim if result is :ask(question) { @is_worth_asking(question) and @is_as_in_table(question) }
+  claim if result is :stuck(_) { @has_no_useful_fact() }
+
+  // Only a refusal can leave an interview stuck.
+  claim if result is :stuck(_) { @has_standing_refusal() }
 
   live_rows = @live_rows()
   outcome = @rules.outcomes[live_rows[0]]
@@ -159,11 +161,26 @@ pub fn Interview.next(self) -> Step {
     unsettled_by(self, row, live_rows[0])
   }
 
+  if @best_question(live_rows) is some(question) { return :ask(question) }
+
+  proof stuck_takes_a_refusal(self)
+  :stuck(@describe(live_rows))
+}
+
+fn Interview.best_question(self, live_rows: [Size]) -> Question? {
+  proved require live.are_live_rows(live_rows, @known(), @rules)
+  proved require every row: Size { live_rows.has(row) == @is_live(row) }
+  claim if result is some(question) { @may_ask(question.fact) and @is_needed(question) }
+  claim if result is some(question) { @is_worth_asking(question) and @is_as_in_table(question) }
+  claim if result is none { @has_no_useful_fact() }
+
+  known = @known()
   standings = List.filled_by(@answers.size, fact => @standing(fact))
-  match choose.propose(@rules, @known(), live_rows, standings) {
-    some(proposal) => :ask(@question_for(proposal))
-    none => :stuck(@describe(live_rows))
-  }
+  proof routes_agree(self, standings)
+  proof changes_agree(self, known)
+  proposal = try choose.propose(@rules, known, live_rows, standings)
+  prove @is_useful(proposal.goal) and @is_on_every_route(proposal.fact, proposal.goal)
+  @question_for(proposal)
 }
 
 fn Interview.standing(self, fact: Int) -> Standing {
@@ -221,12 +238,6 @@ fn Interview.describe(self, live_rows: [Size]) -> Remaining {
   Remaining { rows, outcomes, may_match_nothing: live_rows.has(@rules.rows.size) }
 }
 
-proof fn unsettled_by(interview: Interview, one: Int, other: Int) {
-  require interview.is_live(one), interview.is_live(other)
-  require interview.rules.outcomes[one] != interview.rules.outcomes[other]
-  claim interview.is_unsettled()
-}
-
 // The claims are written in terms of these definitions, which are never compiled.
 
 // Whether this world keeps the answers so far, and gives each other fact one of its choices.
@@ -276,6 +287,70 @@ pub spec fn Interview.is_needed(self, question: Question) -> Bool {
       and any at, fact in @rules.facts {
         fact.name == question.fact and any steps: Size { @rules.depends_on(goal, at, steps) }
       }
+  }
+}
+
+// The fact that the question is needed for is useful, and can't be reached without asking it.
+pub spec fn Interview.is_worth_asking(self, question: Question) -> Bool {
+  any goal, wanted in @rules.facts {
+    wanted.name == question.needed_for and @is_useful(goal) and any at, fact in @rules.facts {
+      fact.name == question.fact and @is_on_every_route(at, goal)
+    }
+  }
+}
+
+pub spec fn Interview.is_as_in_table(self, question: Question) -> Bool {
+  every fact in @rules.facts {
+    if fact.name == question.fact {
+      question.choices == fact.choices and question.cost == fact.cost
+    }
+  }
+}
+
+pub spec fn Interview.has_no_useful_fact(self) -> Bool {
+  every fact in 0..@rules.facts.size { not @is_useful(fact) }
+}
+
+pub spec fn Interview.has_standing_refusal(self) -> Bool {
+  any at, answer in @answers { answer is none and @refused[at] }
+}
+
+// The fact could change the outcome, and no refusal stands in the way of asking it.
+spec fn Interview.is_useful(self, fact: Size) -> Bool {
+  @could_change_outcome(fact) and any route: List<Size> { route.has(fact) and @is_route(route) }
+}
+
+spec fn Interview.could_change_outcome(self, fact: Int) -> Bool {
+  opaque
+
+  any one: World {
+    any other: World {
+      @allows(one)
+        and @allows(other)
+        and differ_only_in(fact, one, other)
+        and @rules.outcome_in(one) != @rules.outcome_in(other)
+    }
+  }
+}
+
+// None of these facts has been answered or refused, and each waits only for answered facts and for
+// others here, so that they could all be asked.
+spec fn Interview.is_route(self, route: [Size]) -> Bool {
+  opaque
+
+  every at in route {
+    at < @answers.size
+      and @answers[at] is none
+      and not @refused[at]
+      and every i, earlier in @rules.facts {
+        if @rules.facts[at].after.has(earlier.name) { @answers[i] is not none or route.has(i) }
+      }
+  }
+}
+
+spec fn Interview.is_on_every_route(self, fact: Size, goal: Size) -> Bool {
+  every route: List<Size> {
+    if route.has(goal) and @is_route(route) { route.has(fact) }
   }
 }
 

@@ -4,9 +4,10 @@
 // outcome is settled. A fact's *narrowing* is the doubt that its answer would remove.
 
 import ./live
-import ./region { Region }
+import ./region { Region, World }
+import ./relevance
 import ./rule_table { RuleTable }
-import ./survival { count_survivors, is_by_choice, survivors }
+import ./survival { count_survivors, is_by_choice, survives, survivors }
 
 part proofs/narrowing
 

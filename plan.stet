@@ -11,9 +11,8 @@ pub type Standing = open | answered | refused
 // It's none if any of those can't be asked.
 pub fn plan_for(goal: Size, rules: RuleTable, standings: [Standing]) -> List<Size>? {
   proved require standings.size == rules.facts.size and goal < standings.size
-  claim if result is some(plan) { is_plan(plan, rules, standings) and plan[0] == goal }
   claim match result {
-    some(plan) => is_route(plan, rules, standings) and is_unavoidable(plan, rules, standings)
+    some(plan) => is_exact_plan(plan, rules, standings) and plan[0] == goal
     none => not is_within_reach(goal, rules, standings)
   }
 
@@ -97,6 +96,14 @@ proof fn descend(
 
 // The claims are written in terms of these definitions, which are never compiled.
 
+// It has all that's needed to reach its goal and nothing else, and has each fact once.
+pub spec fn is_exact_plan(plan: [Size], rules: RuleTable, standings: [Standing]) -> Bool {
+  is_plan(plan, rules, standings)
+    and is_route(plan, rules, standings)
+    and is_unavoidable(plan, rules, standings)
+    and plan.all_distinct(fact => fact)
+}
+
 // A *route* is some open facts that wait for nothing but answered facts and each other, so that all
 // of them could be asked.
 pub spec fn is_route(route: [Size], rules: RuleTable, standings: [Standing]) -> Bool {
@@ -121,7 +128,7 @@ pub spec fn is_within_reach(goal: Size, rules: RuleTable, standings: [Standing])
 }
 
 // Every route to the plan's goal has all of its steps.
-pub spec fn is_unavoidable(plan: [Size], rules: RuleTable, standings: [Standing]) -> Bool {
+spec fn is_unavoidable(plan: [Size], rules: RuleTable, standings: [Standing]) -> Bool {
   plan.size > 0 and every route: List<Size> {
     if route.has(plan[0]) and is_route(route, rules, standings) {
       every fact in plan { route.has(fact) }
@@ -130,7 +137,7 @@ pub spec fn is_unavoidable(plan: [Size], rules: RuleTable, standings: [Standing]
 }
 
 // Every step is open, and is the goal or something that the goal depends on.
-pub spec fn is_plan(plan: [Size], rules: RuleTable, standings: [Standing]) -> Bool {
+spec fn is_plan(plan: [Size], rules: RuleTable, standings: [Standing]) -> Bool {
   plan.size > 0 and every fact in plan {
     standings.get(fact) == :open
       and any steps in 0..plan.size { rules.depends_on(plan[0], fact, steps) }

@@ -159,3 +159,110 @@ proof fn all_seen(rows: [Size], seen: [Text?], rules: RuleTable) {
   require every row in rows { seen.has(outcome_of(row, rules)) }
   claim with_outcomes(rows, seen, rules) == rows
 }
+
+// A fact that could change the outcome has an answer that removes some doubt, so the facts that
+// narrow nothing can be passed over without a search.
+pub proof fn what_matters_narrows(fact: Size, rules: RuleTable, known: Region, rows: [Size]) {
+  require live.are_live_rows(rows, known, rules), fact < rules.facts.size
+  require relevance.could_change_outcome(fact, known, rules)
+  claim narrows(fact, rules, known, rows)
+
+  prove every one: World {
+    every other: World {
+      if relevance.is_change(one, other, fact, known, rules) { narrows(fact, rules, known, rows) }
+    }
+  } by {
+    if rules.first_match(one) < rules.first_match(other) {
+      change_narrows(one, other, fact, rules, known, rows)
+    } else {
+      change_narrows(other, one, fact, rules, known, rows)
+    }
+  }
+}
+
+spec fn narrows(fact: Size, rules: RuleTable, known: Region, rows: [Size]) -> Bool {
+  fact < rules.facts.size and any choice in 0..rules.facts[fact].choices.size {
+    doubt(survivors(rows, fact, choice, known, rules), rules) < doubt(rows, rules)
+  }
+}
+
+// The second world gets past the first one's row only because of this fact, so its answer rules
+// that row out.
+proof fn change_narrows(
+  one: World,
+  other: World,
+  fact: Size,
+  rules: RuleTable,
+  known: Region,
+  rows: [Size],
+) {
+  require live.are_live_rows(rows, known, rules), fact < rules.facts.size
+  require relevance.is_change(one, other, fact, known, rules),
+    rules.first_match(one) <= rules.first_match(other)
+  claim narrows(fact, rules, known, rows)
+
+  upper = rules.first_match(one)
+  lower = rules.first_match(other)
+  live.first_match_decides(one, rules)
+  live.first_match_decides(other, rules)
+  prove upper < lower and rows.has(upper) and rows.has(lower)
+  prove any it in rules.patterns[upper].tests.value {
+    it.fact == fact and not it.choices.has(other[fact])
+  }
+
+  prove not survives(upper, fact, other[fact], known, rules.patterns)
+  dropping_removes_doubt(rows, upper, lower, fact, other[fact], known, rules)
+}
+
+proof fn dropping_removes_doubt(
+  rows: [Size],
+  dropped: Size,
+  other: Size,
+  fact: Int,
+  choice: Int,
+  known: Region,
+  rules: RuleTable,
+) {
+  require not survives(dropped, fact, choice, known, rules.patterns),
+    outcome_of(dropped, rules) != outcome_of(other, rules)
+
+  spec left = survivors(rows, fact, choice, known, rules)
+  claim doubt(left, rules) <= doubt(rows, rules)
+  claim if rows.has(dropped) and rows.has(other) { doubt(left, rules) < doubt(rows, rules) }
+
+  decreases rows.size
+
+  if rows.last() is some(last) {
+    rest = rows[..rows.size - 1]
+    rest_left = survivors(rest, fact, choice, known, rules)
+    dropping_removes_doubt(rest, dropped, other, fact, choice, known, rules)
+    fewer_disagree(rest, dropped, last, fact, choice, known, rules)
+    doubt_of_one_more(rest_left, last, rules)
+    prove left
+      == if survives(last, fact, choice, known, rules.patterns) {
+        rest_left + [last]
+      } else {
+        rest_left
+      }
+
+    prove if last == dropped and rest.has(other) { disagreeing(rest, last, rules) > 0 }
+  }
+}
+
+proof fn fewer_disagree(
+  rows: [Size],
+  dropped: Size,
+  row: Size,
+  fact: Int,
+  choice: Int,
+  known: Region,
+  rules: RuleTable,
+) {
+  require not survives(dropped, fact, choice, known, rules.patterns)
+
+  spec left = disagreeing(survivors(rows, fact, choice, known, rules), row, rules)
+  claim left <= disagreeing(rows, row, rules)
+  claim if rows.has(dropped) and outcome_of(dropped, rules) != outcome_of(row, rules) {
+    left < disagreeing(rows, row, rules)
+  }
+}

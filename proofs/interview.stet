@@ -1,0 +1,88 @@
+// Ties what's proved of regions and plans to the words of an interview's claims.
+
+part of interview
+
+proof fn unsettled_by(interview: Interview, one: Int, other: Int) {
+  require interview.is_live(one), interview.is_live(other)
+  require interview.rules.outcomes[one] != interview.rules.outcomes[other]
+  claim interview.is_unsettled()
+}
+
+proof fn routes_agree(interview: Interview, standings: [Standing]) {
+  require standings.size == interview.answers.size
+  require every at, standing in standings { standing == interview.standing(at) }
+  claim every route: List<Size> {
+    interview.is_route(route) == plan.is_route(route, interview.rules, standings)
+  }
+}
+
+proof fn changes_agree(interview: Interview, known: Region) {
+  require every world: World { known.has(world) == interview.allows(world) }
+  claim every fact in 0..interview.answers.size {
+    interview.could_change_outcome(fact)
+      == relevance.could_change_outcome(fact, known, interview.rules)
+  }
+}
+
+// Some fact could change an unsettled outcome, and with no refusals, every fact can be reached.
+proof fn stuck_takes_a_refusal(interview: Interview) {
+  require interview.is_unsettled(), interview.has_no_useful_fact()
+  claim interview.has_standing_refusal()
+
+  prove every one: World {
+    every other: World {
+      if interview.allows(one)
+          and interview.allows(other)
+          and interview.rules.outcome_in(one) != interview.rules.outcome_in(other) {
+        has_fact_that_matters(interview)
+      }
+    }
+  } by {
+    change_one_at_a_time(interview, one, other, one.size)
+  }
+
+  if not interview.has_standing_refusal() {
+    route = unanswered_below(interview, interview.answers.size)
+    prove interview.is_route(route)
+    prove every fact in route { not interview.could_change_outcome(fact) }
+  }
+}
+
+spec fn has_fact_that_matters(interview: Interview) -> Bool {
+  any fact, answer in interview.answers { answer is none and interview.could_change_outcome(fact) }
+}
+
+// Turns one world into the other a fact at a time. The outcome has to change on the way.
+proof fn change_one_at_a_time(interview: Interview, one: World, other: World, same_from: Size) {
+  require interview.allows(one), interview.allows(other), same_from <= one.size
+  require interview.rules.outcome_in(one) != interview.rules.outcome_in(other)
+  require every at in same_from..one.size { one[at] == other[at] }
+  claim has_fact_that_matters(interview)
+  decreases same_from
+
+  if same_from == 0 {
+    prove one == other
+  } else {
+    fact = same_from - 1
+    between = one.with_item_at(fact, other[fact])
+    prove interview.allows(between) and differ_only_in(fact, one, between)
+    if interview.rules.outcome_in(between) == interview.rules.outcome_in(one) {
+      change_one_at_a_time(interview, between, other, fact)
+    } else {
+      prove if interview.answers[fact] is not none { between == one }
+      prove interview.could_change_outcome(fact)
+    }
+  }
+}
+
+spec fn unanswered_below(interview: Interview, limit: Size) -> [Size] {
+  require limit <= interview.answers.size
+  claim result.size <= limit
+  claim every fact: Size {
+    result.has(fact) == (fact < limit and interview.answers[fact] is none)
+  }
+
+  if limit == 0 { return [] }
+  earlier = unanswered_below(interview, limit - 1)
+  if interview.answers[limit - 1] is none { earlier + [Size(limit - 1)] } else { earlier }
+}
