@@ -4,6 +4,7 @@ import ./live
 import ./narrowing
 import ./plan {
   Standing, is_exact_plan, is_ready, is_route, is_within_reach, plan_for, route_has_a_start,
+  waits_for_nothing,
 }
 import ./region { Region }
 import ./relevance
@@ -101,14 +102,14 @@ fn offers_for(rules: RuleTable, standings: [Standing], gains: [List<i128>]) -> L
 fn first_step(plan: [Size], rules: RuleTable, standings: [Standing], gains: [List<i128>]) -> Size {
   proved require standings.size == rules.facts.size and gains.size == rules.facts.size
   proved require plan.size > 0 and is_route(plan, rules, standings)
-  claim result < rules.facts.size and plan.has(result) and is_ready(result, rules, standings)
+  claim plan.has(result) and waits_for_nothing(result, rules, standings)
   claim never panics
 
   proof route_has_a_start(plan, rules, standings)
   ready = plan.filter(fact => is_ready(fact, rules, standings))
   prove ready.size > 0
   prove every fact in ready {
-    fact < rules.facts.size and plan.has(fact) and is_ready(fact, rules, standings)
+    fact < rules.facts.size and plan.has(fact) and waits_for_nothing(fact, rules, standings)
   }
 
   ranks = ready.map(fact => rank([fact], rules, gains))

@@ -168,7 +168,7 @@ pub fn Interview.next(self) -> Step {
 }
 
 fn Interview.best_question(self, live_rows: [Size]) -> Question? {
-  proved require live.are_live_rows(live_rows, @known(), @rules)
+  proved require live.is_ascending(live_rows)
   proved require every row: Size { live_rows.has(row) == @is_live(row) }
   claim if result is some(question) { @may_ask(question.fact) and @is_needed(question) }
   claim if result is some(question) { @is_worth_asking(question) and @is_as_in_table(question) }
@@ -176,6 +176,7 @@ fn Interview.best_question(self, live_rows: [Size]) -> Question? {
 
   known = @known()
   standings = List.filled_by(@answers.size, fact => @standing(fact))
+  proof live_rows_agree(self, known)
   proof routes_agree(self, standings)
   proof changes_agree(self, known)
   proposal = try choose.propose(@rules, known, live_rows, standings)
@@ -184,10 +185,14 @@ fn Interview.best_question(self, live_rows: [Size]) -> Question? {
 }
 
 fn Interview.standing(self, fact: Int) -> Standing {
+  require 0 <= fact < @answers.size
+
   if @answers[fact] is not none { :answered } else if @refused[fact] { :refused } else { :open }
 }
 
 fn Interview.question_for(self, proposal: Proposal) -> Question {
+  require proposal.fact < @rules.facts.size and proposal.goal < @rules.facts.size
+
   fact = @rules.facts[proposal.fact]
   needed_for = @rules.facts[proposal.goal].name
   Question { fact: fact.name, choices: fact.choices, cost: fact.cost, needed_for }
@@ -199,12 +204,15 @@ fn Interview.position_of(self, fact: Str) -> Size fails AnswerError {
 
 fn Interview.live_rows(self) -> List<Size> {
   claim every row: Size { result.has(row) == @is_live(row) }
-  claim live.are_live_rows(result, @known(), @rules)
+  claim live.is_ascending(result)
+  claim result.size > 0
   claim every world: World {
     if @allows(world) { result.has(@rules.first_match(world)) }
   }
 
-  live.live_rows(@known(), @rules.patterns)
+  known = @known()
+  proof live.first_match_decides(known.sample(), @rules)
+  live.live_rows(known, @rules.patterns)
 }
 
 fn Interview.known(self) -> Region {

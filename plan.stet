@@ -59,6 +59,7 @@ pub fn plan_for(goal: Size, rules: RuleTable, standings: [Standing]) -> List<Siz
 
 pub fn is_ready(fact: Size, rules: RuleTable, standings: [Standing]) -> Bool {
   proved require standings.size == rules.facts.size and fact < standings.size
+  claim result == waits_for_nothing(fact, rules, standings)
 
   rules.prerequisites[fact].all(earlier => standings[earlier] == :answered)
 }
@@ -66,11 +67,11 @@ pub fn is_ready(fact: Size, rules: RuleTable, standings: [Standing]) -> Bool {
 // Since facts can't wait for each other, a route always has somewhere to start.
 pub proof fn route_has_a_start(route: [Size], rules: RuleTable, standings: [Standing]) {
   require standings.size == rules.facts.size, route.size > 0, is_route(route, rules, standings)
-  claim any fact in route { is_ready(fact, rules, standings) }
+  claim any fact in route { waits_for_nothing(fact, rules, standings) }
 
   prove every levels: List<Size> {
     if is_order(levels, rules.facts) {
-      any fact in route { is_ready(fact, rules, standings) }
+      any fact in route { waits_for_nothing(fact, rules, standings) }
     }
   } by {
     descend(route[0], levels, route, rules, standings)
@@ -86,7 +87,7 @@ proof fn descend(
 ) {
   require standings.size == rules.facts.size, is_route(route, rules, standings), route.has(from)
   require is_order(levels, rules.facts)
-  claim any fact in route { is_ready(fact, rules, standings) }
+  claim any fact in route { waits_for_nothing(fact, rules, standings) }
   decreases levels[from]
 
   if rules.prerequisites[from].first_where(it => standings[it] != :answered) is some(earlier) {
@@ -121,6 +122,11 @@ spec fn is_provided_for(
   fact < rules.facts.size and every earlier in rules.prerequisites[fact] {
     standings.get(earlier) == :answered or route.has(earlier)
   }
+}
+
+pub spec fn waits_for_nothing(fact: Size, rules: RuleTable, standings: [Standing]) -> Bool {
+  fact < rules.facts.size
+    and every earlier in rules.prerequisites[fact] { standings.get(earlier) == :answered }
 }
 
 pub spec fn is_within_reach(goal: Size, rules: RuleTable, standings: [Standing]) -> Bool {

@@ -8,9 +8,29 @@ proof fn unsettled_by(interview: Interview, one: Int, other: Int) {
   claim interview.is_unsettled()
 }
 
+proof fn live_rows_agree(interview: Interview, known: Region) {
+  require every world: World { known.has(world) == interview.allows(world) }
+  claim every row: Size {
+    interview.is_live(row) == live.is_live(row, known, interview.rules.patterns)
+  }
+
+  prove every world: World {
+    every row: Size {
+      live.is_first(row, world, interview.rules.patterns)
+        == (row == interview.rules.first_match(world))
+    }
+  } by {
+    live.first_match_decides(world, interview.rules)
+  }
+}
+
 proof fn routes_agree(interview: Interview, standings: [Standing]) {
   require standings.size == interview.answers.size
-  require every at, standing in standings { standing == interview.standing(at) }
+  require every at, standing in standings {
+    (standing == :answered) == (interview.answers[at] is not none)
+      and (standing == :open) == (interview.answers[at] is none and not interview.refused[at])
+  }
+
   claim every route: List<Size> {
     interview.is_route(route) == plan.is_route(route, interview.rules, standings)
   }
