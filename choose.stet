@@ -113,7 +113,7 @@ fn first_step(plan: [Size], rules: RuleTable, standings: [Standing], gains: [Lis
   }
 
   ranks = ready.map(fact => rank([fact], rules, gains))
-  ready[ranks.find_min_by(it => it) else panic("a table has no cycles")]
+  ready[ranks.find_min_by(it => it) else never]
 }
 
 // A key that sorts the best plan first: by its goal's narrowing for each unit of cost, then by that

@@ -191,7 +191,7 @@ fn Interview.standing(self, fact: Int) -> Standing {
 }
 
 fn Interview.question_for(self, proposal: Proposal) -> Question {
-  require proposal.fact < @rules.facts.size and proposal.goal < @rules.facts.size
+  proved require proposal.fact < @rules.facts.size and proposal.goal < @rules.facts.size
 
   fact = @rules.facts[proposal.fact]
   needed_for = @rules.facts[proposal.goal].name

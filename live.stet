@@ -53,6 +53,18 @@ pub proof fn first_match_decides(world: World, rules: RuleTable) {
   }
 
   claim rules.outcomes[rules.first_match(world)] == rules.outcome_in(world)
+
+  prove every at, row in rules.rows {
+    rules.patterns[at].matches(world) == row.matches(world, rules.facts)
+  }
+
+  prove rules.patterns[rules.rows.size].matches(world)
+  prove 0 <= rules.first_match(world) <= rules.rows.size
+  prove every above in 0..rules.first_match(world) {
+    not rules.rows[above].matches(world, rules.facts)
+  }
+
+  prove rules.patterns[rules.first_match(world)].matches(world)
 }
 
 // The claims are written in terms of these definitions, which are never compiled.

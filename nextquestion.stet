@@ -3,9 +3,8 @@
 
 pub module
 
-// These cover every call that the package offers, and all that those call.
+// This covers every call that the package offers, and all that those call.
 must not panic
-must terminate
 
 import ./interview
 import ./rule_table

@@ -1,6 +1,9 @@
 // Rules about several calls, each written as a function that makes them. This file is only here for
 // its proofs, and the package's users can't import it.
 
+// This covers interviews. In nextquestion.stet, it has `stet add` warn of an unproved guard.
+must terminate
+
 import ./interview { Interview, Step }
 
 pub type Change = answer(fact: Text, choice: Text) | refuse(fact: Text) | retract(fact: Text)

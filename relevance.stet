@@ -56,7 +56,7 @@ fn splits_from_any(
   claim result == any lower in lowers { splits(upper, lower, both, twin_patterns, rules) }
   claim never panics
 
-  first = both.matching(rules.patterns[upper]) else panic("a live row matches somewhere")
+  first = both.matching(rules.patterns[upper]) else never
   above = live.rivals(first, rules.patterns[..upper])
   prove every world: World {
     search.is_wanted(world, first, above)

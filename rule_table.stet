@@ -70,6 +70,7 @@ pub type RuleTable {
 
 // Checks a table, and fails with the first mistake in it.
 pub fn RuleTable.new(facts: [Fact], rows: [Row]) -> RuleTable fails TableError {
+  claim terminates
   claim succeeds == is_sound(facts, rows)
   claim if succeeds { result.facts == facts and result.rows == rows }
 

@@ -169,7 +169,7 @@ fn choose_split(region: Region, patterns: [Pattern], trouble: [F64]) -> Test {
     if best is none or urgency > best_urgency { (best, best_urgency) = ((at, open), urgency) }
   }
 
-  (at, open) = best else panic("the pattern that blocked the guess is still undecided")
+  (at, open) = best else never
   patterns[at].tests[open]
 }
 

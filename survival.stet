@@ -102,7 +102,7 @@ fn answers_survived(known: Region, patterns: [Pattern], row: Size) -> List<BitSe
 
   claim never panics
 
-  var inside = known.matching(patterns[row]) else panic("a live row matches somewhere")
+  var inside = known.matching(patterns[row]) else never
   _ = search.propagate(edit inside, patterns[..row])
   rivals = live.rivals(inside, patterns[..row])
   prove every world: World {
