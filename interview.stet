@@ -266,6 +266,19 @@ pub spec fn Interview.is_unsettled(self) -> Bool {
   }
 }
 
+pub spec fn Interview.is_about(self, rules: RuleTable) -> Bool { identical(@rules, rules) }
+
+// How many facts have been neither answered nor refused.
+pub spec fn Interview.open_count(self) -> Int {
+  claim 0 <= result <= @rules.facts.size
+
+  range_list(0, @rules.facts.size).count(fact => @is_open(fact))
+}
+
+spec fn Interview.is_open(self, fact: Int) -> Bool {
+  0 <= fact < @answers.size and @answers[fact] is none and not @refused[fact]
+}
+
 pub spec fn Interview.has_refused(self, name: Str) -> Bool {
   any at, fact in @rules.facts { fact.name == name and @refused[at] }
 }

@@ -4,7 +4,8 @@
 // This covers interviews. In nextquestion.stet, it has `stet add` warn of an unproved guard.
 must terminate
 
-import ./interview { Interview, Step }
+import ./interview { Interview, Step, one_fewer_open }
+import ./rule_table { RuleTable, find_fact }
 
 pub type Change = answer(fact: Text, choice: Text) | refuse(fact: Text) | retract(fact: Text)
 
@@ -55,4 +56,44 @@ pub fn refuse_and_read(take interview: Interview, fact: Str, asked: Str) -> Bool
 
   interview.refuse(fact)
   interview.is_refused(asked)
+}
+
+// A whole interview, with someone who knows the truth and refuses to tell the secrets. Every reply
+// is accepted, there are no more questions than facts, and the truth's own outcome is the only one
+// that it can end on. With no secrets, it's never stuck.
+pub fn interview_to_the_end(rules: RuleTable, truth: [Size], secrets: [Text]) -> (Step, Int) {
+  proved require truth.size == rules.facts.size
+  proved require every at, fact in rules.facts { truth[at] < fact.choices.size }
+  claim succeeds and result.1 <= rules.facts.size
+  claim succeeds and match result.0 {
+    :settled(outcome) => rules.outcome_in(truth) == outcome
+    :no_match => rules.outcome_in(truth) is none
+    :stuck(_) => secrets.size > 0
+    :ask(_) => false
+  }
+
+  claim never panics
+
+  var interview = Interview.new(rules), questions = 0
+  loop {
+    decreases interview.open_count()
+    invariant interview.is_about(rules) and interview.allows(truth)
+    invariant 0 <= questions and questions + interview.open_count() <= rules.facts.size
+    invariant every fact in rules.facts {
+      if interview.has_refused(fact.name) { secrets.has(fact.name) }
+    }
+
+    step = interview.next()
+    :ask(question) = step else return (step, questions)
+    at = find_fact(rules.facts, question.fact) else never
+    spec before = interview
+    if secrets.has(question.fact) {
+      interview.refuse(question.fact)
+    } else {
+      interview.answer(question.fact, question.choices[truth[at]])
+    }
+
+    proof one_fewer_open(before, interview, at)
+    questions += 1
+  }
 }

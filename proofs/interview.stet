@@ -106,3 +106,19 @@ spec fn unanswered_below(interview: Interview, limit: Size) -> [Size] {
   earlier = unanswered_below(interview, limit - 1)
   if interview.answers[limit - 1] is none { earlier + [Size(limit - 1)] } else { earlier }
 }
+
+pub proof fn one_fewer_open(before: Interview, after: Interview, closed: Size) {
+  require after.is_about(before.rules), before.is_open(closed), not after.is_open(closed)
+  require every fact in 0..before.answers.size {
+    fact == closed or after.is_open(fact) == before.is_open(fact)
+  }
+
+  claim after.open_count() == before.open_count() - 1
+
+  count_differs_at(
+    range_list(0, before.rules.facts.size),
+    closed,
+    fact => before.is_open(fact),
+    fact => after.is_open(fact),
+  )
+}
