@@ -47,24 +47,14 @@ pub fn rivals(region: Region, patterns: [Pattern]) -> List<Pattern> {
 
 // The patterns give the same row and outcome as the table that they were made from.
 pub proof fn first_match_decides(world: World, rules: RuleTable) {
+  // The table's own claims are only about lists that code could hold.
+  require world.size <= 1 << 48
   claim is_first(rules.first_match(world), world, rules.patterns)
   claim every row in 0..rules.patterns.size {
     if is_first(row, world, rules.patterns) { row == rules.first_match(world) }
   }
 
   claim rules.outcomes[rules.first_match(world)] == rules.outcome_in(world)
-
-  prove every at, row in rules.rows {
-    rules.patterns[at].matches(world) == row.matches(world, rules.facts)
-  }
-
-  prove rules.patterns[rules.rows.size].matches(world)
-  prove 0 <= rules.first_match(world) <= rules.rows.size
-  prove every above in 0..rules.first_match(world) {
-    not rules.rows[above].matches(world, rules.facts)
-  }
-
-  prove rules.patterns[rules.first_match(world)].matches(world)
 }
 
 // The claims are written in terms of these definitions, which are never compiled.

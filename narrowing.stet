@@ -40,6 +40,10 @@ pub fn doubt_removed(rules: RuleTable, known: Region, live_rows: [Size]) -> List
 
   var now = Doubt {}
   var after = rules.facts.map(fact => List.filled(fact.choices.size, Doubt {}))
+  prove every row in live_rows {
+    row < rules.outcomes.size and live.is_live(row, known, rules.patterns)
+  }
+
   groups = live_rows.group_by(row => rules.outcomes[row])
   spec var seen: List<Text?> = []
   for outcome, rows in groups {
@@ -47,16 +51,9 @@ pub fn doubt_removed(rules: RuleTable, known: Region, live_rows: [Size]) -> List
     invariant is_by_choice(after, rules) and now.is_of(with_outcomes(live_rows, seen, rules), rules)
     invariant are_tallies(after, seen, live_rows, known, rules)
 
-    prove rows == with_outcome(live_rows, outcome, rules) by {
-      prove every row in live_rows { row < rules.outcomes.size }
-      prove rows == live_rows.filter(row => rules.outcomes[row] == outcome)
-      filter_same(
-        live_rows,
-        row => rules.outcomes[row] == outcome,
-        row => outcome_of(row, rules) == outcome,
-      )
-    }
-
+    proof group_has_one_outcome(live_rows, outcome, rules)
+    prove identical(rows, live_rows.filter(row => rules.outcomes[row] == outcome))
+    prove identical(rows, with_outcome(live_rows, outcome, rules))
     proof one_more_outcome(live_rows, seen, outcome, rules)
     now.add_outcome(rows.size)
 

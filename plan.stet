@@ -34,6 +34,10 @@ pub fn plan_for(goal: Size, rules: RuleTable, standings: [Standing]) -> List<Siz
     later = plan[at]
     for position, earlier in rules.prerequisites[later] {
       invariant at < plan.size and plan[at] == later
+      invariant is_plan(plan, rules, standings) and plan[0] == goal
+      invariant is_unavoidable(plan, rules, standings) and plan.all_distinct(fact => fact)
+      invariant every fact: Size { planned.has(fact) == plan.has(fact) }
+      invariant every done in 0..at { is_provided_for(plan[done], plan, rules, standings) }
       invariant every i in 0..position {
         standings[rules.prerequisites[later][i]] == :answered
           or plan.has(rules.prerequisites[later][i])
@@ -44,6 +48,7 @@ pub fn plan_for(goal: Size, rules: RuleTable, standings: [Standing]) -> List<Siz
         if rules.depends_on(goal, later, steps) { rules.depends_on(goal, earlier, steps + 1) }
       }
 
+      proof prerequisite_is_unavoidable(plan, later, earlier, rules, standings)
       match standings[earlier] {
         :open => if planned.add(earlier) { plan.push(earlier) }
         :answered => {}
@@ -62,6 +67,22 @@ pub fn is_ready(fact: Size, rules: RuleTable, standings: [Standing]) -> Bool {
   claim result == waits_for_nothing(fact, rules, standings)
 
   rules.prerequisites[fact].all(earlier => standings[earlier] == :answered)
+}
+
+proof fn prerequisite_is_unavoidable(
+  plan: [Size],
+  later: Size,
+  earlier: Size,
+  rules: RuleTable,
+  standings: [Standing],
+) {
+  require plan.size > 0,
+    is_unavoidable(plan, rules, standings),
+    plan.has(later),
+    later < rules.facts.size
+  require rules.prerequisites[later].has(earlier)
+  claim if standings.get(earlier) == :open { is_unavoidable(plan + [earlier], rules, standings) }
+  claim if standings.get(earlier) == :refused { not is_within_reach(plan[0], rules, standings) }
 }
 
 // Since facts can't wait for each other, a route always has somewhere to start.
@@ -135,6 +156,8 @@ pub spec fn is_within_reach(goal: Size, rules: RuleTable, standings: [Standing])
 
 // Every route to the plan's goal has all of its steps.
 spec fn is_unavoidable(plan: [Size], rules: RuleTable, standings: [Standing]) -> Bool {
+  opaque
+
   plan.size > 0 and every route: List<Size> {
     if route.has(plan[0]) and is_route(route, rules, standings) {
       every fact in plan { route.has(fact) }

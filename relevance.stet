@@ -33,8 +33,13 @@ pub fn matters(fact: Size, rules: RuleTable, known: Region, live_rows: [Size]) -
     }
 
     if not rules.patterns[upper].has_test_of(fact) { continue }
+    proof tested_by_name(upper, fact, rules, live_rows)
     proof live_row_matches(upper, both, twin_patterns, fact, known, rules)
     if splits_from_any(upper, live_rows[at + 1..], both, twin_patterns, rules) { return true }
+  }
+
+  prove not has_split(both, twin_patterns, known, rules) by {
+    no_pair_splits(live_rows, both, twin_patterns, known, rules)
   }
 
   false

@@ -241,6 +241,8 @@ pub spec fn satisfies(world: [Size], condition: Condition, facts: [Fact]) -> Boo
 }
 
 pub spec fn Row.matches(self, world: [Size], facts: [Fact]) -> Bool {
+  opaque
+
   every condition in @when { satisfies(world, condition, facts) }
 }
 

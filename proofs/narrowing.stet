@@ -96,7 +96,33 @@ proof fn one_more_group(
   claim doubt(after, rules) == doubt(before, rules) + before.size * added
 
   one_more_outcome(left, seen, outcome, rules)
-  prove added == with_outcome(left, outcome, rules).size
+  filters_commute(rows, outcome, fact, choice, known, rules)
+}
+
+proof fn filters_commute(
+  rows: [Size],
+  outcome: Text?,
+  fact: Int,
+  choice: Int,
+  known: Region,
+  rules: RuleTable,
+) {
+  claim survivors(with_outcome(rows, outcome, rules), fact, choice, known, rules).size
+    == with_outcome(survivors(rows, fact, choice, known, rules), outcome, rules).size
+  decreases rows.size
+
+  if rows.last() is some(last) {
+    rest = rows[..rows.size - 1]
+    filters_commute(rest, outcome, fact, choice, known, rules)
+    prove rows == rest + [last]
+  }
+}
+
+proof fn group_has_one_outcome(rows: [Size], outcome: Text?, rules: RuleTable) {
+  require every row in rows { row < rules.outcomes.size }
+  claim rows.filter(row => rules.outcomes[row] == outcome) == with_outcome(rows, outcome, rules)
+
+  filter_same(rows, row => rules.outcomes[row] == outcome, row => outcome_of(row, rules) == outcome)
 }
 
 proof fn tallies_go_on(

@@ -195,3 +195,34 @@ proof fn change_is_a_split(
     and is_first(rules.first_match(other), joined, twins)
   prove splits(rules.first_match(one), rules.first_match(other), both, twins, rules)
 }
+
+proof fn no_pair_splits(
+  rows: [Size],
+  both: Region,
+  twins: [Pattern],
+  known: Region,
+  rules: RuleTable,
+) {
+  require live.are_live_rows(rows, known, rules)
+  require every i in 0..rows.size {
+    every lower in rows[i + 1..] { not splits(rows[i], lower, both, twins, rules) }
+  }
+
+  claim not has_split(both, twins, known, rules)
+
+  prove every j in 0..rows.size {
+    every i in 0..j { not splits(rows[i], rows[j], both, twins, rules) }
+  }
+
+  prove every upper in rows {
+    every lower in rows {
+      if upper < lower { not splits(upper, lower, both, twins, rules) }
+    }
+  }
+}
+
+proof fn tested_by_name(row: Size, fact: Size, rules: RuleTable, rows: [Size]) {
+  require rows.has(row), row < rules.patterns.size
+  require any it in rules.patterns[row].tests.value { it.fact == fact }
+  claim is_tested(fact, rules, rows)
+}
