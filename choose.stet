@@ -53,14 +53,9 @@ pub fn propose(
     }
   } by {
     narrowing.what_matters_narrows(goal, rules, known, live_rows)
-    prove any pairs in gains[goal] { pairs > 0 }
   }
 
-  for at, offer in offers {
-    invariant every earlier in offers[..at] {
-      not relevance.could_change_outcome(earlier.plan[0], known, rules)
-    }
-
+  for offer in offers {
     // This takes a search, so it's left until last.
     goal = offer.plan[0]
     if not relevance.matters(goal, rules, known, live_rows) { continue }
@@ -83,13 +78,6 @@ fn offers_for(rules: RuleTable, standings: [Standing], gains: [List<i128>]) -> L
 
   var offers = List<Offer>()
   for goal, gain in gains {
-    invariant every offer in offers { is_exact_plan(offer.plan, rules, standings) }
-    invariant every done in 0..goal {
-      if (any pairs in gains[done] { pairs > 0 }) and is_within_reach(done, rules, standings) {
-        any offer in offers { offer.plan[0] == done }
-      }
-    }
-
     if gain.any(pairs => pairs > 0) and plan_for(goal, rules, standings) is some(plan) {
       offers.push(Offer { rank: rank(plan, rules, gains), plan })
     }

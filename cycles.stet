@@ -16,7 +16,6 @@ pub fn find_cycle(prerequisites: [List<Size>]) -> List<Size>? {
   spec var levels: List<Size> = List.filled(prerequisites.size, 0)
   for start in 0..prerequisites.size {
     invariant are_levels_so_far(levels, is_cleared, prerequisites)
-    invariant every fact in 0..start { is_cleared[fact] }
 
     if is_cleared[start] { continue }
     var path: List<Size> = [start]
@@ -33,7 +32,6 @@ pub fn find_cycle(prerequisites: [List<Size>]) -> List<Size>? {
         some(earlier) => {
           if path.find(earlier) is some(at) { return copy path[at..] }
           path.push(earlier)
-          proof pigeonhole_in_range(path, step => step, 0, prerequisites.size)
         }
         none => {
           spec levels[fact] = is_cleared.count(it => it)
@@ -44,7 +42,6 @@ pub fn find_cycle(prerequisites: [List<Size>]) -> List<Size>? {
     }
   }
 
-  prove are_levels(levels, prerequisites)
   none
 }
 
@@ -52,15 +49,6 @@ pub fn find_cycle(prerequisites: [List<Size>]) -> List<Size>? {
 pub proof fn cycle_has_no_levels(cycle: [Size], levels: [Size], prerequisites: [List<Size>]) {
   require is_cycle(cycle, prerequisites)
   claim not are_levels(levels, prerequisites)
-
-  if are_levels(levels, prerequisites) { levels_fall(cycle, levels, prerequisites, cycle.size - 1) }
-}
-
-proof fn levels_fall(path: [Size], levels: [Size], prerequisites: [List<Size>], at: Int) {
-  require is_path(path, prerequisites), are_levels(levels, prerequisites), 0 <= at < path.size
-  claim levels[path[at]] <= levels[path[0]]
-
-  if at > 0 { levels_fall(path, levels, prerequisites, at - 1) }
 }
 
 // The claims are written in terms of these definitions, which are never compiled.

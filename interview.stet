@@ -5,8 +5,8 @@ import bitset { BitSet }
 import ./choose { Proposal }
 import ./live
 import ./plan { Standing }
-import ./relevance { differ_only_in }
 import ./region { Region, World }
+import ./relevance { differ_only_in }
 import ./rule_table { RuleTable, find_choice, find_fact }
 
 part proofs/interview

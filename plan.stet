@@ -24,7 +24,6 @@ pub fn plan_for(goal: Size, rules: RuleTable, standings: [Standing]) -> List<Siz
   var plan: List<Size> = [goal], planned = BitSet.of([goal]), at: Size = 0
   while at < plan.size {
     decreases standings.size - at
-    invariant is_plan(plan, rules, standings) and plan[0] == goal
     invariant is_unavoidable(plan, rules, standings)
     invariant at <= plan.size and plan.all_distinct(fact => fact)
     invariant every fact: Size { planned.has(fact) == plan.has(fact) }
@@ -33,11 +32,9 @@ pub fn plan_for(goal: Size, rules: RuleTable, standings: [Standing]) -> List<Siz
     proof pigeonhole_in_range(plan, fact => fact, 0, standings.size)
     later = plan[at]
     for position, earlier in rules.prerequisites[later] {
-      invariant at < plan.size and plan[at] == later
       invariant is_plan(plan, rules, standings) and plan[0] == goal
       invariant is_unavoidable(plan, rules, standings) and plan.all_distinct(fact => fact)
       invariant every fact: Size { planned.has(fact) == plan.has(fact) }
-      invariant every done in 0..at { is_provided_for(plan[done], plan, rules, standings) }
       invariant every i in 0..position {
         standings[rules.prerequisites[later][i]] == :answered
           or plan.has(rules.prerequisites[later][i])

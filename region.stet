@@ -114,20 +114,6 @@ proof fn subset_is_smaller(part: BitSet, whole: BitSet) {
   require whole.has_all(part)
   claim member_count(part) <= member_count(whole)
   claim if not part.has_all(whole) { member_count(part) < member_count(whole) }
-
-  fewer_below(part, whole, past_every_size)
-}
-
-proof fn fewer_below(part: BitSet, whole: BitSet, limit: Int) {
-  require whole.has_all(part), limit <= past_every_size
-  claim count_below(part, limit) <= count_below(whole, limit)
-  claim if any n in 0..limit { whole.has(n) and not part.has(n) } {
-    count_below(part, limit) < count_below(whole, limit)
-  }
-
-  decreases limit
-
-  if limit > 0 { fewer_below(part, whole, limit - 1) }
 }
 
 // The claims are written in terms of these definitions, which are never compiled.

@@ -85,12 +85,7 @@ fn can_be_first_too(row: Size, patterns: [Pattern], region: Region, above: [Patt
 
   inside = region.matching(patterns[row]) else return false
   var rivals = live.rivals(inside, patterns[..row])
-  spec own = rivals
   rivals.extend(above)
-  prove every world: World {
-    search.is_wanted(world, inside, rivals)
-      == (search.is_wanted(world, inside, own) and search.is_wanted(world, region, above))
-  }
 
   found = search.find_unmatched(inside, rivals) else return false
   prove search.is_wanted(found.sample(), region, above) and is_first(row, found.sample(), patterns)

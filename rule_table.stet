@@ -106,8 +106,6 @@ fn check_facts(facts: [Fact]) fails TableError {
   claim succeeds == (are_well_named(facts) and every fact in facts { fact.cost >= 0 })
 
   for at, fact in facts {
-    invariant are_well_named(facts[..at])
-
     if find_fact(facts, fact.name) != at { fail :repeated_fact(fact.name) }
     if fact.choices.is_empty() { fail :no_choices(fact.name) }
     if fact.cost < 0 { fail :negative_cost(fact.name) }
@@ -136,6 +134,8 @@ fn check_no_cycle(facts: [Fact], prerequisites: [List<Size>]) fails TableError {
   }
 
   cycle = cycles.find_cycle(prerequisites) else return
+
+  // A table is only rejected if no order of asking would do.
   prove every levels: List<Size> { not is_order(levels, facts) } by {
     cycles.cycle_has_no_levels(cycle, levels, prerequisites)
   }

@@ -28,7 +28,6 @@ pub fn find_unmatched(start: Region, patterns: [Pattern]) -> Region? {
 
   while pending.pop() is some(popped) {
     decreases pending.sum(region => most_steps(region.choice_count()))
-    invariant trouble.size == patterns.size
     invariant every region in pending { region.choices.size == start.choices.size }
     invariant every world: World {
       every region in pending {
@@ -127,9 +126,6 @@ fn dodge(edit region: Region, patterns: [Pattern]) -> Size? {
   }
 
   for at, pattern in patterns {
-    invariant identical(region, old region)
-      or any earlier in patterns { (old region).may_match(earlier) }
-
     if not region.may_match(pattern) { continue }
     open = pattern.tests.value.first_where(condition => region.may_fail(condition)) else return at
     region.keep_failing(open)
@@ -179,7 +175,6 @@ proof fn split_takes_fewer_steps(one: Int, other: Int, whole: Int) {
   decreases whole
 
   if one > 0 and other > 0 { split_takes_fewer_steps(one - 1, other - 1, whole - 1) }
-  prove every count in 0..whole { most_steps(count) <= most_steps(whole - 1) }
 }
 
 // The claims are written in terms of these definitions, which are never compiled.

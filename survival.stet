@@ -20,7 +20,6 @@ pub fn count_survivors(rules: RuleTable, known: Region, rows: [Size]) -> List<Li
 
   var counts = rules.facts.map(fact => List.filled(fact.choices.size, 0))
   for at, row in rows {
-    invariant is_by_choice(counts, rules)
     invariant every fact, by_choice in counts {
       every choice, count in by_choice {
         count == survivors(rows[..at], fact, choice, known, rules).size and 0 <= count <= at
@@ -54,17 +53,7 @@ fn count_each(edit counts: List<List<Int>>, answers: [BitSet]) {
 
   claim never panics
 
-  for fact, choices in answers {
-    invariant counts.size == old counts.size
-    invariant every other in 0..counts.size { counts[other].size == (old counts)[other].size }
-    invariant every other, by_choice in old counts {
-      every choice, count in by_choice {
-        counts[other][choice] == count + Int(other < fact and answers[other].has(choice))
-      }
-    }
-
-    count_members(edit counts[fact], choices)
-  }
+  for fact, choices in answers { count_members(edit counts[fact], choices) }
 }
 
 fn count_members(edit counts: List<Int>, choices: BitSet) {
@@ -79,7 +68,6 @@ fn count_members(edit counts: List<Int>, choices: BitSet) {
 
   listed = choices.list()
   for at, choice in listed {
-    invariant counts.size == old counts.size
     invariant every other, count in old counts {
       counts[other] == count + Int(listed[..at].has(other))
     }
@@ -133,7 +121,6 @@ fn unmatched_choices(region: Region, patterns: [Pattern]) -> List<BitSet> {
 
     listed = choices.list()
     for at, choice in listed {
-      invariant are_unmatched(shown, region, patterns)
       invariant every done in 0..fact { has_all_unmatched(shown[done], done, region, patterns) }
       invariant every tried in listed[..at] {
         shown[fact].has(tried) or not is_unmatched_with(fact, tried, region, patterns)

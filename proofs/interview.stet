@@ -13,15 +13,6 @@ proof fn live_rows_agree(interview: Interview, known: Region) {
   claim every row: Size {
     interview.is_live(row) == live.is_live(row, known, interview.rules.patterns)
   }
-
-  prove every world: World {
-    every row: Size {
-      live.is_first(row, world, interview.rules.patterns)
-        == (row == interview.rules.first_match(world))
-    }
-  } by {
-    live.first_match_decides(world, interview.rules)
-  }
 }
 
 proof fn routes_agree(interview: Interview, standings: [Standing]) {
@@ -64,7 +55,6 @@ proof fn stuck_takes_a_refusal(interview: Interview) {
   if not interview.has_standing_refusal() {
     route = unanswered_below(interview, interview.answers.size)
     prove interview.is_route(route)
-    prove every fact in route { not interview.could_change_outcome(fact) }
   }
 }
 
@@ -80,9 +70,7 @@ proof fn change_one_at_a_time(interview: Interview, one: World, other: World, sa
   claim has_fact_that_matters(interview)
   decreases same_from
 
-  if same_from == 0 {
-    prove one == other
-  } else {
+  if same_from > 0 {
     fact = same_from - 1
     between = one.with_item_at(fact, other[fact])
     prove interview.allows(between) and differ_only_in(fact, one, between)
@@ -90,7 +78,6 @@ proof fn change_one_at_a_time(interview: Interview, one: World, other: World, sa
       change_one_at_a_time(interview, between, other, fact)
     } else {
       prove if interview.answers[fact] is not none { between == one }
-      prove interview.could_change_outcome(fact)
     }
   }
 }

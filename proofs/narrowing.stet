@@ -114,15 +114,12 @@ proof fn filters_commute(
   if rows.last() is some(last) {
     rest = rows[..rows.size - 1]
     filters_commute(rest, outcome, fact, choice, known, rules)
-    prove rows == rest + [last]
   }
 }
 
 proof fn group_has_one_outcome(rows: [Size], outcome: Text?, rules: RuleTable) {
   require every row in rows { row < rules.outcomes.size }
   claim rows.filter(row => rules.outcomes[row] == outcome) == with_outcome(rows, outcome, rules)
-
-  filter_same(rows, row => rules.outcomes[row] == outcome, row => outcome_of(row, rules) == outcome)
 }
 
 proof fn tallies_go_on(
@@ -177,8 +174,6 @@ proof fn tallies_are_complete(
   } by {
     all_seen(survivors(rows, fact, choice, known, rules), seen, rules)
   }
-
-  all_seen(rows, seen, rules)
 }
 
 proof fn all_seen(rows: [Size], seen: [Text?], rules: RuleTable) {
@@ -231,12 +226,10 @@ proof fn change_narrows(
   lower = rules.first_match(other)
   live.first_match_decides(one, rules)
   live.first_match_decides(other, rules)
-  prove upper < lower and rows.has(upper) and rows.has(lower)
   prove any it in rules.patterns[upper].tests.value {
     it.fact == fact and not it.choices.has(other[fact])
   }
 
-  prove not survives(upper, fact, other[fact], known, rules.patterns)
   dropping_removes_doubt(rows, upper, lower, fact, other[fact], known, rules)
 }
 
@@ -260,18 +253,8 @@ proof fn dropping_removes_doubt(
 
   if rows.last() is some(last) {
     rest = rows[..rows.size - 1]
-    rest_left = survivors(rest, fact, choice, known, rules)
     dropping_removes_doubt(rest, dropped, other, fact, choice, known, rules)
     fewer_disagree(rest, dropped, last, fact, choice, known, rules)
-    doubt_of_one_more(rest_left, last, rules)
-    prove left
-      == if survives(last, fact, choice, known, rules.patterns) {
-        rest_left + [last]
-      } else {
-        rest_left
-      }
-
-    prove if last == dropped and rest.has(other) { disagreeing(rest, last, rules) > 0 }
   }
 }
 

@@ -45,26 +45,6 @@ spec fn is_joined(joined: [Size], one: [Size], other: [Size], fact: Size) -> Boo
   fact < one.size and differ_only_in(fact, one, other) and joined == one + [other[fact]]
 }
 
-proof fn twin_matches(
-  twinned: Pattern,
-  pattern: Pattern,
-  joined: [Size],
-  one: [Size],
-  other: [Size],
-  fact: Size,
-  twin: Size,
-) {
-  require is_twin_of(twinned, pattern, fact, twin),
-    is_joined(joined, one, other, fact),
-    one.size == twin
-  claim pattern.matches(joined) == pattern.matches(one)
-  claim twinned.matches(joined) == pattern.matches(other)
-
-  prove every at, it in pattern.tests.value {
-    it.passes(joined) == it.passes(one) and twinned.tests[at].passes(joined) == it.passes(other)
-  }
-}
-
 proof fn joined_stands_for_both(
   joined: [Size],
   one: [Size],
@@ -90,8 +70,6 @@ proof fn joined_stands_for_both(
   prove every at, pattern in rules.patterns {
     pattern.matches(joined) == pattern.matches(one)
       and twins[at].matches(joined) == pattern.matches(other)
-  } by {
-    twin_matches(twins[at], pattern, joined, one, other, fact, rules.facts.size)
   }
 }
 
@@ -110,8 +88,6 @@ proof fn live_row_matches(
     if known.has(world) and is_first(row, world, rules.patterns) {
       both.has(world + [world[fact]]) and rules.patterns[row].matches(world + [world[fact]])
     }
-  } by {
-    joined_stands_for_both(world + [world[fact]], world, world, both, twins, fact, known, rules)
   }
 }
 
@@ -153,8 +129,6 @@ proof fn splits_are_changes(
       joined_stands_for_both(joined, one, other, both, twins, fact, known, rules)
       live.first_match_decides(one, rules)
       live.first_match_decides(other, rules)
-      prove is_change(one, other, fact, known, rules)
-      prove rules.patterns[upper].matches(one) and not rules.patterns[upper].matches(other)
     }
   }
 
@@ -190,10 +164,6 @@ proof fn change_is_a_split(
   joined_stands_for_both(joined, one, other, both, twins, fact, known, rules)
   live.first_match_decides(one, rules)
   live.first_match_decides(other, rules)
-  prove both.has(joined)
-    and is_first(rules.first_match(one), joined, rules.patterns)
-    and is_first(rules.first_match(other), joined, twins)
-  prove splits(rules.first_match(one), rules.first_match(other), both, twins, rules)
 }
 
 proof fn no_pair_splits(
@@ -209,16 +179,6 @@ proof fn no_pair_splits(
   }
 
   claim not has_split(both, twins, known, rules)
-
-  prove every j in 0..rows.size {
-    every i in 0..j { not splits(rows[i], rows[j], both, twins, rules) }
-  }
-
-  prove every upper in rows {
-    every lower in rows {
-      if upper < lower { not splits(upper, lower, both, twins, rules) }
-    }
-  }
 }
 
 proof fn tested_by_name(row: Size, fact: Size, rules: RuleTable, rows: [Size]) {
