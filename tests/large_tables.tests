@@ -155,3 +155,15 @@ test "all of a long chain of prerequisites is paid for, and a refusal at its far
   interview.refuse("f199")
   expect asked(interview) == "rival"
 }
+
+test "of any number of prerequisites that are ready, the cheapest goes first" {
+  cheapest = each(0, 8, 99)
+  forms = List.filled_by(100, n => yes_or_no("f{n}", if n == cheapest { 1 } else { 2 }))
+  lab = yes_or_no("lab", after: forms.map(form => form.name))
+  expect asked(start(forms + [lab], [row("lab=yes", "treat")])) == "f{cheapest}"
+}
+
+test "costs that only differ in their fifteenth digit are told apart" {
+  facts = [yes_or_no("dear", 10.pow(14) + 1), yes_or_no("cheap", 10.pow(14))]
+  expect asked(start(facts, [row("dear=yes", "x"), row("cheap=yes", "x")])) == "cheap"
+}
