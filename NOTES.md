@@ -16,6 +16,8 @@
 5. A question that I refused is never proposed again.
 6. I'm not asked a question before those that must come first have been answered.
 7. Once I retract an answer, it has no effect on the outcome.
+8. I'm only told that it's stuck when refusals block every question that could change the outcome.
+9. A table with no mistakes is accepted, and no call on it panics or runs forever.
 
 ## Other rules
 - Between questions that promise the same for their cost, the one that narrows more is asked, and
@@ -26,3 +28,4 @@
   none, or were refused.
 - Questions go on after a refusal while an answer could still affect the outcome, even if the
   refusal means that it can no longer be settled.
+- If a table has several cycles of prerequisites, the error names one of them.

@@ -86,22 +86,40 @@ a table from a stranger a CPU limit. These times are from bench/main.stet:
 | Random rows that only just cover everything | 30 | 1,000 | 20 s |
 
 ## What's proved
-These hold for every table, in terms of its rows and names as you wrote them, whenever a call returns.
+These hold for every table, in terms of its rows and names as you wrote them.
+- `RuleTable.new` accepts a table exactly when it has none of the mistakes listed above.
 - An outcome, or `:no_match`, is what the table gives however the unanswered questions are answered.
 - `next()` only asks, or says that it's stuck, while two ways of answering give different results.
-- The remaining rows are exactly the live ones, and the remaining outcomes are exactly theirs.
-- A question is only proposed if a live row tests its fact, or tests an unanswered fact that depends
-  on it. It has no answer yet, and all that it has to come after has one.
+- The remaining rows are exactly the live ones, in the table's order. The remaining outcomes are
+  exactly theirs, each listed once.
+- A question is only proposed for a fact that a live row tests, and whose answer could change the
+  outcome. It's either that fact, or one that it can't be reached without. It has no answer yet, all
+  that it has to come after has one, and it carries its own choices and cost.
+- An interview is only stuck if every fact that could change the outcome has been refused, or waits
+  for a refused one that has no answer. So with nothing refused, it's never stuck.
 - A refused question is never proposed again, whatever is answered, refused or retracted later.
-- An answer, a refusal or a retraction changes only its own fact. Answering an unanswered fact and
-  retracting it leaves the interview exactly as it was.
+- An answer, a refusal or a retraction changes only its own fact, and only fails if a name is
+  unknown. Answering an unanswered fact and retracting it leaves the interview exactly as it was.
+- `answer_to` and `is_refused` read back what was recorded.
+- If each question is answered truthfully or refused, an interview ends within one question for
+  each fact. Unless it's stuck, it ends on the true outcome.
+- Two things that the choice of question rests on are exact: the doubt that each answer would
+  remove, and which facts a price has to cover.
+- No call panics, and every call ends.
+
+The proofs don't cover running out of memory, or say how long a call takes. They rely on the claims
+of Stet's own std and bitset.
+
+`stet add` mentions 4 loops that may not terminate, because it counts them without the claims that
+show that they do. To have your own project prove that a function's calls are safe, give it
+`claim never panics` and `claim terminates`, as slow/importer.sh does. With this version of Stet, a
+`must not panic` or `must terminate` line in your project isn't accepted for `next()`.
 
 ## What's only tested
-The tests compare the package with a slow model that tries every way of answering, on random tables.
-- That the question is the best by the measure above, and that it's for a fact that could change the
-  outcome.
-- That an interview is only stuck when refusals leave no useful question.
-- That a question has its fact's choices and cost, and that what remains is in the table's order.
-- That `answer_to` and `is_refused` read back what was recorded.
-- That a sound table is accepted, and that each kind of mistake is reported.
-- That calls end, and don't panic. Indexes and arithmetic that aren't proved are checked at run time.
+The tests compare the package with a slow model that tries every way of answering. Its random tables
+are large in one way at a time, with up to 74 facts, 7 unanswered ones, 70 choices or 50 rows, and
+have costs up to the millions. Examples go further.
+- That the question is the best of the useful ones by the measure above. That covers adding up the
+  narrowing and the price, dividing them in floats, sorting, and breaking ties.
+- That the remaining outcomes are in the table's order.
+- That an error names the right mistake, and what its message says.
