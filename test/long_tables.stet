@@ -1,0 +1,62 @@
+// Long tables that take no hard search, so their first question shouldn't be long in coming. The
+// limit is several times what the slowest needs, to allow for a slow or busy machine.
+
+import nextquestion { Condition, Fact, Interview, Row, RuleTable }
+
+const time_limit = 30s
+
+fn flags(count: Size) -> List<Fact> {
+  List.filled_by(count, n => Fact { name: "f{n}", choices: ["yes", "no"] })
+}
+
+fn yes(flag: Int) -> Condition { ("f{flag}", ["yes"]) }
+
+// Any one reason is enough to deny, and each takes two facts.
+fn checklist() -> RuleTable {
+  rows = List.filled_by(1500, n => Row { when: [yes(2 * n), yes(2 * n + 1)], outcome: "deny" })
+  RuleTable.new(flags(3000), rows)
+}
+
+// Each offer has a row for members, who get the same as everyone else. Membership is free to ask.
+fn offers() -> RuleTable {
+  rows = List.filled_by(1500, n => [
+    Row { when: [yes(n), ("member", ["yes"])], outcome: "offer {n}" },
+    Row { when: [yes(n)], outcome: "offer {n}" },
+  ])
+
+  member = Fact { name: "member", choices: ["yes", "no"], cost: 0 }
+  RuleTable.new(flags(1500) + [member], rows.flat_map(pair => pair))
+}
+
+// A rate for each postcode.
+fn rates() -> RuleTable {
+  codes = List.filled_by(20_000, n => "{n}")
+  rows = codes.map(code => Row { when: [("postcode", [code])], outcome: "rate {code}" })
+  RuleTable.new([Fact { name: "postcode", choices: codes }], rows)
+}
+
+// Each step of a job needs the one that's listed after it, and a row catches a step that's skipped.
+fn skipped_steps() -> RuleTable {
+  rows = List.filled_by(550, n => Row { when: [("f{n + 1}", ["no"]), yes(n)], outcome: "skipped" })
+  RuleTable.new(flags(551), rows)
+}
+
+fn asks_in_time(title: Str, rules: RuleTable, expected: Str) -> Bool {
+  began = Clock.monotonic()
+  step = Interview.new(rules).next()
+  taken = Clock.monotonic() - began
+  asked: Text = if step is :ask(question) { question.fact } else { "nothing" }
+  Console.print("{title}: asked {asked} after {taken.ms()} ms")
+  asked == expected and taken <= time_limit
+}
+
+fn main() -> u8 {
+  passed = [
+    asks_in_time("checklist", checklist(), "f0"),
+    asks_in_time("offers", offers(), "f0"),
+    asks_in_time("rates", rates(), "postcode"),
+    asks_in_time("skipped steps", skipped_steps(), "f1"),
+  ]
+
+  if passed.has(false) { 1 } else { 0 }
+}
