@@ -1,0 +1,98 @@
+// On lists of reasons and on lookups, next() should take time for each pair of rows, and no more.
+// So a table with 8 times the rows should take about 64 times as long, and not 512. This tries each
+// way of putting such a table together from the parts below.
+
+import nextquestion { Condition, Fact, Interview, Row, RuleTable }
+
+const scale = 8
+
+// This is near the geometric mean of 64 and 512, so that noise can't easily tip it either way.
+const most_growth = 180
+
+// Each row tests `width` facts, starting `step` further on than the last row did.
+data Reasons { width: Size, step: Size }
+
+// A row may have a needless copy above it, which also tests a fact that's free to ask. The copies
+// either share that fact, or have one each.
+type Copies = without | sharing | separate
+
+fn reasons_table(reasons: Reasons, copies: Copies, outcomes: Size, count: Size) -> RuleTable {
+  var facts = List.filled_by(Size(count * reasons.step + reasons.width), n => fact_of("f{n}", 1))
+  facts += List.filled_by(count, n => fact_of("free{n}", 0))
+
+  var rows = List<Row>()
+  for n in 0..count {
+    when = List.filled_by(reasons.width, at => condition_on(n * reasons.step + at))
+    outcome = "{n % outcomes}"
+    match copies {
+      :without => {}
+      :sharing => rows.push(Row { when: when + [("free0", ["0"])], outcome })
+      :separate => rows.push(Row { when: when + [("free{n}", ["0"])], outcome })
+    }
+
+    rows.push(Row { when, outcome })
+  }
+
+  RuleTable.new(facts, rows)
+}
+
+fn fact_of(name: Str, cost: Int) -> Fact { Fact { name, choices: ["0", "1", "2"], cost } }
+
+fn condition_on(fact: Int) -> Condition { ("f{fact}", ["{fact % 3}"]) }
+
+// Each row has a few choices of one fact, which so has more choices the more rows there are.
+fn lookup_table(per_row: Size, count: Size) -> RuleTable {
+  codes = List.filled_by(Size(count * per_row), n => "{n}")
+  rows = List.filled_by(count, n => Row {
+    when: [("code", List.filled_by(per_row, at => codes[n + at * count]))],
+    outcome: "{n % 10}",
+  })
+
+  RuleTable.new([Fact { name: "code", choices: codes }], rows)
+}
+
+fn time_to_ask(interview: Interview) -> Duration {
+  began = Clock.monotonic()
+  if interview.next() is not :ask(_) { panic("each of these tables needs a question") }
+  Clock.monotonic() - began
+}
+
+// The machine may be busy for a moment, so a table is timed up to three times.
+fn grows_gently<E>(title: Str, count: Size, table_of: fn(Size) -> RuleTable fails E) -> Bool {
+  short = Interview.new(table_of(count))
+  long = Interview.new(table_of(Size(count * scale)))
+  for _ in 0..3 {
+    growth = time_to_ask(long).micros() / max(1, time_to_ask(short).micros())
+    Console.print("{title}: {growth} times as long")
+    if growth <= most_growth { return true }
+  }
+
+  false
+}
+
+const all_reasons: List<Reasons> = [
+  Reasons { width: 1, step: 1 },
+  Reasons { width: 2, step: 1 },
+  Reasons { width: 2, step: 2 },
+  Reasons { width: 3, step: 1 },
+  Reasons { width: 3, step: 2 },
+  Reasons { width: 3, step: 3 },
+]
+
+fn main() -> u8 {
+  var passed = List<Bool>()
+  for reasons in all_reasons {
+    for copies in Copies.all {
+      for outcomes in [Size(1), Size(1000)] {
+        title = "{reasons}, {copies} copies, up to {outcomes} outcomes"
+        passed.push(grows_gently(title, 30, n => reasons_table(reasons, copies, outcomes, n)))
+      }
+    }
+  }
+
+  for per_row in [Size(1), Size(3)] {
+    passed.push(grows_gently("{per_row} codes a row", 1200, n => lookup_table(per_row, n)))
+  }
+
+  if passed.has(false) { 1 } else { 0 }
+}
