@@ -113,7 +113,7 @@ fn unmatched_choices(region: Region, patterns: [Pattern]) -> List<BitSet> {
 
   claim never panics
 
-  // What one search finds usually shows many other choices too.
+  // What one search finds, and what's one swap away from it, usually shows most other choices too.
   var shown = List.filled(region.choices.size, BitSet.new())
   for fact, choices in region.choices {
     invariant are_unmatched(shown, region, patterns)
@@ -128,7 +128,8 @@ fn unmatched_choices(region: Region, patterns: [Pattern]) -> List<BitSet> {
 
       if shown[fact].has(choice) { continue }
       found = find_with(fact, choice, region, patterns) else continue
-      add_choices(edit shown, found)
+      add_choices(edit shown, found.choices)
+      add_choices(edit shown, safe_swaps(roomy_world(found, patterns), region, patterns))
     }
   }
 
@@ -155,18 +156,77 @@ fn find_with(fact: Size, choice: Size, region: Region, patterns: [Pattern]) -> R
   found
 }
 
-fn add_choices(edit sets: List<BitSet>, region: Region) {
-  proved require sets.size == region.choices.size
+// One of the region's worlds, picked to fail many tests, so that few patterns come near matching.
+fn roomy_world(region: Region, patterns: [Pattern]) -> World {
+  proved require region.fits(patterns)
+  claim region.has(result)
+  claim never panics
+
+  var narrowed = copy region
+  for pattern in patterns {
+    invariant is_within(narrowed, region)
+
+    for condition in pattern.tests.value {
+      invariant is_within(narrowed, region)
+
+      if narrowed.may_fail(condition) { narrowed.keep_failing(condition) }
+    }
+  }
+
+  world = narrowed.choices.map(choices => choices.first_from(0) else never)
+  prove narrowed.has(world)
+  world
+}
+
+// For each fact, choices that could take the place of this world's own with no pattern matching.
+fn safe_swaps(world: [Size], region: Region, patterns: [Pattern]) -> List<BitSet> {
+  proved require region.fits(patterns) and search.is_wanted(world, region, patterns)
+  claim are_unmatched(result, region, patterns)
+  claim never panics
+
+  var swaps = copy region.choices
+  for at, pattern in patterns {
+    invariant swaps.size == world.size and every fact, choices in swaps {
+      every choice: Size {
+        if choices.has(choice) {
+          region.choices[fact].has(choice)
+            and every done in 0..at { fails_after_swap(patterns[done], world, fact, choice) }
+        }
+      }
+    }
+
+    tests = pattern.tests.value
+    failed = tests.first_where(it => not it.choices.has(world[it.fact])) else never
+
+    // If it fails on another fact too, no one swap can make it match.
+    if tests.all(it => it.fact == failed.fact or it.choices.has(world[it.fact])) {
+      swaps[failed.fact].remove_all(failed.choices)
+    }
+  }
+
+  prove every fact, choices in swaps {
+    every choice: Size {
+      if choices.has(choice) { is_unmatched_with(fact, choice, region, patterns) }
+    }
+  } by {
+    swap_is_unmatched(world, fact, choice, region, patterns)
+  }
+
+  swaps
+}
+
+fn add_choices(edit sets: List<BitSet>, more: [BitSet]) {
+  proved require sets.size == more.size
   claim sets.size == old sets.size
   claim every fact, set in sets {
     every choice: Size {
-      set.has(choice) == ((old sets)[fact].has(choice) or region.choices[fact].has(choice))
+      set.has(choice) == ((old sets)[fact].has(choice) or more[fact].has(choice))
     }
   }
 
   claim never panics
 
-  for fact, choices in region.choices { sets[fact].add_all(choices) }
+  for fact, choices in more { sets[fact].add_all(choices) }
 }
 
 // A region holds every combination of its choices, so each of them is in one of its worlds.
@@ -183,6 +243,23 @@ proof fn each_choice_is_unmatched(found: Region, region: Region, patterns: [Patt
   } by {
     prove found.has(found.sample().with_item_at(fact, choice))
   }
+}
+
+proof fn swap_is_unmatched(
+  world: [Size],
+  fact: Int,
+  choice: Size,
+  region: Region,
+  patterns: [Pattern],
+) {
+  require region.has(world),
+    world.size <= 1 << 48,
+    0 <= fact < world.size,
+    region.choices[fact].has(choice)
+  require every pattern in patterns { fails_after_swap(pattern, world, fact, choice) }
+  claim is_unmatched_with(fact, choice, region, patterns)
+
+  prove search.is_wanted(world.with_item_at(fact, choice), region, patterns)
 }
 
 // The claims are written in terms of these definitions, which are never compiled.
@@ -234,5 +311,22 @@ spec fn are_unmatched(sets: [BitSet], region: Region, patterns: [Pattern]) -> Bo
 spec fn has_all_unmatched(set: BitSet, fact: Int, region: Region, patterns: [Pattern]) -> Bool {
   every choice: Size {
     if is_unmatched_with(fact, choice, region, patterns) { set.has(choice) }
+  }
+}
+
+spec fn is_within(part: Region, whole: Region) -> Bool {
+  part.choices.size == whole.choices.size and every world: World {
+    if part.has(world) { whole.has(world) }
+  }
+}
+
+// Whether the pattern wouldn't match if this fact had this choice in place of the world's own.
+spec fn fails_after_swap(pattern: Pattern, world: [Size], fact: Int, choice: Size) -> Bool {
+  any condition in pattern.tests.value {
+    if condition.fact == fact {
+      not condition.choices.has(choice)
+    } else {
+      not condition.passes(world)
+    }
   }
 }
