@@ -57,6 +57,7 @@ fn splits_from_any(
     and twin_patterns.size == rules.patterns.size
   proved require upper < rules.patterns.size
     and every lower in lowers { upper < lower < rules.patterns.size }
+  proved require live.is_ascending(lowers)
   proved require any world: World { both.has(world) and rules.patterns[upper].matches(world) }
   claim result == any lower in lowers { splits(upper, lower, both, twin_patterns, rules) }
   claim never panics
@@ -68,10 +69,33 @@ fn splits_from_any(
       == (both.has(world) and is_first(upper, world, rules.patterns))
   }
 
-  lowers.any(lower => {
-    rules.outcomes[lower] != rules.outcomes[upper]
-      and can_be_first_too(lower, twin_patterns, first, above)
-  })
+  // Each row that the second world gets past leaves it less room, which spares most of the
+  // searches.
+  var room = copy first
+  if search.propagate(edit room, twin_patterns[..upper + 1]) is not none { return false }
+  for at, lower in lowers {
+    invariant room.choices.size == both.choices.size
+    invariant every world: World {
+      if room.has(world) { first.has(world) }
+    }
+
+    invariant every done in 0..at { not splits(upper, lowers[done], both, twin_patterns, rules) }
+    invariant every world: World {
+      every later in at..lowers.size {
+        if first.has(world) and is_first(lowers[later], world, twin_patterns) { room.has(world) }
+      }
+    }
+
+    if not room.may_match(twin_patterns[lower]) { continue }
+    if rules.outcomes[lower] != rules.outcomes[upper]
+        and can_be_first_too(lower, twin_patterns, room, above) {
+      return true
+    }
+
+    if search.propagate(edit room, twin_patterns[lower..lower + 1]) is not none { return false }
+  }
+
+  false
 }
 
 // Whether a row is the first to match in some world here that also gets past the patterns above.
