@@ -8,7 +8,24 @@ import bitset { BitSet }
 pub type World = List<Size>
 
 // A condition, which passes if the fact is one of these choices.
-pub data Test { fact: Size, choices: BitSet }
+pub type Test {
+  pub readonly fact: Size,
+  pub readonly choices: BitSet,
+
+  // The same choices, if they're so sparse that trying each is quicker than scanning their bits.
+  sparse: List<Size>?,
+}
+  claim if @sparse is some(listed) {
+    every choice: Size { listed.has(choice) == @choices.has(choice) }
+  }
+
+pub fn Test.new(fact: Size, take choices: BitSet) -> Test {
+  listed = choices.list()
+
+  // 64 bits are scanned at once.
+  is_sparse = listed.last() is some(last) and listed.size < last / 64
+  Test { fact, choices, sparse: if is_sparse { listed } else { none } }
+}
 
 // A row's conditions. They're frozen so that a search can pick out some rows without copying them.
 pub data Pattern { tests: Frozen<List<Test>> }
@@ -36,7 +53,11 @@ pub fn Region.may_pass(self, condition: Test) -> Bool {
     if @has(world) and condition.passes(world) { result }
   }
 
-  @choices[condition.fact].has_any(condition.choices)
+  left = @choices[condition.fact]
+  match condition.sparse {
+    some(listed) => listed.any(choice => left.has(choice))
+    none => left.has_any(condition.choices)
+  }
 }
 
 pub fn Region.may_fail(self, condition: Test) -> Bool {

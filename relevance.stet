@@ -122,7 +122,7 @@ fn with_twin(pattern: Pattern, fact: Size, twin: Size) -> Pattern {
 
   if not pattern.has_test_of(fact) { return pattern }
   Pattern.new(pattern.tests.value.map(it => if it.fact == fact {
-    Test { ..it, fact: twin }
+    Test.new(twin, it.choices)
   } else {
     it
   }))

@@ -186,7 +186,7 @@ fn test_of(condition: Condition, row: Int, facts: [Fact]) -> Test fails TableErr
     choices.add(find_choice(facts[fact], choice) else fail :unknown_choice(row, name, choice))
   }
 
-  Test { fact, choices }
+  Test.new(fact, choices)
 }
 
 // The claims are written in terms of these definitions, which are never compiled.

@@ -3,7 +3,7 @@ import random
 
 // A pattern in which each of these facts has to be the one choice that's given.
 fn pattern(choices: [(Size, Size)]) -> Pattern {
-  Pattern.new(choices.map(((fact, choice)) => Test { fact, choices: BitSet.of([choice]) }))
+  Pattern.new(choices.map(((fact, choice)) => Test.new(fact, BitSet.of([choice]))))
 }
 
 fn everything(fact_count: Size, choice_count: Size) -> Region {
@@ -40,10 +40,12 @@ test "the search agrees with a look at every world" (seed: u64) {
     expect not worlds_in(found).is_empty()
     expect worlds_in(found).all(world => is_unmatched(world, patterns))
 
-    added = Pattern.new(List.filled_by(3, _ => Test {
-      fact: Size(rng.below(5)),
-      choices: BitSet.of([Size(rng.below(3)), Size(rng.below(3))]),
-    }))
+    added = Pattern.new(
+      List.filled_by(
+        3,
+        _ => Test.new(Size(rng.below(5)), BitSet.of([Size(rng.below(3)), Size(rng.below(3))])),
+      )
+    )
 
     unmatched.retain(world => is_unmatched(world, [added]))
     patterns.push(added)

@@ -149,7 +149,7 @@ fn find_with(fact: Size, choice: Size, region: Region, patterns: [Pattern]) -> R
   claim never panics
 
   var answered = copy region
-  answered.keep_passing(Test { fact, choices: BitSet.of([choice]) })
+  answered.keep_passing(Test.new(fact, BitSet.of([choice])))
   found = try search.find_unmatched(answered, patterns)
   prove answered.has(found.sample())
   proof each_choice_is_unmatched(found, region, patterns)
