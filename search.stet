@@ -83,7 +83,8 @@ pub fn propagate(edit region: Region, patterns: [Pattern]) -> Size? {
     }
   }
 
-  var has_narrowed = true
+  // The passes go down and up in turn, so that a chain of patterns is soon followed either way.
+  var has_narrowed = true, is_upward = false
   while has_narrowed {
     decreases region.choice_count() + Int(has_narrowed)
     invariant region.choice_count() <= (old region).choice_count()
@@ -95,9 +96,15 @@ pub fn propagate(edit region: Region, patterns: [Pattern]) -> Size? {
 
     spec count_before = region.choice_count()
     has_narrowed = false
-    for at, pattern in patterns {
+    for step in 0..patterns.size {
       invariant region.choice_count() + Int(has_narrowed) <= count_before
+      invariant has_narrowed or every done, pattern in patterns {
+        is_done = if is_upward { done >= patterns.size - step } else { done < step }
+        if is_done and region.may_match(pattern) { has_open_test(pattern, region) }
+      }
 
+      at = if is_upward { patterns.size - 1 - step } else { step }
+      pattern = patterns[at]
       if not region.may_match(pattern) { continue }
       tests = pattern.tests.value
       open = tests.find_where(condition => region.may_fail(condition)) else return at
@@ -106,6 +113,8 @@ pub fn propagate(edit region: Region, patterns: [Pattern]) -> Size? {
       region.keep_failing(tests[open])
       has_narrowed = true
     }
+
+    is_upward = not is_upward
   }
 
   none
