@@ -243,7 +243,16 @@ fn Interview.describe(self, live_rows: [Size]) -> Remaining {
 
   rows = live_rows.filter(row => row < @rules.rows.size)
   var outcomes = List<Text>()
-  for row in rows { outcomes.push_unique(@rules.rows[row].outcome) }
+  for at, row in rows {
+    invariant every outcome: Text {
+      outcomes.has(outcome) == any done in rows[..at] { @rules.rows[done].outcome == outcome }
+    }
+
+    invariant @are_in_order(outcomes, rows)
+
+    outcomes.push_unique(@rules.rows[row].outcome)
+  }
+
   Remaining { rows, outcomes, may_match_nothing: live_rows.has(@rules.rows.size) }
 }
 
@@ -382,11 +391,25 @@ pub spec fn Interview.is_described_by(self, remaining: Remaining) -> Bool {
   })
     and live.is_ascending(remaining.rows)
     and remaining.outcomes.all_distinct(outcome => outcome)
+    and @are_in_order(remaining.outcomes, remaining.rows)
     and remaining.may_match_nothing == @is_live(@rules.rows.size)
     and every outcome: Text {
       remaining.outcomes.has(outcome)
         == any row in remaining.rows { @rules.rows[row].outcome == outcome }
     }
+}
+
+// Each outcome has a row that's above all the rows of the outcomes that are listed after it.
+spec fn Interview.are_in_order(self, outcomes: [Text], rows: [Size]) -> Bool {
+  every j in 0..outcomes.size {
+    every i in 0..j {
+      any above in rows {
+        @rules.rows.get(above)?.outcome == outcomes[i] and every row in rows {
+          if @rules.rows.get(row)?.outcome == outcomes[j] { above < row }
+        }
+      }
+    }
+  }
 }
 
 spec fn Interview.may_be(self, fact: Int, choice: Int) -> Bool {
