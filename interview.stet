@@ -61,6 +61,14 @@ pub fn Interview.new(take rules: RuleTable) -> Interview {
 // Records an answer, in place of any earlier one. The question needn't have been proposed.
 pub fn Interview.answer(edit self, fact: Str, choice: Str) fails AnswerError {
   claim succeeds == any each in @rules.facts { each.name == fact and each.choices.has(choice) }
+  claim if fails {
+    if any each in @rules.facts { each.name == fact } {
+      fails :unknown_choice(fact, choice)
+    } else {
+      fails :unknown_fact(fact)
+    }
+  }
+
   claim @refused == old @refused
   claim every at, each in @rules.facts {
     if succeeds and each.name == fact {
@@ -77,6 +85,7 @@ pub fn Interview.answer(edit self, fact: Str, choice: Str) fails AnswerError {
 // Forgets this fact's answer, if it has one. All the other answers stay.
 pub fn Interview.retract(edit self, fact: Str) fails AnswerError {
   claim succeeds == any each in @rules.facts { each.name == fact }
+  claim if fails { fails :unknown_fact(fact) }
   claim @refused == old @refused
   claim every at, each in @rules.facts {
     @answers[at] == if each.name == fact { none } else { (old @answers)[at] }
@@ -90,6 +99,7 @@ pub fn Interview.retract(edit self, fact: Str) fails AnswerError {
 // already has stays until it's retracted.
 pub fn Interview.refuse(edit self, fact: Str) fails AnswerError {
   claim succeeds == any each in @rules.facts { each.name == fact }
+  claim if fails { fails :unknown_fact(fact) }
   claim @answers == old @answers
   claim every at, each in @rules.facts { @refused[at] == (each.name == fact or (old @refused)[at]) }
 
@@ -99,6 +109,7 @@ pub fn Interview.refuse(edit self, fact: Str) fails AnswerError {
 
 pub fn Interview.is_refused(self, fact: Str) -> Bool fails AnswerError {
   claim succeeds == any each in @rules.facts { each.name == fact }
+  claim if fails { fails :unknown_fact(fact) }
   claim if succeeds { result == @has_refused(fact) }
 
   @refused[@position_of(fact)]
@@ -107,6 +118,7 @@ pub fn Interview.is_refused(self, fact: Str) -> Bool fails AnswerError {
 // The choice that was given for a fact, or none if it has no answer.
 pub fn Interview.answer_to(self, fact: Str) -> Text? fails AnswerError {
   claim succeeds == any each in @rules.facts { each.name == fact }
+  claim if fails { fails :unknown_fact(fact) }
   claim every at, each in @rules.facts {
     if succeeds and each.name == fact {
       match @answers[at] {

@@ -68,10 +68,11 @@ pub type RuleTable {
   claim every at, fact in @facts { are_positions_of(@prerequisites[at], fact.after, @facts) }
   claim is_sound(@facts, @rows)
 
-// Checks a table, and fails with the first mistake in it.
+// Checks a table, and fails with one of its mistakes if it has any.
 pub fn RuleTable.new(facts: [Fact], rows: [Row]) -> RuleTable fails TableError {
   claim terminates
   claim succeeds == is_sound(facts, rows)
+  claim if fails TableError(mistake) { mistake.is_in(facts, rows) }
   claim if succeeds { result.facts == facts and result.rows == rows }
 
   check_facts(facts)
@@ -104,6 +105,7 @@ internal fn find_choice(fact: Fact, name: Str) -> Size? {
 
 fn check_facts(facts: [Fact]) fails TableError {
   claim succeeds == (are_well_named(facts) and every fact in facts { fact.cost >= 0 })
+  claim if fails TableError(mistake) { mistake.is_in_facts(facts) }
 
   for at, fact in facts {
     if find_fact(facts, fact.name) != at { fail :repeated_fact(fact.name) }
@@ -128,6 +130,7 @@ fn check_no_cycle(facts: [Fact], prerequisites: [List<Size>]) fails TableError {
   proved require are_well_named(facts) and prerequisites.size == facts.size
   proved require every at, fact in facts { are_positions_of(prerequisites[at], fact.after, facts) }
   claim succeeds == can_be_ordered(facts)
+  claim if fails TableError(mistake) { mistake.is_in_facts(facts) }
 
   prove every levels: List<Size> {
     is_order(levels, facts) == cycles.are_levels(levels, prerequisites)
@@ -146,11 +149,20 @@ fn check_no_cycle(facts: [Fact], prerequisites: [List<Size>]) fails TableError {
 fn pattern_of(row: Row, number: Int, facts: [Fact]) -> Pattern fails TableError {
   proved require are_well_named(facts)
   claim succeeds == row.is_sound(facts)
+  claim if fails TableError(mistake) { mistake.is_in_row(row, number, facts) }
   claim if succeeds { stands_for(result, row, facts) }
 
   var tests = List<Test>()
   for at, condition in row.when {
     invariant tests.size == at
+    invariant every i in 0..at {
+      is_position_of(tests[i].fact, row.when[i].0, facts)
+        and is_sound_condition(row.when[i], facts)
+        and (every above in 0..i { row.when[above].0 != row.when[i].0 })
+        and every world: World {
+          tests[i].passes(world) == satisfies(world, row.when[i], facts)
+        }
+    }
 
     next = test_of(condition, number, facts)
 
@@ -197,6 +209,55 @@ pub spec fn is_sound(facts: [Fact], rows: [Row]) -> Bool {
     and (every fact in facts { fact.cost >= 0 and fact.has_known_prerequisites(facts) })
     and can_be_ordered(facts)
     and every row in rows { row.is_sound(facts) }
+}
+
+// Whether the table really has this mistake, in the place that it names.
+pub spec fn TableError.is_in(self, facts: [Fact], rows: [Row]) -> Bool {
+  @is_in_facts(facts) or any number, row in rows { @is_in_row(row, number, facts) }
+}
+
+spec fn TableError.is_in_facts(self, facts: [Fact]) -> Bool {
+  match self {
+    :repeated_fact(name) => any j, fact in facts {
+      fact.name == name and any i in 0..j { facts[i].name == name }
+    }
+    :no_choices(name) => any fact in facts { fact.name == name and fact.choices.size == 0 }
+    :repeated_choice(name, choice) => any fact in facts {
+      fact.name == name and any j, each in fact.choices {
+        each == choice and any i in 0..j { fact.choices[i] == choice }
+      }
+    }
+    :negative_cost(name) => any fact in facts { fact.name == name and fact.cost < 0 }
+    :unknown_prerequisite(name, earlier) => comes_after(name, earlier, facts)
+      and every fact in facts { fact.name != earlier }
+    :circular_prerequisites(names) => names.size > 0
+      and comes_after(names[names.size - 1], names[0], facts)
+      and every at in 1..names.size { comes_after(names[at - 1], names[at], facts) }
+    else => false
+  }
+}
+
+spec fn comes_after(later: Str, earlier: Str, facts: [Fact]) -> Bool {
+  any fact in facts { fact.name == later and fact.after.has(earlier) }
+}
+
+spec fn TableError.is_in_row(self, row: Row, number: Int, facts: [Fact]) -> Bool {
+  any at, condition in row.when {
+    match self {
+      :unknown_fact(n, name) => n == number
+        and name == condition.0
+        and every fact in facts { fact.name != name }
+      :unknown_choice(n, name, choice) => n == number
+        and name == condition.0
+        and condition.1.has(choice)
+        and any fact in facts { fact.name == name and not fact.choices.has(choice) }
+      :empty_condition(n, name) => n == number and name == condition.0 and condition.1.size == 0
+      :repeated_condition(n, name) => n == number
+        and name == condition.0
+        and any i in 0..at { row.when[i].0 == name }
+      else => false
+    }
+  }
 }
 
 spec fn Fact.has_known_prerequisites(self, facts: [Fact]) -> Bool {
