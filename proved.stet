@@ -1,11 +1,13 @@
 // Rules about several calls, each written as a function that makes them. This file is only here for
 // its proofs, and the package's users can't import it.
 
-// This covers interviews. In nextquestion.stet, it has `stet add` warn of an unproved guard.
+// This covers the whole package, since this file imports nextquestion.stet. If the line were in
+// that file, `stet add` would warn of an unproved guard.
 must terminate
 
-import ./interview { Interview, Step, one_fewer_open }
-import ./rule_table { RuleTable, find_fact }
+import ./interview { one_fewer_open }
+import ./nextquestion { Interview, RuleTable, Step }
+import ./rule_table { find_fact }
 
 pub type Change = answer(fact: Text, choice: Text) | refuse(fact: Text) | retract(fact: Text)
 
