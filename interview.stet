@@ -167,6 +167,7 @@ pub fn Interview.next(self) -> Step {
     return if outcome is some(text) { :settled(text) } else { :no_match }
   }
 
+  // Two live rows that disagree come from two worlds that disagree.
   prove every row in live_rows {
     if @rules.outcomes[row] != outcome { @is_unsettled() }
   } by {

@@ -38,6 +38,7 @@ pub fn matters(fact: Size, rules: RuleTable, known: Region, live_rows: [Size]) -
     if splits_from_any(upper, live_rows[at + 1..], both, twin_patterns, rules) { return true }
   }
 
+  // Only live rows can be first, so every pair that could split has been tried.
   prove not has_split(both, twin_patterns, known, rules) by {
     no_pair_splits(live_rows, both, twin_patterns, known, rules)
   }
@@ -74,7 +75,6 @@ fn splits_from_any(
   var room = copy first
   if search.propagate(edit room, twin_patterns[..upper + 1]) is not none { return false }
   for at, lower in lowers {
-    invariant room.choices.size == both.choices.size
     invariant every world: World {
       if room.has(world) { first.has(world) }
     }

@@ -132,6 +132,7 @@ fn check_no_cycle(facts: [Fact], prerequisites: [List<Size>]) fails TableError {
   claim succeeds == can_be_ordered(facts)
   claim if fails TableError(mistake) { mistake.is_in_facts(facts) }
 
+  // An order of the names is the same thing as levels for their positions.
   prove every levels: List<Size> {
     is_order(levels, facts) == cycles.are_levels(levels, prerequisites)
   }

@@ -88,6 +88,8 @@ pub fn propagate(edit region: Region, patterns: [Pattern]) -> Size? {
   while has_narrowed {
     decreases region.choice_count() + Int(has_narrowed)
     invariant region.choice_count() <= (old region).choice_count()
+
+    // Only worlds that match some pattern are ever dropped.
     invariant keeps_unmatched(old region, region, patterns)
     invariant region.choices.size == old region.choices.size
     invariant has_narrowed or every pattern in patterns {

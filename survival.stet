@@ -167,15 +167,11 @@ fn roomy_world(region: Region, patterns: [Pattern]) -> World {
     invariant is_within(narrowed, region)
 
     for condition in pattern.tests.value {
-      invariant is_within(narrowed, region)
-
       if narrowed.may_fail(condition) { narrowed.keep_failing(condition) }
     }
   }
 
-  world = narrowed.choices.map(choices => choices.first_from(0) else never)
-  prove narrowed.has(world)
-  world
+  narrowed.choices.map(choices => choices.first_from(0) else never)
 }
 
 // For each fact, choices that could take the place of this world's own with no pattern matching.
