@@ -63,7 +63,8 @@ retraction.
 A call with an unknown fact or choice fails with an `AnswerError`, and changes nothing. A `Question`
 has the `fact`, its `choices` and `cost`, and `needed_for`, which names the fact that a live row
 needs: either this one, or one that waits for it. An `Interview` is an ordinary value, so copy it to
-try out an answer.
+try out an answer. Each has its own copy of the table, which is about 75 KB for 200 facts and 100
+rows.
 
 ## How a question is chosen
 The doubt that's left is the number of pairs of live rows whose outcomes differ, where "no row
@@ -79,19 +80,31 @@ a table from a stranger a CPU limit. These times are from bench/main.stet:
 
 | Table | Facts | Rows | Slowest `next()` |
 |-|-:|-:|-:|
-| Random overlapping rows | 20 | 100 | 2 ms |
-| Random overlapping rows | 40 | 300 | 30 ms |
-| Random overlapping rows | 100 | 1,000 | 0.8 s |
-| A row for every combination | 4 | 10,000 | 0.7 s |
-| Random rows that only just cover everything | 30 | 1,000 | 20 s |
+| Random overlapping rows | 20 | 100 | 1 ms |
+| Random overlapping rows | 40 | 300 | 20 ms |
+| Random overlapping rows | 100 | 1,000 | 0.2 s |
+| A row for every combination | 4 | 10,000 | 0.8 s |
+| Random rows that only just cover everything | 30 | 1,000 | 24 s |
+
+Even on an easy table, `next()` and `remaining()` compare each row with those above it, so twice the
+rows take four times as long. `next()` takes 0.3 s on a checklist of 1,000 reasons, and 2.4 s on a
+row for each of 20,000 postcodes. Two easy shapes are known to grow by the cube, and take 2 s for 500
+links or repeats, and 14 to 19 s for 1,000:
+- A long chain of facts, with a row for each link: one fact is "yes" and the next is "no".
+- Many rows with different outcomes, each repeated far below without a cheap fact that it tested.
+
+`RuleTable.new` grows by the square of the facts, and of one fact's choices. It takes 4 s for 100,000
+choices.
 
 ## What's proved
 These hold for every table, in terms of its rows and names as you wrote them.
 - `RuleTable.new` accepts a table exactly when it has none of the mistakes listed above.
+- A `TableError` or an `AnswerError` names a mistake that's really there, with the right row, fact
+  and choice.
 - An outcome, or `:no_match`, is what the table gives however the unanswered questions are answered.
 - `next()` only asks, or says that it's stuck, while two ways of answering give different results.
 - The remaining rows are exactly the live ones, in the table's order. The remaining outcomes are
-  exactly theirs, each listed once.
+  exactly theirs, each listed once, in the order of their first rows.
 - A question is only proposed for a fact that a live row tests, and whose answer could change the
   outcome. It's either that fact, or one that it can't be reached without. It has no answer yet, all
   that it has to come after has one, and it carries its own choices and cost.
@@ -113,7 +126,8 @@ of Stet's own std and bitset.
 `stet add` mentions 4 loops that may not terminate, because it counts them without the claims that
 show that they do. To have your own project prove that a function's calls are safe, give it
 `claim never panics` and `claim terminates`, as slow/importer.sh does. With this version of Stet, a
-`must not panic` or `must terminate` line in your project isn't accepted for `next()`.
+`must not panic` or `must terminate` line in your project isn't accepted for `next()`, and nor is
+the first for `remaining()`.
 
 ## What's only tested
 The tests compare the package with a slow model that tries every way of answering. Its random tables
@@ -121,5 +135,6 @@ are large in one way at a time, with up to 74 facts, 7 unanswered ones, 70 choic
 have costs up to the millions. Examples go further.
 - That the question is the best of the useful ones by the measure above. That covers adding up the
   narrowing and the price, dividing them in floats, sorting, and breaking ties.
-- That the remaining outcomes are in the table's order.
-- That an error names the right mistake, and what its message says.
+- What an error's message says.
+- That the time for a question grows only by the square of the rows, on the lists of reasons and the
+  lookups in test/growth.stet.
