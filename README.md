@@ -43,7 +43,8 @@ retraction.
 
 ## The table
 - A `Fact` has a name, its choices, a cost of 0 or more in any unit, and the facts that it has to
-  come `after`. It isn't proposed until those have answers, whichever choices they are. So if a
+  come `after`. It isn't proposed until those have answers.
+- A refusal doesn't count as having been asked first. Any answer does, whatever its choice. So if a
   "no" to consent should rule out a test, put a row for that "no" above the rows that need the test.
 - A `Row` matches if each fact in its `when` is one of the choices listed there. The first row that
   matches gives the outcome. Names are compared exactly, and rows are numbered from 0.
@@ -72,6 +73,8 @@ matches" counts as a row. A fact's narrowing is the doubt that its answer would 
 its choices. Its price is its own cost plus that of each unanswered fact that it waits for. The fact
 with the most narrowing for its price wins, but one that can't change the outcome is passed over.
 This looks one answer ahead, so the whole interview isn't always the cheapest that there could be.
+Writing one row as two can change the order of the questions, though never the outcome. Costs are
+compared to about 15 digits, so 2^53 + 1 ties with 2^53.
 
 ## Speed
 There's no limit on facts, choices or rows. But exact answers take a satisfiability search, whose
