@@ -1,26 +1,33 @@
-// Looks for facts that wait for each other. The graph package can do that too, but it isn't proved
-// to fail only when there's a cycle, and it panics on a large enough graph.
+// Puts facts in an order in which they could be asked, or finds some that wait for each other. The
+// graph package can do that too, but it isn't proved to fail only when there's a cycle, and it
+// panics on a large enough graph.
 
-// Returns facts that each wait for the next, and the last for the first, if there are any.
-pub fn find_cycle(prerequisites: [List<Size>]) -> List<Size>? {
+pub type Sorting =
+  | order(List<Size>)  // All the facts, each after those that it waits for.
+  | cycle(List<Size>)  // Facts that each wait for the next, and the last for the first.
+
+pub fn sort_facts(prerequisites: [List<Size>]) -> Sorting {
   proved require are_in_range(prerequisites)
   claim match result {
-    some(cycle) => is_cycle(cycle, prerequisites)
-    none => any levels: List<Size> { are_levels(levels, prerequisites) }
+    :cycle(cycle) => is_cycle(cycle, prerequisites)
+    :order(order) => is_sorted(order, prerequisites)
+      and any levels: List<Size> { are_levels(levels, prerequisites) }
   }
 
   claim terminates
 
   // A fact is cleared once all that it waits for has been. Its level is how many came before it.
-  var is_cleared = List.filled(prerequisites.size, false)
+  var is_cleared = List.filled(prerequisites.size, false), order = List<Size>()
   spec var levels: List<Size> = List.filled(prerequisites.size, 0)
   for start in 0..prerequisites.size {
     invariant are_levels_so_far(levels, is_cleared, prerequisites)
+    invariant is_sorted_so_far(order, is_cleared, prerequisites)
 
     if is_cleared[start] { continue }
     var path: List<Size> = [start]
     while path.last() is some(fact) {
       invariant are_levels_so_far(levels, is_cleared, prerequisites)
+      invariant is_sorted_so_far(order, is_cleared, prerequisites)
       invariant every other in 0..start { is_cleared[other] }
       invariant if path.size == 0 { is_cleared[start] } else { path[0] == start }
       invariant is_path(path, prerequisites) and path.all_distinct(step => step)
@@ -30,19 +37,20 @@ pub fn find_cycle(prerequisites: [List<Size>]) -> List<Size>? {
       proof pigeonhole_in_range(path, step => step, 0, prerequisites.size)
       match prerequisites[fact].first_where(earlier => not is_cleared[earlier]) {
         some(earlier) => {
-          if path.find(earlier) is some(at) { return copy path[at..] }
+          if path.find(earlier) is some(at) { return :cycle(copy path[at..]) }
           path.push(earlier)
         }
         none => {
           spec levels[fact] = is_cleared.count(it => it)
           is_cleared[fact] = true
+          order.push(fact)
           _ = path.pop()
         }
       }
     }
   }
 
-  none
+  :order(order)
 }
 
 // Levels fall all the way along a cycle, so they can't come back to where they started.
@@ -68,6 +76,19 @@ pub spec fn are_levels(levels: [Size], prerequisites: [List<Size>]) -> Bool {
   }
 }
 
+// The list has every fact, and each comes after those that it waits for.
+pub spec fn is_sorted(order: [Size], prerequisites: [List<Size>]) -> Bool {
+  (every fact in 0..prerequisites.size { order.has(fact) }) and never_skips(order, prerequisites)
+}
+
+spec fn never_skips(order: [Size], prerequisites: [List<Size>]) -> Bool {
+  every at, fact in order {
+    fact < prerequisites.size and every earlier in prerequisites[fact] {
+      any before in 0..at { order[before] == earlier }
+    }
+  }
+}
+
 pub spec fn is_cycle(cycle: [Size], prerequisites: [List<Size>]) -> Bool {
   cycle.size > 0
     and is_path(cycle, prerequisites)
@@ -89,4 +110,10 @@ spec fn are_levels_so_far(levels: [Size], is_cleared: [Bool], prerequisites: [Li
         }
       }
     }
+}
+
+spec fn is_sorted_so_far(order: [Size], is_cleared: [Bool], prerequisites: [List<Size>]) -> Bool {
+  never_skips(order, prerequisites)
+    and order.size == is_cleared.count(it => it)
+    and every fact in 0..is_cleared.size { is_cleared[fact] == order.has(fact) }
 }

@@ -52,6 +52,9 @@ pub type RuleTable {
   // For each fact, the positions of the facts in its `after`.
   internal readonly prerequisites: List<List<Size>>,
 
+  // The position of every fact, each after those that it waits for.
+  internal readonly order: List<Size>,
+
   // One for each row, and then one that matches anything, which stands for "no row matches".
   internal readonly patterns: List<Pattern>,
 
@@ -66,6 +69,7 @@ pub type RuleTable {
   claim every pattern in @patterns { pattern.fits(@facts.size) }
   claim @prerequisites.size == @facts.size
   claim every at, fact in @facts { are_positions_of(@prerequisites[at], fact.after, @facts) }
+  claim cycles.is_sorted(@order, @prerequisites)
   claim is_sound(@facts, @rows)
 
 // Checks a table, and fails with one of its mistakes if it has any.
@@ -77,7 +81,7 @@ pub fn RuleTable.new(facts: [Fact], rows: [Row]) -> RuleTable fails TableError {
 
   check_facts(facts)
   prerequisites = facts.map(fact => prerequisites_of(fact, facts))
-  check_no_cycle(facts, prerequisites)
+  order = order_of(facts, prerequisites)
 
   var patterns = List<Pattern>()
   for number, row in rows {
@@ -92,7 +96,7 @@ pub fn RuleTable.new(facts: [Fact], rows: [Row]) -> RuleTable fails TableError {
   var outcomes: List<Text?> = rows.map(row => some(row.outcome))
   outcomes.push(none)
 
-  RuleTable { facts, rows, prerequisites, patterns, outcomes }
+  RuleTable { facts, rows, prerequisites, order, patterns, outcomes }
 }
 
 internal fn find_fact(facts: [Fact], name: Str) -> Size? {
@@ -126,10 +130,11 @@ fn prerequisites_of(fact: Fact, facts: [Fact]) -> List<Size> fails TableError {
   })
 }
 
-fn check_no_cycle(facts: [Fact], prerequisites: [List<Size>]) fails TableError {
+fn order_of(facts: [Fact], prerequisites: [List<Size>]) -> List<Size> fails TableError {
   proved require are_well_named(facts) and prerequisites.size == facts.size
   proved require every at, fact in facts { are_positions_of(prerequisites[at], fact.after, facts) }
   claim succeeds == can_be_ordered(facts)
+  claim if succeeds { cycles.is_sorted(result, prerequisites) }
   claim if fails TableError(mistake) { mistake.is_in_facts(facts) }
 
   // An order of the names is the same thing as levels for their positions.
@@ -137,7 +142,10 @@ fn check_no_cycle(facts: [Fact], prerequisites: [List<Size>]) fails TableError {
     is_order(levels, facts) == cycles.are_levels(levels, prerequisites)
   }
 
-  cycle = cycles.find_cycle(prerequisites) else return
+  cycle = match cycles.sort_facts(prerequisites) {
+    :order(order) => return order
+    :cycle(found) => found
+  }
 
   // A table is only rejected if no order of asking would do.
   prove every levels: List<Size> { not is_order(levels, facts) } by {
