@@ -306,14 +306,14 @@ pub spec fn Interview.has_refused(self, name: Str) -> Bool {
   any at, fact in @rules.facts { fact.name == name and @refused[at] }
 }
 
-// The fact hasn't been answered or refused, and all that it has to come after has been answered.
+// The fact hasn't been answered or refused, and every fact in its chain has an answer.
 pub spec fn Interview.may_ask(self, name: Str) -> Bool {
   any at, fact in @rules.facts {
     fact.name == name
       and @answers[at] is none
       and not @refused[at]
-      and every i, earlier in @rules.facts {
-        if fact.after.has(earlier.name) { @answers[i] is not none }
+      and every earlier, answer in @answers {
+        if @rules.waits_for(at, earlier) { answer is not none }
       }
   }
 }

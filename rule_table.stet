@@ -326,6 +326,17 @@ pub spec fn RuleTable.outcome_in(self, world: [Size]) -> Text? {
   @rows.get(@first_match(world))?.outcome
 }
 
+// Whether the earlier fact is in the later one's *chain*: the facts that it comes after, the facts
+// that those come after, and so on.
+pub spec fn RuleTable.waits_for(self, later: Int, earlier: Int) -> Bool {
+  opaque
+
+  any steps: Steps { steps.count > 0 and @depends_on(later, earlier, steps.count) }
+}
+
+// An `any` over Int would stop at 64 bits.
+spec data Steps { count: Int }
+
 // Whether a chain of this many `after`s leads from the goal to the fact.
 pub spec fn RuleTable.depends_on(self, goal: Int, fact: Int, steps: Int) -> Bool {
   decreases steps

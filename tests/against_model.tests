@@ -1,8 +1,8 @@
-import nextquestion { Interview }
+import nextquestion { Fact, Interview }
 import random
 
 import ./model { Model }
-import ./samples { random_facts, random_rows, start }
+import ./samples { random_facts, random_rows, row, start, yes_or_no }
 
 // Makes the same random change to both.
 fn change_both(edit interview: Interview, edit model: Model, edit rng: random.Rng) {
@@ -43,6 +43,45 @@ fn compare_on_a_random_table(edit rng: random.Rng) {
     }
 
     change_both(edit interview, edit model, edit rng)
+  }
+}
+
+// Each fact comes after some of the three before it, so chains are deep, and they fork and join.
+fn random_chains(edit rng: random.Rng) -> List<Fact> {
+  var facts = List<Fact>()
+  for number in 0..12 {
+    after = facts.last_items(3).filter(_ => rng.below(2) == 0).map(fact => fact.name)
+    facts.push(yes_or_no("f{number}", rng.below(6), after))
+  }
+
+  rng.shuffle(edit facts)
+  facts
+}
+
+test "with gaps anywhere in its chains, an interview agrees with the model" (seed: u64) {
+  set_time_limit(120s)
+  var rng = random.new(seed)
+  facts = random_chains(edit rng)
+  rows = [row("f11=no", "x"), row("f10=no", "y"), row("f{rng.below(10)}=no", "x")]
+  var interview = start(facts, rows), model = Model { facts, rows }
+  for fact in facts {
+    if rng.below(10) == 0 {
+      interview.refuse(fact.name)
+      model.refused.add(fact.name)
+    }
+
+    if fact.name != "f11" and rng.below(3) > 0 {
+      interview.answer(fact.name, "yes")
+      model.answers[fact.name] = "yes"
+    }
+  }
+
+  loop {
+    step = interview.next()
+    expect step == model.next()
+    :ask(question) = step else return
+    interview.answer(question.fact, "yes")
+    model.answers[question.fact] = "yes"
   }
 }
 

@@ -74,18 +74,17 @@ fn Model.matters(self, fact: Fact) -> Bool {
   })
 }
 
-// Whether a fact can't be asked until the other has been.
-fn Model.waits_for(self, fact: Fact, other: Fact) -> Bool {
-  @facts.any(earlier => {
-    fact.after.has(earlier.name)
-      and not @answers.has(earlier.name)
-      and (earlier == other or @waits_for(earlier, other))
+// The facts that this one comes after, the facts that those come after, and so on.
+fn Model.chain_of(self, fact: Fact) -> List<Text> {
+  @facts.filter(earlier => fact.after.has(earlier.name)).flat_map(earlier => {
+    [earlier.name] + @chain_of(earlier)
   })
 }
 
 // All that has to be asked to find a fact out, including itself.
 fn Model.steps_to(self, fact: Fact) -> List<Fact> {
-  @facts.filter(other => other == fact or @waits_for(fact, other))
+  chain = @chain_of(fact)
+  @facts.filter(other => other == fact or (chain.has(other.name) and not @answers.has(other.name)))
 }
 
 data Offer { fact: Fact, removed: Int, cost: Int }
@@ -118,7 +117,7 @@ pub fn Model.next(self) -> Step {
   })
 
   goal = @best(useful) else return :stuck(@remaining())
-  ready = @steps_to(goal).filter(step => step.after.all(name => @answers.has(name)))
+  ready = @steps_to(goal).filter(step => @chain_of(step).all(name => @answers.has(name)))
   fact = @best(ready) else panic("the facts wait for each other")
   :ask(Question { fact: fact.name, choices: fact.choices, cost: fact.cost, needed_for: goal.name })
 }
