@@ -6,7 +6,8 @@
 3. The rows that I'm told remain are exactly those that could still decide the outcome.
 4. I'm only asked a question if a live row needs it, or needs something that depends on it.
 5. A question that I refused is never proposed again.
-6. I'm not asked a question before those that must come first have been answered.
+6. I'm never asked a question while anything that must come before it, however far up the chain, has
+   no answer.
 7. Once I retract an answer, it has no effect on the outcome.
 8. I'm only told that it's stuck when refusals block every question that could change the outcome.
 9. A table with no mistakes is accepted, and no call on it panics or runs forever.
@@ -16,6 +17,6 @@
   be settled. So if the outcome is whether a and b agree, and a is refused, b is still asked.
 - Between questions that promise the same for their cost, the one that narrows more is asked, and
   then the one that's listed first.
-- If a fact waits for several that are ready, those are ranked in the same way, and among those that
-  narrow nothing the cheapest goes first.
+- If several facts in a chain are ready to be asked, those are ranked in the same way, and among
+  those that narrow nothing the cheapest goes first.
 - If a table has several mistakes, or several cycles of prerequisites, the error names one of them.

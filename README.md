@@ -43,7 +43,10 @@ retraction.
 
 ## The table
 - A `Fact` has a name, its choices, a cost of 0 or more in any unit, and the facts that it has to
-  come `after`. It isn't proposed until those have answers.
+  come `after`. It *waits for* its whole chain: those facts, the facts that they come after, and so
+  on. It isn't proposed until all of them have answers, and an answer in the middle of the chain
+  doesn't stand in for those above it. So with consent, then sample, then lab, withdrawing consent
+  stops the lab test, even if there's a sample.
 - A refusal doesn't count as having been asked first. Any answer does, whatever its choice. So if a
   "no" to consent should rule out a test, put a row for that "no" above the rows that need the test.
 - A `Row` matches if each fact in its `when` is one of the choices listed there. The first row that
@@ -56,8 +59,8 @@ retraction.
 |-|-|
 | `next()` | Returns `:ask(question)`, `:settled(outcome)`, `:no_match`, or `:stuck(remaining)` if refusals block every question that could matter. It changes nothing. |
 | `answer(fact, choice)` | Records or replaces an answer. You can give what you already know at any time, even after a refusal. |
-| `refuse(fact)` | Stops the question from ever being proposed. While it has no answer, the facts that wait for it aren't proposed either. It doesn't remove an answer. |
-| `retract(fact)` | Forgets one answer, if there is one. Other answers and all refusals stay. |
+| `refuse(fact)` | Stops the question from ever being proposed. While it has no answer, the facts that wait for it aren't proposed either, and nothing is asked for their sake. It doesn't remove an answer. |
+| `retract(fact)` | Forgets one answer, if there is one. All refusals stay. So do the other answers, even those below it in a chain, and they still count toward the outcome. |
 | `remaining()` | Returns the *live* rows, which are those that could still be the first to match, their outcomes, and whether it may be that no row matches. |
 | `answer_to(fact)`, `is_refused(fact)` | Read back what was recorded. |
 
@@ -70,8 +73,10 @@ rows.
 ## How a question is chosen
 The doubt that's left is the number of pairs of live rows whose outcomes differ, where "no row
 matches" counts as a row. A fact's narrowing is the doubt that its answer would remove, averaged over
-its choices. Its price is its own cost plus that of each unanswered fact that it waits for. The fact
-with the most narrowing for its price wins, but one that can't change the outcome is passed over.
+its choices. Its price is its own cost plus that of each unanswered fact in its chain, counted once.
+The fact with the most narrowing for its price wins, but one that can't change the outcome is passed
+over. The unanswered facts in its chain are asked on the way to it, each after its own chain.
+
 This looks one answer ahead, so the whole interview isn't always the cheapest that there could be.
 Writing one row as two can change the order of the questions, though never the outcome. Costs are
 compared to about 15 digits, so 2^53 + 1 ties with 2^53.
@@ -109,8 +114,8 @@ These hold for every table, in terms of its rows and names as you wrote them.
 - The remaining rows are exactly the live ones, in the table's order. The remaining outcomes are
   exactly theirs, each listed once, in the order of their first rows.
 - A question is only proposed for a fact that a live row tests, and whose answer could change the
-  outcome. It's either that fact, or one that it can't be reached without. It has no answer yet, all
-  that it has to come after has one, and it carries its own choices and cost.
+  outcome. It's either that fact or one in its chain, and no refusal has cut that fact off. It has
+  no answer yet, every fact in its own chain has one, and it carries its own choices and cost.
 - An interview is only stuck if every fact that could change the outcome has been refused, or waits
   for a refused one that has no answer. So with nothing refused, it's never stuck.
 - A refused question is never proposed again, whatever is answered, refused or retracted later.

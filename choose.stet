@@ -3,8 +3,8 @@
 import ./live
 import ./narrowing
 import ./plan {
-  Standing, is_exact_plan, is_ready, is_route, is_within_reach, plan_for, route_has_a_start,
-  waits_for_nothing,
+  Standing, are_all_holdups, find_holdups, is_exact_plan, is_ready, is_step_to, is_within_reach,
+  plan_for, plan_has_a_start, ready_without_holdups,
 }
 import ./region { Region }
 import ./relevance
@@ -29,23 +29,21 @@ pub fn propose(
     standings.get(fact) == :open
       and standings.get(goal) == :open
       and fact < rules.facts.size
-      and (every earlier in rules.prerequisites[fact] { standings.get(earlier) == :answered })
+      and is_ready(fact, rules, standings)
       and relevance.is_tested(goal, rules, live_rows)
-      and any steps: Size { rules.depends_on(goal, fact, steps) }
   }
 
   claim match result {
-    some(Proposal { fact, goal }) => is_useful(goal, rules, known, standings)
-      and every route: List<Size> {
-        if route.has(goal) and is_route(route, rules, standings) { route.has(fact) }
-      }
+    some(Proposal { fact, goal }) =>
+      is_useful(goal, rules, known, standings) and is_step_to(goal, fact, rules, standings)
     none => every goal in 0..standings.size { not is_useful(goal, rules, known, standings) }
   }
 
   claim never panics
 
   gains = narrowing.doubt_removed(rules, known, live_rows)
-  offers = offers_for(rules, standings, gains).sorted_by(offer => offer.rank)
+  holdups = find_holdups(rules, standings)
+  offers = offers_for(rules, standings, holdups, gains).sorted_by(offer => offer.rank)
   prove every offer in offers { is_exact_plan(offer.plan, rules, standings) }
   prove every goal in 0..standings.size {
     if is_useful(goal, rules, known, standings) {
@@ -60,15 +58,20 @@ pub fn propose(
     goal = offer.plan[0]
     if not relevance.matters(goal, rules, known, live_rows) { continue }
 
-    return Proposal { fact: first_step(offer.plan, rules, standings, gains), goal }
+    return Proposal { fact: first_step(offer.plan, rules, standings, holdups, gains), goal }
   }
 
   none
 }
 
 // An offer for each fact that narrows at all, unless a refusal has cut it off.
-fn offers_for(rules: RuleTable, standings: [Standing], gains: [List<i128>]) -> List<Offer> {
-  proved require standings.size == rules.facts.size and gains.size == rules.facts.size
+fn offers_for(
+  rules: RuleTable,
+  standings: [Standing],
+  holdups: [List<Size>],
+  gains: [List<i128>],
+) -> List<Offer> {
+  proved require are_all_holdups(holdups, rules, standings) and gains.size == rules.facts.size
   claim every offer in result { is_exact_plan(offer.plan, rules, standings) }
   claim every goal, gain in gains {
     if (any pairs in gain { pairs > 0 }) and is_within_reach(goal, rules, standings) {
@@ -78,7 +81,7 @@ fn offers_for(rules: RuleTable, standings: [Standing], gains: [List<i128>]) -> L
 
   var offers = List<Offer>()
   for goal, gain in gains {
-    if gain.any(pairs => pairs > 0) and plan_for(goal, rules, standings) is some(plan) {
+    if gain.any(pairs => pairs > 0) and plan_for(goal, rules, standings, holdups) is some(plan) {
       offers.push(Offer { rank: rank(plan, rules, gains), plan })
     }
   }
@@ -87,17 +90,29 @@ fn offers_for(rules: RuleTable, standings: [Standing], gains: [List<i128>]) -> L
 }
 
 // The best of a plan's facts that can be asked now.
-fn first_step(plan: [Size], rules: RuleTable, standings: [Standing], gains: [List<i128>]) -> Size {
-  proved require standings.size == rules.facts.size and gains.size == rules.facts.size
-  proved require plan.size > 0 and is_route(plan, rules, standings)
-  claim plan.has(result) and waits_for_nothing(result, rules, standings)
+fn first_step(
+  plan: [Size],
+  rules: RuleTable,
+  standings: [Standing],
+  holdups: [List<Size>],
+  gains: [List<i128>],
+) -> Size {
+  proved require are_all_holdups(holdups, rules, standings) and gains.size == rules.facts.size
+  proved require is_exact_plan(plan, rules, standings)
+  claim plan.has(result) and is_ready(result, rules, standings)
   claim never panics
 
-  proof route_has_a_start(plan, rules, standings)
-  ready = plan.filter(fact => is_ready(fact, rules, standings))
+  proof plan_has_a_start(plan, rules, standings)
+  prove every fact in plan {
+    (holdups[fact].size == 0) == is_ready(fact, rules, standings)
+  } by {
+    ready_without_holdups(holdups[fact], fact, rules, standings)
+  }
+
+  ready = plan.filter(fact => holdups[fact].is_empty())
   prove ready.size > 0
   prove every fact in ready {
-    fact < rules.facts.size and plan.has(fact) and waits_for_nothing(fact, rules, standings)
+    fact < rules.facts.size and plan.has(fact) and is_ready(fact, rules, standings)
   }
 
   ranks = ready.map(fact => rank([fact], rules, gains))

@@ -190,10 +190,10 @@ fn Interview.best_question(self, live_rows: [Size]) -> Question? {
   known = @known()
   standings = List.filled_by(@answers.size, fact => @standing(fact))
   proof live_rows_agree(self, known)
-  proof routes_agree(self, standings)
+  proof standings_agree(self, standings)
   proof changes_agree(self, known)
   proposal = try choose.propose(@rules, known, live_rows, standings)
-  prove @is_useful(proposal.goal) and @is_on_every_route(proposal.fact, proposal.goal)
+  prove @is_useful(proposal.goal) and @is_step_to(proposal.goal, proposal.fact)
   @question_for(proposal)
 }
 
@@ -329,7 +329,7 @@ pub spec fn Interview.is_needed(self, question: Question) -> Bool {
         @is_live(at) and any condition in row.when { condition.0 == wanted.name }
       })
       and any at, fact in @rules.facts {
-        fact.name == question.fact and any steps: Size { @rules.depends_on(goal, at, steps) }
+        fact.name == question.fact and (at == goal or @rules.waits_for(goal, at))
       }
   }
 }
@@ -337,9 +337,9 @@ pub spec fn Interview.is_needed(self, question: Question) -> Bool {
 // The fact that the question is needed for is useful, and can't be reached without asking it.
 pub spec fn Interview.is_worth_asking(self, question: Question) -> Bool {
   any goal, wanted in @rules.facts {
-    wanted.name == question.needed_for and @is_useful(goal) and any at, fact in @rules.facts {
-      fact.name == question.fact and @is_on_every_route(at, goal)
-    }
+    wanted.name == question.needed_for
+      and @is_useful(goal)
+      and any at, fact in @rules.facts { fact.name == question.fact and @is_step_to(goal, at) }
   }
 }
 
@@ -361,7 +361,7 @@ pub spec fn Interview.has_standing_refusal(self) -> Bool {
 
 // The fact could change the outcome, and no refusal stands in the way of asking it.
 spec fn Interview.is_useful(self, fact: Size) -> Bool {
-  @could_change_outcome(fact) and any route: List<Size> { route.has(fact) and @is_route(route) }
+  @could_change_outcome(fact) and @is_within_reach(fact)
 }
 
 spec fn Interview.could_change_outcome(self, fact: Int) -> Bool {
@@ -377,25 +377,16 @@ spec fn Interview.could_change_outcome(self, fact: Int) -> Bool {
   }
 }
 
-// None of these facts has been answered or refused, and each waits only for answered facts and for
-// others here, so that they could all be asked.
-spec fn Interview.is_route(self, route: [Size]) -> Bool {
-  opaque
-
-  every at in route {
-    at < @answers.size
-      and @answers[at] is none
-      and not @refused[at]
-      and every i, earlier in @rules.facts {
-        if @rules.facts[at].after.has(earlier.name) { @answers[i] is not none or route.has(i) }
-      }
+// The fact hasn't been answered or refused, and each refused fact in its chain has an answer.
+spec fn Interview.is_within_reach(self, fact: Size) -> Bool {
+  @is_open(fact) and every earlier, answer in @answers {
+    if @rules.waits_for(fact, earlier) and @refused[earlier] { answer is not none }
   }
 }
 
-spec fn Interview.is_on_every_route(self, fact: Size, goal: Size) -> Bool {
-  every route: List<Size> {
-    if route.has(goal) and @is_route(route) { route.has(fact) }
-  }
+// The fact has no answer, and is either the goal or in the goal's chain.
+spec fn Interview.is_step_to(self, goal: Size, fact: Size) -> Bool {
+  fact < @answers.size and @answers[fact] is none and (fact == goal or @rules.waits_for(goal, fact))
 }
 
 pub spec fn Interview.is_described_by(self, remaining: Remaining) -> Bool {

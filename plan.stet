@@ -1,16 +1,74 @@
-// Works out what has to be asked before a fact can be.
+// Works out what has to be asked before a fact can be: every fact in its chain that has no answer,
+// even one that's above a fact that has.
 
 import bitset { BitSet }
 
 import ./rule_table { RuleTable, is_order }
 
+part proofs/plan
+
 // A fact that has an answer counts as answered, even if it has been refused too.
 pub type Standing = open | answered | refused
 
-// The goal, followed by the unanswered facts that it waits for, directly or through each other.
-// It's none if any of those can't be asked.
-pub fn plan_for(goal: Size, rules: RuleTable, standings: [Standing]) -> List<Size>? {
-  proved require standings.size == rules.facts.size and goal < standings.size
+// A fact's *holdups* are its prerequisites, with the answered stretches of its chain skipped, so
+// that each plan needn't walk them again. It has none just when its whole chain is answered.
+pub fn find_holdups(rules: RuleTable, standings: [Standing]) -> List<List<Size>> {
+  proved require standings.size == rules.facts.size
+  claim are_all_holdups(result, rules, standings)
+  claim never panics
+
+  var holdups = List.filled(standings.size, List<Size>())
+  for at, fact in rules.order {
+    invariant holdups.size == standings.size
+    invariant every i in 0..at {
+      are_holdups(holdups[rules.order[i]], rules.order[i], rules, standings)
+    }
+
+    holdups[fact] = holdups_of(fact, rules, standings, holdups)
+  }
+
+  holdups
+}
+
+fn holdups_of(
+  fact: Size,
+  rules: RuleTable,
+  standings: [Standing],
+  holdups: [List<Size>],
+) -> List<Size> {
+  proved require standings.size == rules.facts.size and holdups.size == standings.size
+  proved require fact < standings.size and every earlier in rules.prerequisites[fact] {
+    are_holdups(holdups[earlier], earlier, rules, standings)
+  }
+
+  claim are_holdups(result, fact, rules, standings)
+  claim never panics
+
+  var found = rules.prerequisites[fact].filter_map(it => holdup_at(it, standings, holdups))
+  spec repeated = found
+  found.dedup()
+  prove every holdup: Size { found.has(holdup) == repeated.has(holdup) }
+  proof holdups_pass_down(found, fact, rules, standings, holdups)
+  found
+}
+
+// An answered fact is skipped, unless it has several holdups. Copying those to all the facts below
+// it could take memory by the square of a chain's length.
+fn holdup_at(fact: Size, standings: [Standing], holdups: [List<Size>]) -> Size? {
+  proved require holdups.size == standings.size and fact < standings.size
+
+  if standings[fact] != :answered or holdups[fact].size > 1 { fact } else { holdups[fact].first() }
+}
+
+// The goal, followed by the unanswered facts in its chain. It's none if any of those can't be
+// asked.
+pub fn plan_for(
+  goal: Size,
+  rules: RuleTable,
+  standings: [Standing],
+  holdups: [List<Size>],
+) -> List<Size>? {
+  proved require are_all_holdups(holdups, rules, standings) and goal < standings.size
   claim match result {
     some(plan) => is_exact_plan(plan, rules, standings) and plan[0] == goal
     none => not is_within_reach(goal, rules, standings)
@@ -21,151 +79,98 @@ pub fn plan_for(goal: Size, rules: RuleTable, standings: [Standing]) -> List<Siz
 
   if standings[goal] != :open { return none }
 
-  var plan: List<Size> = [goal], planned = BitSet.of([goal]), at: Size = 0
-  while at < plan.size {
+  var reached: List<Size> = [goal], seen = BitSet.of([goal]), at: Size = 0
+  while at < reached.size {
     decreases standings.size - at
-    invariant is_unavoidable(plan, rules, standings)
-    invariant at <= plan.size and plan.all_distinct(fact => fact)
-    invariant every fact: Size { planned.has(fact) == plan.has(fact) }
-    invariant every done in 0..at { is_provided_for(plan[done], plan, rules, standings) }
+    invariant is_walk(reached, goal, rules, standings) and at <= reached.size
+    invariant every fact: Size { seen.has(fact) == reached.has(fact) }
+    invariant every done in 0..at {
+      every earlier in holdups[reached[done]] { reached.has(earlier) }
+    }
 
-    proof pigeonhole_in_range(plan, fact => fact, 0, standings.size)
-    later = plan[at]
-    for position, earlier in rules.prerequisites[later] {
-      invariant is_plan(plan, rules, standings) and plan[0] == goal
-      invariant is_unavoidable(plan, rules, standings) and plan.all_distinct(fact => fact)
-      invariant every fact: Size { planned.has(fact) == plan.has(fact) }
-      invariant every i in 0..position {
-        standings[rules.prerequisites[later][i]] == :answered
-          or plan.has(rules.prerequisites[later][i])
-      }
+    proof pigeonhole_in_range(reached, fact => fact, 0, standings.size)
+    later = reached[at]
+    for position, earlier in holdups[later] {
+      invariant is_walk(reached, goal, rules, standings)
+      invariant every fact: Size { seen.has(fact) == reached.has(fact) }
+      invariant every i in 0..position { reached.has(holdups[later][i]) }
 
-      // The chain that led to the later fact gets one step longer.
-      prove every steps in 0..plan.size {
-        if rules.depends_on(goal, later, steps) { rules.depends_on(goal, earlier, steps + 1) }
-      }
-
-      proof prerequisite_is_unavoidable(plan, later, earlier, rules, standings)
-      match standings[earlier] {
-        :open => if planned.add(earlier) { plan.push(earlier) }
-        :answered => {}
-        :refused => return none
-      }
+      proof rules.chains_join(goal, later, earlier)
+      if standings[earlier] == :refused { return none }
+      if seen.add(earlier) { reached.push(earlier) }
     }
 
     at += 1
   }
 
-  plan
-}
-
-pub fn is_ready(fact: Size, rules: RuleTable, standings: [Standing]) -> Bool {
-  proved require standings.size == rules.facts.size and fact < standings.size
-  claim result == waits_for_nothing(fact, rules, standings)
-
-  rules.prerequisites[fact].all(earlier => standings[earlier] == :answered)
-}
-
-proof fn prerequisite_is_unavoidable(
-  plan: [Size],
-  later: Size,
-  earlier: Size,
-  rules: RuleTable,
-  standings: [Standing],
-) {
-  require plan.size > 0,
-    is_unavoidable(plan, rules, standings),
-    plan.has(later),
-    later < rules.facts.size
-  require rules.prerequisites[later].has(earlier)
-  claim if standings.get(earlier) == :open { is_unavoidable(plan + [earlier], rules, standings) }
-  claim if standings.get(earlier) == :refused { not is_within_reach(plan[0], rules, standings) }
-}
-
-// Since facts can't wait for each other, a route always has somewhere to start.
-pub proof fn route_has_a_start(route: [Size], rules: RuleTable, standings: [Standing]) {
-  require standings.size == rules.facts.size, route.size > 0, is_route(route, rules, standings)
-  claim any fact in route { waits_for_nothing(fact, rules, standings) }
-
-  prove every levels: List<Size> {
-    if is_order(levels, rules.facts) {
-      any fact in route { waits_for_nothing(fact, rules, standings) }
-    }
-  } by {
-    descend(route[0], levels, route, rules, standings)
-  }
-}
-
-proof fn descend(
-  from: Size,
-  levels: [Size],
-  route: [Size],
-  rules: RuleTable,
-  standings: [Standing],
-) {
-  require standings.size == rules.facts.size, is_route(route, rules, standings), route.has(from)
-  require is_order(levels, rules.facts)
-  claim any fact in route { waits_for_nothing(fact, rules, standings) }
-  decreases levels[from]
-
-  if rules.prerequisites[from].first_where(it => standings[it] != :answered) is some(earlier) {
-    descend(earlier, levels, route, rules, standings)
-  }
+  proof walk_finds_all(reached, goal, rules, standings, holdups)
+  reached.filter(fact => standings[fact] == :open)
 }
 
 // The claims are written in terms of these definitions, which are never compiled.
 
-// It has all that's needed to reach its goal and nothing else, and has each fact once.
+// Whether the fact has no answer, and is either the goal or in the goal's chain.
+pub spec fn is_step_to(goal: Size, fact: Size, rules: RuleTable, standings: [Standing]) -> Bool {
+  fact < standings.size
+    and standings[fact] != :answered
+    and (fact == goal or rules.waits_for(goal, fact))
+}
+
+// It starts with its goal, and has each step to that once and nothing else. None has been refused.
 pub spec fn is_exact_plan(plan: [Size], rules: RuleTable, standings: [Standing]) -> Bool {
-  is_plan(plan, rules, standings)
-    and is_route(plan, rules, standings)
-    and is_unavoidable(plan, rules, standings)
+  plan.size > 0
+    and (every fact: Size {
+      plan.has(fact) == is_step_to(plan[0], fact, rules, standings)
+    })
+    and (every fact in plan { standings.get(fact) == :open })
     and plan.all_distinct(fact => fact)
 }
 
-// A *route* is some open facts that wait for nothing but answered facts and each other, so that all
-// of them could be asked.
-pub spec fn is_route(route: [Size], rules: RuleTable, standings: [Standing]) -> Bool {
-  every fact in route {
-    standings.get(fact) == :open and is_provided_for(fact, route, rules, standings)
+pub spec fn is_ready(fact: Size, rules: RuleTable, standings: [Standing]) -> Bool {
+  every earlier, standing in standings {
+    if rules.waits_for(fact, earlier) { standing == :answered }
   }
-}
-
-spec fn is_provided_for(
-  fact: Size,
-  route: [Size],
-  rules: RuleTable,
-  standings: [Standing],
-) -> Bool {
-  fact < rules.facts.size and every earlier in rules.prerequisites[fact] {
-    standings.get(earlier) == :answered or route.has(earlier)
-  }
-}
-
-pub spec fn waits_for_nothing(fact: Size, rules: RuleTable, standings: [Standing]) -> Bool {
-  fact < rules.facts.size
-    and every earlier in rules.prerequisites[fact] { standings.get(earlier) == :answered }
 }
 
 pub spec fn is_within_reach(goal: Size, rules: RuleTable, standings: [Standing]) -> Bool {
-  any route: List<Size> { route.has(goal) and is_route(route, rules, standings) }
+  standings.get(goal) == :open and every earlier, standing in standings {
+    if rules.waits_for(goal, earlier) { standing != :refused }
+  }
 }
 
-// Every route to the plan's goal has all of its steps.
-spec fn is_unavoidable(plan: [Size], rules: RuleTable, standings: [Standing]) -> Bool {
-  opaque
+pub spec fn are_all_holdups(
+  holdups: [List<Size>],
+  rules: RuleTable,
+  standings: [Standing],
+) -> Bool {
+  standings.size == rules.facts.size
+    and holdups.size == standings.size
+    and every fact in 0..holdups.size { are_holdups(holdups[fact], Size(fact), rules, standings) }
+}
 
-  plan.size > 0 and every route: List<Size> {
-    if route.has(plan[0]) and is_route(route, rules, standings) {
-      every fact in plan { route.has(fact) }
+// Each is in the fact's chain, and leads to an unanswered fact. Between them they lead to all that
+// the chain has.
+spec fn are_holdups(holdups: [Size], fact: Size, rules: RuleTable, standings: [Standing]) -> Bool {
+  (every holdup in holdups {
+    holdup < standings.size
+      and rules.waits_for(fact, holdup)
+      and any step: Size { is_step_to(holdup, step, rules, standings) }
+  })
+    and every step: Size {
+      if step < standings.size and standings[step] != :answered and rules.waits_for(fact, step) {
+        any holdup in holdups { is_step_to(holdup, step, rules, standings) }
+      }
     }
-  }
 }
 
-// Every step is open, and is the goal or something that the goal depends on.
-spec fn is_plan(plan: [Size], rules: RuleTable, standings: [Standing]) -> Bool {
-  plan.size > 0 and every fact in plan {
-    standings.get(fact) == :open
-      and any steps in 0..plan.size { rules.depends_on(plan[0], fact, steps) }
-  }
+// It starts at the goal, stays in its chain, and meets no fact twice and none that's refused.
+spec fn is_walk(reached: [Size], goal: Size, rules: RuleTable, standings: [Standing]) -> Bool {
+  reached.size > 0
+    and reached[0] == goal
+    and reached.all_distinct(fact => fact)
+    and every fact in reached {
+      fact < standings.size
+        and standings[fact] != :refused
+        and (fact == goal or rules.waits_for(goal, fact))
+    }
 }

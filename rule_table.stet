@@ -5,7 +5,10 @@ import bitset { BitSet }
 import ./cycles
 import ./region { Pattern, Test, World }
 
-// Something that can be found out, at a cost. The facts in `after` have to be answered first.
+part proofs/rule_table
+
+// Something that can be found out, at a cost. The facts in `after` have to be answered first, and
+// so do the facts that those come after, and so on.
 pub data Fact { name: Text, choices: List<Text>, cost: Int = 1, after: List<Text> = [] }
 
 // A fact's name, and the choices that satisfy the condition.
@@ -337,13 +340,13 @@ pub spec fn RuleTable.waits_for(self, later: Int, earlier: Int) -> Bool {
 // An `any` over Int would stop at 64 bits.
 spec data Steps { count: Int }
 
-// Whether a chain of this many `after`s leads from the goal to the fact.
-pub spec fn RuleTable.depends_on(self, goal: Int, fact: Int, steps: Int) -> Bool {
+// Whether this many `after`s lead from the goal to the fact.
+spec fn RuleTable.depends_on(self, goal: Int, fact: Int, steps: Int) -> Bool {
   decreases steps
 
   if steps <= 0 { return goal == fact }
-  0 <= fact < @facts.size and any later in 0..@facts.size {
-    @facts[later].after.has(@facts[fact].name) and @depends_on(goal, later, steps - 1)
+  0 <= goal < @facts.size and any first in 0..@facts.size {
+    @facts[goal].after.has(@facts[first].name) and @depends_on(first, fact, steps - 1)
   }
 }
 

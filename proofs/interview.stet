@@ -15,15 +15,15 @@ proof fn live_rows_agree(interview: Interview, known: Region) {
   }
 }
 
-proof fn routes_agree(interview: Interview, standings: [Standing]) {
+proof fn standings_agree(interview: Interview, standings: [Standing]) {
   require standings.size == interview.answers.size
   require every at, standing in standings {
     (standing == :answered) == (interview.answers[at] is not none)
       and (standing == :open) == (interview.answers[at] is none and not interview.refused[at])
   }
 
-  claim every route: List<Size> {
-    interview.is_route(route) == plan.is_route(route, interview.rules, standings)
+  claim every fact: Size {
+    interview.is_within_reach(fact) == plan.is_within_reach(fact, interview.rules, standings)
   }
 }
 
@@ -51,11 +51,6 @@ proof fn stuck_takes_a_refusal(interview: Interview) {
   } by {
     change_one_at_a_time(interview, one, other, one.size)
   }
-
-  if not interview.has_standing_refusal() {
-    route = unanswered_below(interview, interview.answers.size)
-    prove interview.is_route(route)
-  }
 }
 
 spec fn has_fact_that_matters(interview: Interview) -> Bool {
@@ -80,18 +75,6 @@ proof fn change_one_at_a_time(interview: Interview, one: World, other: World, sa
       prove if interview.answers[fact] is not none { between == one }
     }
   }
-}
-
-spec fn unanswered_below(interview: Interview, limit: Size) -> [Size] {
-  require limit <= interview.answers.size
-  claim result.size <= limit
-  claim every fact: Size {
-    result.has(fact) == (fact < limit and interview.answers[fact] is none)
-  }
-
-  if limit == 0 { return [] }
-  earlier = unanswered_below(interview, limit - 1)
-  if interview.answers[limit - 1] is none { earlier + [Size(limit - 1)] } else { earlier }
 }
 
 pub proof fn one_fewer_open(before: Interview, after: Interview, closed: Size) {

@@ -76,9 +76,9 @@ fn Model.matters(self, fact: Fact) -> Bool {
 
 // The facts that this one comes after, the facts that those come after, and so on.
 fn Model.chain_of(self, fact: Fact) -> List<Text> {
-  @facts.filter(earlier => fact.after.has(earlier.name)).flat_map(earlier => {
-    [earlier.name] + @chain_of(earlier)
-  })
+  @facts
+    .filter(earlier => fact.after.has(earlier.name))
+    .flat_map(earlier => { [earlier.name] + @chain_of(earlier) })
 }
 
 // All that has to be asked to find a fact out, including itself.

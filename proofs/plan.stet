@@ -1,0 +1,170 @@
+// What follows from holdups. Each proof climbs a chain, which ends since facts can't wait for each
+// other.
+
+part of plan
+
+proof fn holdups_pass_down(
+  found: [Size],
+  fact: Size,
+  rules: RuleTable,
+  standings: [Standing],
+  holdups: [List<Size>],
+) {
+  require standings.size == rules.facts.size, holdups.size == standings.size, fact < standings.size
+  require every earlier in rules.prerequisites[fact] {
+    are_holdups(holdups[earlier], earlier, rules, standings)
+  }
+
+  require every holdup: Size {
+    found.has(holdup) == any earlier in rules.prerequisites[fact] {
+      holdup_at(earlier, standings, holdups) == holdup
+    }
+  }
+
+  claim are_holdups(found, fact, rules, standings)
+
+  prove every earlier in rules.prerequisites[fact] { rules.waits_for(fact, earlier) } by {
+    rules.prerequisite_is_in_chain(fact, earlier)
+  }
+
+  prove every earlier in rules.prerequisites[fact] {
+    every step: Size {
+      if rules.waits_for(earlier, step) { rules.waits_for(fact, step) }
+    }
+  } by {
+    rules.chains_join(fact, earlier, step)
+  }
+
+  prove every earlier in rules.prerequisites[fact] {
+    match holdup_at(earlier, standings, holdups) {
+      some(holdup) => holdup < standings.size
+        and (holdup == earlier or rules.waits_for(earlier, holdup))
+        and (any step: Size { is_step_to(holdup, step, rules, standings) })
+        and every step: Size {
+          if is_step_to(earlier, step, rules, standings) {
+            is_step_to(holdup, step, rules, standings)
+          }
+        }
+      none => every step: Size { not is_step_to(earlier, step, rules, standings) }
+    }
+  } by {
+    ready_without_holdups(holdups[earlier], earlier, rules, standings)
+    prove if standings[earlier] != :answered { is_step_to(earlier, earlier, rules, standings) }
+  }
+
+  prove every step: Size {
+    if step < standings.size and standings[step] != :answered and rules.waits_for(fact, step) {
+      any earlier in rules.prerequisites[fact] { is_step_to(earlier, step, rules, standings) }
+    }
+  } by {
+    rules.chain_unfolds(fact, step)
+  }
+}
+
+// A walk that has followed every holdup has met every unanswered fact in the goal's chain.
+proof fn walk_finds_all(
+  reached: [Size],
+  goal: Size,
+  rules: RuleTable,
+  standings: [Standing],
+  holdups: [List<Size>],
+) {
+  require are_all_holdups(holdups, rules, standings), reached.has(goal)
+  require is_closed(reached, holdups)
+  claim every step: Size {
+    if is_step_to(goal, step, rules, standings) { reached.has(step) }
+  }
+
+  prove every levels: List<Size> {
+    every step: Size {
+      if is_order(levels, rules.facts) and is_step_to(goal, step, rules, standings) {
+        reached.has(step)
+      }
+    }
+  } by {
+    climb_to(step, goal, levels, reached, rules, standings, holdups)
+  }
+}
+
+spec fn is_closed(reached: [Size], holdups: [List<Size>]) -> Bool {
+  every fact in reached {
+    fact < holdups.size and every earlier in holdups[fact] { reached.has(earlier) }
+  }
+}
+
+proof fn climb_to(
+  step: Size,
+  from: Size,
+  levels: [Size],
+  reached: [Size],
+  rules: RuleTable,
+  standings: [Standing],
+  holdups: [List<Size>],
+) {
+  require are_all_holdups(holdups, rules, standings), is_order(levels, rules.facts)
+  require is_closed(reached, holdups), reached.has(from), is_step_to(from, step, rules, standings)
+  claim reached.has(step)
+  decreases levels[from]
+
+  if holdups[from].first_where(it => is_step_to(it, step, rules, standings)) is some(holdup) {
+    rules.chain_goes_down(from, holdup, levels)
+    climb_to(step, holdup, levels, reached, rules, standings, holdups)
+  }
+}
+
+// A fact has no holdups just when its whole chain is answered.
+pub proof fn ready_without_holdups(
+  holdups: [Size],
+  fact: Size,
+  rules: RuleTable,
+  standings: [Standing],
+) {
+  require are_holdups(holdups, fact, rules, standings)
+  claim (holdups.size == 0) == is_ready(fact, rules, standings)
+
+  if holdups.first() is some(holdup) {
+    prove every step: Size {
+      if rules.waits_for(holdup, step) { rules.waits_for(fact, step) }
+    } by {
+      rules.chains_join(fact, holdup, step)
+    }
+  }
+}
+
+// A plan always has somewhere to start.
+pub proof fn plan_has_a_start(plan: [Size], rules: RuleTable, standings: [Standing]) {
+  require standings.size == rules.facts.size, is_exact_plan(plan, rules, standings)
+  claim any fact in plan { is_ready(fact, rules, standings) }
+
+  prove every levels: List<Size> {
+    if is_order(levels, rules.facts) {
+      any fact in plan { is_ready(fact, rules, standings) }
+    }
+  } by {
+    climb_to_a_start(plan[0], levels, plan, rules, standings)
+  }
+}
+
+proof fn climb_to_a_start(
+  from: Size,
+  levels: [Size],
+  plan: [Size],
+  rules: RuleTable,
+  standings: [Standing],
+) {
+  require standings.size == rules.facts.size, is_exact_plan(plan, rules, standings), plan.has(from)
+  require is_order(levels, rules.facts)
+  claim any fact in plan { is_ready(fact, rules, standings) }
+  decreases levels[from]
+
+  if plan.first_where(it => rules.waits_for(from, it)) is some(earlier) {
+    rules.chain_goes_down(from, earlier, levels)
+    climb_to_a_start(earlier, levels, plan, rules, standings)
+  } else {
+    prove every earlier in 0..standings.size {
+      if rules.waits_for(from, earlier) { rules.waits_for(plan[0], earlier) }
+    } by {
+      rules.chains_join(plan[0], from, earlier)
+    }
+  }
+}

@@ -1,0 +1,109 @@
+// What the other proofs need to know about chains, without counting their steps.
+
+part of rule_table
+
+// A fact's chain is its prerequisites and their chains.
+pub proof fn RuleTable.chain_unfolds(self, later: Int, earlier: Int) {
+  require 0 <= later < @facts.size
+  claim if @waits_for(later, earlier) {
+    any first in @prerequisites[later] { first == earlier or @waits_for(first, earlier) }
+  }
+
+  prove every steps: Steps {
+    every first in 0..@facts.size {
+      if steps.count > 1 and @depends_on(first, earlier, steps.count - 1) {
+        @waits_for(first, earlier)
+      }
+    }
+  } by {
+    @steps_make_a_chain(first, earlier, Steps { count: steps.count - 1 })
+  }
+}
+
+pub proof fn RuleTable.prerequisite_is_in_chain(self, later: Int, first: Size) {
+  require 0 <= later < @facts.size, @prerequisites[later].has(first)
+  claim @waits_for(later, first)
+
+  prove @depends_on(first, first, 0)
+
+  @steps_make_a_chain(later, first, Steps { count: 1 })
+}
+
+pub proof fn RuleTable.chains_join(self, later: Int, between: Int, earlier: Int) {
+  require later == between or @waits_for(later, between), @waits_for(between, earlier)
+  claim @waits_for(later, earlier)
+
+  prove every one: Steps {
+    every other: Steps {
+      if one.count > 0
+          and @depends_on(later, between, one.count)
+          and other.count > 0
+          and @depends_on(between, earlier, other.count) {
+        @waits_for(later, earlier)
+      }
+    }
+  } by {
+    @steps_add_up(later, between, earlier, one.count, other.count)
+    @steps_make_a_chain(later, earlier, Steps { count: one.count + other.count })
+  }
+}
+
+pub proof fn RuleTable.chain_goes_down(self, later: Int, earlier: Int, levels: [Size]) {
+  require is_order(levels, @facts), @waits_for(later, earlier)
+  claim is_below(earlier, later, levels)
+
+  prove every steps: Steps {
+    if steps.count > 0 and @depends_on(later, earlier, steps.count) {
+      is_below(earlier, later, levels)
+    }
+  } by {
+    @steps_go_down(later, earlier, steps.count, levels)
+  }
+}
+
+spec fn is_below(earlier: Int, later: Int, levels: [Size]) -> Bool {
+  0 <= later < levels.size and 0 <= earlier < levels.size and levels[earlier] < levels[later]
+}
+
+proof fn RuleTable.steps_make_a_chain(self, later: Int, earlier: Int, steps: Steps) {
+  require steps.count > 0, @depends_on(later, earlier, steps.count)
+  claim @waits_for(later, earlier)
+}
+
+proof fn RuleTable.steps_add_up(
+  self,
+  later: Int,
+  between: Int,
+  earlier: Int,
+  one: Int,
+  other: Int,
+) {
+  require one >= 0,
+    @depends_on(later, between, one),
+    other >= 0,
+    @depends_on(between, earlier, other)
+  claim @depends_on(later, earlier, one + other)
+  decreases one
+
+  if one > 0 {
+    prove every first in 0..@facts.size {
+      if @depends_on(first, between, one - 1) { @depends_on(first, earlier, one - 1 + other) }
+    } by {
+      @steps_add_up(first, between, earlier, one - 1, other)
+    }
+  }
+}
+
+proof fn RuleTable.steps_go_down(self, later: Int, earlier: Int, steps: Int, levels: [Size]) {
+  require is_order(levels, @facts), steps > 0, @depends_on(later, earlier, steps)
+  claim is_below(earlier, later, levels)
+  decreases steps
+
+  if steps > 1 {
+    prove every first in 0..@facts.size {
+      if @depends_on(first, earlier, steps - 1) { is_below(earlier, first, levels) }
+    } by {
+      @steps_go_down(first, earlier, steps - 1, levels)
+    }
+  }
+}
