@@ -19,7 +19,6 @@ pub fn find_holdups(rules: RuleTable, standings: [Standing]) -> List<List<Size>>
 
   var holdups = List.filled(standings.size, List<Size>())
   for at, fact in rules.order {
-    invariant holdups.size == standings.size
     invariant every i in 0..at {
       are_holdups(holdups[rules.order[i]], rules.order[i], rules, standings)
     }
@@ -44,20 +43,29 @@ fn holdups_of(
   claim are_holdups(result, fact, rules, standings)
   claim never panics
 
-  var found = rules.prerequisites[fact].filter_map(it => holdup_at(it, standings, holdups))
+  var found = List<Size>()
+  for at, earlier in rules.prerequisites[fact] {
+    invariant every holdup in found { is_holdup(holdup, fact, rules, standings) }
+    invariant every i in 0..at {
+      covers(found, rules.prerequisites[fact][i], rules, standings)
+    }
+
+    proof holdups_pass_down(fact, earlier, holdups[earlier], rules, standings)
+
+    // An answered fact isn't skipped if it has several holdups. Copying those to every fact below
+    // it could take memory by the square of a chain's length.
+    if standings[earlier] == :answered and holdups[earlier].size <= 1 {
+      found.extend(holdups[earlier])
+    } else {
+      found.push(earlier)
+    }
+  }
+
+  proof prerequisites_cover_the_chain(found, fact, rules, standings)
   spec repeated = found
   found.dedup()
   prove every holdup: Size { found.has(holdup) == repeated.has(holdup) }
-  proof holdups_pass_down(found, fact, rules, standings, holdups)
   found
-}
-
-// An answered fact is skipped, unless it has several holdups. Copying those to all the facts below
-// it could take memory by the square of a chain's length.
-fn holdup_at(fact: Size, standings: [Standing], holdups: [List<Size>]) -> Size? {
-  proved require holdups.size == standings.size and fact < standings.size
-
-  if standings[fact] != :answered or holdups[fact].size > 1 { fact } else { holdups[fact].first() }
 }
 
 // The goal, followed by the unanswered facts in its chain. It's none if any of those can't be
@@ -84,6 +92,8 @@ pub fn plan_for(
     decreases standings.size - at
     invariant is_walk(reached, goal, rules, standings) and at <= reached.size
     invariant every fact: Size { seen.has(fact) == reached.has(fact) }
+
+    // Every holdup of the facts that are done has been reached, so at the end none is missed.
     invariant every done in 0..at {
       every earlier in holdups[reached[done]] { reached.has(earlier) }
     }
@@ -92,7 +102,6 @@ pub fn plan_for(
     later = reached[at]
     for position, earlier in holdups[later] {
       invariant is_walk(reached, goal, rules, standings)
-      invariant every fact: Size { seen.has(fact) == reached.has(fact) }
       invariant every i in 0..position { reached.has(holdups[later][i]) }
 
       proof rules.chains_join(goal, later, earlier)
@@ -148,19 +157,29 @@ pub spec fn are_all_holdups(
     and every fact in 0..holdups.size { are_holdups(holdups[fact], Size(fact), rules, standings) }
 }
 
-// Each is in the fact's chain, and leads to an unanswered fact. Between them they lead to all that
-// the chain has.
+// Each is a holdup, and between them they lead to all the unanswered facts in the fact's chain.
 spec fn are_holdups(holdups: [Size], fact: Size, rules: RuleTable, standings: [Standing]) -> Bool {
-  (every holdup in holdups {
-    holdup < standings.size
-      and rules.waits_for(fact, holdup)
-      and any step: Size { is_step_to(holdup, step, rules, standings) }
-  })
-    and every step: Size {
-      if step < standings.size and standings[step] != :answered and rules.waits_for(fact, step) {
-        any holdup in holdups { is_step_to(holdup, step, rules, standings) }
-      }
+  (every holdup in holdups { is_holdup(holdup, fact, rules, standings) }) and every step: Size {
+    if step < standings.size and standings[step] != :answered and rules.waits_for(fact, step) {
+      any holdup in holdups { is_step_to(holdup, step, rules, standings) }
     }
+  }
+}
+
+// It's in the fact's chain, and is unanswered or waits for a fact that is.
+spec fn is_holdup(holdup: Size, fact: Size, rules: RuleTable, standings: [Standing]) -> Bool {
+  holdup < standings.size
+    and rules.waits_for(fact, holdup)
+    and any step: Size { is_step_to(holdup, step, rules, standings) }
+}
+
+// Between them, these lead to every step to the goal.
+spec fn covers(holdups: [Size], goal: Size, rules: RuleTable, standings: [Standing]) -> Bool {
+  every step: Size {
+    if is_step_to(goal, step, rules, standings) {
+      any holdup in holdups { is_step_to(holdup, step, rules, standings) }
+    }
+  }
 }
 
 // It starts at the goal, stays in its chain, and meets no fact twice and none that's refused.

@@ -3,54 +3,41 @@
 
 part of plan
 
+// A prerequisite's holdups hold up the fact too, and so does the prerequisite unless it's clear.
 proof fn holdups_pass_down(
+  fact: Size,
+  earlier: Size,
+  above: [Size],
+  rules: RuleTable,
+  standings: [Standing],
+) {
+  require standings.size == rules.facts.size, fact < standings.size
+  require rules.prerequisites[fact].has(earlier), are_holdups(above, earlier, rules, standings)
+  claim every holdup in above { is_holdup(holdup, fact, rules, standings) }
+  claim if standings[earlier] != :answered or above.size > 0 {
+    is_holdup(earlier, fact, rules, standings)
+  }
+
+  rules.prerequisite_is_in_chain(fact, earlier)
+  prove every holdup in above { rules.waits_for(fact, holdup) } by {
+    rules.chains_join(fact, earlier, holdup)
+  }
+
+  prove if standings[earlier] != :answered { is_step_to(earlier, earlier, rules, standings) }
+  ready_without_holdups(above, earlier, rules, standings)
+}
+
+// A fact's chain is its prerequisites and their chains.
+proof fn prerequisites_cover_the_chain(
   found: [Size],
   fact: Size,
   rules: RuleTable,
   standings: [Standing],
-  holdups: [List<Size>],
 ) {
-  require standings.size == rules.facts.size, holdups.size == standings.size, fact < standings.size
-  require every earlier in rules.prerequisites[fact] {
-    are_holdups(holdups[earlier], earlier, rules, standings)
-  }
-
-  require every holdup: Size {
-    found.has(holdup) == any earlier in rules.prerequisites[fact] {
-      holdup_at(earlier, standings, holdups) == holdup
-    }
-  }
-
+  require standings.size == rules.facts.size, fact < standings.size
+  require every holdup in found { is_holdup(holdup, fact, rules, standings) }
+  require every earlier in rules.prerequisites[fact] { covers(found, earlier, rules, standings) }
   claim are_holdups(found, fact, rules, standings)
-
-  prove every earlier in rules.prerequisites[fact] { rules.waits_for(fact, earlier) } by {
-    rules.prerequisite_is_in_chain(fact, earlier)
-  }
-
-  prove every earlier in rules.prerequisites[fact] {
-    every step: Size {
-      if rules.waits_for(earlier, step) { rules.waits_for(fact, step) }
-    }
-  } by {
-    rules.chains_join(fact, earlier, step)
-  }
-
-  prove every earlier in rules.prerequisites[fact] {
-    match holdup_at(earlier, standings, holdups) {
-      some(holdup) => holdup < standings.size
-        and (holdup == earlier or rules.waits_for(earlier, holdup))
-        and (any step: Size { is_step_to(holdup, step, rules, standings) })
-        and every step: Size {
-          if is_step_to(earlier, step, rules, standings) {
-            is_step_to(holdup, step, rules, standings)
-          }
-        }
-      none => every step: Size { not is_step_to(earlier, step, rules, standings) }
-    }
-  } by {
-    ready_without_holdups(holdups[earlier], earlier, rules, standings)
-    prove if standings[earlier] != :answered { is_step_to(earlier, earlier, rules, standings) }
-  }
 
   prove every step: Size {
     if step < standings.size and standings[step] != :answered and rules.waits_for(fact, step) {
@@ -121,6 +108,13 @@ pub proof fn ready_without_holdups(
 ) {
   require are_holdups(holdups, fact, rules, standings)
   claim (holdups.size == 0) == is_ready(fact, rules, standings)
+
+  // An unanswered fact in the chain would take a holdup.
+  prove every step: Size {
+    if step < standings.size and standings[step] != :answered and rules.waits_for(fact, step) {
+      holdups.size > 0
+    }
+  }
 
   if holdups.first() is some(holdup) {
     prove every step: Size {
