@@ -101,6 +101,10 @@ links or repeats, and 14 to 19 s for 1,000:
 - A long chain of facts, with a row for each link: one fact is "yes" and the next is "no".
 - Many rows with different outcomes, each repeated far below without a cheap fact that it tested.
 
+A long chain of prerequisites adds little: `next()` takes about 20 ms for 4,000 lab tests below
+10,000 answered steps, even once the top of the chain is retracted or refused. Pricing a fact walks
+the unanswered part of its chain, and the answered facts at which two unanswered branches meet.
+
 `RuleTable.new` grows by the square of the facts, and of one fact's choices. It takes 4 s for 100,000
 choices.
 
@@ -146,3 +150,4 @@ have costs up to the millions. Examples go further.
 - What an error's message says.
 - That the time for a question grows only by the square of the rows, on the lists of reasons and the
   lookups in test/growth.stet.
+- That a long chain adds little to that time, on the chains in test/long_chains.stet.

@@ -1,0 +1,73 @@
+// A long chain of prerequisites should add little to the time for a question, wherever its gaps
+// are. This times each interview against one on the same table without prerequisites. Walking the
+// chain again for each of its facts, or for each lab test below it, takes tens of times as long.
+
+import nextquestion { Fact, Interview, Row, RuleTable }
+
+const step_count = 10_000
+const most_slowdown = 8
+
+fn fact_of(name: Str, after: [Text]) -> Fact { Fact { name, choices: ["yes", "no"], after } }
+
+// Each step comes after the two before it and a form of its own, and the lab tests come last.
+fn facts_with(lab_count: Size) -> List<Fact> {
+  var facts: List<Fact> = [fact_of("step0", ["form0"]), fact_of("step1", ["step0", "form1"])]
+  for n in 2..step_count {
+    facts.push(fact_of("step{n}", ["step{n - 1}", "step{n - 2}", "form{n}"]))
+  }
+
+  facts += List.filled_by(step_count, n => fact_of("form{n}", []))
+  facts + List.filled_by(lab_count, n => fact_of("lab{n}", ["step{step_count - 1}"]))
+}
+
+type Pair { chained: Interview, loose: Interview }
+
+fn Pair.new(lab_count: Size) -> Pair {
+  facts = facts_with(lab_count)
+  rows = [Row { when: List.filled_by(lab_count, n => ("lab{n}", ["yes"])), outcome: "treat" }]
+  Pair {
+    chained: Interview.new(RuleTable.new(facts, rows)),
+    loose: Interview.new(RuleTable.new(facts.map(fact => Fact { ..fact, after: [] }), rows)),
+  }
+}
+
+fn Pair.answer_all(edit self, prefix: Str) {
+  for n in 0..step_count { @chained.answer("{prefix}{n}", "yes") }
+}
+
+fn time_to_ask(interview: Interview) -> (Text, Int) {
+  began = Clock.monotonic()
+  asked: Text = if interview.next() is :ask(question) { question.fact } else { "nothing" }
+  (asked, (Clock.monotonic() - began).micros())
+}
+
+// The machine may be busy for a moment, so they're timed up to five times.
+fn Pair.asks_in_time(self, title: Str, expected: Str) -> Bool {
+  for _ in 0..5 {
+    (asked, taken) = time_to_ask(@chained)
+    (_, usual) = time_to_ask(@loose)
+    Console.print("{title}: asked {asked} after {taken} us, against {usual} us with no chain")
+    if asked != expected { return false }
+    if taken <= most_slowdown * usual { return true }
+  }
+
+  false
+}
+
+fn main() -> u8 {
+  var passed = List<Bool>(), one_lab = Pair.new(1)
+  passed.push(one_lab.asks_in_time("nothing answered", "form0"))
+  one_lab.answer_all("step")
+  passed.push(one_lab.asks_in_time("a form missing at every step", "form0"))
+
+  var many_labs = Pair.new(4000)
+  many_labs.answer_all("step")
+  many_labs.answer_all("form")
+  passed.push(many_labs.asks_in_time("all answered", "lab0"))
+  many_labs.chained.retract("form0")
+  passed.push(many_labs.asks_in_time("the top retracted", "form0"))
+  many_labs.chained.refuse("form0")
+  passed.push(many_labs.asks_in_time("the top refused", "nothing"))
+
+  if passed.has(false) { 1 } else { 0 }
+}
