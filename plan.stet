@@ -45,7 +45,7 @@ fn holdups_of(
 
   var found = List<Size>()
   for at, earlier in rules.prerequisites[fact] {
-    invariant every holdup in found { is_holdup(holdup, fact, rules, standings) }
+    // What's found leads to all that's unanswered at or above each prerequisite that's done.
     invariant every i in 0..at {
       covers(found, rules.prerequisites[fact][i], rules, standings)
     }
@@ -62,9 +62,7 @@ fn holdups_of(
   }
 
   proof prerequisites_cover_the_chain(found, fact, rules, standings)
-  spec repeated = found
   found.dedup()
-  prove every holdup: Size { found.has(holdup) == repeated.has(holdup) }
   found
 }
 
@@ -136,8 +134,10 @@ pub spec fn is_exact_plan(plan: [Size], rules: RuleTable, standings: [Standing])
 }
 
 pub spec fn is_ready(fact: Size, rules: RuleTable, standings: [Standing]) -> Bool {
-  every earlier, standing in standings {
-    if rules.waits_for(fact, earlier) { standing == :answered }
+  every earlier: Size {
+    if earlier < standings.size and rules.waits_for(fact, earlier) {
+      standings[earlier] == :answered
+    }
   }
 }
 

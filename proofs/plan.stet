@@ -23,7 +23,6 @@ proof fn holdups_pass_down(
     rules.chains_join(fact, earlier, holdup)
   }
 
-  prove if standings[earlier] != :answered { is_step_to(earlier, earlier, rules, standings) }
   ready_without_holdups(above, earlier, rules, standings)
 }
 
@@ -38,14 +37,6 @@ proof fn prerequisites_cover_the_chain(
   require every holdup in found { is_holdup(holdup, fact, rules, standings) }
   require every earlier in rules.prerequisites[fact] { covers(found, earlier, rules, standings) }
   claim are_holdups(found, fact, rules, standings)
-
-  prove every step: Size {
-    if step < standings.size and standings[step] != :answered and rules.waits_for(fact, step) {
-      any earlier in rules.prerequisites[fact] { is_step_to(earlier, step, rules, standings) }
-    }
-  } by {
-    rules.chain_unfolds(fact, step)
-  }
 }
 
 // A walk that has followed every holdup has met every unanswered fact in the goal's chain.
@@ -108,13 +99,6 @@ pub proof fn ready_without_holdups(
 ) {
   require are_holdups(holdups, fact, rules, standings)
   claim (holdups.size == 0) == is_ready(fact, rules, standings)
-
-  // An unanswered fact in the chain would take a holdup.
-  prove every step: Size {
-    if step < standings.size and standings[step] != :answered and rules.waits_for(fact, step) {
-      holdups.size > 0
-    }
-  }
 
   if holdups.first() is some(holdup) {
     prove every step: Size {

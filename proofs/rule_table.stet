@@ -2,24 +2,6 @@
 
 part of rule_table
 
-// A fact's chain is its prerequisites and their chains.
-pub proof fn RuleTable.chain_unfolds(self, later: Int, earlier: Int) {
-  require 0 <= later < @facts.size
-  claim if @waits_for(later, earlier) {
-    any first in @prerequisites[later] { first == earlier or @waits_for(first, earlier) }
-  }
-
-  prove every steps: Steps {
-    every first in 0..@facts.size {
-      if steps.count > 1 and @depends_on(first, earlier, steps.count - 1) {
-        @waits_for(first, earlier)
-      }
-    }
-  } by {
-    @steps_make_a_chain(first, earlier, Steps { count: steps.count - 1 })
-  }
-}
-
 pub proof fn RuleTable.prerequisite_is_in_chain(self, later: Int, first: Size) {
   require 0 <= later < @facts.size, @prerequisites[later].has(first)
   claim @waits_for(later, first)
@@ -44,7 +26,6 @@ pub proof fn RuleTable.chains_join(self, later: Int, between: Int, earlier: Int)
     }
   } by {
     @steps_add_up(later, between, earlier, one.count, other.count)
-    @steps_make_a_chain(later, earlier, Steps { count: one.count + other.count })
   }
 }
 
