@@ -164,41 +164,61 @@ fn pattern_of(row: Row, number: Int, facts: [Fact]) -> Pattern fails TableError 
   claim if fails TableError(mistake) { mistake.is_in_row(row, number, facts) }
   claim if succeeds { stands_for(result, row, facts) }
 
-  var tests = List<Test>()
-  for at, condition in row.when {
-    invariant tests.size == at
-    invariant every i in 0..at {
-      is_position_of(tests[i].fact, row.when[i].0, facts)
-        and is_sound_condition(row.when[i], facts)
-        and (every above in 0..i { row.when[above].0 != row.when[i].0 })
-        and every world: World {
-          tests[i].passes(world) == satisfies(world, row.when[i], facts)
-        }
-    }
-
-    next = test_of(condition, number, facts)
-
-    // The author may have meant "either", and we'd silently read it as "both".
-    if tests.any(other => other.fact == next.fact) { fail :repeated_condition(number, condition.0) }
-    tests.push(next)
-  }
-
+  tests = tests_of(row.when, facts) catch mistake { fail mistake.in_row(number) }
   Pattern.new(tests)
 }
 
-fn test_of(condition: Condition, row: Int, facts: [Fact]) -> Test fails TableError {
+// A mistake in a list of conditions, whoever they belong to.
+type ConditionError =
+  | unknown_fact(tested: Text)
+  | unknown_choice(tested: Text, choice: Text)
+  | empty(tested: Text)
+  | repeated(tested: Text)
+
+fn ConditionError.in_row(self, row: Int) -> TableError {
+  match self {
+    :unknown_fact(tested) => :unknown_fact(row, tested)
+    :unknown_choice(tested, choice) => :unknown_choice(row, tested, choice)
+    :empty(tested) => :empty_condition(row, tested)
+    :repeated(tested) => :repeated_condition(row, tested)
+  }
+}
+
+fn tests_of(conditions: [Condition], facts: [Fact]) -> List<Test> fails ConditionError {
   proved require are_well_named(facts)
-  claim succeeds == is_sound_condition(condition, facts)
-  claim if succeeds { is_position_of(result.fact, condition.0, facts) }
-  claim if succeeds {
-    every world: World { result.passes(world) == satisfies(world, condition, facts) }
+  claim succeeds == are_sound_conditions(conditions, facts)
+  claim if fails ConditionError(mistake) { mistake.is_in(conditions, facts) }
+  claim if succeeds { are_tests_of(result, conditions, facts) }
+
+  var tests = List<Test>()
+  for at, condition in conditions {
+    invariant tests.size == at
+    invariant every i in 0..at {
+      is_test_of(tests[i], conditions[i], facts)
+        and is_sound_condition(conditions[i], facts)
+        and every above in 0..i { conditions[above].0 != conditions[i].0 }
+    }
+
+    next = test_of(condition, facts)
+
+    // The author may have meant "either", and we'd silently read it as "both".
+    if tests.any(other => other.fact == next.fact) { fail :repeated(condition.0) }
+    tests.push(next)
   }
 
-  (name, accepted) = condition
-  fact = find_fact(facts, name) else fail :unknown_fact(row, name)
+  tests
+}
 
-  // The author may have meant "any choice", and the row would silently never match.
-  if accepted.is_empty() { fail :empty_condition(row, name) }
+fn test_of(condition: Condition, facts: [Fact]) -> Test fails ConditionError {
+  proved require are_well_named(facts)
+  claim succeeds == is_sound_condition(condition, facts)
+  claim if succeeds { is_test_of(result, condition, facts) }
+
+  (name, accepted) = condition
+  fact = find_fact(facts, name) else fail :unknown_fact(name)
+
+  // The author may have meant "any choice", and the condition would silently never be satisfied.
+  if accepted.is_empty() { fail :empty(name) }
 
   var choices = BitSet.new()
   for at, choice in accepted {
@@ -207,7 +227,7 @@ fn test_of(condition: Condition, row: Int, facts: [Fact]) -> Test fails TableErr
         == (n < facts[fact].choices.size and accepted[..at].has(facts[fact].choices[n]))
     }
 
-    choices.add(find_choice(facts[fact], choice) else fail :unknown_choice(row, name, choice))
+    choices.add(find_choice(facts[fact], choice) else fail :unknown_choice(name, choice))
   }
 
   Test.new(fact, choices)
@@ -254,21 +274,47 @@ spec fn comes_after(later: Str, earlier: Str, facts: [Fact]) -> Bool {
 }
 
 spec fn TableError.is_in_row(self, row: Row, number: Int, facts: [Fact]) -> Bool {
-  any at, condition in row.when {
-    match self {
-      :unknown_fact(n, name) => n == number
-        and name == condition.0
-        and every fact in facts { fact.name != name }
-      :unknown_choice(n, name, choice) => n == number
-        and name == condition.0
-        and condition.1.has(choice)
-        and any fact in facts { fact.name == name and not fact.choices.has(choice) }
-      :empty_condition(n, name) => n == number and name == condition.0 and condition.1.size == 0
-      :repeated_condition(n, name) => n == number
-        and name == condition.0
-        and any i in 0..at { row.when[i].0 == name }
-      else => false
-    }
+  match self {
+    :unknown_fact(n, tested) => n == number and tests_unknown_fact(row.when, tested, facts)
+    :unknown_choice(n, tested, choice) =>
+      n == number and accepts_unknown_choice(row.when, tested, choice, facts)
+    :empty_condition(n, tested) => n == number and accepts_nothing(row.when, tested)
+    :repeated_condition(n, tested) => n == number and tests_twice(row.when, tested)
+    else => false
+  }
+}
+
+spec fn ConditionError.is_in(self, conditions: [Condition], facts: [Fact]) -> Bool {
+  match self {
+    :unknown_fact(tested) => tests_unknown_fact(conditions, tested, facts)
+    :unknown_choice(tested, choice) => accepts_unknown_choice(conditions, tested, choice, facts)
+    :empty(tested) => accepts_nothing(conditions, tested)
+    :repeated(tested) => tests_twice(conditions, tested)
+  }
+}
+
+spec fn tests_unknown_fact(conditions: [Condition], tested: Str, facts: [Fact]) -> Bool {
+  (any condition in conditions { condition.0 == tested })
+    and every fact in facts { fact.name != tested }
+}
+
+spec fn accepts_unknown_choice(
+  conditions: [Condition],
+  tested: Str,
+  choice: Str,
+  facts: [Fact],
+) -> Bool {
+  (any condition in conditions { condition.0 == tested and condition.1.has(choice) })
+    and any fact in facts { fact.name == tested and not fact.choices.has(choice) }
+}
+
+spec fn accepts_nothing(conditions: [Condition], tested: Str) -> Bool {
+  any condition in conditions { condition.0 == tested and condition.1.size == 0 }
+}
+
+spec fn tests_twice(conditions: [Condition], tested: Str) -> Bool {
+  any j, condition in conditions {
+    condition.0 == tested and any i in 0..j { conditions[i].0 == tested }
   }
 }
 
@@ -291,9 +337,11 @@ pub spec fn is_order(levels: [Size], facts: [Fact]) -> Bool {
   }
 }
 
-spec fn Row.is_sound(self, facts: [Fact]) -> Bool {
-  every j, condition in @when {
-    is_sound_condition(condition, facts) and every i in 0..j { @when[i].0 != condition.0 }
+spec fn Row.is_sound(self, facts: [Fact]) -> Bool { are_sound_conditions(@when, facts) }
+
+spec fn are_sound_conditions(conditions: [Condition], facts: [Fact]) -> Bool {
+  every j, condition in conditions {
+    is_sound_condition(condition, facts) and every i in 0..j { conditions[i].0 != condition.0 }
   }
 }
 
@@ -356,6 +404,19 @@ spec fn stands_for(pattern: Pattern, row: Row, facts: [Fact]) -> Bool {
       is_position_of(pattern.tests[i].fact, condition.0, facts)
     })
     and every world: World { pattern.matches(world) == row.matches(world, facts) }
+}
+
+spec fn are_tests_of(tests: [Test], conditions: [Condition], facts: [Fact]) -> Bool {
+  tests.size == conditions.size
+    and every i, condition in conditions { is_test_of(tests[i], condition, facts) }
+}
+
+spec fn is_test_of(numbered: Test, condition: Condition, facts: [Fact]) -> Bool {
+  is_position_of(numbered.fact, condition.0, facts) and every n: Size {
+    numbered.choices.has(n)
+      == (n < facts[numbered.fact].choices.size
+        and condition.1.has(facts[numbered.fact].choices[n]))
+  }
 }
 
 pub spec fn is_position_of(at: Int, name: Str, facts: [Fact]) -> Bool {
