@@ -7,9 +7,16 @@ import ./region { Pattern, Test, World }
 
 part proofs/rule_table
 
-// Something that can be found out, at a cost. The facts in `after` have to be answered first, and
-// so do the facts that those come after, and so on.
-pub data Fact { name: Text, choices: List<Text>, cost: Int = 1, after: List<Text> = [] }
+// Something that can be found out, at a cost. It comes after the facts in `after`, and those that
+// `only_if` tests. They have to be answered first, and so do the facts that they come after, and so
+// on.
+pub data Fact {
+  name: Text,
+  choices: List<Text>,
+  cost: Int = 1,
+  after: List<Text> = [],
+  only_if: List<Condition> = [],
+}
 
 // A fact's name, and the choices that satisfy the condition.
 pub type Condition = (Text, List<Text>)
@@ -29,6 +36,10 @@ pub type TableError =
   | unknown_choice(row: Int, fact: Text, choice: Text)
   | empty_condition(row: Int, fact: Text)
   | repeated_condition(row: Int, fact: Text)
+  | unknown_required_fact(fact: Text, tested: Text)
+  | unknown_required_choice(fact: Text, tested: Text, choice: Text)
+  | empty_requirement(fact: Text, tested: Text)
+  | repeated_requirement(fact: Text, tested: Text)
 
 TableError is Shown {
   fn text(self) -> Text {
@@ -43,6 +54,11 @@ TableError is Shown {
       :unknown_choice(row, fact, choice) => "row {row} has {choice}, which isn't a choice of {fact}"
       :empty_condition(row, fact) => "row {row} accepts no choice of {fact}"
       :repeated_condition(row, fact) => "row {row} tests {fact} twice"
+      :unknown_required_fact(fact, tested) => "{fact} tests {tested}, which isn't a fact"
+      :unknown_required_choice(fact, tested, choice) =>
+        "{fact} accepts {choice}, which isn't a choice of {tested}"
+      :empty_requirement(fact, tested) => "{fact} accepts no choice of {tested}"
+      :repeated_requirement(fact, tested) => "{fact} tests {tested} twice"
     }
   }
 }
@@ -52,7 +68,10 @@ pub type RuleTable {
   pub readonly facts: List<Fact>,
   pub readonly rows: List<Row>,
 
-  // For each fact, the positions of the facts in its `after`.
+  // For each fact, the conditions in its `only_if`.
+  internal readonly conditions: List<List<Test>>,
+
+  // For each fact, the positions of the facts that it comes after. One may be there twice.
   internal readonly prerequisites: List<List<Size>>,
 
   // The position of every fact, each after those that it waits for.
@@ -70,8 +89,9 @@ pub type RuleTable {
   claim every at, row in @rows { @outcomes[at] == row.outcome }
   claim every at, row in @rows { stands_for(@patterns[at], row, @facts) }
   claim every pattern in @patterns { pattern.fits(@facts.size) }
-  claim @prerequisites.size == @facts.size
-  claim every at, fact in @facts { are_positions_of(@prerequisites[at], fact.after, @facts) }
+  claim @conditions.size == @facts.size and @prerequisites.size == @facts.size
+  claim every at, fact in @facts { are_tests_of(@conditions[at], fact.only_if, @facts) }
+  claim every at, fact in @facts { are_prerequisites_of(@prerequisites[at], fact, @facts) }
   claim cycles.is_sorted(@order, @prerequisites)
   claim is_sound(@facts, @rows)
 
@@ -83,7 +103,9 @@ pub fn RuleTable.new(facts: [Fact], rows: [Row]) -> RuleTable fails TableError {
   claim if succeeds { result.facts == facts and result.rows == rows }
 
   check_facts(facts)
-  prerequisites = facts.map(fact => prerequisites_of(fact, facts))
+  conditions = facts.map(fact => conditions_of(fact, facts))
+  prerequisites =
+    List.filled_by(facts.size, at => prerequisites_of(facts[at], conditions[at], facts))
   order = order_of(facts, prerequisites)
 
   var patterns = List<Pattern>()
@@ -99,7 +121,7 @@ pub fn RuleTable.new(facts: [Fact], rows: [Row]) -> RuleTable fails TableError {
   var outcomes: List<Text?> = rows.map(row => some(row.outcome))
   outcomes.push(none)
 
-  RuleTable { facts, rows, prerequisites, order, patterns, outcomes }
+  RuleTable { facts, rows, conditions, prerequisites, order, patterns, outcomes }
 }
 
 internal fn find_fact(facts: [Fact], name: Str) -> Size? {
@@ -124,18 +146,30 @@ fn check_facts(facts: [Fact]) fails TableError {
   }
 }
 
-fn prerequisites_of(fact: Fact, facts: [Fact]) -> List<Size> fails TableError {
-  claim succeeds == fact.has_known_prerequisites(facts)
-  claim if succeeds { are_positions_of(result, fact.after, facts) }
+fn conditions_of(fact: Fact, facts: [Fact]) -> List<Test> fails TableError {
+  proved require are_well_named(facts)
+  claim succeeds == are_sound_conditions(fact.only_if, facts)
+  claim if fails TableError(mistake) { mistake.is_in_conditions_of(fact, facts) }
+  claim if succeeds { are_tests_of(result, fact.only_if, facts) }
 
-  fact.after.map(name => {
+  tests_of(fact.only_if, facts) catch mistake { fail mistake.in_fact(fact.name) }
+}
+
+fn prerequisites_of(fact: Fact, conditions: [Test], facts: [Fact]) -> List<Size> fails TableError {
+  proved require are_well_named(facts) and are_tests_of(conditions, fact.only_if, facts)
+  claim succeeds == fact.has_known_prerequisites(facts)
+  claim if succeeds { are_prerequisites_of(result, fact, facts) }
+
+  listed = fact.after.map(name => {
     find_fact(facts, name) else fail TableError.unknown_prerequisite(fact.name, name)
   })
+
+  listed + conditions.map(condition => condition.fact)
 }
 
 fn order_of(facts: [Fact], prerequisites: [List<Size>]) -> List<Size> fails TableError {
   proved require are_well_named(facts) and prerequisites.size == facts.size
-  proved require every at, fact in facts { are_positions_of(prerequisites[at], fact.after, facts) }
+  proved require every at, fact in facts { are_prerequisites_of(prerequisites[at], fact, facts) }
   claim succeeds == can_be_ordered(facts)
   claim if succeeds { cycles.is_sorted(result, prerequisites) }
   claim if fails TableError(mistake) { mistake.is_in_facts(facts) }
@@ -181,6 +215,15 @@ fn ConditionError.in_row(self, row: Int) -> TableError {
     :unknown_choice(tested, choice) => :unknown_choice(row, tested, choice)
     :empty(tested) => :empty_condition(row, tested)
     :repeated(tested) => :repeated_condition(row, tested)
+  }
+}
+
+fn ConditionError.in_fact(self, fact: Str) -> TableError {
+  match self {
+    :unknown_fact(tested) => :unknown_required_fact(fact, tested)
+    :unknown_choice(tested, choice) => :unknown_required_choice(fact, tested, choice)
+    :empty(tested) => :empty_requirement(fact, tested)
+    :repeated(tested) => :repeated_requirement(fact, tested)
   }
 }
 
@@ -239,13 +282,16 @@ fn test_of(condition: Condition, facts: [Fact]) -> Test fails ConditionError {
 pub spec fn is_sound(facts: [Fact], rows: [Row]) -> Bool {
   are_well_named(facts)
     and (every fact in facts { fact.cost >= 0 and fact.has_known_prerequisites(facts) })
+    and (every fact in facts { are_sound_conditions(fact.only_if, facts) })
     and can_be_ordered(facts)
     and every row in rows { row.is_sound(facts) }
 }
 
 // Whether the table really has this mistake, in the place that it names.
 pub spec fn TableError.is_in(self, facts: [Fact], rows: [Row]) -> Bool {
-  @is_in_facts(facts) or any number, row in rows { @is_in_row(row, number, facts) }
+  @is_in_facts(facts)
+    or (any fact in facts { @is_in_conditions_of(fact, facts) })
+    or any number, row in rows { @is_in_row(row, number, facts) }
 }
 
 spec fn TableError.is_in_facts(self, facts: [Fact]) -> Bool {
@@ -260,8 +306,9 @@ spec fn TableError.is_in_facts(self, facts: [Fact]) -> Bool {
       }
     }
     :negative_cost(name) => any fact in facts { fact.name == name and fact.cost < 0 }
-    :unknown_prerequisite(name, earlier) => comes_after(name, earlier, facts)
-      and every fact in facts { fact.name != earlier }
+    :unknown_prerequisite(name, earlier) => (any fact in facts {
+      fact.name == name and fact.after.has(earlier)
+    }) and every fact in facts { fact.name != earlier }
     :circular_prerequisites(names) => names.size > 0
       and comes_after(names[names.size - 1], names[0], facts)
       and every at in 1..names.size { comes_after(names[at - 1], names[at], facts) }
@@ -270,7 +317,23 @@ spec fn TableError.is_in_facts(self, facts: [Fact]) -> Bool {
 }
 
 spec fn comes_after(later: Str, earlier: Str, facts: [Fact]) -> Bool {
-  any fact in facts { fact.name == later and fact.after.has(earlier) }
+  any fact in facts { fact.name == later and fact.comes_after(earlier) }
+}
+
+spec fn Fact.comes_after(self, earlier: Str) -> Bool {
+  @after.has(earlier) or any condition in @only_if { condition.0 == earlier }
+}
+
+spec fn TableError.is_in_conditions_of(self, fact: Fact, facts: [Fact]) -> Bool {
+  match self {
+    :unknown_required_fact(name, tested) =>
+      name == fact.name and tests_unknown_fact(fact.only_if, tested, facts)
+    :unknown_required_choice(name, tested, choice) =>
+      name == fact.name and accepts_unknown_choice(fact.only_if, tested, choice, facts)
+    :empty_requirement(name, tested) => name == fact.name and accepts_nothing(fact.only_if, tested)
+    :repeated_requirement(name, tested) => name == fact.name and tests_twice(fact.only_if, tested)
+    else => false
+  }
 }
 
 spec fn TableError.is_in_row(self, row: Row, number: Int, facts: [Fact]) -> Bool {
@@ -332,7 +395,7 @@ spec fn can_be_ordered(facts: [Fact]) -> Bool {
 pub spec fn is_order(levels: [Size], facts: [Fact]) -> Bool {
   levels.size == facts.size and every later, fact in facts {
     every earlier, other in facts {
-      if fact.after.has(other.name) { levels[earlier] < levels[later] }
+      if fact.comes_after(other.name) { levels[earlier] < levels[later] }
     }
   }
 }
@@ -388,13 +451,13 @@ pub spec fn RuleTable.waits_for(self, later: Int, earlier: Int) -> Bool {
 // An `any` over Int would stop at 64 bits.
 spec data Steps { count: Int }
 
-// Whether this many `after`s lead from the goal to the fact.
+// Whether this many links of a chain lead from the goal to the fact.
 spec fn RuleTable.depends_on(self, goal: Int, fact: Int, steps: Int) -> Bool {
   decreases steps
 
   if steps <= 0 { return goal == fact }
   0 <= goal < @facts.size and any first in 0..@facts.size {
-    @facts[goal].after.has(@facts[first].name) and @depends_on(first, fact, steps - 1)
+    @facts[goal].comes_after(@facts[first].name) and @depends_on(first, fact, steps - 1)
   }
 }
 
@@ -423,9 +486,9 @@ pub spec fn is_position_of(at: Int, name: Str, facts: [Fact]) -> Bool {
   0 <= at < facts.size and facts[at].name == name
 }
 
-spec fn are_positions_of(positions: [Size], names: [Text], facts: [Fact]) -> Bool {
-  positions.size == names.size
-    and every i, name in names { is_position_of(positions[i], name, facts) }
+spec fn are_prerequisites_of(positions: [Size], fact: Fact, facts: [Fact]) -> Bool {
+  (every at in positions { at < facts.size })
+    and every at, other in facts { positions.has(at) == fact.comes_after(other.name) }
 }
 
 // Every fact has a choice, and no name is ambiguous.

@@ -47,3 +47,14 @@ test mistake_in_second_row {
   [("rain", [])]                        => "row 1 accepts no choice of rain"
   [("rain", ["yes"]), ("rain", ["no"])] => "row 1 tests rain twice"
 }
+
+fn mistake_in_conditions(only_if: [Condition]) -> Text? {
+  mistake_in([yes_or_no("rain"), Fact { ..yes_or_no("flood"), only_if }])
+}
+
+test mistake_in_conditions {
+  [("snow", ["yes"])]                   => "flood tests snow, which isn't a fact"
+  [("rain", ["yes", "some"])]           => "flood accepts some, which isn't a choice of rain"
+  [("rain", [])]                        => "flood accepts no choice of rain"
+  [("rain", ["yes"]), ("rain", ["no"])] => "flood tests rain twice"
+}

@@ -77,7 +77,7 @@ fn Model.matters(self, fact: Fact) -> Bool {
 // The facts that this one comes after, the facts that those come after, and so on.
 fn Model.chain_of(self, fact: Fact) -> List<Text> {
   @facts
-    .filter(earlier => fact.after.has(earlier.name))
+    .filter(earlier => fact.after.has(earlier.name) or fact.only_if.any(it => it.0 == earlier.name))
     .flat_map(earlier => { [earlier.name] + @chain_of(earlier) })
 }
 

@@ -8,15 +8,17 @@ pub fn yes_or_no(name: Str, cost: Int = 1, after: [Text] = []) -> Fact {
 }
 
 // Reads conditions such as "rain=yes wind=low|high".
-pub fn row(conditions: Str, outcome: Str) -> Row {
+pub fn conditions(text: Str) -> List<Condition> {
   var when = List<Condition>()
-  for word in conditions.words() {
+  for word in text.words() {
     (fact, choices) = word.cut('=')
     when.push((fact, (choices else panic("no =")).split('|').map(choice => Text(choice))))
   }
 
-  Row { when, outcome }
+  when
 }
+
+pub fn row(when: Str, outcome: Str) -> Row { Row { when: conditions(when), outcome } }
 
 pub fn start(facts: [Fact], rows: [Row]) -> Interview { Interview.new(RuleTable.new(facts, rows)) }
 
