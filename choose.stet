@@ -64,7 +64,7 @@ pub fn propose(
   none
 }
 
-// An offer for each fact that narrows at all, unless a refusal has cut it off.
+// An offer for each fact that narrows at all, unless a refusal or a bar is in its way.
 fn offers_for(
   rules: RuleTable,
   standings: [Standing],
@@ -135,7 +135,7 @@ fn rank(plan: [Size], rules: RuleTable, gains: [List<i128>]) -> Rank {
   (-value, -gain / choice_count, cost, goal)
 }
 
-// Whether this fact could change the outcome, and no refusal stands in the way of asking it.
+// Whether this fact could change the outcome, and no refusal or bar stands in the way of asking it.
 pub spec fn is_useful(goal: Size, rules: RuleTable, known: Region, standings: [Standing]) -> Bool {
   relevance.could_change_outcome(goal, known, rules) and is_within_reach(goal, rules, standings)
 }

@@ -2,6 +2,7 @@
 
 import bitset { BitSet }
 
+import ./bars
 import ./choose { Proposal }
 import ./live
 import ./plan { Standing }
@@ -31,7 +32,7 @@ pub type Step =
   | ask(Question)
   | settled(outcome: Text)  // The table gives this, however the other questions are answered.
   | no_match                // No row matches, however the other questions are answered.
-  | stuck(Remaining)        // Refusals stand in the way of every question that could matter.
+  | stuck(Remaining)        // Refusals or bars block every question that could matter.
 
 // What could still happen. `rows` has the positions of the live rows, and `outcomes` has each of
 // their outcomes once. Both are in the table's order.
@@ -158,8 +159,13 @@ pub fn Interview.next(self) -> Step {
   claim if result is :ask(question) { @is_worth_asking(question) and @is_as_in_table(question) }
   claim if result is :stuck(_) { @has_no_useful_fact() }
 
-  // Only a refusal can leave an interview stuck.
-  claim if result is :stuck(_) { @has_standing_refusal() }
+  // No question is asked while an answer bars it, or bars the fact that it's needed for.
+  claim if result is :ask(question) {
+    @is_allowed(question.fact) and @is_allowed(question.needed_for)
+  }
+
+  // Only a refusal or a bar can leave an interview stuck.
+  claim if result is :stuck(_) { @has_standing_refusal() or @has_barred_fact() }
 
   live_rows = @live_rows()
   outcome = @rules.outcomes[live_rows[0]]
@@ -176,7 +182,7 @@ pub fn Interview.next(self) -> Step {
 
   if @best_question(live_rows) is some(question) { return :ask(question) }
 
-  proof stuck_takes_a_refusal(self)
+  proof stuck_takes_a_refusal_or_bar(self)
   :stuck(@describe(live_rows))
 }
 
@@ -185,10 +191,14 @@ fn Interview.best_question(self, live_rows: [Size]) -> Question? {
   proved require every row: Size { live_rows.has(row) == @is_live(row) }
   claim if result is some(question) { @may_ask(question.fact) and @is_needed(question) }
   claim if result is some(question) { @is_worth_asking(question) and @is_as_in_table(question) }
+  claim if result is some(question) {
+    @is_allowed(question.fact) and @is_allowed(question.needed_for)
+  }
+
   claim if result is none { @has_no_useful_fact() }
 
   known = @known()
-  standings = List.filled_by(@answers.size, fact => @standing(fact))
+  standings = @standings()
   proof live_rows_agree(self, known)
   proof standings_agree(self, standings)
   proof changes_agree(self, known)
@@ -197,10 +207,14 @@ fn Interview.best_question(self, live_rows: [Size]) -> Question? {
   @question_for(proposal)
 }
 
-fn Interview.standing(self, fact: Int) -> Standing {
-  require 0 <= fact < @answers.size
+fn Interview.standings(self) -> List<Standing> {
+  claim @has_standings(result)
 
-  if @answers[fact] is not none { :answered } else if @refused[fact] { :refused } else { :open }
+  barred = bars.find_barred(@rules, @answers)
+  List.filled_by(@answers.size, fact => {
+    if @answers[fact] is not none { return :answered }
+    if @refused[fact] or barred[fact] { :closed } else { :open }
+  })
 }
 
 fn Interview.question_for(self, proposal: Proposal) -> Question {
@@ -318,6 +332,22 @@ pub spec fn Interview.may_ask(self, name: Str) -> Bool {
   }
 }
 
+// No answer bars the fact.
+pub spec fn Interview.is_allowed(self, name: Str) -> Bool {
+  every at, fact in @rules.facts {
+    if fact.name == name { not @is_barred(at) }
+  }
+}
+
+spec fn Interview.is_barred(self, fact: Int) -> Bool { bars.is_barred(fact, @rules, @answers) }
+
+spec fn Interview.has_standings(self, standings: [Standing]) -> Bool {
+  standings.size == @answers.size and every fact, standing in standings {
+    (standing == :answered) == (@answers[fact] is not none)
+      and (standing == :open) == (@is_open(fact) and not @is_barred(fact))
+  }
+}
+
 // A live row tests the fact that the question is needed for, which could still be asked, and which
 // either is the question's own fact or depends on it.
 pub spec fn Interview.is_needed(self, question: Question) -> Bool {
@@ -359,7 +389,11 @@ pub spec fn Interview.has_standing_refusal(self) -> Bool {
   any at, answer in @answers { answer is none and @refused[at] }
 }
 
-// The fact could change the outcome, and no refusal stands in the way of asking it.
+pub spec fn Interview.has_barred_fact(self) -> Bool {
+  any at, answer in @answers { answer is none and @is_barred(at) }
+}
+
+// The fact could change the outcome, and no refusal or bar stands in the way of asking it.
 spec fn Interview.is_useful(self, fact: Size) -> Bool {
   @could_change_outcome(fact) and @is_within_reach(fact)
 }
@@ -377,9 +411,9 @@ spec fn Interview.could_change_outcome(self, fact: Int) -> Bool {
   }
 }
 
-// The fact hasn't been answered or refused, and each refused fact in its chain has an answer.
+// The fact isn't answered, refused or barred, and each refused fact in its chain has an answer.
 spec fn Interview.is_within_reach(self, fact: Size) -> Bool {
-  @is_open(fact) and every earlier, answer in @answers {
+  @is_open(fact) and not @is_barred(fact) and every earlier, answer in @answers {
     if @rules.waits_for(fact, earlier) and @refused[earlier] { answer is not none }
   }
 }

@@ -7,8 +7,8 @@ import ./rule_table { RuleTable, is_order }
 
 part proofs/plan
 
-// A fact that has an answer counts as answered, even if it has been refused too.
-pub type Standing = open | answered | refused
+// A fact is closed if it's refused or barred, unless it has an answer.
+pub type Standing = open | answered | closed
 
 // A fact's *holdups* are its prerequisites, with the answered stretches of its chain skipped, so
 // that each plan needn't walk them again. It has none just when its whole chain is answered.
@@ -103,7 +103,7 @@ pub fn plan_for(
       invariant every i in 0..position { reached.has(holdups[later][i]) }
 
       proof rules.chains_join(goal, later, earlier)
-      if standings[earlier] == :refused { return none }
+      if standings[earlier] == :closed { return none }
       if seen.add(earlier) { reached.push(earlier) }
     }
 
@@ -123,7 +123,7 @@ pub spec fn is_step_to(goal: Size, fact: Size, rules: RuleTable, standings: [Sta
     and (fact == goal or rules.waits_for(goal, fact))
 }
 
-// It starts with its goal, and has each step to that once and nothing else. None has been refused.
+// It starts with its goal, and has each step to that once and nothing else. None is closed.
 pub spec fn is_exact_plan(plan: [Size], rules: RuleTable, standings: [Standing]) -> Bool {
   plan.size > 0
     and (every fact: Size {
@@ -143,7 +143,7 @@ pub spec fn is_ready(fact: Size, rules: RuleTable, standings: [Standing]) -> Boo
 
 pub spec fn is_within_reach(goal: Size, rules: RuleTable, standings: [Standing]) -> Bool {
   standings.get(goal) == :open and every earlier, standing in standings {
-    if rules.waits_for(goal, earlier) { standing != :refused }
+    if rules.waits_for(goal, earlier) { standing != :closed }
   }
 }
 
@@ -182,14 +182,14 @@ spec fn covers(holdups: [Size], goal: Size, rules: RuleTable, standings: [Standi
   }
 }
 
-// It starts at the goal, stays in its chain, and meets no fact twice and none that's refused.
+// It starts at the goal, stays in its chain, and meets no fact twice and none that's closed.
 spec fn is_walk(reached: [Size], goal: Size, rules: RuleTable, standings: [Standing]) -> Bool {
   reached.size > 0
     and reached[0] == goal
     and reached.all_distinct(fact => fact)
     and every fact in reached {
       fact < standings.size
-        and standings[fact] != :refused
+        and standings[fact] != :closed
         and (fact == goal or rules.waits_for(goal, fact))
     }
 }

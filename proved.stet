@@ -62,7 +62,7 @@ pub fn refuse_and_read(take interview: Interview, fact: Str, asked: Str) -> Bool
 
 // A whole interview, with someone who knows the truth and refuses to tell the secrets. Every reply
 // is accepted, there are no more questions than facts, and the truth's own outcome is the only one
-// that it can end on. With no secrets, it's never stuck.
+// that it can end on. With no secrets, it's only stuck if the truth bars some fact.
 pub fn interview_to_the_end(rules: RuleTable, truth: [Size], secrets: [Text]) -> (Step, Int) {
   proved require truth.size == rules.facts.size
   proved require every at, fact in rules.facts { truth[at] < fact.choices.size }
@@ -70,7 +70,9 @@ pub fn interview_to_the_end(rules: RuleTable, truth: [Size], secrets: [Text]) ->
   claim succeeds and match result.0 {
     :settled(outcome) => rules.outcome_in(truth) == outcome
     :no_match => rules.outcome_in(truth) is none
-    :stuck(_) => secrets.size > 0
+    :stuck(_) => secrets.size > 0 or any fact in 0..truth.size {
+      any tested, choice in truth { rules.bars(tested, choice, fact) }
+    }
     :ask(_) => false
   }
 

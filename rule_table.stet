@@ -9,7 +9,7 @@ part proofs/rule_table
 
 // Something that can be found out, at a cost. It comes after the facts in `after`, and those that
 // `only_if` tests. They have to be answered first, and so do the facts that they come after, and so
-// on.
+// on. It's only asked if their answers satisfy `only_if`, and that of each fact in its chain.
 pub data Fact {
   name: Text,
   choices: List<Text>,
@@ -446,6 +446,28 @@ pub spec fn RuleTable.waits_for(self, later: Int, earlier: Int) -> Bool {
   opaque
 
   any steps: Steps { steps.count > 0 and @depends_on(later, earlier, steps.count) }
+}
+
+// Whether the earlier fact is the later one, or is in its chain.
+pub spec fn RuleTable.leads_to(self, earlier: Int, later: Int) -> Bool {
+  earlier == later or @waits_for(later, earlier)
+}
+
+// Whether this choice for the tested fact fails one of the other fact's *requirements*: its own
+// conditions, and those of every fact in its chain.
+pub spec fn RuleTable.bars(self, tested: Int, choice: Int, fact: Int) -> Bool {
+  any at, owner in @facts {
+    @leads_to(at, fact) and owner.rejects(tested, choice, @facts)
+  }
+}
+
+// Whether this choice for the tested fact fails one of this fact's own conditions.
+pub spec fn Fact.rejects(self, tested: Int, choice: Int, facts: [Fact]) -> Bool {
+  0 <= tested < facts.size
+    and 0 <= choice < facts[tested].choices.size
+    and any condition in @only_if {
+      condition.0 == facts[tested].name and not condition.1.has(facts[tested].choices[choice])
+    }
 }
 
 // An `any` over Int would stop at 64 bits.

@@ -16,12 +16,7 @@ proof fn live_rows_agree(interview: Interview, known: Region) {
 }
 
 proof fn standings_agree(interview: Interview, standings: [Standing]) {
-  require standings.size == interview.answers.size
-  require every at, standing in standings {
-    (standing == :answered) == (interview.answers[at] is not none)
-      and (standing == :open) == (interview.answers[at] is none and not interview.refused[at])
-  }
-
+  require interview.has_standings(standings)
   claim every fact: Size {
     interview.is_within_reach(fact) == plan.is_within_reach(fact, interview.rules, standings)
   }
@@ -35,10 +30,10 @@ proof fn changes_agree(interview: Interview, known: Region) {
   }
 }
 
-// Some fact could change an unsettled outcome, and with no refusals, every fact can be reached.
-proof fn stuck_takes_a_refusal(interview: Interview) {
+// Some fact could change an unsettled outcome, and only a refusal or a bar can block it.
+proof fn stuck_takes_a_refusal_or_bar(interview: Interview) {
   require interview.is_unsettled(), interview.has_no_useful_fact()
-  claim interview.has_standing_refusal()
+  claim interview.has_standing_refusal() or interview.has_barred_fact()
 
   prove every one: World {
     every other: World {

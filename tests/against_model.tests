@@ -1,8 +1,8 @@
-import nextquestion { Fact, Interview }
+import nextquestion { Fact, Interview, Row }
 import random
 
 import ./model { Model }
-import ./samples { random_facts, random_rows, row, start, yes_or_no }
+import ./samples { random_facts, random_facts_with_conditions, random_rows, row, start, yes_or_no }
 
 // Makes the same random change to both.
 fn change_both(edit interview: Interview, edit model: Model, edit rng: random.Rng) {
@@ -27,12 +27,25 @@ fn change_both(edit interview: Interview, edit model: Model, edit rng: random.Rn
 test "after any changes, an interview agrees with the model" (seed: u64) {
   set_time_limit(120s)
   var rng = random.new(seed)
-  for _ in 0..20 { compare_on_a_random_table(edit rng) }
+  for _ in 0..20 {
+    facts = random_facts(edit rng)
+    compare_through_changes(facts, random_rows(edit rng, facts), edit rng)
+  }
 }
 
-fn compare_on_a_random_table(edit rng: random.Rng) {
-  facts = random_facts(edit rng)
-  rows = random_rows(edit rng, facts)
+test "with conditions on its facts, an interview agrees with the model" (seed: u64) {
+  set_time_limit(120s)
+  var rng = random.new(seed)
+  for _ in 0..10 {
+    facts = random_facts_with_conditions(edit rng)
+
+    // The facts that no row tests are only asked on the way to others.
+    rows = random_rows(edit rng, facts.filter(fact => fact.name >= "f2" or rng.below(2) == 0))
+    if Model { facts, rows }.can_ask_every_fact() { compare_through_changes(facts, rows, edit rng) }
+  }
+}
+
+fn compare_through_changes(facts: [Fact], rows: [Row], edit rng: random.Rng) {
   var interview = start(facts, rows), model = Model { facts, rows }
   for _ in 0..8 {
     expect interview.remaining() == model.remaining()
@@ -61,7 +74,24 @@ fn random_chains(edit rng: random.Rng) -> List<Fact> {
 test "with gaps anywhere in its chains, an interview agrees with the model" (seed: u64) {
   set_time_limit(120s)
   var rng = random.new(seed)
-  facts = random_chains(edit rng)
+  compare_with_gaps(random_chains(edit rng), edit rng)
+}
+
+test "with conditions anywhere in its chains, an interview agrees with the model" (seed: u64) {
+  set_time_limit(120s)
+  var rng = random.new(seed)
+  var facts = random_chains(edit rng)
+  for edit fact in facts {
+    tested = fact.after.filter(_ => rng.below(3) == 0)
+    fact.only_if = tested.map(name => (name, ["yes"]))
+    fact.after.retain(name => not tested.has(name) or rng.below(2) == 0)
+  }
+
+  compare_with_gaps(facts, edit rng, noes: rng.below(3))
+}
+
+// Answers most of the facts yes, and up to `noes` of them no, and then follows the interview.
+fn compare_with_gaps(facts: [Fact], edit rng: random.Rng, noes: Int = 0) {
   rows = [row("f11=no", "x"), row("f10=no", "y"), row("f{rng.below(10)}=no", "x")]
   var interview = start(facts, rows), model = Model { facts, rows }
   for fact in facts {
@@ -74,6 +104,12 @@ test "with gaps anywhere in its chains, an interview agrees with the model" (see
       interview.answer(fact.name, "yes")
       model.answers[fact.name] = "yes"
     }
+  }
+
+  for _ in 0..noes {
+    name = "f{rng.below(10)}"
+    interview.answer(name, "no")
+    model.answers[name] = "no"
   }
 
   loop {

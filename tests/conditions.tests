@@ -1,6 +1,6 @@
 // A fact's conditions say which earlier answers allow it to be asked.
 
-import nextquestion { Condition, Fact, Interview, Row, RuleTable }
+import nextquestion { Condition, Fact, Interview, Remaining, Row, Step }
 
 import ./samples { asked, conditions, row, start, yes_or_no }
 
@@ -22,6 +22,10 @@ fn asks(interview: Interview, fact: Str, needed_for: Str) -> Bool {
   interview.next() is :ask(question) and question.fact == fact and question.needed_for == needed_for
 }
 
+fn stuck_with(rows: [Size]) -> Step {
+  :stuck(Remaining { rows, outcomes: ["treat", "home"], may_match_nothing: false })
+}
+
 test "a fact comes after those that its conditions test" {
   var interview = WorkUp {}.start()
   expect asks(interview, "consent", "ct")
@@ -29,6 +33,47 @@ test "a fact comes after those that its conditions test" {
   expect asks(interview, "kidney", "ct")
   interview.answer("kidney", "ok")
   expect asks(interview, "ct", "ct")
+}
+
+test "a no bars the CT, until it's replaced or retracted" {
+  var interview = WorkUp {}.start()
+  interview.answer("consent", "no")
+  expect asks(interview, "vq", "vq")
+  expect not interview.is_refused("ct")
+
+  interview.answer("vq", "negative")
+  expect interview.next() == stuck_with([0, 2])
+
+  interview.answer("consent", "yes")
+  expect asks(interview, "kidney", "ct")
+
+  interview.answer("consent", "no")
+  interview.retract("consent")
+  expect asks(interview, "consent", "ct")
+}
+
+test "a barred fact can still be answered, and its answer counts" {
+  var interview = WorkUp {}.start()
+  interview.answer("kidney", "poor")
+  interview.answer("consent", "no")
+  interview.refuse("vq")
+  expect interview.next() == stuck_with([0, 1, 2])
+
+  interview.answer("ct", "positive")
+  expect interview.next() == :settled("treat")
+}
+
+test "a fact is barred by the conditions of an answered fact in its chain" {
+  var work_up = WorkUp { added: [Fact { ..finding("report", 20), after: ["ct"] }] }
+  work_up.rows[0] = row("report=positive", "treat")
+  var interview = work_up.start()
+  interview.answer("consent", "yes")
+  interview.answer("kidney", "ok")
+  interview.answer("ct", "positive")
+  expect asks(interview, "report", "report")
+
+  interview.answer("consent", "no")
+  expect asks(interview, "vq", "vq")
 }
 
 test "a price covers each tested fact once, even if it's a prerequisite too" {

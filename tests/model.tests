@@ -1,7 +1,7 @@
 // A slow, plain version of the package, which tries every way of answering. It works on names, and
 // calls none of the package's code.
 
-import nextquestion { Fact, Question, Remaining, Row, Step }
+import nextquestion { Condition, Fact, Question, Remaining, Row, Step }
 
 pub type Answers = Map<Text, Text>
 
@@ -87,6 +87,31 @@ fn Model.steps_to(self, fact: Fact) -> List<Fact> {
   @facts.filter(other => other == fact or (chain.has(other.name) and not @answers.has(other.name)))
 }
 
+// A fact's own conditions, and those of every fact in its chain.
+fn Model.requirements(self, fact: Fact) -> List<Condition> {
+  chain = @chain_of(fact)
+  @facts.filter(other => other == fact or chain.has(other.name)).flat_map(other => other.only_if)
+}
+
+// The facts whose answers fail one of this fact's requirements.
+fn Model.barred_by(self, fact: Fact) -> List<Text> {
+  failed = @requirements(fact).filter(((tested, accepted)) => {
+    @answers.get(tested) is some(choice) and not accepted.has(choice)
+  })
+
+  @facts.map(other => other.name).filter(name => failed.any(condition => condition.0 == name))
+}
+
+// Whether this fact's requirements leave the tested one no choice.
+pub fn Model.leaves_no_choice(self, fact: Fact, tested: Fact) -> Bool {
+  on_tested = @requirements(fact).filter(condition => condition.0 == tested.name)
+  not tested.choices.any(choice => on_tested.all(condition => condition.1.has(choice)))
+}
+
+pub fn Model.can_ask_every_fact(self) -> Bool {
+  not @facts.any(fact => @facts.any(tested => @leaves_no_choice(fact, tested)))
+}
+
 data Offer { fact: Fact, removed: Int, cost: Int }
 
 // Narrowing is a mean over the choices. Both are multiplied by both counts, to keep them whole.
@@ -114,6 +139,7 @@ pub fn Model.next(self) -> Step {
     not @answers.has(fact.name)
       and @matters(fact)
       and not @steps_to(fact).any(step => @refused.has(step.name))
+      and @barred_by(fact).is_empty()
   })
 
   goal = @best(useful) else return :stuck(@remaining())

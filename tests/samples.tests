@@ -41,6 +41,31 @@ pub fn random_facts(edit rng: random.Rng) -> List<Fact> {
   facts
 }
 
+// Three to six facts with conditions, some on their prerequisites and some that any choice passes.
+// The conditions in a chain may contradict each other.
+pub fn random_facts_with_conditions(edit rng: random.Rng) -> List<Fact> {
+  var facts = List<Fact>()
+  for number in 0..3 + rng.below(4) {
+    var only_if = List<Condition>()
+    for earlier in facts {
+      accepted = earlier.choices.filter(_ => rng.below(3) > 0)
+      if not accepted.is_empty() and rng.below(3) == 0 { only_if.push((earlier.name, accepted)) }
+    }
+
+    rng.shuffle(edit only_if)
+    facts.push(Fact {
+      name: "f{number}",
+      choices: List.filled_by(Size([1, 2, 2, 2, 2, 3][rng.below(6)]), n => "c{n}"),
+      cost: rng.below(6),
+      after: facts.filter(_ => rng.below(4) == 0).map(fact => fact.name),
+      only_if,
+    })
+  }
+
+  rng.shuffle(edit facts)
+  facts
+}
+
 // Up to eight rows that overlap and share outcomes, and sometimes a last one that always matches.
 pub fn random_rows(edit rng: random.Rng, facts: [Fact]) -> List<Row> {
   var rows = List<Row>()

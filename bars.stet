@@ -1,0 +1,35 @@
+// A fact's *requirements* are its own conditions and those of every fact in its chain, answered or
+// not. It's *barred* while an answer fails one of them.
+
+import ./chains
+import ./region { Test }
+import ./rule_table { RuleTable }
+
+// For each fact, whether these answers bar it.
+pub fn find_barred(rules: RuleTable, answers: [Size?]) -> List<Bool> {
+  proved require are_answers(answers, rules)
+  claim result.size == rules.facts.size
+  claim every fact, barred in result { barred == is_barred(fact, rules, answers) }
+  claim never panics
+
+  failing = rules.conditions.map(own => own.any(condition => is_failed(condition, answers)))
+  chains.spread_down(failing, rules)
+}
+
+fn is_failed(condition: Test, answers: [Size?]) -> Bool {
+  proved require condition.fact < answers.size
+
+  answers[condition.fact] is some(choice) and not condition.choices.has(choice)
+}
+
+// The claims are written in terms of these definitions, which are never compiled.
+
+pub spec fn is_barred(fact: Int, rules: RuleTable, answers: [Size?]) -> Bool {
+  any tested, answer in answers { answer is some(choice) and rules.bars(tested, choice, fact) }
+}
+
+spec fn are_answers(answers: [Size?], rules: RuleTable) -> Bool {
+  answers.size == rules.facts.size and every at, answer in answers {
+    if answer is some(choice) { choice < rules.facts[at].choices.size }
+  }
+}
