@@ -2,7 +2,8 @@
 // not. It's *barred* while an answer fails one of them.
 
 import ./chains
-import ./region { Test }
+import ./live
+import ./region { Region, Test }
 import ./rule_table { RuleTable }
 
 // For each fact, whether these answers bar it.
@@ -22,10 +23,35 @@ fn is_failed(condition: Test, answers: [Size?]) -> Bool {
   answers[condition.fact] is some(choice) and not condition.choices.has(choice)
 }
 
+// For each fact, whether it's a *threat* to the goal: it has been given, or may yet be given, a
+// choice that fails one of the goal's requirements.
+pub fn find_threats(goal: Size, rules: RuleTable, known: Region) -> List<Bool> {
+  proved require goal < rules.facts.size and live.is_region_of(known, rules)
+  claim result.size == rules.facts.size
+  claim every fact, threatens in result { threatens == is_threat(fact, goal, rules, known) }
+  claim never panics
+
+  var threats = List.filled(rules.facts.size, false)
+  for owner, is_required in chains.leading_to(goal, rules) {
+    if not is_required { continue }
+    for condition in rules.conditions[owner] {
+      if known.may_fail(condition) { threats[condition.fact] = true }
+    }
+  }
+
+  threats
+}
+
 // The claims are written in terms of these definitions, which are never compiled.
 
 pub spec fn is_barred(fact: Int, rules: RuleTable, answers: [Size?]) -> Bool {
   any tested, answer in answers { answer is some(choice) and rules.bars(tested, choice, fact) }
+}
+
+pub spec fn is_threat(fact: Int, goal: Int, rules: RuleTable, known: Region) -> Bool {
+  0 <= fact < known.choices.size and any choice: Size {
+    known.choices[fact].has(choice) and rules.bars(fact, choice, goal)
+  }
 }
 
 spec fn are_answers(answers: [Size?], rules: RuleTable) -> Bool {

@@ -1,5 +1,7 @@
 // Picks the next question.
 
+import ./bars
+import ./chains
 import ./live
 import ./narrowing
 import ./plan {
@@ -39,6 +41,10 @@ pub fn propose(
     none => every goal in 0..standings.size { not is_useful(goal, rules, known, standings) }
   }
 
+  claim if result is some(Proposal { fact, goal }) {
+    puts_threats_first(fact, goal, rules, known, standings)
+  }
+
   claim never panics
 
   gains = narrowing.doubt_removed(rules, known, live_rows)
@@ -58,7 +64,7 @@ pub fn propose(
     goal = offer.plan[0]
     if not relevance.matters(goal, rules, known, live_rows) { continue }
 
-    return Proposal { fact: first_step(offer.plan, rules, standings, holdups, gains), goal }
+    return Proposal { fact: first_step(offer.plan, rules, known, standings, holdups, gains), goal }
   }
 
   none
@@ -89,17 +95,20 @@ fn offers_for(
   offers
 }
 
-// The best of a plan's facts that can be asked now.
+// The best of a plan's facts that can be asked now. Those that could bar its goal go first, with
+// their chains, so that nobody pays to prepare for a fact that turns out not to be allowed.
 fn first_step(
   plan: [Size],
   rules: RuleTable,
+  known: Region,
   standings: [Standing],
   holdups: [List<Size>],
   gains: [List<i128>],
 ) -> Size {
   proved require are_all_holdups(holdups, rules, standings) and gains.size == rules.facts.size
-  proved require is_exact_plan(plan, rules, standings)
+  proved require is_exact_plan(plan, rules, standings) and live.is_region_of(known, rules)
   claim plan.has(result) and is_ready(result, rules, standings)
+  claim puts_threats_first(result, plan[0], rules, known, standings)
   claim never panics
 
   proof plan_has_a_start(plan, rules, standings)
@@ -115,8 +124,11 @@ fn first_step(
     fact < rules.facts.size and plan.has(fact) and is_ready(fact, rules, standings)
   }
 
-  ranks = ready.map(fact => rank([fact], rules, gains))
-  ready[ranks.find_min_by(it => it) else never]
+  goes_first = chains.spread_up(bars.find_threats(plan[0], rules, known), rules)
+  firsts = ready.filter(fact => goes_first[fact])
+  group = if firsts.is_empty() { ready } else { firsts }
+  ranks = group.map(fact => rank([fact], rules, gains))
+  group[ranks.find_min_by(it => it) else never]
 }
 
 // A key that sorts the best plan first: by its goal's narrowing for each unit of cost, then by that
@@ -138,4 +150,21 @@ fn rank(plan: [Size], rules: RuleTable, gains: [List<i128>]) -> Rank {
 // Whether this fact could change the outcome, and no refusal or bar stands in the way of asking it.
 pub spec fn is_useful(goal: Size, rules: RuleTable, known: Region, standings: [Standing]) -> Bool {
   relevance.could_change_outcome(goal, known, rules) and is_within_reach(goal, rules, standings)
+}
+
+// While an unanswered fact is a threat to the goal, this one is a threat too, or is in one's chain.
+pub spec fn puts_threats_first(
+  fact: Size,
+  goal: Size,
+  rules: RuleTable,
+  known: Region,
+  standings: [Standing],
+) -> Bool {
+  every waiting, standing in standings {
+    if standing != :answered and bars.is_threat(waiting, goal, rules, known) {
+      any threat in 0..standings.size {
+        bars.is_threat(threat, goal, rules, known) and rules.leads_to(fact, threat)
+      }
+    }
+  }
 }

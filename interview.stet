@@ -164,6 +164,9 @@ pub fn Interview.next(self) -> Step {
     @is_allowed(question.fact) and @is_allowed(question.needed_for)
   }
 
+  // Nothing is prepared for a fact until it's known to be allowed, except to find that out.
+  claim if result is :ask(question) { @is_in_turn(question) }
+
   // Only a refusal or a bar can leave an interview stuck.
   claim if result is :stuck(_) { @has_standing_refusal() or @has_barred_fact() }
 
@@ -195,6 +198,7 @@ fn Interview.best_question(self, live_rows: [Size]) -> Question? {
     @is_allowed(question.fact) and @is_allowed(question.needed_for)
   }
 
+  claim if result is some(question) { @is_in_turn(question) }
   claim if result is none { @has_no_useful_fact() }
 
   known = @known()
@@ -371,6 +375,30 @@ pub spec fn Interview.is_worth_asking(self, question: Question) -> Bool {
       and @is_useful(goal)
       and any at, fact in @rules.facts { fact.name == question.fact and @is_step_to(goal, at) }
   }
+}
+
+// While some fact could bar the one that the question is needed for, the question is about such a
+// fact, or one in its chain.
+pub spec fn Interview.is_in_turn(self, question: Question) -> Bool {
+  every goal, wanted in @rules.facts {
+    every at, fact in @rules.facts {
+      if wanted.name == question.needed_for and fact.name == question.fact {
+        @is_next_for(goal, at)
+      }
+    }
+  }
+}
+
+spec fn Interview.is_next_for(self, goal: Int, fact: Int) -> Bool {
+  (every other in 0..@answers.size { not @could_bar(other, goal) })
+    or any other in 0..@answers.size { @could_bar(other, goal) and @rules.leads_to(fact, other) }
+}
+
+// The fact has no answer, and one of its choices fails one of the goal's requirements.
+spec fn Interview.could_bar(self, fact: Int, goal: Int) -> Bool {
+  0 <= fact < @answers.size
+    and @answers[fact] is none
+    and any choice in 0..@rules.facts[fact].choices.size { @rules.bars(fact, choice, goal) }
 }
 
 pub spec fn Interview.is_as_in_table(self, question: Question) -> Bool {

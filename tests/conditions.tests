@@ -76,6 +76,50 @@ test "a fact is barred by the conditions of an answered fact in its chain" {
   expect asks(interview, "vq", "vq")
 }
 
+// The CT needs a drip, and the kidney test needs blood.
+fn with_preparations() -> WorkUp {
+  var work_up = WorkUp { added: [yes_or_no("drip", 2), yes_or_no("blood", 5)] }
+  work_up.ct.after.push("drip")
+  work_up.kidney.after.push("blood")
+  work_up
+}
+
+// What's asked if each question gets its first choice, which is yes, ok or positive.
+fn questions(take interview: Interview) -> List<Text> {
+  var facts = List<Text>()
+  while interview.next() is :ask(question) {
+    facts.push(question.fact)
+    interview.answer(question.fact, question.choices[0])
+  }
+
+  facts
+}
+
+test "what could bar a fact is asked before its preparations, and so are the chains of those" {
+  expect questions(with_preparations().start()) == ["consent", "blood", "kidney", "drip", "ct"]
+}
+
+test "a condition that every choice passes is only a preparation" {
+  var work_up = with_preparations()
+  work_up.ct.only_if = conditions("consent=yes kidney=ok|poor")
+  expect questions(work_up.start()) == ["consent", "drip", "blood", "kidney", "ct"]
+}
+
+test "the conditions of an answered fact in the chain are checked before preparations too" {
+  var work_up = with_preparations()
+  work_up.added.push(Fact { ..finding("report", 20), after: ["ct"] })
+  work_up.rows[0] = row("report=positive", "treat")
+  var interview = work_up.start()
+  interview.answer("ct", "positive")
+  expect questions(interview) == ["consent", "blood", "kidney", "drip", "report"]
+}
+
+test "what's missing above a condition that has passed is only a preparation" {
+  var interview = with_preparations().start()
+  interview.answer("kidney", "ok")
+  expect questions(interview) == ["consent", "drip", "blood", "ct"]
+}
+
 test "a price covers each tested fact once, even if it's a prerequisite too" {
   var work_up = WorkUp {}
   if each(false, true) { work_up.ct.after.push("kidney") }

@@ -102,6 +102,12 @@ fn Model.barred_by(self, fact: Fact) -> List<Text> {
   @facts.map(other => other.name).filter(name => failed.any(condition => condition.0 == name))
 }
 
+fn Model.could_bar(self, fact: Fact, goal: Fact) -> Bool {
+  not @answers.has(fact.name) and @requirements(goal).any(((tested, accepted)) => {
+    tested == fact.name and fact.choices.any(choice => not accepted.has(choice))
+  })
+}
+
 // Whether this fact's requirements leave the tested one no choice.
 pub fn Model.leaves_no_choice(self, fact: Fact, tested: Fact) -> Bool {
   on_tested = @requirements(fact).filter(condition => condition.0 == tested.name)
@@ -143,7 +149,14 @@ pub fn Model.next(self) -> Step {
   })
 
   goal = @best(useful) else return :stuck(@remaining())
-  ready = @steps_to(goal).filter(step => @chain_of(step).all(name => @answers.has(name)))
+  could_bar = @facts.filter(other => @could_bar(other, goal))
+  group = if could_bar.is_empty() {
+    @steps_to(goal)
+  } else {
+    @facts.filter(step => could_bar.any(other => @steps_to(other).has(step)))
+  }
+
+  ready = group.filter(step => @chain_of(step).all(name => @answers.has(name)))
   fact = @best(ready) else panic("the facts wait for each other")
   :ask(Question { fact: fact.name, choices: fact.choices, cost: fact.cost, needed_for: goal.name })
 }
