@@ -3,8 +3,10 @@
 import bitset { BitSet }
 
 import ./bars
+import ./chains
 import ./choose { Proposal }
 import ./live
+import ./narrowing
 import ./plan { Standing }
 import ./region { Region, World }
 import ./relevance { differ_only_in }
@@ -37,6 +39,11 @@ pub type Step =
 // What could still happen. `rows` has the positions of the live rows, and `outcomes` has each of
 // their outcomes once. Both are in the table's order.
 pub data Remaining { rows: List<Size>, outcomes: List<Text>, may_match_nothing: Bool }
+
+// A fact that could change the outcome, but can't be asked. `refused` has the refused facts with no
+// answer, among itself and its chain. `barred_by` has the facts whose answers fail its conditions,
+// or those of a fact in its chain. Both are in the table's order.
+pub data Blocked { fact: Text, refused: List<Text>, barred_by: List<Text> }
 
 pub type AnswerError = unknown_fact(fact: Text) | unknown_choice(fact: Text, choice: Text)
 
@@ -139,6 +146,15 @@ pub fn Interview.remaining(self) -> Remaining {
   @describe(@live_rows())
 }
 
+// Each unanswered fact that could change the outcome, but is refused, cut off by a refusal or
+// barred, in the table's order. It changes nothing.
+pub fn Interview.blocked(self) -> List<Blocked> {
+  claim @is_all_that_is_blocked(result)
+
+  known = @known()
+  @blocked_facts(known).map(fact => @with_causes(fact, known))
+}
+
 // Says how the interview has ended, or else what to ask. It changes nothing.
 pub fn Interview.next(self) -> Step {
   // An early outcome is the one that the table gives however the other questions are answered, and
@@ -211,6 +227,40 @@ fn Interview.best_question(self, live_rows: [Size]) -> Question? {
   @question_for(proposal)
 }
 
+fn Interview.blocked_facts(self, known: Region) -> List<Size> {
+  proved require @is_known(known)
+  claim every fact: Size { result.has(fact) == @is_blocked(fact) }
+  claim live.is_ascending(result)
+
+  out_of_reach = chains.spread_down(@standings().map(standing => standing == :closed), @rules)
+  candidates = @positions().filter(fact => @answers[fact] is none and out_of_reach[fact])
+  if candidates.is_empty() { return [] }
+
+  // Whether a fact matters takes a search, which is spared for all those that narrow nothing.
+  live_rows = @live_rows()
+  gains = narrowing.doubt_removed(@rules, known, live_rows)
+  candidates.filter(fact => {
+    gains[fact].any(pairs => pairs > 0) and relevance.matters(fact, @rules, known, live_rows)
+  })
+}
+
+fn Interview.with_causes(self, fact: Size, known: Region) -> Blocked {
+  proved require @is_known(known) and fact < @answers.size
+  claim @has_causes(fact, result)
+
+  in_chain = chains.leading_to(fact, @rules)
+  threats = bars.find_threats(fact, @rules, known)
+  refused = @positions().filter(at => in_chain[at] and @refused[at] and @answers[at] is none)
+  barred_by = @positions().filter(at => threats[at] and @answers[at] is not none)
+  Blocked {
+    fact: @rules.facts[fact].name,
+    refused: refused.map(at => @rules.facts[at].name),
+    barred_by: barred_by.map(at => @rules.facts[at].name),
+  }
+}
+
+fn Interview.positions(self) -> List<Size> { List.filled_by(@answers.size, at => Size(at)) }
+
 fn Interview.standings(self) -> List<Standing> {
   claim @has_standings(result)
 
@@ -248,8 +298,7 @@ fn Interview.live_rows(self) -> List<Size> {
 }
 
 fn Interview.known(self) -> Region {
-  claim live.is_region_of(result, @rules)
-  claim every world: World { result.has(world) == @allows(world) }
+  claim @is_known(result)
 
   var choices = List<BitSet>()
   for at, fact in @rules.facts {
@@ -449,6 +498,51 @@ spec fn Interview.is_within_reach(self, fact: Size) -> Bool {
 // The fact has no answer, and is either the goal or in the goal's chain.
 spec fn Interview.is_step_to(self, goal: Size, fact: Size) -> Bool {
   fact < @answers.size and @answers[fact] is none and (fact == goal or @rules.waits_for(goal, fact))
+}
+
+// The fact could change the outcome, which means that it has no answer, but it can't be asked.
+spec fn Interview.is_blocked(self, fact: Size) -> Bool {
+  fact < @answers.size and @could_change_outcome(fact) and not @is_within_reach(fact)
+}
+
+pub spec fn Interview.is_all_that_is_blocked(self, list: [Blocked]) -> Bool {
+  any facts: List<Size> {
+    live.is_ascending(facts)
+      and (every fact: Size { facts.has(fact) == @is_blocked(fact) })
+      and facts.size == list.size
+      and every at, fact in facts { @has_causes(fact, list[at]) }
+  }
+}
+
+spec fn Interview.has_causes(self, fact: Size, blocked: Blocked) -> Bool {
+  facts = range_list(0, @answers.size)
+  refused = facts.filter(at => @rules.leads_to(at, fact) and @is_standing_refusal(at))
+  barred_by = facts.filter(at => @has_answer_that_bars(at, fact))
+  blocked.fact == @name_of(fact)
+    and blocked.refused == refused.map(at => @name_of(at))
+    and blocked.barred_by == barred_by.map(at => @name_of(at))
+}
+
+spec fn Interview.is_standing_refusal(self, fact: Int) -> Bool {
+  0 <= fact < @answers.size and @refused[fact] and @answers[fact] is none
+}
+
+spec fn Interview.has_answer_that_bars(self, tested: Int, fact: Int) -> Bool {
+  0 <= tested < @answers.size
+    and @answers[tested] is some(choice)
+    and @rules.bars(tested, choice, fact)
+}
+
+spec fn Interview.name_of(self, fact: Int) -> Str {
+  if 0 <= fact < @rules.facts.size { @rules.facts[fact].name } else { "" }
+}
+
+spec fn Interview.is_known(self, known: Region) -> Bool {
+  live.is_region_of(known, @rules)
+    and (every world: World { known.has(world) == @allows(world) })
+    and every fact, choices in known.choices {
+      every choice: Size { choices.has(choice) == @may_be(fact, choice) }
+    }
 }
 
 pub spec fn Interview.is_described_by(self, remaining: Remaining) -> Bool {

@@ -19,4 +19,5 @@ pub type Interview = interview.Interview
 pub type Step = interview.Step
 pub type Question = interview.Question
 pub type Remaining = interview.Remaining
+pub type Blocked = interview.Blocked
 pub type AnswerError = interview.AnswerError

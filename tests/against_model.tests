@@ -50,6 +50,7 @@ fn compare_through_changes(facts: [Fact], rows: [Row], edit rng: random.Rng) {
   for _ in 0..8 {
     expect interview.remaining() == model.remaining()
     expect interview.next() == model.next()
+    expect interview.blocked() == model.blocked()
     for fact in facts {
       expect interview.is_refused(fact.name) == model.refused.has(fact.name)
       expect interview.answer_to(fact.name) == model.answers.get(fact.name)
@@ -115,6 +116,7 @@ fn compare_with_gaps(facts: [Fact], edit rng: random.Rng, noes: Int = 0) {
   loop {
     step = interview.next()
     expect step == model.next()
+    expect interview.blocked() == model.blocked()
     :ask(question) = step else return
     interview.answer(question.fact, "yes")
     model.answers[question.fact] = "yes"

@@ -1,6 +1,6 @@
 // A fact's conditions say which earlier answers allow it to be asked.
 
-import nextquestion { Condition, Fact, Interview, Remaining, Row, Step }
+import nextquestion { Blocked, Condition, Fact, Interview, Remaining, Row, Step }
 
 import ./samples { asked, conditions, row, start, yes_or_no }
 
@@ -28,17 +28,18 @@ fn stuck_with(rows: [Size]) -> Step {
 
 test "a fact comes after those that its conditions test" {
   var interview = WorkUp {}.start()
-  expect asks(interview, "consent", "ct")
-  interview.answer("consent", "yes")
-  expect asks(interview, "kidney", "ct")
-  interview.answer("kidney", "ok")
-  expect asks(interview, "ct", "ct")
+  for (fact, choice) in [("consent", "yes"), ("kidney", "ok"), ("ct", "positive")] {
+    expect asks(interview, fact, "ct")
+    expect interview.blocked().is_empty()
+    interview.answer(fact, choice)
+  }
 }
 
 test "a no bars the CT, until it's replaced or retracted" {
   var interview = WorkUp {}.start()
   interview.answer("consent", "no")
   expect asks(interview, "vq", "vq")
+  expect interview.blocked() == [Blocked { fact: "ct", refused: [], barred_by: ["consent"] }]
   expect not interview.is_refused("ct")
 
   interview.answer("vq", "negative")
@@ -46,6 +47,7 @@ test "a no bars the CT, until it's replaced or retracted" {
 
   interview.answer("consent", "yes")
   expect asks(interview, "kidney", "ct")
+  expect interview.blocked().is_empty()
 
   interview.answer("consent", "no")
   interview.retract("consent")
@@ -58,9 +60,14 @@ test "a barred fact can still be answered, and its answer counts" {
   interview.answer("consent", "no")
   interview.refuse("vq")
   expect interview.next() == stuck_with([0, 1, 2])
+  expect interview.blocked() == [
+    Blocked { fact: "ct", refused: [], barred_by: ["consent", "kidney"] },
+    Blocked { fact: "vq", refused: ["vq"], barred_by: [] },
+  ]
 
   interview.answer("ct", "positive")
   expect interview.next() == :settled("treat")
+  expect interview.blocked().is_empty()
 }
 
 test "a fact is barred by the conditions of an answered fact in its chain" {
@@ -74,6 +81,20 @@ test "a fact is barred by the conditions of an answered fact in its chain" {
 
   interview.answer("consent", "no")
   expect asks(interview, "vq", "vq")
+  expect interview.blocked() == [Blocked { fact: "report", refused: [], barred_by: ["consent"] }]
+
+  interview.retract("kidney")
+  interview.refuse("kidney")
+  expect interview.blocked()
+    == [Blocked { fact: "report", refused: ["kidney"], barred_by: ["consent"] }]
+}
+
+test "a barred fact isn't listed if it can't change the outcome, though a live row tests it" {
+  rows = [row("ct=positive vq=positive", "treat"), row("vq=positive", "treat"), row("", "home")]
+  var interview = WorkUp { rows }.start()
+  interview.answer("consent", "no")
+  expect interview.remaining().rows == [0, 1, 2]
+  expect interview.blocked().is_empty()
 }
 
 // The CT needs a drip, and the kidney test needs blood.

@@ -58,7 +58,11 @@ fn compare_with_model(shape: Shape, seed: u64) {
     step = interview.next()
     expect step == model.next()
     expect interview.remaining() == model.remaining()
-    :ask(question) = step else return
+    :ask(question) = step else {
+      expect interview.blocked() == model.blocked()
+      return
+    }
+
     if rng.below(3) == 0 {
       interview.refuse(question.fact)
       model.refused.add(question.fact)

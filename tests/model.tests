@@ -1,7 +1,7 @@
 // A slow, plain version of the package, which tries every way of answering. It works on names, and
 // calls none of the package's code.
 
-import nextquestion { Condition, Fact, Question, Remaining, Row, Step }
+import nextquestion { Blocked, Condition, Fact, Question, Remaining, Row, Step }
 
 pub type Answers = Map<Text, Text>
 
@@ -159,4 +159,14 @@ pub fn Model.next(self) -> Step {
   ready = group.filter(step => @chain_of(step).all(name => @answers.has(name)))
   fact = @best(ready) else panic("the facts wait for each other")
   :ask(Question { fact: fact.name, choices: fact.choices, cost: fact.cost, needed_for: goal.name })
+}
+
+pub fn Model.blocked(self) -> List<Blocked> {
+  @facts.filter_map(fact => {
+    if @answers.has(fact.name) or not @matters(fact) { return none }
+    refused = @steps_to(fact).map(step => step.name).filter(name => @refused.has(name))
+    barred_by = @barred_by(fact)
+    if refused.is_empty() and barred_by.is_empty() { return none }
+    some(Blocked { fact: fact.name, refused, barred_by })
+  })
 }
