@@ -1,10 +1,12 @@
 // A fact's *requirements* are its own conditions and those of every fact in its chain, answered or
 // not. It's *barred* while an answer fails one of them.
 
+import bitset { BitSet }
+
 import ./chains
 import ./live
 import ./region { Region, Test }
-import ./rule_table { RuleTable }
+import ./rule_table { RuleTable, has_no_conflict, leaves_no_choice }
 
 // For each fact, whether these answers bar it.
 pub fn find_barred(rules: RuleTable, answers: [Size?]) -> List<Bool> {
@@ -40,6 +42,53 @@ pub fn find_threats(goal: Size, rules: RuleTable, known: Region) -> List<Bool> {
   }
 
   threats
+}
+
+// Finds a fact that could never be asked, and the fact that its requirements leave no choice.
+pub fn find_conflict(rules: RuleTable) -> (Size, Size)? {
+  claim match result {
+    some((fact, tested)) => fact < rules.facts.size and leaves_no_choice(fact, tested, rules.facts)
+    none => has_no_conflict(rules.facts)
+  }
+
+  claim never panics
+
+  // A fact usually has a choice that passes every condition in the table, and then needs no search.
+  for tested, choices in choices_that_bar_nothing(rules) {
+    if choices.is_empty() and barred_by_every_choice(tested, rules) is some(fact) {
+      return (fact, tested)
+    }
+  }
+
+  none
+}
+
+fn choices_that_bar_nothing(rules: RuleTable) -> List<BitSet> {
+  var choices = rules.facts.map(fact => BitSet.new().complement(fact.choices.size))
+  for own in rules.conditions {
+    for condition in own { choices[condition.fact].retain_all(condition.choices) }
+  }
+
+  choices
+}
+
+// A fact that's barred however the tested one is answered. It has no other such fact in its chain.
+fn barred_by_every_choice(tested: Size, rules: RuleTable) -> Size? {
+  proved require tested < rules.facts.size
+  claim match result {
+    some(fact) => fact < rules.facts.size and leaves_no_choice(fact, tested, rules.facts)
+    none => every fact in 0..rules.facts.size { not leaves_no_choice(fact, tested, rules.facts) }
+  }
+
+  var suspects = copy rules.order, answers: List<Size?> = List.filled(rules.facts.size, none)
+  for choice in 0..rules.facts[tested].choices.size {
+    answers[tested] = choice
+    barred = find_barred(rules, answers)
+    suspects.retain(fact => barred[fact])
+    if suspects.is_empty() { return none }
+  }
+
+  suspects[0]
 }
 
 // The claims are written in terms of these definitions, which are never compiled.

@@ -2,6 +2,7 @@
 
 import bitset { BitSet }
 
+import ./bars
 import ./cycles
 import ./region { Pattern, Test, World }
 
@@ -40,6 +41,7 @@ pub type TableError =
   | unknown_required_choice(fact: Text, tested: Text, choice: Text)
   | empty_requirement(fact: Text, tested: Text)
   | repeated_requirement(fact: Text, tested: Text)
+  | conflicting_requirements(fact: Text, tested: Text)
 
 TableError is Shown {
   fn text(self) -> Text {
@@ -59,6 +61,8 @@ TableError is Shown {
         "{fact} accepts {choice}, which isn't a choice of {tested}"
       :empty_requirement(fact, tested) => "{fact} accepts no choice of {tested}"
       :repeated_requirement(fact, tested) => "{fact} tests {tested} twice"
+      :conflicting_requirements(fact, tested) =>
+        "{fact} could never be asked, since its requirements leave {tested} no choice"
     }
   }
 }
@@ -93,7 +97,7 @@ pub type RuleTable {
   claim every at, fact in @facts { are_tests_of(@conditions[at], fact.only_if, @facts) }
   claim every at, fact in @facts { are_prerequisites_of(@prerequisites[at], fact, @facts) }
   claim cycles.is_sorted(@order, @prerequisites)
-  claim is_sound(@facts, @rows)
+  claim is_well_formed(@facts, @rows)
 
 // Checks a table, and fails with one of its mistakes if it has any.
 pub fn RuleTable.new(facts: [Fact], rows: [Row]) -> RuleTable fails TableError {
@@ -121,7 +125,12 @@ pub fn RuleTable.new(facts: [Fact], rows: [Row]) -> RuleTable fails TableError {
   var outcomes: List<Text?> = rows.map(row => some(row.outcome))
   outcomes.push(none)
 
-  RuleTable { facts, rows, conditions, prerequisites, order, patterns, outcomes }
+  rules = RuleTable { facts, rows, conditions, prerequisites, order, patterns, outcomes }
+  if bars.find_conflict(rules) is some((fact, tested)) {
+    fail :conflicting_requirements(facts[fact].name, facts[tested].name)
+  }
+
+  rules
 }
 
 internal fn find_fact(facts: [Fact], name: Str) -> Size? {
@@ -280,6 +289,23 @@ fn test_of(condition: Condition, facts: [Fact]) -> Test fails ConditionError {
 
 // Whether a table has none of the mistakes that a TableError reports.
 pub spec fn is_sound(facts: [Fact], rows: [Row]) -> Bool {
+  is_well_formed(facts, rows) and has_no_conflict(facts)
+}
+
+pub spec fn has_no_conflict(facts: [Fact]) -> Bool {
+  every fact in 0..facts.size {
+    every tested in 0..facts.size { not leaves_no_choice(fact, tested, facts) }
+  }
+}
+
+// Whether every choice for the tested fact fails one of the other fact's requirements.
+pub spec fn leaves_no_choice(fact: Int, tested: Int, facts: [Fact]) -> Bool {
+  0 <= tested < facts.size and every choice in 0..facts[tested].choices.size {
+    fails_requirement(tested, choice, fact, facts)
+  }
+}
+
+spec fn is_well_formed(facts: [Fact], rows: [Row]) -> Bool {
   are_well_named(facts)
     and (every fact in facts { fact.cost >= 0 and fact.has_known_prerequisites(facts) })
     and (every fact in facts { are_sound_conditions(fact.only_if, facts) })
@@ -312,6 +338,10 @@ spec fn TableError.is_in_facts(self, facts: [Fact]) -> Bool {
     :circular_prerequisites(names) => names.size > 0
       and comes_after(names[names.size - 1], names[0], facts)
       and every at in 1..names.size { comes_after(names[at - 1], names[at], facts) }
+    :conflicting_requirements(name, other) => any at, fact in facts {
+      fact.name == name
+        and any tested, each in facts { each.name == other and leaves_no_choice(at, tested, facts) }
+    }
     else => false
   }
 }
@@ -440,12 +470,8 @@ pub spec fn RuleTable.outcome_in(self, world: [Size]) -> Text? {
   @rows.get(@first_match(world))?.outcome
 }
 
-// Whether the earlier fact is in the later one's *chain*: the facts that it comes after, the facts
-// that those come after, and so on.
 pub spec fn RuleTable.waits_for(self, later: Int, earlier: Int) -> Bool {
-  opaque
-
-  any steps: Steps { steps.count > 0 and @depends_on(later, earlier, steps.count) }
+  is_in_chain(earlier, later, @facts)
 }
 
 // Whether the earlier fact is the later one, or is in its chain.
@@ -453,11 +479,25 @@ pub spec fn RuleTable.leads_to(self, earlier: Int, later: Int) -> Bool {
   earlier == later or @waits_for(later, earlier)
 }
 
+pub spec fn RuleTable.bars(self, tested: Int, choice: Int, fact: Int) -> Bool {
+  fails_requirement(tested, choice, fact, @facts)
+}
+
+// Whether the earlier fact is in the later one's *chain*: the facts that it comes after, the facts
+// that those come after, and so on.
+spec fn is_in_chain(earlier: Int, later: Int, facts: [Fact]) -> Bool {
+  opaque
+
+  any steps: Steps {
+    steps.count > 0 and depends_on(later, earlier, steps.count, facts)
+  }
+}
+
 // Whether this choice for the tested fact fails one of the other fact's *requirements*: its own
 // conditions, and those of every fact in its chain.
-pub spec fn RuleTable.bars(self, tested: Int, choice: Int, fact: Int) -> Bool {
-  any at, owner in @facts {
-    @leads_to(at, fact) and owner.rejects(tested, choice, @facts)
+spec fn fails_requirement(tested: Int, choice: Int, fact: Int, facts: [Fact]) -> Bool {
+  any at, owner in facts {
+    (at == fact or is_in_chain(at, fact, facts)) and owner.rejects(tested, choice, facts)
   }
 }
 
@@ -474,12 +514,12 @@ pub spec fn Fact.rejects(self, tested: Int, choice: Int, facts: [Fact]) -> Bool 
 spec data Steps { count: Int }
 
 // Whether this many links of a chain lead from the goal to the fact.
-spec fn RuleTable.depends_on(self, goal: Int, fact: Int, steps: Int) -> Bool {
+spec fn depends_on(goal: Int, fact: Int, steps: Int, facts: [Fact]) -> Bool {
   decreases steps
 
   if steps <= 0 { return goal == fact }
-  0 <= goal < @facts.size and any first in 0..@facts.size {
-    @facts[goal].comes_after(@facts[first].name) and @depends_on(first, fact, steps - 1)
+  0 <= goal < facts.size and any first in 0..facts.size {
+    facts[goal].comes_after(facts[first].name) and depends_on(first, fact, steps - 1, facts)
   }
 }
 

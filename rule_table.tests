@@ -58,3 +58,10 @@ test mistake_in_conditions {
   [("rain", [])]                        => "flood accepts no choice of rain"
   [("rain", ["yes"]), ("rain", ["no"])] => "flood tests rain twice"
 }
+
+test "a fact that could never be asked is refused" {
+  flood = Fact { ..yes_or_no("flood"), only_if: [("rain", ["yes"])] }
+  drought = Fact { ..yes_or_no("drought", ["flood"]), only_if: [("rain", ["no"])] }
+  expect mistake_in([yes_or_no("rain"), flood, drought])
+    == "drought could never be asked, since its requirements leave rain no choice"
+}

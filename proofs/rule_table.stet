@@ -6,7 +6,7 @@ pub proof fn RuleTable.prerequisite_is_in_chain(self, later: Int, first: Size) {
   require 0 <= later < @facts.size, @prerequisites[later].has(first)
   claim @waits_for(later, first)
 
-  prove @depends_on(first, first, 0)
+  prove depends_on(first, first, 0, @facts)
 
   @steps_make_a_chain(later, first, Steps { count: 1 })
 }
@@ -18,9 +18,9 @@ pub proof fn RuleTable.chains_join(self, later: Int, between: Int, earlier: Int)
   prove every one: Steps {
     every other: Steps {
       if one.count > 0
-          and @depends_on(later, between, one.count)
+          and depends_on(later, between, one.count, @facts)
           and other.count > 0
-          and @depends_on(between, earlier, other.count) {
+          and depends_on(between, earlier, other.count, @facts) {
         @waits_for(later, earlier)
       }
     }
@@ -34,7 +34,7 @@ pub proof fn RuleTable.chain_goes_down(self, later: Int, earlier: Int, levels: [
   claim is_below(earlier, later, levels)
 
   prove every steps: Steps {
-    if steps.count > 0 and @depends_on(later, earlier, steps.count) {
+    if steps.count > 0 and depends_on(later, earlier, steps.count, @facts) {
       is_below(earlier, later, levels)
     }
   } by {
@@ -47,7 +47,7 @@ spec fn is_below(earlier: Int, later: Int, levels: [Size]) -> Bool {
 }
 
 proof fn RuleTable.steps_make_a_chain(self, later: Int, earlier: Int, steps: Steps) {
-  require steps.count > 0, @depends_on(later, earlier, steps.count)
+  require steps.count > 0, depends_on(later, earlier, steps.count, @facts)
   claim @waits_for(later, earlier)
 }
 
@@ -60,15 +60,17 @@ proof fn RuleTable.steps_add_up(
   other: Int,
 ) {
   require one >= 0,
-    @depends_on(later, between, one),
+    depends_on(later, between, one, @facts),
     other >= 0,
-    @depends_on(between, earlier, other)
-  claim @depends_on(later, earlier, one + other)
+    depends_on(between, earlier, other, @facts)
+  claim depends_on(later, earlier, one + other, @facts)
   decreases one
 
   if one > 0 {
     prove every first in 0..@facts.size {
-      if @depends_on(first, between, one - 1) { @depends_on(first, earlier, one - 1 + other) }
+      if depends_on(first, between, one - 1, @facts) {
+        depends_on(first, earlier, one - 1 + other, @facts)
+      }
     } by {
       @steps_add_up(first, between, earlier, one - 1, other)
     }
@@ -76,13 +78,13 @@ proof fn RuleTable.steps_add_up(
 }
 
 proof fn RuleTable.steps_go_down(self, later: Int, earlier: Int, steps: Int, levels: [Size]) {
-  require is_order(levels, @facts), steps > 0, @depends_on(later, earlier, steps)
+  require is_order(levels, @facts), steps > 0, depends_on(later, earlier, steps, @facts)
   claim is_below(earlier, later, levels)
   decreases steps
 
   if steps > 1 {
     prove every first in 0..@facts.size {
-      if @depends_on(first, earlier, steps - 1) { is_below(earlier, first, levels) }
+      if depends_on(first, earlier, steps - 1, @facts) { is_below(earlier, first, levels) }
     } by {
       @steps_go_down(first, earlier, steps - 1, levels)
     }

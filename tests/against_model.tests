@@ -1,4 +1,4 @@
-import nextquestion { Fact, Interview, Row }
+import nextquestion { Fact, Interview, Row, RuleTable }
 import random
 
 import ./model { Model }
@@ -43,6 +43,24 @@ test "with conditions on its facts, an interview agrees with the model" (seed: u
     rows = random_rows(edit rng, facts.filter(fact => fact.name >= "f2" or rng.below(2) == 0))
     if Model { facts, rows }.can_ask_every_fact() { compare_through_changes(facts, rows, edit rng) }
   }
+}
+
+test "a table is rejected just when the model has a fact that could never be asked" (seed: u64) {
+  var rng = random.new(seed)
+  for _ in 0..20 {
+    model = Model { facts: random_facts_with_conditions(edit rng), rows: [] }
+    expect is_accepted(model) == model.can_ask_every_fact()
+  }
+}
+
+fn is_accepted(model: Model) -> Bool {
+  _ = RuleTable.new(model.facts, model.rows) catch :conflicting_requirements(fact, tested) {
+    by_name = Map.of(model.facts, each => (each.name, each))
+    expect model.leaves_no_choice(by_name[fact], by_name[tested])
+    return false
+  }
+
+  true
 }
 
 fn compare_through_changes(facts: [Fact], rows: [Row], edit rng: random.Rng) {

@@ -176,3 +176,36 @@ test "a condition can make a cycle" {
   work_up.consent.after.push("ct")
   expect work_up.start() fails :circular_prerequisites(["consent", "ct"])
 }
+
+// Any two of these conditions on the dose can be met, and whether all three can depends on the
+// last.
+fn with_doses(last: Str, others: [Fact] = []) -> Interview {
+  added = [
+    Fact { name: "dose", choices: ["low", "mid", "high"] },
+    Fact { ..yes_or_no("a"), only_if: conditions("dose=low|mid") },
+    Fact { ..yes_or_no("b", after: ["a"]), only_if: conditions("dose=mid|high") },
+    Fact { ..yes_or_no("c", after: ["b"]), only_if: conditions(last) },
+  ]
+
+  WorkUp { added: others + added }.start()
+}
+
+test "a table is rejected if a fact's requirements leave another fact no choice" {
+  expect with_doses("dose=low|high") fails :conflicting_requirements("c", "dose")
+  expect asked(with_doses("dose=mid")) == "consent"
+}
+
+test "the error names the fact where the requirements meet, and not one below it" {
+  expect with_doses("dose=low|high", [
+    yes_or_no("d", after: ["c"]),
+  ]) fails :conflicting_requirements("c", "dose")
+}
+
+test "facts may need opposite answers, unless another waits for both" {
+  var work_up = WorkUp {}
+  work_up.vq.only_if = conditions("consent=no")
+  expect asked(work_up.start()) == "consent"
+
+  work_up.added.push(yes_or_no("review", after: ["ct", "vq"]))
+  expect work_up.start() fails :conflicting_requirements("review", "consent")
+}
