@@ -1,6 +1,7 @@
-// A long chain of prerequisites should add little to the time for a question, wherever its gaps
-// are. This times each interview against one on the same table without prerequisites. Walking the
-// chain again for each of its facts, or for each lab test below it, takes tens of times as long.
+// A long chain should add little to the time for a question, wherever its gaps are, and even with a
+// condition on every link. This times each interview against one on the same table with no chain.
+// Walking the chain again for each of its facts, or for each lab test below it, takes tens of times
+// as long.
 
 import nextquestion { Fact, Interview, Row, RuleTable }
 
@@ -20,13 +21,18 @@ fn facts_with(lab_count: Size) -> List<Fact> {
   facts + List.filled_by(lab_count, n => fact_of("lab{n}", ["step{step_count - 1}"]))
 }
 
+fn with_conditions(fact: Fact) -> Fact {
+  Fact { ..fact, after: [], only_if: fact.after.map(earlier => (earlier, ["yes"])) }
+}
+
 type Pair { chained: Interview, loose: Interview }
 
-fn Pair.new(lab_count: Size) -> Pair {
+fn Pair.new(lab_count: Size, has_conditions: Bool) -> Pair {
   facts = facts_with(lab_count)
   rows = [Row { when: List.filled_by(lab_count, n => ("lab{n}", ["yes"])), outcome: "treat" }]
+  linked = if has_conditions { facts.map(with_conditions) } else { copy facts }
   Pair {
-    chained: Interview.new(RuleTable.new(facts, rows)),
+    chained: Interview.new(RuleTable.new(linked, rows)),
     loose: Interview.new(RuleTable.new(facts.map(fact => Fact { ..fact, after: [] }), rows)),
   }
 }
@@ -54,13 +60,14 @@ fn Pair.asks_in_time(self, title: Str, expected: Str) -> Bool {
   false
 }
 
-fn main() -> u8 {
-  var passed = List<Bool>(), one_lab = Pair.new(1)
+fn all_ask_in_time(has_conditions: Bool) -> Bool {
+  Console.print(if has_conditions { "A condition on every link" } else { "Plain prerequisites" })
+  var passed = List<Bool>(), one_lab = Pair.new(1, has_conditions)
   passed.push(one_lab.asks_in_time("nothing answered", "form0"))
   one_lab.answer_all("step")
   passed.push(one_lab.asks_in_time("a form missing at every step", "form0"))
 
-  var many_labs = Pair.new(4000)
+  var many_labs = Pair.new(4000, has_conditions)
   many_labs.answer_all("step")
   many_labs.answer_all("form")
   passed.push(many_labs.asks_in_time("all answered", "lab0"))
@@ -68,6 +75,14 @@ fn main() -> u8 {
   passed.push(many_labs.asks_in_time("the top retracted", "form0"))
   many_labs.chained.refuse("form0")
   passed.push(many_labs.asks_in_time("the top refused", "nothing"))
+  many_labs.chained.answer("form0", "no")
+  expected = if has_conditions { "nothing" } else { "lab0" }
+  passed.push(many_labs.asks_in_time("the top answered no", expected))
 
+  not passed.has(false)
+}
+
+fn main() -> u8 {
+  passed = [all_ask_in_time(has_conditions: false), all_ask_in_time(has_conditions: true)]
   if passed.has(false) { 1 } else { 0 }
 }
