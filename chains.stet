@@ -1,6 +1,8 @@
 // Passes marks along the chains of facts. Each pass meets every link once, however many are marked.
 
-import ./rule_table { RuleTable }
+import ./rule_table { RuleTable, is_order }
+
+part proofs/chains
 
 // Also marks every fact that waits for a marked one.
 pub fn spread_down(take marks: List<Bool>, rules: RuleTable) -> List<Bool> {
@@ -10,7 +12,16 @@ pub fn spread_down(take marks: List<Bool>, rules: RuleTable) -> List<Bool> {
   claim never panics
 
   if not marks.has(true) { return marks }
-  for fact in rules.order {
+  for at, fact in rules.order {
+    invariant every other, is_marked in marks {
+      if is_marked { is_at_or_below(other, old marks, rules) } else { not (old marks)[other] }
+    }
+
+    invariant every i in 0..at {
+      marks[rules.order[i]] == is_at_or_below(rules.order[i], old marks, rules)
+    }
+
+    proof below_by_one_link(fact, old marks, rules)
     if rules.prerequisites[fact].any(earlier => marks[earlier]) { marks[fact] = true }
   }
 
@@ -25,11 +36,30 @@ pub fn spread_up(take marks: List<Bool>, rules: RuleTable) -> List<Bool> {
   claim never panics
 
   if not marks.has(true) { return marks }
-  for fact in reverse rules.order {
+  for at, fact in reverse rules.order {
+    invariant are_from_below(marks, old marks, rules)
+    invariant are_passed_up(marks, rules.order[..at], rules)
+
     if not marks[fact] { continue }
-    for earlier in rules.prerequisites[fact] { marks[earlier] = true }
+    spec before = marks
+    for done, earlier in rules.prerequisites[fact] {
+      invariant marks.size == before.size and every other, is_marked in marks {
+        is_marked == (before[other] or rules.prerequisites[fact][..done].has(other))
+      }
+
+      marks[earlier] = true
+    }
+
+    prove every earlier in rules.prerequisites[fact] {
+      is_at_or_above(earlier, old marks, rules)
+    } by {
+      above_by_one_link(fact, earlier, old marks, rules)
+    }
+
+    prove every earlier in rules.prerequisites[fact] { rules.order[..at].has(earlier) }
   }
 
+  proof marks_reach_the_top(marks, rules)
   marks
 }
 

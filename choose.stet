@@ -111,7 +111,7 @@ fn first_step(
   claim puts_threats_first(result, plan[0], rules, known, standings)
   claim never panics
 
-  proof plan_has_a_start(plan, rules, standings)
+  proof plan_has_a_start(plan[0], plan, rules, standings)
   prove every fact in plan {
     (holdups[fact].size == 0) == is_ready(fact, rules, standings)
   } by {
@@ -126,6 +126,17 @@ fn first_step(
 
   goes_first = chains.spread_up(bars.find_threats(plan[0], rules, known), rules)
   firsts = ready.filter(fact => goes_first[fact])
+
+  // An unanswered threat is a step of the plan, so something on the way to it is ready.
+  prove every threat, standing in standings {
+    if standing != :answered and bars.is_threat(threat, plan[0], rules, known) {
+      any fact in ready { goes_first[fact] }
+    }
+  } by {
+    bars.threat_is_in_chain(threat, plan[0], rules, known)
+    plan_has_a_start(threat, plan, rules, standings)
+  }
+
   group = if firsts.is_empty() { ready } else { firsts }
   ranks = group.map(fact => rank([fact], rules, gains))
   group[ranks.find_min_by(it => it) else never]

@@ -224,6 +224,8 @@ fn Interview.best_question(self, live_rows: [Size]) -> Question? {
   proof changes_agree(self, known)
   proposal = try choose.propose(@rules, known, live_rows, standings)
   prove @is_useful(proposal.goal) and @is_step_to(proposal.goal, proposal.fact)
+  proof threats_agree(self, proposal.goal, known)
+  prove @is_next_for(proposal.goal, proposal.fact)
   @question_for(proposal)
 }
 
@@ -232,16 +234,41 @@ fn Interview.blocked_facts(self, known: Region) -> List<Size> {
   claim every fact: Size { result.has(fact) == @is_blocked(fact) }
   claim live.is_ascending(result)
 
-  out_of_reach = chains.spread_down(@standings().map(standing => standing == :closed), @rules)
-  candidates = @positions().filter(fact => @answers[fact] is none and out_of_reach[fact])
-  if candidates.is_empty() { return [] }
+  standings = @standings()
+  out_of_reach = chains.spread_down(standings.map(standing => standing == :closed), @rules)
+  proof standings_agree(self, standings)
+  proof answered_facts_change_nothing(self)
+  prove every fact, answer in @answers {
+    if answer is none {
+      out_of_reach[fact] == not plan.is_within_reach(fact, @rules, standings)
+    }
+  }
+
+  if not out_of_reach.has(true) { return [] }
 
   // Whether a fact matters takes a search, which is spared for all those that narrow nothing.
   live_rows = @live_rows()
+  proof live_rows_agree(self, known)
+  proof changes_agree(self, known)
   gains = narrowing.doubt_removed(@rules, known, live_rows)
-  candidates.filter(fact => {
-    gains[fact].any(pairs => pairs > 0) and relevance.matters(fact, @rules, known, live_rows)
-  })
+  var blocked = List<Size>()
+  for fact, gain in gains {
+    invariant every other: Size { blocked.has(other) == (other < fact and @is_blocked(other)) }
+    invariant live.is_ascending(blocked)
+
+    prove if relevance.could_change_outcome(fact, known, @rules) {
+      any pairs in gain { pairs > 0 }
+    } by {
+      narrowing.what_matters_narrows(fact, @rules, known, live_rows)
+    }
+
+    if @answers[fact] is not none or not out_of_reach[fact] { continue }
+    if gain.any(pairs => pairs > 0) and relevance.matters(fact, @rules, known, live_rows) {
+      blocked.push(fact)
+    }
+  }
+
+  blocked
 }
 
 fn Interview.with_causes(self, fact: Size, known: Region) -> Blocked {
@@ -250,16 +277,20 @@ fn Interview.with_causes(self, fact: Size, known: Region) -> Blocked {
 
   in_chain = chains.leading_to(fact, @rules)
   threats = bars.find_threats(fact, @rules, known)
-  refused = @positions().filter(at => in_chain[at] and @refused[at] and @answers[at] is none)
-  barred_by = @positions().filter(at => threats[at] and @answers[at] is not none)
-  Blocked {
-    fact: @rules.facts[fact].name,
-    refused: refused.map(at => @rules.facts[at].name),
-    barred_by: barred_by.map(at => @rules.facts[at].name),
-  }
-}
+  proof threats_agree(self, fact, known)
+  var refused = List<Text>(), barred_by = List<Text>()
+  for at, other in @rules.facts {
+    invariant refused == @refused_among(at, fact) and barred_by == @barring_among(at, fact)
 
-fn Interview.positions(self) -> List<Size> { List.filled_by(@answers.size, at => Size(at)) }
+    if @answers[at] is none {
+      if in_chain[at] and @refused[at] { refused.push(other.name) }
+    } else if threats[at] {
+      barred_by.push(other.name)
+    }
+  }
+
+  Blocked { fact: @rules.facts[fact].name, refused, barred_by }
+}
 
 fn Interview.standings(self) -> List<Standing> {
   claim @has_standings(result)
@@ -515,12 +546,21 @@ pub spec fn Interview.is_all_that_is_blocked(self, list: [Blocked]) -> Bool {
 }
 
 spec fn Interview.has_causes(self, fact: Size, blocked: Blocked) -> Bool {
-  facts = range_list(0, @answers.size)
-  refused = facts.filter(at => @rules.leads_to(at, fact) and @is_standing_refusal(at))
-  barred_by = facts.filter(at => @has_answer_that_bars(at, fact))
   blocked.fact == @name_of(fact)
-    and blocked.refused == refused.map(at => @name_of(at))
-    and blocked.barred_by == barred_by.map(at => @name_of(at))
+    and blocked.refused == @refused_among(@answers.size, fact)
+    and blocked.barred_by == @barring_among(@answers.size, fact)
+}
+
+// Of the table's first so many facts, those whose refusals stand in this one's way.
+spec fn Interview.refused_among(self, count: Size, fact: Int) -> [Text] {
+  range_list(0, count)
+    .filter(at => @rules.leads_to(at, fact) and @is_standing_refusal(at))
+    .map(at => @name_of(at))
+}
+
+// Of the table's first so many facts, those whose answers bar this one.
+spec fn Interview.barring_among(self, count: Size, fact: Int) -> [Text] {
+  range_list(0, count).filter(at => @has_answer_that_bars(at, fact)).map(at => @name_of(at))
 }
 
 spec fn Interview.is_standing_refusal(self, fact: Int) -> Bool {
@@ -533,7 +573,7 @@ spec fn Interview.has_answer_that_bars(self, tested: Int, fact: Int) -> Bool {
     and @rules.bars(tested, choice, fact)
 }
 
-spec fn Interview.name_of(self, fact: Int) -> Str {
+spec fn Interview.name_of(self, fact: Int) -> Text {
   if 0 <= fact < @rules.facts.size { @rules.facts[fact].name } else { "" }
 }
 

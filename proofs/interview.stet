@@ -20,6 +20,44 @@ proof fn standings_agree(interview: Interview, standings: [Standing]) {
   claim every fact: Size {
     interview.is_within_reach(fact) == plan.is_within_reach(fact, interview.rules, standings)
   }
+
+  prove every fact: Size {
+    every earlier in 0..standings.size {
+      if interview.rules.waits_for(fact, earlier) and interview.is_barred(earlier) {
+        interview.is_barred(fact)
+      }
+    }
+  } by {
+    bars.bars_pass_down(fact, earlier, interview.rules, interview.answers)
+  }
+}
+
+// A threat either has an answer that bars the goal, or has none and could bar it.
+proof fn threats_agree(interview: Interview, goal: Size, known: Region) {
+  require interview.is_known(known)
+  claim every fact in 0..interview.answers.size {
+    bars.is_threat(fact, goal, interview.rules, known)
+      == (interview.has_answer_that_bars(fact, goal) or interview.could_bar(fact, goal))
+  }
+}
+
+proof fn answered_facts_change_nothing(interview: Interview) {
+  claim every fact, answer in interview.answers {
+    if answer is not none { not interview.could_change_outcome(fact) }
+  }
+
+  prove every one: World {
+    every other: World {
+      every fact, answer in interview.answers {
+        if answer is not none
+            and interview.allows(one)
+            and interview.allows(other)
+            and differ_only_in(fact, one, other) {
+          one == other
+        }
+      }
+    }
+  }
 }
 
 proof fn changes_agree(interview: Interview, known: Region) {

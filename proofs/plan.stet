@@ -109,17 +109,21 @@ pub proof fn ready_without_holdups(
   }
 }
 
-// A plan always has somewhere to start.
-pub proof fn plan_has_a_start(plan: [Size], rules: RuleTable, standings: [Standing]) {
-  require standings.size == rules.facts.size, is_exact_plan(plan, rules, standings)
-  claim any fact in plan { is_ready(fact, rules, standings) }
+// A plan always has somewhere to start, on the way to any of its steps.
+pub proof fn plan_has_a_start(step: Size, plan: [Size], rules: RuleTable, standings: [Standing]) {
+  require standings.size == rules.facts.size, is_exact_plan(plan, rules, standings), plan.has(step)
+  claim any fact in plan {
+    is_ready(fact, rules, standings) and rules.leads_to(fact, step)
+  }
 
   prove every levels: List<Size> {
     if is_order(levels, rules.facts) {
-      any fact in plan { is_ready(fact, rules, standings) }
+      any fact in plan {
+        is_ready(fact, rules, standings) and rules.leads_to(fact, step)
+      }
     }
   } by {
-    climb_to_a_start(plan[0], levels, plan, rules, standings)
+    climb_to_a_start(step, levels, plan, rules, standings)
   }
 }
 
@@ -132,12 +136,20 @@ proof fn climb_to_a_start(
 ) {
   require standings.size == rules.facts.size, is_exact_plan(plan, rules, standings), plan.has(from)
   require is_order(levels, rules.facts)
-  claim any fact in plan { is_ready(fact, rules, standings) }
+  claim any fact in plan {
+    is_ready(fact, rules, standings) and rules.leads_to(fact, from)
+  }
+
   decreases levels[from]
 
   if plan.first_where(it => rules.waits_for(from, it)) is some(earlier) {
     rules.chain_goes_down(from, earlier, levels)
     climb_to_a_start(earlier, levels, plan, rules, standings)
+    prove every fact in plan {
+      if rules.waits_for(earlier, fact) { rules.waits_for(from, fact) }
+    } by {
+      rules.chains_join(from, earlier, fact)
+    }
   } else {
     prove every earlier in 0..standings.size {
       if rules.waits_for(from, earlier) { rules.waits_for(plan[0], earlier) }

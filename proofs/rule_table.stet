@@ -29,6 +29,30 @@ pub proof fn RuleTable.chains_join(self, later: Int, between: Int, earlier: Int)
   }
 }
 
+// A fact's chain is its prerequisites and their chains.
+pub proof fn RuleTable.chain_by_one_link(self, later: Int, earlier: Int) {
+  require 0 <= later < @facts.size
+  claim @waits_for(later, earlier)
+    == any first in @prerequisites[later] { @leads_to(earlier, first) }
+
+  prove every first in @prerequisites[later] {
+    if @leads_to(earlier, first) { @waits_for(later, earlier) }
+  } by {
+    @prerequisite_is_in_chain(later, first)
+    if earlier != first { @chains_join(later, first, earlier) }
+  }
+
+  prove every steps: Steps {
+    every first in 0..@facts.size {
+      if steps.count > 1 and depends_on(first, earlier, steps.count - 1, @facts) {
+        @waits_for(first, earlier)
+      }
+    }
+  } by {
+    @steps_make_a_chain(first, earlier, Steps { count: steps.count - 1 })
+  }
+}
+
 pub proof fn RuleTable.chain_goes_down(self, later: Int, earlier: Int, levels: [Size]) {
   require is_order(levels, @facts), @waits_for(later, earlier)
   claim is_below(earlier, later, levels)
