@@ -545,6 +545,13 @@ pub spec fn Interview.is_all_that_is_blocked(self, list: [Blocked]) -> Bool {
   }
 }
 
+// The list names every fact that could change the outcome, and no other.
+pub spec fn Interview.is_all_that_matters(self, list: [Blocked]) -> Bool {
+  every at, fact in @rules.facts {
+    @could_change_outcome(at) == any blocked in list { blocked.fact == fact.name }
+  }
+}
+
 spec fn Interview.has_causes(self, fact: Size, blocked: Blocked) -> Bool {
   blocked.fact == @name_of(fact)
     and blocked.refused == @refused_among(@answers.size, fact)

@@ -5,8 +5,8 @@
 // that file, `stet add` would warn of an unproved guard.
 must terminate
 
-import ./interview { one_fewer_open }
-import ./nextquestion { Interview, RuleTable, Step }
+import ./interview { nothing_matters_once_settled, one_fewer_open, stuck_blocks_all_that_matters }
+import ./nextquestion { Blocked, Interview, RuleTable, Step }
 import ./rule_table { find_fact }
 
 pub type Change = answer(fact: Text, choice: Text) | refuse(fact: Text) | retract(fact: Text)
@@ -58,6 +58,32 @@ pub fn refuse_and_read(take interview: Interview, fact: Str, asked: Str) -> Bool
 
   interview.refuse(fact)
   interview.is_refused(asked)
+}
+
+// An interview that's stuck can list exactly the questions that could change its outcome, and there
+// is at least one. Once the outcome is settled, nothing is blocked.
+pub fn next_and_blocked(interview: Interview) -> (Step, List<Blocked>) {
+  claim match result.0 {
+    :stuck(_) => result.1.size > 0 and interview.is_all_that_matters(result.1)
+    :settled(_) | :no_match => result.1.size == 0
+    :ask(_) => true
+  }
+
+  claim never panics
+
+  step = interview.next()
+  blocked = interview.blocked()
+  match step {
+    :stuck(_) => {
+      proof stuck_blocks_all_that_matters(interview, blocked)
+    }
+    :settled(_) | :no_match => {
+      proof nothing_matters_once_settled(interview, blocked)
+    }
+    :ask(_) => {}
+  }
+
+  (step, blocked)
 }
 
 // A whole interview, with someone who knows the truth and refuses to tell the secrets. Every reply

@@ -73,6 +73,34 @@ proof fn stuck_takes_a_refusal_or_bar(interview: Interview) {
   require interview.is_unsettled(), interview.has_no_useful_fact()
   claim interview.has_standing_refusal() or interview.has_barred_fact()
 
+  some_fact_matters(interview)
+}
+
+pub proof fn stuck_blocks_all_that_matters(interview: Interview, list: [Blocked]) {
+  require interview.is_unsettled(), interview.has_no_useful_fact()
+  require interview.is_all_that_is_blocked(list)
+  claim list.size > 0 and interview.is_all_that_matters(list)
+
+  some_fact_matters(interview)
+  prove every fact in 0..interview.answers.size {
+    interview.is_blocked(fact) == interview.could_change_outcome(fact)
+  }
+}
+
+pub proof fn nothing_matters_once_settled(interview: Interview, list: [Blocked]) {
+  require not interview.is_unsettled(), interview.is_all_that_is_blocked(list)
+  claim list.size == 0
+
+  prove every fact: Size { not interview.is_blocked(fact) }
+  prove every facts: List<Size> {
+    if facts.size > 0 { facts.has(facts[0]) and not interview.is_blocked(facts[0]) }
+  }
+}
+
+proof fn some_fact_matters(interview: Interview) {
+  require interview.is_unsettled()
+  claim has_fact_that_matters(interview)
+
   prove every one: World {
     every other: World {
       if interview.allows(one)

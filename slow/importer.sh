@@ -25,6 +25,7 @@ fn main() -> u8 {
 
   var interview = Interview.new(rules)
   interview.answer("rain", "no") catch _ { return 3 }
+  if not interview.blocked().is_empty() { return 4 }
   if interview.next() is :no_match { 0 } else { 1 }
 }
 STET

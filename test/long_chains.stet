@@ -60,12 +60,29 @@ fn Pair.asks_in_time(self, title: Str, expected: Str) -> Bool {
   false
 }
 
-fn all_ask_in_time(has_conditions: Bool) -> Bool {
+// The whole chain is below a refusal, but only the lab test could change the outcome.
+fn Pair.lists_in_time(self, title: Str) -> Bool {
+  for _ in 0..5 {
+    began = Clock.monotonic()
+    listed = @chained.blocked().map(blocked => blocked.fact)
+    taken = (Clock.monotonic() - began).micros()
+    (_, usual) = time_to_ask(@loose)
+    Console.print("{title}: listed {listed} after {taken} us, against {usual} us for a question")
+    if listed != ["lab0"] { return false }
+    if taken <= most_slowdown * usual { return true }
+  }
+
+  false
+}
+
+fn all_are_in_time(has_conditions: Bool) -> Bool {
   Console.print(if has_conditions { "A condition on every link" } else { "Plain prerequisites" })
   var passed = List<Bool>(), one_lab = Pair.new(1, has_conditions)
   passed.push(one_lab.asks_in_time("nothing answered", "form0"))
   one_lab.answer_all("step")
   passed.push(one_lab.asks_in_time("a form missing at every step", "form0"))
+  one_lab.chained.refuse("form0")
+  passed.push(one_lab.lists_in_time("the first form refused"))
 
   var many_labs = Pair.new(4000, has_conditions)
   many_labs.answer_all("step")
@@ -83,6 +100,6 @@ fn all_ask_in_time(has_conditions: Bool) -> Bool {
 }
 
 fn main() -> u8 {
-  passed = [all_ask_in_time(has_conditions: false), all_ask_in_time(has_conditions: true)]
+  passed = [all_are_in_time(has_conditions: false), all_are_in_time(has_conditions: true)]
   if passed.has(false) { 1 } else { 0 }
 }

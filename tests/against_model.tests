@@ -175,3 +175,38 @@ test "a whole interview repeats no question, and ends on the truth" (seed: u64) 
     }
   }
 }
+
+// This one only watches for harm too, on tables with conditions.
+test "nothing is asked against an earlier answer, and being stuck has a reason" (seed: u64) {
+  var rng = random.new(seed)
+  facts = random_facts_with_conditions(edit rng)
+  model = Model { facts, rows: random_rows(edit rng, facts) }
+  if not is_accepted(model) { return }
+
+  for truth in model.worlds() {
+    var interview = start(facts, model.rows), answered = Set<Text>()
+    while interview.next() is :ask(question) {
+      for fact in facts {
+        for (tested, accepted) in fact.only_if {
+          is_failed = answered.has(tested) and not accepted.has(truth[tested])
+          if fact.name == question.fact { expect answered.has(tested) and not is_failed }
+          if fact.name == question.needed_for { expect not is_failed }
+        }
+      }
+
+      expect answered.add(question.fact)
+      interview.answer(question.fact, truth[question.fact])
+    }
+
+    // Answering what's listed is always enough to reach the true outcome.
+    blocked = interview.blocked()
+    expect blocked.is_empty() == (interview.next() is not :stuck(_))
+    for each in blocked {
+      expect each.refused.is_empty() and not each.barred_by.is_empty()
+      interview.answer(each.fact, truth[each.fact])
+    }
+
+    expect interview.next()
+      == if model.outcome_in(truth) is some(outcome) { :settled(outcome) } else { :no_match }
+  }
+}
