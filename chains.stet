@@ -55,8 +55,6 @@ pub fn spread_up(take marks: List<Bool>, rules: RuleTable) -> List<Bool> {
     } by {
       above_by_one_link(fact, earlier, old marks, rules)
     }
-
-    prove every earlier in rules.prerequisites[fact] { rules.order[..at].has(earlier) }
   }
 
   proof marks_reach_the_top(marks, rules)

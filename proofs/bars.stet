@@ -14,23 +14,6 @@ proof fn bars_by_number(tested: Int, choice: Int, fact: Int, rules: RuleTable) {
   claim rules.bars(tested, choice, fact) == any owner in 0..rules.facts.size {
     rules.leads_to(owner, fact) and rejects(owner, tested, choice, rules)
   }
-
-  prove every at, owner in rules.facts {
-    owner.rejects(tested, choice, rules.facts) == rejects(at, tested, choice, rules)
-  } by {
-    rejects_by_number(at, tested, choice, rules)
-  }
-}
-
-proof fn rejects_by_number(owner: Int, tested: Int, choice: Int, rules: RuleTable) {
-  require 0 <= owner < rules.facts.size
-  require 0 <= tested < rules.facts.size, 0 <= choice < rules.facts[tested].choices.size
-  claim rules.facts[owner].rejects(tested, choice, rules.facts)
-    == rejects(owner, tested, choice, rules)
-
-  prove every i, written in rules.facts[owner].only_if {
-    (written.0 == rules.facts[tested].name) == (rules.conditions[owner][i].fact == tested)
-  }
 }
 
 // Whatever bars a fact bars those that wait for it.
@@ -79,12 +62,6 @@ proof fn barred_below_failures(fact: Int, failing: [Bool], rules: RuleTable, ans
   } by {
     bars_by_number(tested, choice, fact, rules)
   }
-
-  prove every owner, has_failed in failing {
-    has_failed == any tested, answer in answers {
-      answer is some(choice) and rejects(owner, tested, choice, rules)
-    }
-  }
 }
 
 // One of these conditions tests the fact, and may fail.
@@ -106,8 +83,6 @@ proof fn threat_by_number(fact: Size, goal: Size, rules: RuleTable, known: Regio
         rules.leads_to(owner, goal) and rejects(owner, fact, choice, rules)
       }
     }
-  } by {
-    bars_by_number(fact, choice, goal, rules)
   }
 
   prove every owner in 0..rules.facts.size {
@@ -126,7 +101,5 @@ proof fn harmless_choice_leaves_room(tested: Size, choice: Size, rules: RuleTabl
   require passes_all(tested, choice, rules)
   claim every fact in 0..rules.facts.size { not leaves_no_choice(fact, tested, rules.facts) }
 
-  prove every fact in 0..rules.facts.size { not rules.bars(tested, choice, fact) } by {
-    bars_by_number(tested, choice, fact, rules)
-  }
+  prove every fact in 0..rules.facts.size { not rules.bars(tested, choice, fact) }
 }

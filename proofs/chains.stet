@@ -74,6 +74,7 @@ proof fn climb_to(top: Size, from: Size, levels: [Size], marks: [Bool], rules: R
 
   rules.chain_by_one_link(from, top)
   if rules.prerequisites[from].first_where(it => rules.leads_to(top, it)) is some(earlier) {
+    // The climb ends, since each link leads to a lower level.
     rules.prerequisite_is_in_chain(from, earlier)
     rules.chain_goes_down(from, earlier, levels)
     climb_to(top, earlier, levels, marks, rules)

@@ -45,19 +45,6 @@ proof fn answered_facts_change_nothing(interview: Interview) {
   claim every fact, answer in interview.answers {
     if answer is not none { not interview.could_change_outcome(fact) }
   }
-
-  prove every one: World {
-    every other: World {
-      every fact, answer in interview.answers {
-        if answer is not none
-            and interview.allows(one)
-            and interview.allows(other)
-            and differ_only_in(fact, one, other) {
-          one == other
-        }
-      }
-    }
-  }
 }
 
 proof fn changes_agree(interview: Interview, known: Region) {
@@ -92,9 +79,6 @@ pub proof fn nothing_matters_once_settled(interview: Interview, list: [Blocked])
   claim list.size == 0
 
   prove every fact: Size { not interview.is_blocked(fact) }
-  prove every facts: List<Size> {
-    if facts.size > 0 { facts.has(facts[0]) and not interview.is_blocked(facts[0]) }
-  }
 }
 
 proof fn some_fact_matters(interview: Interview) {

@@ -41,16 +41,6 @@ pub proof fn RuleTable.chain_by_one_link(self, later: Int, earlier: Int) {
     @prerequisite_is_in_chain(later, first)
     if earlier != first { @chains_join(later, first, earlier) }
   }
-
-  prove every steps: Steps {
-    every first in 0..@facts.size {
-      if steps.count > 1 and depends_on(first, earlier, steps.count - 1, @facts) {
-        @waits_for(first, earlier)
-      }
-    }
-  } by {
-    @steps_make_a_chain(first, earlier, Steps { count: steps.count - 1 })
-  }
 }
 
 pub proof fn RuleTable.chain_goes_down(self, later: Int, earlier: Int, levels: [Size]) {
