@@ -1,8 +1,8 @@
 # Notes
 
 ## Rules that must always hold
-1. An early outcome is the one that the table would give however the unasked questions were answered,
-   barred ones included.
+1. An early outcome is the one that the table would give however the unasked questions were
+   answered, barred ones included.
 2. As soon as the outcome is settled, I'm told so, and asked nothing more.
 3. The rows that I'm told remain are exactly those that could still decide the outcome.
 4. I'm only asked a question if a live row needs it, or needs something that depends on it.
@@ -22,8 +22,8 @@
 - Between questions that promise the same for their cost, the one that narrows more is asked, and
   then the one that's listed first.
 - On the way to a fact, those that could bar it and their chains go first, and then the other steps.
-  If several in a group are ready to be asked, those are ranked in the same way, and among those that
-  narrow nothing the cheapest goes first.
+  If several in a group are ready to be asked, those are ranked in the same way, and among those
+  that narrow nothing the cheapest goes first.
 - If a table has several mistakes, or several cycles of prerequisites, the error names one of them.
 - If a fact could never be asked, nor could those that wait for it. The error names one at which the
   conditions on the other fact first leave it no choice, and not one further down.

@@ -45,37 +45,65 @@ retraction.
 - A `Fact` has a name, its choices, a cost of 0 or more in any unit, and the facts that it has to
   come `after`. It *waits for* its whole chain: those facts, the facts that they come after, and so
   on. It isn't proposed until all of them have answers, and an answer in the middle of the chain
-  doesn't stand in for those above it. So with consent, then sample, then lab, withdrawing consent
+  doesn't stand in for those above it. So with consent, then sample, then lab, retracting consent
   stops the lab test, even if there's a sample.
 - A refusal doesn't count as having been asked first. Any answer does, whatever its choice. So if a
-  "no" to consent should rule out a test, put a row for that "no" above the rows that need the test.
+  "no" to consent should rule out a test, give the test a condition, as below.
 - A `Row` matches if each fact in its `when` is one of the choices listed there. The first row that
   matches gives the outcome. Names are compared exactly, and rows are numbered from 0.
 - `RuleTable.new` fails with a `TableError` if a name is unknown or repeated, a cost is negative, a
-  fact or a condition has no choices, a row tests a fact twice, or facts wait for each other.
+  fact or a condition has no choices, a row or a fact tests a fact twice, facts wait for each other,
+  or a fact could never be asked because its requirements leave another fact no choice.
+
+## Conditions on a fact
+A fact's `only_if` is written like a row's `when`:
+
+```stet
+Fact {
+  name: "ct",
+  choices: ["positive", "negative"],
+  cost: 400,
+  only_if: [("consent", ["yes"]), ("kidney", ["ok"])],
+}
+```
+The fact comes after each fact that they test, so you needn't list those in `after` too. Its
+*requirements* are its own conditions and those of every fact in its chain, answered or not. It's
+*barred* while an answer fails one of them.
+- A barred fact isn't proposed, and nothing is asked for its sake. The bar goes when the failing
+  answers are retracted, or replaced by ones that pass. It doesn't read back as a refusal.
+- A barred fact can still be answered, and its answer stays and counts.
+- Conditions say what may be asked, not what may be true. They don't change which rows are live, or
+  when the outcome is settled. So an interview can be stuck with nothing refused.
 
 ## An interview
 | Call | What it does |
 |-|-|
-| `next()` | Returns `:ask(question)`, `:settled(outcome)`, `:no_match`, or `:stuck(remaining)` if refusals block every question that could matter. It changes nothing. |
+| `next()` | Returns `:ask(question)`, `:settled(outcome)`, `:no_match`, or `:stuck(remaining)` if refusals or bars block every question that could matter. It changes nothing. |
 | `answer(fact, choice)` | Records or replaces an answer. You can give what you already know at any time, even after a refusal. |
 | `refuse(fact)` | Stops the question from ever being proposed. While it has no answer, the facts that wait for it aren't proposed either, and nothing is asked for their sake. It doesn't remove an answer. |
 | `retract(fact)` | Forgets one answer, if there is one. All refusals stay. So do the other answers, even those below it in a chain, and they still count toward the outcome. |
 | `remaining()` | Returns the *live* rows, which are those that could still be the first to match, their outcomes, and whether it may be that no row matches. |
+| `blocked()` | Lists each unanswered fact that could change the outcome, but is refused, waits for a refused fact that has no answer, or is barred. It works at any time, and changes nothing. |
 | `answer_to(fact)`, `is_refused(fact)` | Read back what was recorded. |
 
 A call with an unknown fact or choice fails with an `AnswerError`, and changes nothing. A `Question`
 has the `fact`, its `choices` and `cost`, and `needed_for`, which names the fact that a live row
 needs: either this one, or one that waits for it. An `Interview` is an ordinary value, so copy it to
-try out an answer. Each has its own copy of the table, which is about 75 KB for 200 facts and 100
+try out an answer. Each has its own copy of the table, which is about 85 KB for 200 facts and 100
 rows.
+
+A `Blocked` has the `fact` and all of its causes. `refused` has the refused facts with no answer,
+among itself and its chain. `barred_by` has the facts whose answers fail its requirements. Every
+list is in the table's order, without repeats. Once the outcome is settled, nothing is blocked.
 
 ## How a question is chosen
 The doubt that's left is the number of pairs of live rows whose outcomes differ, where "no row
-matches" counts as a row. A fact's narrowing is the doubt that its answer would remove, averaged over
-its choices. Its price is its own cost plus that of each unanswered fact in its chain, counted once.
-The fact with the most narrowing for its price wins, but one that can't change the outcome is passed
-over. The unanswered facts in its chain are asked on the way to it, each after its own chain.
+matches" counts as a row. A fact's narrowing is the doubt that its answer would remove, averaged
+over its choices. Its price is its own cost plus that of each unanswered fact in its chain, counted
+once. The fact with the most narrowing for its price wins, but one that's blocked or can't change
+the outcome is passed over. The unanswered facts in its chain are asked on the way to it, each after
+its own chain. First come those that could bar it, which have a choice that fails one of its
+requirements, along with the unanswered facts in their chains. The other steps follow.
 
 This looks one answer ahead, so the whole interview isn't always the cheapest that there could be.
 Writing one row as two can change the order of the questions, though never the outcome. Costs are
@@ -101,12 +129,19 @@ links or repeats, and 14 to 19 s for 1,000:
 - A long chain of facts, with a row for each link: one fact is "yes" and the next is "no".
 - Many rows with different outcomes, each repeated far below without a cheap fact that it tested.
 
-A long chain of prerequisites adds little: `next()` takes about 20 ms for 4,000 lab tests below
-10,000 answered steps, even once the top of the chain is retracted or refused. Pricing a fact walks
-the unanswered part of its chain, and the answered facts at which two unanswered branches meet.
+A long chain adds little, even with a condition on every link: `next()` takes about 20 ms for 4,000
+lab tests below 10,000 answered steps, even once the top of the chain is retracted or refused, or
+bars them all. Pricing a fact walks the unanswered part of its chain, and the answered facts at
+which two unanswered branches meet.
 
-`RuleTable.new` grows by the square of the facts, and of one fact's choices. It takes 4 s for 100,000
-choices.
+`blocked()` takes about as long as `next()`, and then a search and a pass over the table for each
+blocked fact that narrows. That's 0.8 s to list the 2,000 facts of a checklist, and 5 s for 4,000
+lab tests below a chain of 10,000.
+
+`RuleTable.new` grows by the square of the facts, and of one fact's choices. It takes 4 s for
+100,000 choices. If each of a fact's choices fails some fact's condition, checking that fact takes a
+pass over the table for each choice. That's 4 s in all for a chain of 10,000 with a side branch for
+each "no".
 
 ## What's proved
 These hold for every table, in terms of its rows and names as you wrote them.
@@ -120,8 +155,16 @@ These hold for every table, in terms of its rows and names as you wrote them.
 - A question is only proposed for a fact that a live row tests, and whose answer could change the
   outcome. It's either that fact or one in its chain, and no refusal has cut that fact off. It has
   no answer yet, every fact in its own chain has one, and it carries its own choices and cost.
-- An interview is only stuck if every fact that could change the outcome has been refused, or waits
-  for a refused one that has no answer. So with nothing refused, it's never stuck.
+- No question is asked while an answer bars it, or bars the fact that it's needed for.
+- While an unanswered fact could bar the one that a question is needed for, the question is about
+  such a fact, or one in its chain.
+- An interview is only stuck if every fact that could change the outcome has been refused, waits for
+  a refused one that has no answer, or is barred. So with nothing refused or barred, it's never
+  stuck.
+- `blocked()` lists exactly the facts that could change the outcome but are blocked in those ways,
+  each with exactly its causes, all in the table's order and without repeats. When an interview is
+  stuck, that's every fact that could change the outcome, and there's at least one. When it's
+  settled, or no row can match, there are none.
 - A refused question is never proposed again, whatever is answered, refused or retracted later.
 - An answer, a refusal or a retraction changes only its own fact, and only fails if a name is
   unknown. Answering an unanswered fact and retracting it leaves the interview exactly as it was.
@@ -138,16 +181,19 @@ of Stet's own std and bitset.
 `stet add` mentions 4 loops that may not terminate, because it counts them without the claims that
 show that they do. To have your own project prove that a function's calls are safe, give it
 `claim never panics` and `claim terminates`, as slow/importer.sh does. With this version of Stet, a
-`must not panic` or `must terminate` line in your project isn't accepted for `next()`, and nor is
-the first for `remaining()`.
+`must not panic` or `must terminate` line in your project isn't accepted for `next()` or
+`blocked()`, and nor is the first for `remaining()`.
 
 ## What's only tested
 The tests compare the package with a slow model that tries every way of answering. Its random tables
 are large in one way at a time, with up to 74 facts, 7 unanswered ones, 70 choices or 50 rows, and
 have costs up to the millions. Examples go further.
 - That the question is the best of the useful ones by the measure above. That covers adding up the
-  narrowing and the price, dividing them in floats, sorting, and breaking ties.
-- What an error's message says.
+  narrowing and the price, dividing them in floats, sorting, and breaking ties. It also covers the
+  order within each group of steps on the way to a fact.
+- What an error's message says, and that it names the highest fact in a chain that could never be
+  asked for the reason that it gives.
 - That the time for a question grows only by the square of the rows, on the lists of reasons and the
   lookups in test/growth.stet.
-- That a long chain adds little to that time, on the chains in test/long_chains.stet.
+- That a long chain adds little to that time, with or without conditions, on the chains in
+  test/long_chains.stet.
