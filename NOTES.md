@@ -1,5 +1,11 @@
 # Notes
 
+## Open questions
+- What should `next()` say when every question that's left to ask is put off, or waits for one that
+  is? The ticket doesn't say. Asking one anyway would go against the ticket, and `:stuck` would
+  break rule 8. So it returns a new case, `:on_hold(remaining)`. The price is that a caller's
+  `match` that lists every case of `Step` needs one more arm, even if it never puts anything off.
+
 ## Rules that must always hold
 1. An early outcome is the one that the table would give however the unasked questions were
    answered, barred ones included.
@@ -14,11 +20,17 @@
    outcome, and then I can list exactly those questions.
 9. A table with no mistakes is accepted, and no call on it panics or runs forever.
 10. No question is asked while an answer bars it, or bars the fact that it's needed for.
+11. Putting a question off never changes which rows remain, or the outcome that my answers settle.
+12. Once I take a question up again, the interview goes on as if I had never put it off.
 
 ## Other rules
 - After a refusal or a bar, questions go on while an answer could affect the outcome, even if it can
   no longer be settled. So if the outcome is whether a and b agree, and a is refused, b is still
   asked.
+- A refusal or a bar outranks being put off. So an interview that's stuck stays stuck whatever I put
+  off, and taking a fact up doesn't undo its refusal.
+- Putting a fact off doesn't put off its chain. A step on the way to it is still asked if another
+  fact needs that step, or if the step could change the outcome itself.
 - Between questions that promise the same for their cost, the one that narrows more is asked, and
   then the one that's listed first.
 - On the way to a fact, those that could bar it and their chains go first, and then the other steps.
