@@ -15,8 +15,14 @@ import ./rule_table { RuleTable, find_choice, find_fact }
 part proofs/interview
 
 // Everything else is worked out from these when it's wanted, so a retraction has nothing to undo.
-pub type Interview { rules: RuleTable, answers: List<Size?>, refused: List<Bool> }
+pub type Interview {
+  rules: RuleTable,
+  answers: List<Size?>,
+  refused: List<Bool>,
+  postponed: List<Bool>,  // Which facts are put off, whether or not they have answers.
+}
   claim @answers.size == @rules.facts.size and @refused.size == @rules.facts.size
+  claim @postponed.size == @rules.facts.size
   claim every at, answer in @answers {
     if answer is some(choice) { choice < @rules.facts[at].choices.size }
   }
@@ -60,10 +66,12 @@ AnswerError is Shown {
 pub fn Interview.new(take rules: RuleTable) -> Interview {
   claim identical(result.rules, old rules)
   claim result.answers.all(answer => answer is none) and not result.refused.has(true)
+  claim not result.postponed.has(true)
 
   answers: List<Size?> = List.filled(rules.facts.size, none)
   refused = List.filled(rules.facts.size, false)
-  Interview { rules, answers, refused }
+  postponed = List.filled(rules.facts.size, false)
+  Interview { rules, answers, refused, postponed }
 }
 
 // Records an answer, in place of any earlier one. The question needn't have been proposed.
@@ -77,7 +85,7 @@ pub fn Interview.answer(edit self, fact: Str, choice: Str) fails AnswerError {
     }
   }
 
-  claim @refused == old @refused
+  claim @refused == old @refused and @postponed == old @postponed
   claim every at, each in @rules.facts {
     if succeeds and each.name == fact {
       @answers[at] is some(given) and each.choices[given] == choice
@@ -94,7 +102,7 @@ pub fn Interview.answer(edit self, fact: Str, choice: Str) fails AnswerError {
 pub fn Interview.retract(edit self, fact: Str) fails AnswerError {
   claim succeeds == any each in @rules.facts { each.name == fact }
   claim if fails { fails :unknown_fact(fact) }
-  claim @refused == old @refused
+  claim @refused == old @refused and @postponed == old @postponed
   claim every at, each in @rules.facts {
     @answers[at] == if each.name == fact { none } else { (old @answers)[at] }
   }
@@ -108,7 +116,7 @@ pub fn Interview.retract(edit self, fact: Str) fails AnswerError {
 pub fn Interview.refuse(edit self, fact: Str) fails AnswerError {
   claim succeeds == any each in @rules.facts { each.name == fact }
   claim if fails { fails :unknown_fact(fact) }
-  claim @answers == old @answers
+  claim @answers == old @answers and @postponed == old @postponed
   claim every at, each in @rules.facts { @refused[at] == (each.name == fact or (old @refused)[at]) }
 
   at = @position_of(fact)
@@ -121,6 +129,42 @@ pub fn Interview.is_refused(self, fact: Str) -> Bool fails AnswerError {
   claim if succeeds { result == @has_refused(fact) }
 
   @refused[@position_of(fact)]
+}
+
+// Puts this question off until it's taken up. It can still be answered, and while it has an answer,
+// being put off holds nothing up.
+pub fn Interview.put_off(edit self, fact: Str) fails AnswerError {
+  claim succeeds == any each in @rules.facts { each.name == fact }
+  claim if fails { fails :unknown_fact(fact) }
+  claim @answers == old @answers and @refused == old @refused
+  claim every at, each in @rules.facts {
+    @postponed[at] == (each.name == fact or (old @postponed)[at])
+  }
+
+  at = @position_of(fact)
+  @postponed[at] = true
+}
+
+// Stops putting this question off, if it was put off.
+pub fn Interview.take_up(edit self, fact: Str) fails AnswerError {
+  claim succeeds == any each in @rules.facts { each.name == fact }
+  claim if fails { fails :unknown_fact(fact) }
+  claim @answers == old @answers and @refused == old @refused
+  claim every at, each in @rules.facts {
+    @postponed[at] == (each.name != fact and (old @postponed)[at])
+  }
+
+  at = @position_of(fact)
+  @postponed[at] = false
+}
+
+// Whether this fact itself is put off. Waiting for one that is doesn't count.
+pub fn Interview.is_put_off(self, fact: Str) -> Bool fails AnswerError {
+  claim succeeds == any each in @rules.facts { each.name == fact }
+  claim if fails { fails :unknown_fact(fact) }
+  claim if succeeds { result == @has_put_off(fact) }
+
+  @postponed[@position_of(fact)]
 }
 
 // The choice that was given for a fact, or none if it has no answer.
@@ -402,6 +446,10 @@ spec fn Interview.is_open(self, fact: Int) -> Bool {
 
 pub spec fn Interview.has_refused(self, name: Str) -> Bool {
   any at, fact in @rules.facts { fact.name == name and @refused[at] }
+}
+
+pub spec fn Interview.has_put_off(self, name: Str) -> Bool {
+  any at, fact in @rules.facts { fact.name == name and @postponed[at] }
 }
 
 // The fact hasn't been answered or refused, and every fact in its chain has an answer.

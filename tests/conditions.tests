@@ -2,7 +2,7 @@
 
 import nextquestion { Blocked, Condition, Fact, Interview, Remaining, Row, Step }
 
-import ./samples { asked, conditions, row, start, yes_or_no }
+import ./samples { asked, asks, conditions, finding, row, start, yes_or_no }
 
 // A work-up for a clot. Either scan can find it, but the CT needs consent and a healthy kidney.
 data WorkUp {
@@ -14,13 +14,7 @@ data WorkUp {
   rows: List<Row> = [row("ct=positive", "treat"), row("vq=positive", "treat"), row("", "home")],
 }
 
-fn finding(name: Str, cost: Int) -> Fact { Fact { name, choices: ["positive", "negative"], cost } }
-
 fn WorkUp.start(self) -> Interview { start([@consent, @kidney, @ct, @vq] + @added, @rows) }
-
-fn asks(interview: Interview, fact: Str, needed_for: Str) -> Bool {
-  interview.next() is :ask(question) and question.fact == fact and question.needed_for == needed_for
-}
 
 fn stuck_with(rows: [Size]) -> Step {
   :stuck(Remaining { rows, outcomes: ["treat", "home"], may_match_nothing: false })

@@ -22,6 +22,10 @@ pub fn row(when: Str, outcome: Str) -> Row { Row { when: conditions(when), outco
 
 pub fn start(facts: [Fact], rows: [Row]) -> Interview { Interview.new(RuleTable.new(facts, rows)) }
 
+pub fn finding(name: Str, cost: Int) -> Fact {
+  Fact { name, choices: ["positive", "negative"], cost }
+}
+
 // Up to five facts, whose prerequisites may come earlier or later in the list.
 pub fn random_facts(edit rng: random.Rng) -> List<Fact> {
   var facts = List<Fact>()
@@ -89,4 +93,8 @@ pub fn random_rows(edit rng: random.Rng, facts: [Fact]) -> List<Row> {
 // The fact that's proposed, or none if the interview is over.
 pub fn asked(interview: Interview) -> Text? {
   if interview.next() is :ask(question) { question.fact } else { none }
+}
+
+pub fn asks(interview: Interview, fact: Str, needed_for: Str) -> Bool {
+  interview.next() is :ask(question) and question.fact == fact and question.needed_for == needed_for
 }
