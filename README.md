@@ -33,7 +33,8 @@ fn main() {
       }
       :settled(outcome) => return Console.print(outcome)
       :no_match => return Console.print("no row applies")
-      :stuck(remaining) => return Console.print("one of {remaining.outcomes.join(", ")}")
+      :stuck(remaining) | :on_hold(remaining) =>
+        return Console.print("one of {remaining.outcomes.join(", ")}")
     }
   }
 }

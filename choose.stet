@@ -15,19 +15,26 @@ import ./rule_table { RuleTable }
 // The fact to ask, and the one that it's asked for, which may be the same.
 pub data Proposal { fact: Size, goal: Size }
 
+pub type Pick =
+  | ask(Proposal)
+  | on_hold  // Some facts are useful, but all of those are held.
+  | stuck    // No fact is useful.
+
 type Rank = (F64, F64, F64, Size)
 data Offer { rank: Rank, plan: List<Size> }
 
 // Finds the fact that promises the most narrowing for its cost, counting the cost of all that it
-// waits for, and proposes a first step toward it. It returns none if no question can help.
+// waits for, and proposes a first step toward it. It passes over the facts that are `held`.
 pub fn propose(
   rules: RuleTable,
   known: Region,
   live_rows: [Size],
   standings: [Standing],
-) -> Proposal? {
+  held: [Bool],
+) -> Pick {
   proved require live.are_live_rows(live_rows, known, rules) and standings.size == rules.facts.size
-  claim if result is some(Proposal { fact, goal }) {
+  proved require held.size == rules.facts.size
+  claim if result is :ask(Proposal { fact, goal }) {
     standings.get(fact) == :open
       and standings.get(goal) == :open
       and fact < rules.facts.size
@@ -36,12 +43,15 @@ pub fn propose(
   }
 
   claim match result {
-    some(Proposal { fact, goal }) =>
-      is_useful(goal, rules, known, standings) and is_step_to(goal, fact, rules, standings)
-    none => every goal in 0..standings.size { not is_useful(goal, rules, known, standings) }
+    :ask(Proposal { fact, goal }) => is_useful(goal, rules, known, standings)
+      and not held[goal]
+      and is_step_to(goal, fact, rules, standings)
+    :on_hold => (any goal in 0..standings.size { is_useful(goal, rules, known, standings) })
+      and every goal, is_held in held { is_held or not is_useful(goal, rules, known, standings) }
+    :stuck => every goal in 0..standings.size { not is_useful(goal, rules, known, standings) }
   }
 
-  claim if result is some(Proposal { fact, goal }) {
+  claim if result is :ask(Proposal { fact, goal }) {
     puts_threats_first(fact, goal, rules, known, standings)
   }
 
@@ -49,10 +59,10 @@ pub fn propose(
 
   gains = narrowing.doubt_removed(rules, known, live_rows)
   holdups = find_holdups(rules, standings)
-  offers = offers_for(rules, standings, holdups, gains).sorted_by(offer => offer.rank)
+  offers = offers_for(rules, standings, held, holdups, gains).sorted_by(offer => offer.rank)
   prove every offer in offers { is_exact_plan(offer.plan, rules, standings) }
   prove every goal in 0..standings.size {
-    if is_useful(goal, rules, known, standings) {
+    if is_useful(goal, rules, known, standings) and not held[goal] {
       any offer in offers { offer.plan[0] == goal }
     }
   } by {
@@ -64,29 +74,48 @@ pub fn propose(
     goal = offer.plan[0]
     if not relevance.matters(goal, rules, known, live_rows) { continue }
 
-    return Proposal { fact: first_step(offer.plan, rules, known, standings, holdups, gains), goal }
+    fact = first_step(offer.plan, rules, known, standings, holdups, gains)
+    return :ask(Proposal { fact, goal })
   }
 
-  none
+  // A held fact only keeps the interview from being stuck if it could otherwise have been chosen.
+  for goal, gain in gains {
+    if held[goal]
+        and gain.any(pairs => pairs > 0)
+        and plan_for(goal, rules, standings, holdups) is not none
+        and relevance.matters(goal, rules, known, live_rows) {
+      return :on_hold
+    }
+  }
+
+  :stuck
 }
 
-// An offer for each fact that narrows at all, unless a refusal or a bar is in its way.
+// An offer for each fact that narrows at all, unless it's held or a refusal or a bar is in its way.
 fn offers_for(
   rules: RuleTable,
   standings: [Standing],
+  held: [Bool],
   holdups: [List<Size>],
   gains: [List<i128>],
 ) -> List<Offer> {
   proved require are_all_holdups(holdups, rules, standings) and gains.size == rules.facts.size
-  claim every offer in result { is_exact_plan(offer.plan, rules, standings) }
+  proved require held.size == rules.facts.size
+  claim every offer in result {
+    is_exact_plan(offer.plan, rules, standings) and not held[offer.plan[0]]
+  }
+
   claim every goal, gain in gains {
-    if (any pairs in gain { pairs > 0 }) and is_within_reach(goal, rules, standings) {
+    if (any pairs in gain { pairs > 0 })
+        and is_within_reach(goal, rules, standings)
+        and not held[goal] {
       any offer in result { offer.plan[0] == goal }
     }
   }
 
   var offers = List<Offer>()
   for goal, gain in gains {
+    if held[goal] { continue }
     if gain.any(pairs => pairs > 0) and plan_for(goal, rules, standings, holdups) is some(plan) {
       offers.push(Offer { rank: rank(plan, rules, gains), plan })
     }

@@ -41,6 +41,7 @@ pub type Step =
   | settled(outcome: Text)  // The table gives this, however the other questions are answered.
   | no_match                // No row matches, however the other questions are answered.
   | stuck(Remaining)        // Refusals or bars block every question that could matter.
+  | on_hold(Remaining)      // Every question that's left is put off, or waits for one that is.
 
 // What could still happen. `rows` has the positions of the live rows, and `outcomes` has each of
 // their outcomes once. Both are in the table's order.
@@ -199,7 +200,7 @@ pub fn Interview.blocked(self) -> List<Blocked> {
   @blocked_facts(known).map(fact => @with_causes(fact, known))
 }
 
-// Says how the interview has ended, or else what to ask. It changes nothing.
+// Says what to ask, or else how the interview has ended or why it can't go on. It changes nothing.
 pub fn Interview.next(self) -> Step {
   // An early outcome is the one that the table gives however the other questions are answered, and
   // it's returned as soon as there is one.
@@ -211,13 +212,17 @@ pub fn Interview.next(self) -> Step {
       if @allows(world) { @rules.outcome_in(world) is none }
     }
     :ask(_) => @is_unsettled()
-    :stuck(remaining) => @is_unsettled() and @is_described_by(remaining)
+    :stuck(remaining) | :on_hold(remaining) => @is_unsettled() and @is_described_by(remaining)
   }
 
-  // A question is asked whenever one could help, and only then.
+  // A question is asked whenever one that isn't held could help, and only then.
   claim if result is :ask(question) { @may_ask(question.fact) and @is_needed(question) }
   claim if result is :ask(question) { @is_worth_asking(question) and @is_as_in_table(question) }
   claim if result is :stuck(_) { @has_no_useful_fact() }
+  claim if result is :on_hold(_) { @is_on_hold() }
+
+  // No question is asked while it's held, or the fact that it's needed for is.
+  claim if result is :ask(question) { @is_free(question.fact) and @is_free(question.needed_for) }
 
   // No question is asked while an answer bars it, or bars the fact that it's needed for.
   claim if result is :ask(question) {
@@ -243,34 +248,48 @@ pub fn Interview.next(self) -> Step {
     unsettled_by(self, row, live_rows[0])
   }
 
-  if @best_question(live_rows) is some(question) { return :ask(question) }
+  step = @unsettled_step(live_rows)
+  if step is :stuck(_) {
+    proof stuck_takes_a_refusal_or_bar(self)
+  }
 
-  proof stuck_takes_a_refusal_or_bar(self)
-  :stuck(@describe(live_rows))
+  step
 }
 
-fn Interview.best_question(self, live_rows: [Size]) -> Question? {
+// The best question, or else the reason that there's none.
+fn Interview.unsettled_step(self, live_rows: [Size]) -> Step {
   proved require live.is_ascending(live_rows)
   proved require every row: Size { live_rows.has(row) == @is_live(row) }
-  claim if result is some(question) { @may_ask(question.fact) and @is_needed(question) }
-  claim if result is some(question) { @is_worth_asking(question) and @is_as_in_table(question) }
-  claim if result is some(question) {
+  claim if result is :ask(question) { @may_ask(question.fact) and @is_needed(question) }
+  claim if result is :ask(question) { @is_worth_asking(question) and @is_as_in_table(question) }
+  claim if result is :ask(question) {
     @is_allowed(question.fact) and @is_allowed(question.needed_for)
   }
 
-  claim if result is some(question) { @is_in_turn(question) }
-  claim if result is none { @has_no_useful_fact() }
+  claim if result is :ask(question) { @is_in_turn(question) }
+  claim if result is :ask(question) { @is_free(question.fact) and @is_free(question.needed_for) }
+  claim match result {
+    :ask(_) => true
+    :stuck(remaining) => @has_no_useful_fact() and @is_described_by(remaining)
+    :on_hold(remaining) => @is_on_hold() and @is_described_by(remaining)
+    :settled(_) | :no_match => false
+  }
 
   known = @known()
   standings = @standings()
   proof live_rows_agree(self, known)
   proof standings_agree(self, standings)
   proof changes_agree(self, known)
-  proposal = try choose.propose(@rules, known, live_rows, standings)
-  prove @is_useful(proposal.goal) and @is_step_to(proposal.goal, proposal.fact)
-  proof threats_agree(self, proposal.goal, known)
-  prove @is_next_for(proposal.goal, proposal.fact)
-  @question_for(proposal)
+  match choose.propose(@rules, known, live_rows, standings, @held()) {
+    :ask(proposal) => {
+      prove @is_useful(proposal.goal) and @is_step_to(proposal.goal, proposal.fact)
+      proof threats_agree(self, proposal.goal, known)
+      prove @is_next_for(proposal.goal, proposal.fact)
+      :ask(@question_for(proposal))
+    }
+    :on_hold => :on_hold(@describe(live_rows))
+    :stuck => :stuck(@describe(live_rows))
+  }
 }
 
 fn Interview.blocked_facts(self, known: Region) -> List<Size> {
@@ -344,6 +363,14 @@ fn Interview.standings(self) -> List<Standing> {
     if @answers[fact] is not none { return :answered }
     if @refused[fact] or barred[fact] { :closed } else { :open }
   })
+}
+
+// A fact is *held* while it, or one in its chain, is put off and has no answer.
+fn Interview.held(self) -> List<Bool> {
+  claim result.size == @answers.size and every fact, is_held in result { is_held == @is_held(fact) }
+
+  marks = List.filled_by(@answers.size, fact => @postponed[fact] and @answers[fact] is none)
+  chains.spread_down(marks, @rules)
 }
 
 fn Interview.question_for(self, proposal: Proposal) -> Question {
@@ -472,6 +499,26 @@ pub spec fn Interview.is_allowed(self, name: Str) -> Bool {
 }
 
 spec fn Interview.is_barred(self, fact: Int) -> Bool { bars.is_barred(fact, @rules, @answers) }
+
+// The fact isn't held.
+pub spec fn Interview.is_free(self, name: Str) -> Bool {
+  every at, fact in @rules.facts {
+    if fact.name == name { not @is_held(at) }
+  }
+}
+
+spec fn Interview.is_held(self, fact: Int) -> Bool {
+  any earlier, answer in @answers {
+    answer is none and @postponed[earlier] and @rules.leads_to(earlier, fact)
+  }
+}
+
+// Some facts are useful, but all of those are held.
+pub spec fn Interview.is_on_hold(self) -> Bool {
+  not @has_no_useful_fact() and every fact in 0..@rules.facts.size {
+    if @is_useful(fact) { @is_held(fact) }
+  }
+}
 
 spec fn Interview.has_standings(self, standings: [Standing]) -> Bool {
   standings.size == @answers.size and every fact, standing in standings {

@@ -66,7 +66,7 @@ pub fn next_and_blocked(interview: Interview) -> (Step, List<Blocked>) {
   claim match result.0 {
     :stuck(_) => result.1.size > 0 and interview.is_all_that_matters(result.1)
     :settled(_) | :no_match => result.1.size == 0
-    :ask(_) => true
+    :ask(_) | :on_hold(_) => true
   }
 
   claim never panics
@@ -80,7 +80,7 @@ pub fn next_and_blocked(interview: Interview) -> (Step, List<Blocked>) {
     :settled(_) | :no_match => {
       proof nothing_matters_once_settled(interview, blocked)
     }
-    :ask(_) => {}
+    :ask(_) | :on_hold(_) => {}
   }
 
   (step, blocked)
@@ -99,7 +99,7 @@ pub fn interview_to_the_end(rules: RuleTable, truth: [Size], secrets: [Text]) ->
     :stuck(_) => secrets.size > 0 or any fact in 0..truth.size {
       any tested, choice in truth { rules.bars(tested, choice, fact) }
     }
-    :ask(_) => false
+    :ask(_) | :on_hold(_) => false
   }
 
   claim never panics

@@ -35,7 +35,7 @@ fn decide(edit interview: Interview, replies: Map<Text, Text>) -> Text {
       }
       :settled(outcome) => return outcome
       :no_match => return "no rule applies"
-      :stuck(remaining) => return "one of {remaining.outcomes.join(", ")}"
+      :stuck(remaining) | :on_hold(remaining) => return "one of {remaining.outcomes.join(", ")}"
     }
   }
 }

@@ -172,6 +172,7 @@ test "a whole interview repeats no question, and ends on the truth" (seed: u64) 
         }
       }
       :ask(_) => panic("the questions have ended")
+      :on_hold(_) => panic("nothing was put off")
     }
   }
 }
