@@ -24,6 +24,17 @@ fn change_both(edit interview: Interview, edit model: Model, edit rng: random.Rn
   }
 }
 
+fn put_off_or_take_up(edit interview: Interview, edit model: Model, edit rng: random.Rng) {
+  name = model.facts[rng.below(model.facts.size)].name
+  if rng.below(2) == 0 {
+    interview.put_off(name)
+    model.put_off.add(name)
+  } else {
+    interview.take_up(name)
+    _ = model.put_off.swap_remove(name)
+  }
+}
+
 test "after any changes, an interview agrees with the model" (seed: u64) {
   set_time_limit(120s)
   var rng = random.new(seed)
@@ -45,6 +56,18 @@ test "with conditions on its facts, an interview agrees with the model" (seed: u
   }
 }
 
+test "with facts put off and taken up, an interview agrees with the model" (seed: u64) {
+  set_time_limit(120s)
+  var rng = random.new(seed)
+  for _ in 0..10 {
+    facts = random_facts_with_conditions(edit rng)
+    rows = random_rows(edit rng, facts.filter(fact => fact.name >= "f2" or rng.below(2) == 0))
+    if Model { facts, rows }.can_ask_every_fact() {
+      compare_through_changes(facts, rows, edit rng, puts_off: true)
+    }
+  }
+}
+
 test "a table is rejected just when the model has a fact that could never be asked" (seed: u64) {
   var rng = random.new(seed)
   for _ in 0..20 {
@@ -63,7 +86,12 @@ fn is_accepted(model: Model) -> Bool {
   true
 }
 
-fn compare_through_changes(facts: [Fact], rows: [Row], edit rng: random.Rng) {
+fn compare_through_changes(
+  facts: [Fact],
+  rows: [Row],
+  edit rng: random.Rng,
+  puts_off: Bool = false,
+) {
   var interview = start(facts, rows), model = Model { facts, rows }
   for _ in 0..8 {
     expect interview.remaining() == model.remaining()
@@ -72,9 +100,11 @@ fn compare_through_changes(facts: [Fact], rows: [Row], edit rng: random.Rng) {
     for fact in facts {
       expect interview.is_refused(fact.name) == model.refused.has(fact.name)
       expect interview.answer_to(fact.name) == model.answers.get(fact.name)
+      expect interview.is_put_off(fact.name) == model.put_off.has(fact.name)
     }
 
     change_both(edit interview, edit model, edit rng)
+    if puts_off { put_off_or_take_up(edit interview, edit model, edit rng) }
   }
 }
 
@@ -109,14 +139,25 @@ test "with conditions anywhere in its chains, an interview agrees with the model
   compare_with_gaps(facts, edit rng, noes: rng.below(3))
 }
 
+test "with facts put off anywhere in its chains, an interview agrees with the model" (seed: u64) {
+  set_time_limit(120s)
+  var rng = random.new(seed)
+  compare_with_gaps(random_chains(edit rng), edit rng, puts_off: true)
+}
+
 // Answers most of the facts yes, and up to `noes` of them no, and then follows the interview.
-fn compare_with_gaps(facts: [Fact], edit rng: random.Rng, noes: Int = 0) {
+fn compare_with_gaps(facts: [Fact], edit rng: random.Rng, noes: Int = 0, puts_off: Bool = false) {
   rows = [row("f11=no", "x"), row("f10=no", "y"), row("f{rng.below(10)}=no", "x")]
   var interview = start(facts, rows), model = Model { facts, rows }
   for fact in facts {
     if rng.below(10) == 0 {
       interview.refuse(fact.name)
       model.refused.add(fact.name)
+    }
+
+    if puts_off and rng.below(4) == 0 {
+      interview.put_off(fact.name)
+      model.put_off.add(fact.name)
     }
 
     if fact.name != "f11" and rng.below(3) > 0 {
@@ -209,5 +250,47 @@ test "nothing is asked against an earlier answer, and being stuck has a reason" 
 
     expect interview.next()
       == if model.outcome_in(truth) is some(outcome) { :settled(outcome) } else { :no_match }
+  }
+}
+
+// This one compares an interview with a twin that gets the same replies, but puts nothing off.
+test "putting questions off changes no result, and taking them up leaves no trace" (seed: u64) {
+  var rng = random.new(seed)
+  facts = random_facts_with_conditions(edit rng)
+  model = Model { facts, rows: random_rows(edit rng, facts) }
+  if not is_accepted(model) { return }
+
+  for truth in model.worlds() {
+    var interview = start(facts, model.rows), twin = start(facts, model.rows), later = List<Text>()
+    loop {
+      expect interview.remaining() == twin.remaining()
+      expect interview.blocked() == twin.blocked()
+      step = interview.next()
+      if later.is_empty() or twin.next() is not :ask(_) { expect step == twin.next() }
+      match step {
+        :ask(question) => {
+          expect not later.has(question.fact) and not later.has(question.needed_for)
+          match rng.below(6) {
+            0 | 1 => {
+              interview.put_off(question.fact)
+              later.push(question.fact)
+            }
+            2 => {
+              interview.refuse(question.fact)
+              twin.refuse(question.fact)
+            }
+            else => {
+              interview.answer(question.fact, truth[question.fact])
+              twin.answer(question.fact, truth[question.fact])
+            }
+          }
+        }
+        :on_hold(_) => interview.take_up(later.remove(rng.below(later.size)))
+        else => {
+          expect step == twin.next()
+          break
+        }
+      }
+    }
   }
 }

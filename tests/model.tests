@@ -10,6 +10,7 @@ pub data Model {
   rows: List<Row>,
   answers: Answers = Map(),
   refused: Set<Text> = Set(),
+  put_off: Set<Text> = Set(),
 }
 
 // Every way to answer the questions that are still open.
@@ -108,6 +109,11 @@ fn Model.could_bar(self, fact: Fact, goal: Fact) -> Bool {
   })
 }
 
+// Whether this fact, or one that it waits for, is put off and has no answer.
+fn Model.is_passed_over(self, fact: Fact) -> Bool {
+  ([fact.name] + @chain_of(fact)).any(name => @put_off.has(name) and not @answers.has(name))
+}
+
 // Whether this fact's requirements leave the tested one no choice.
 pub fn Model.leaves_no_choice(self, fact: Fact, tested: Fact) -> Bool {
   on_tested = @requirements(fact).filter(condition => condition.0 == tested.name)
@@ -148,7 +154,8 @@ pub fn Model.next(self) -> Step {
       and @barred_by(fact).is_empty()
   })
 
-  goal = @best(useful) else return :stuck(@remaining())
+  if useful.is_empty() { return :stuck(@remaining()) }
+  goal = @best(useful.filter(fact => not @is_passed_over(fact))) else return :on_hold(@remaining())
   could_bar = @facts.filter(other => @could_bar(other, goal))
   group = if could_bar.is_empty() {
     @steps_to(goal)
