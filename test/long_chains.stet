@@ -90,8 +90,14 @@ fn all_are_in_time(has_conditions: Bool) -> Bool {
   passed.push(many_labs.asks_in_time("all answered", "lab0"))
   many_labs.chained.retract("form0")
   passed.push(many_labs.asks_in_time("the top retracted", "form0"))
+  many_labs.chained.put_off("form0")
+  passed.push(many_labs.asks_in_time("the top put off", "nothing"))
+  many_labs.chained.take_up("form0")
   many_labs.chained.refuse("form0")
   passed.push(many_labs.asks_in_time("the top refused", "nothing"))
+  many_labs.chained.put_off("form0")
+  passed.push(many_labs.asks_in_time("the top refused and put off", "nothing"))
+  many_labs.chained.take_up("form0")
   many_labs.chained.answer("form0", "no")
   expected = if has_conditions { "nothing" } else { "lab0" }
   passed.push(many_labs.asks_in_time("the top answered no", expected))
