@@ -80,6 +80,14 @@ pub fn propose(
 
   // A held fact only keeps the interview from being stuck if it could otherwise have been chosen.
   for goal, gain in gains {
+    invariant every done in 0..goal { not is_useful(done, rules, known, standings) }
+
+    prove if is_useful(goal, rules, known, standings) {
+      any pairs in gain { pairs > 0 }
+    } by {
+      narrowing.what_matters_narrows(goal, rules, known, live_rows)
+    }
+
     if held[goal]
         and gain.any(pairs => pairs > 0)
         and plan_for(goal, rules, standings, holdups) is not none
