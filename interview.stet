@@ -479,6 +479,17 @@ pub spec fn Interview.has_put_off(self, name: Str) -> Bool {
   any at, fact in @rules.facts { fact.name == name and @postponed[at] }
 }
 
+// The two are the same, except perhaps in whether this one fact is put off.
+pub spec fn Interview.differs_only_in_putting_off(self, name: Str, other: Interview) -> Bool {
+  @has_same_replies(other) and every at, fact in @rules.facts {
+    fact.name == name or @postponed[at] == other.postponed[at]
+  }
+}
+
+spec fn Interview.has_same_replies(self, other: Interview) -> Bool {
+  identical(@rules, other.rules) and @answers == other.answers and @refused == other.refused
+}
+
 // The fact hasn't been answered or refused, and every fact in its chain has an answer.
 pub spec fn Interview.may_ask(self, name: Str) -> Bool {
   any at, fact in @rules.facts {

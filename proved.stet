@@ -9,7 +9,23 @@ import ./interview { nothing_matters_once_settled, one_fewer_open, stuck_blocks_
 import ./nextquestion { Blocked, Interview, RuleTable, Step }
 import ./rule_table { find_fact }
 
-pub type Change = answer(fact: Text, choice: Text) | refuse(fact: Text) | retract(fact: Text)
+pub type Change =
+  | answer(fact: Text, choice: Text)
+  | refuse(fact: Text)
+  | retract(fact: Text)
+  | put_off(fact: Text)
+  | take_up(fact: Text)
+
+// A caller may carry on after a change that failed.
+fn apply(edit interview: Interview, change: Change) {
+  match change {
+    :answer(fact, choice) => interview.answer(fact, choice) catch _ {}
+    :refuse(fact) => interview.refuse(fact) catch _ {}
+    :retract(fact) => interview.retract(fact) catch _ {}
+    :put_off(fact) => interview.put_off(fact) catch _ {}
+    :take_up(fact) => interview.take_up(fact) catch _ {}
+  }
+}
 
 // A refused question is never proposed again, whatever happens in between.
 pub fn next_after_refusal(take interview: Interview, refused: Str, changes: [Change]) -> Step {
@@ -19,15 +35,51 @@ pub fn next_after_refusal(take interview: Interview, refused: Str, changes: [Cha
   for change in changes {
     invariant interview.has_refused(refused)
 
-    // A caller may carry on after a change that failed.
-    match change {
-      :answer(fact, choice) => interview.answer(fact, choice) catch _ {}
-      :refuse(fact) => interview.refuse(fact) catch _ {}
-      :retract(fact) => interview.retract(fact) catch _ {}
-    }
+    apply(edit interview, change)
   }
 
   interview.next()
+}
+
+// Until a question that's put off is taken up, it isn't proposed, and nothing is asked for its
+// sake.
+pub fn next_after_putting_off(take interview: Interview, fact: Str, changes: [Change]) -> Step {
+  proved require not changes.has(:take_up(fact))
+  claim if succeeds and result is :ask(question) {
+    question.fact != fact and question.needed_for != fact
+  }
+
+  interview.put_off(fact)
+  for change in changes {
+    invariant interview.has_put_off(fact)
+
+    apply(edit interview, change)
+  }
+
+  interview.next()
+}
+
+// Once a question is taken up, the interview is just what it would be if that had never been put
+// off, whatever happened in between. The second interview is the one in which it never was.
+pub fn put_off_and_take_up(
+  take interview: Interview,
+  fact: Str,
+  changes: [Change],
+) -> (Interview, Interview) {
+  proved require not interview.has_put_off(fact)
+  claim if succeeds { identical(result.0, result.1) }
+
+  var twin = copy interview
+  interview.put_off(fact)
+  for change in changes {
+    invariant interview.differs_only_in_putting_off(fact, twin) and not twin.has_put_off(fact)
+
+    apply(edit interview, change)
+    if change != :put_off(fact) { apply(edit twin, change) }
+  }
+
+  interview.take_up(fact)
+  (interview, twin)
 }
 
 // An answer that's retracted leaves no trace.
@@ -58,6 +110,25 @@ pub fn refuse_and_read(take interview: Interview, fact: Str, asked: Str) -> Bool
 
   interview.refuse(fact)
   interview.is_refused(asked)
+}
+
+// So do putting off and taking up.
+pub fn put_off_and_read(take interview: Interview, fact: Str, asked: Str) -> Bool {
+  claim if succeeds {
+    result == (asked == fact or (old interview).is_put_off(asked))
+  }
+
+  interview.put_off(fact)
+  interview.is_put_off(asked)
+}
+
+pub fn take_up_and_read(take interview: Interview, fact: Str, asked: Str) -> Bool {
+  claim if succeeds {
+    result == (asked != fact and (old interview).is_put_off(asked))
+  }
+
+  interview.take_up(fact)
+  interview.is_put_off(asked)
 }
 
 // An interview that's stuck can list exactly the questions that could change its outcome, and there
