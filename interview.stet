@@ -486,7 +486,8 @@ pub spec fn Interview.differs_only_in_putting_off(self, name: Str, other: Interv
   }
 }
 
-spec fn Interview.has_same_replies(self, other: Interview) -> Bool {
+// The two are the same, except perhaps in what's put off.
+pub spec fn Interview.has_same_replies(self, other: Interview) -> Bool {
   identical(@rules, other.rules) and @answers == other.answers and @refused == other.refused
 }
 

@@ -82,6 +82,22 @@ pub fn put_off_and_take_up(
   (interview, twin)
 }
 
+// Whatever is put off, the same rows remain and the same facts are blocked.
+pub proof fn putting_off_changes_no_list(one: Interview, other: Interview) {
+  require one.has_same_replies(other)
+  claim one.remaining() == other.remaining()
+  claim one.blocked() == other.blocked()
+}
+
+// Whatever is put off, an interview ends in the same way, or else hasn't ended.
+pub proof fn putting_off_changes_no_ending(one: Interview, other: Interview) {
+  require one.has_same_replies(other)
+  claim match one.next() {
+    :settled(_) | :no_match | :stuck(_) => other.next() == one.next()
+    :ask(_) | :on_hold(_) => other.next() is :ask(_) | :on_hold(_)
+  }
+}
+
 // An answer that's retracted leaves no trace.
 pub fn answer_and_retract(edit interview: Interview, fact: Str, choice: Str) {
   claim if succeeds and (old interview).answer_to(fact) is none {
