@@ -80,6 +80,7 @@ pub fn propose(
 
   // A held fact only keeps the interview from being stuck if it could otherwise have been chosen.
   for goal, gain in gains {
+    // The loop above has ruled out the facts that aren't held, and this one rules out the rest.
     invariant every done in 0..goal { not is_useful(done, rules, known, standings) }
 
     prove if is_useful(goal, rules, known, standings) {

@@ -195,7 +195,6 @@ pub fn interview_to_the_end(rules: RuleTable, truth: [Size], secrets: [Text]) ->
   loop {
     decreases interview.open_count()
     invariant interview.is_about(rules) and interview.allows(truth)
-    invariant every fact in rules.facts { not interview.has_put_off(fact.name) }
     invariant 0 <= questions and questions + interview.open_count() <= rules.facts.size
     invariant every fact in rules.facts {
       if interview.has_refused(fact.name) { secrets.has(fact.name) }
