@@ -76,16 +76,30 @@ The fact comes after each fact that they test, so you needn't list those in `aft
 - Conditions say what may be asked, not what may be true. They don't change which rows are live, or
   when the outcome is settled. So an interview can be stuck with nothing refused.
 
+## Putting a question off
+If a question can't be answered just now, `put_off(fact)` lets you get on with the others until you
+`take_up(fact)`. A fact is *held* while it, or any fact in its chain, is put off and has no answer.
+- A held fact isn't proposed, and nothing is asked for its sake.
+- Any number of facts can be put off, at any time. Putting one off twice is the same as once, and
+  taking up one that isn't put off does nothing.
+- A fact that's put off can still be answered, and its answer counts. It stays put off, so it's
+  held again if that answer is retracted.
+- It isn't a refusal. It doesn't change what remains, what's blocked, or whether the interview is
+  settled or stuck.
+- If all that's left to ask is held, `next()` returns `:on_hold(remaining)`. The interview goes on
+  once you take up or answer what holds it.
+
 ## An interview
 | Call | What it does |
 |-|-|
-| `next()` | Returns `:ask(question)`, `:settled(outcome)`, `:no_match`, or `:stuck(remaining)` if refusals or bars block every question that could matter. It changes nothing. |
+| `next()` | Returns `:ask(question)`, `:settled(outcome)`, `:no_match`, `:stuck(remaining)` if refusals or bars block every question that could matter, or `:on_hold(remaining)` if some aren't blocked but all of those are held. It changes nothing. |
 | `answer(fact, choice)` | Records or replaces an answer. You can give what you already know at any time, even after a refusal. |
 | `refuse(fact)` | Stops the question from ever being proposed. While it has no answer, the facts that wait for it aren't proposed either, and nothing is asked for their sake. It doesn't remove an answer. |
 | `retract(fact)` | Forgets one answer, if there is one. All refusals stay. So do the other answers, even those below it in a chain, and they still count toward the outcome. |
+| `put_off(fact)`, `take_up(fact)` | Put a question off for now, and take it up again. |
 | `remaining()` | Returns the *live* rows, which are those that could still be the first to match, their outcomes, and whether it may be that no row matches. |
 | `blocked()` | Lists each unanswered fact that could change the outcome, but is refused, waits for a refused fact that has no answer, or is barred. It works at any time, and changes nothing. |
-| `answer_to(fact)`, `is_refused(fact)` | Read back what was recorded. |
+| `answer_to(fact)`, `is_refused(fact)`, `is_put_off(fact)` | Read back what was recorded for that fact itself. |
 
 A call with an unknown fact or choice fails with an `AnswerError`, and changes nothing. A `Question`
 has the `fact`, its `choices` and `cost`, and `needed_for`, which names the fact that a live row
@@ -101,10 +115,10 @@ list is in the table's order, without repeats. Once the outcome is settled, noth
 The doubt that's left is the number of pairs of live rows whose outcomes differ, where "no row
 matches" counts as a row. A fact's narrowing is the doubt that its answer would remove, averaged
 over its choices. Its price is its own cost plus that of each unanswered fact in its chain, counted
-once. The fact with the most narrowing for its price wins, but one that's blocked or can't change
-the outcome is passed over. The unanswered facts in its chain are asked on the way to it, each after
-its own chain. First come those that could bar it, which have a choice that fails one of its
-requirements, along with the unanswered facts in their chains. The other steps follow.
+once. The fact with the most narrowing for its price wins, but one that's blocked, is held or can't
+change the outcome is passed over. The unanswered facts in its chain are asked on the way to it,
+each after its own chain. First come those that could bar it, which have a choice that fails one of
+its requirements, along with the unanswered facts in their chains. The other steps follow.
 
 This looks one answer ahead, so the whole interview isn't always the cheapest that there could be.
 Writing one row as two can change the order of the questions, though never the outcome. Costs are
@@ -131,9 +145,9 @@ links or repeats, and 14 to 19 s for 1,000:
 - Many rows with different outcomes, each repeated far below without a cheap fact that it tested.
 
 A long chain adds little, even with a condition on every link: `next()` takes about 20 ms for 4,000
-lab tests below 10,000 answered steps, even once the top of the chain is retracted or refused, or
-bars them all. Pricing a fact walks the unanswered part of its chain, and the answered facts at
-which two unanswered branches meet.
+lab tests below 10,000 answered steps, even once the top of the chain is retracted, refused or put
+off, or bars them all. Pricing a fact walks the unanswered part of its chain, and the answered facts
+at which two unanswered branches meet.
 
 `blocked()` takes about as long as `next()`, and then a search and a pass over the table for each
 blocked fact that narrows. That's 0.8 s to list the 2,000 facts of a checklist, and 5 s for 4,000
@@ -150,7 +164,8 @@ These hold for every table, in terms of its rows and names as you wrote them.
 - A `TableError` or an `AnswerError` names a mistake that's really there, with the right row, fact
   and choice.
 - An outcome, or `:no_match`, is what the table gives however the unanswered questions are answered.
-- `next()` only asks, or says that it's stuck, while two ways of answering give different results.
+- `next()` only asks, or says that it's stuck or on hold, while two ways of answering give different
+  results.
 - The remaining rows are exactly the live ones, in the table's order. The remaining outcomes are
   exactly theirs, each listed once, in the order of their first rows.
 - A question is only proposed for a fact that a live row tests, and whose answer could change the
@@ -166,12 +181,21 @@ These hold for every table, in terms of its rows and names as you wrote them.
   each with exactly its causes, all in the table's order and without repeats. When an interview is
   stuck, that's every fact that could change the outcome, and there's at least one. When it's
   settled, or no row can match, there are none.
-- A refused question is never proposed again, whatever is answered, refused or retracted later.
-- An answer, a refusal or a retraction changes only its own fact, and only fails if a name is
-  unknown. Answering an unanswered fact and retracting it leaves the interview exactly as it was.
-- `answer_to` and `is_refused` read back what was recorded.
-- If each question is answered truthfully or refused, an interview ends within one question for
-  each fact. Unless it's stuck, it ends on the true outcome.
+- A refused question is never proposed again, whatever is done later.
+- No question is asked while it's held, or the fact that it's needed for is. One that's put off isn't
+  proposed until it's taken up, whatever else is done.
+- An interview is only on hold if some facts could change the outcome and aren't blocked, and all of
+  those are held. So with nothing put off, it's never on hold.
+- What's put off makes no difference to `remaining()` or `blocked()`, or to whether and how an
+  interview is settled, matches no row or is stuck.
+- Once a fact is taken up, the interview is exactly what it would be if that fact had never been put
+  off, and all the other calls had been the same.
+- Answering, refusing, retracting, putting off or taking up changes only its own fact, and only
+  fails if a name is unknown. Answering an unanswered fact and retracting it leaves the interview
+  exactly as it was.
+- `answer_to`, `is_refused` and `is_put_off` read back what was recorded.
+- If each question is answered truthfully or refused, and none is put off, an interview ends within
+  one question for each fact. Unless it's stuck, it ends on the true outcome.
 - Two things that the choice of question rests on are exact: the doubt that each answer would
   remove, and which facts a price has to cover.
 - No call panics, and every call ends.
@@ -189,9 +213,9 @@ show that they do. To have your own project prove that a function's calls are sa
 The tests compare the package with a slow model that tries every way of answering. Its random tables
 are large in one way at a time, with up to 74 facts, 7 unanswered ones, 70 choices or 50 rows, and
 have costs up to the millions. Examples go further.
-- That the question is the best of the useful ones by the measure above. That covers adding up the
-  narrowing and the price, dividing them in floats, sorting, and breaking ties. It also covers the
-  order within each group of steps on the way to a fact.
+- That the question is the best of the useful ones that aren't held, by the measure above. That
+  covers adding up the narrowing and the price, dividing them in floats, sorting, and breaking ties.
+  It also covers the order within each group of steps on the way to a fact.
 - What an error's message says, and that it names the highest fact in a chain that could never be
   asked for the reason that it gives.
 - That the time for a question grows only by the square of the rows, on the lists of reasons and the
