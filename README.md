@@ -182,8 +182,8 @@ These hold for every table, in terms of its rows and names as you wrote them.
   stuck, that's every fact that could change the outcome, and there's at least one. When it's
   settled, or no row can match, there are none.
 - A refused question is never proposed again, whatever is done later.
-- No question is asked while it's held, or the fact that it's needed for is. One that's put off isn't
-  proposed until it's taken up, whatever else is done.
+- No question is asked while it's held, or the fact that it's needed for is. One that's put off
+  isn't proposed until it's taken up, whatever else is done.
 - An interview is only on hold if some facts could change the outcome and aren't blocked, and all of
   those are held. So with nothing put off, it's never on hold.
 - What's put off makes no difference to `remaining()` or `blocked()`, or to whether and how an

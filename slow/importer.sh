@@ -1,6 +1,6 @@
 #!/bin/sh
 # Adds the package to a new project, which has to prove the package's claims again without the files
-# in proofs/found. It takes about a minute. Run it from the package's folder.
+# in proofs/found. It takes a minute or two. Run it from the package's folder.
 set -eu
 
 package=$PWD
