@@ -52,9 +52,10 @@ retraction.
   "no" to consent should rule out a test, give the test a condition, as below.
 - A `Row` matches if each fact in its `when` is one of the choices listed there. The first row that
   matches gives the outcome. Names are compared exactly, and rows are numbered from 0.
-- `RuleTable.new` fails with a `TableError` if a name is unknown or repeated, a cost is negative, a
-  fact or a condition has no choices, a row or a fact tests a fact twice, facts wait for each other,
-  or a fact could never be asked because its requirements leave another fact no choice.
+- `RuleTable.new` fails with a `TableError` if a name is unknown, two facts or two of a fact's
+  choices share a name, a cost is negative, a fact or a condition has no choices, a row or a fact
+  tests a fact twice, facts wait for each other, or a fact could never be asked because its
+  requirements leave another fact no choice.
 
 ## Conditions on a fact
 A fact's `only_if` is written like a row's `when`:
@@ -159,45 +160,55 @@ pass over the table for each choice. That's 4 s in all for a chain of 10,000 wit
 each "no".
 
 ## What's proved
-These hold for every table, in terms of its rows and names as you wrote them.
-- `RuleTable.new` accepts a table exactly when it has none of the mistakes listed above.
+These hold for every table, in terms of its rows and names as you wrote them. A fact *could change
+the outcome* if it has no answer, and two of its choices give different results for some way of
+answering the other unanswered facts. Those include the refused and barred ones, so a question can
+pass this test even when the interview is bound to end up stuck.
+
+Tables and errors:
+- `RuleTable.new` accepts a table exactly when it has none of the mistakes listed under "The table".
 - A `TableError` or an `AnswerError` names a mistake that's really there, with the right row, fact
   and choice.
+
+The outcome:
 - An outcome, or `:no_match`, is what the table gives however the unanswered questions are answered.
-- `next()` only asks, or says that it's stuck or on hold, while two ways of answering give different
-  results.
+  `next()` returns it as soon as there is one.
 - The remaining rows are exactly the live ones, in the table's order. The remaining outcomes are
   exactly theirs, each listed once, in the order of their first rows.
-- A question is only proposed for a fact that a live row tests, and whose answer could change the
-  outcome. It's either that fact or one in its chain, and no refusal has cut that fact off. It has
-  no answer yet, every fact in its own chain has one, and it carries its own choices and cost.
-- No question is asked while an answer bars it, or bars the fact that it's needed for.
-- While an unanswered fact could bar the one that a question is needed for, the question is about
-  such a fact, or one in its chain.
-- An interview is only stuck if every fact that could change the outcome has been refused, waits for
-  a refused one that has no answer, or is barred. So with nothing refused or barred, it's never
-  stuck.
-- `blocked()` lists exactly the facts that could change the outcome but are blocked in those ways,
-  each with exactly its causes, all in the table's order and without repeats. When an interview is
-  stuck, that's every fact that could change the outcome, and there's at least one. When it's
-  settled, or no row can match, there are none.
-- A refused question is never proposed again, whatever is done later.
-- No question is asked while it's held, or the fact that it's needed for is. One that's put off
-  isn't proposed until it's taken up, whatever else is done.
+- If you answer each question truthfully or refuse it, and retract and put off nothing, an interview
+  ends within one question for each fact. Unless it's stuck, it ends on the true outcome.
+
+The questions:
+- Each question is needed for a fact that a live row tests, that could change the outcome, and that
+  isn't blocked. It asks either that fact or one in its chain.
+- The fact that's asked has no answer yet, and every fact in its chain has one. The question carries
+  that fact's choices and cost.
+- No question is asked while it's barred or held, or the fact that it's needed for is.
+- On the way to a fact, the unanswered facts that could bar it, and their chains, are asked first.
+- A refused question is never proposed again, and one that's put off isn't proposed until it's taken
+  up, whatever else is done.
+- The doubt that each answer would remove is counted exactly, and a price covers exactly the right
+  facts. That the best question then wins is only tested.
+
+Being stuck or on hold:
+- `blocked()` lists exactly the facts that could change the outcome but are refused, wait for a
+  refused fact that has no answer, or are barred. Each has exactly its causes, and every list is in
+  the table's order, without repeats.
+- An interview is only stuck if every fact that could change the outcome is blocked, and there's at
+  least one. So with nothing refused or barred, it's never stuck.
+- Once the outcome is settled, or no row can match, nothing is blocked.
 - An interview is only on hold if some facts could change the outcome and aren't blocked, and all of
   those are held. So with nothing put off, it's never on hold.
 - What's put off makes no difference to `remaining()` or `blocked()`, or to whether and how an
   interview is settled, matches no row or is stuck.
+
+The calls:
+- Answering, refusing, retracting, putting off or taking up changes only its own fact. It only fails
+  if a name is unknown, and then changes nothing.
+- `answer_to`, `is_refused` and `is_put_off` read back what was recorded.
+- Answering an unanswered fact and retracting it leaves the interview exactly as it was.
 - Once a fact is taken up, the interview is exactly what it would be if that fact had never been put
   off, and all the other calls had been the same.
-- Answering, refusing, retracting, putting off or taking up changes only its own fact, and only
-  fails if a name is unknown. Answering an unanswered fact and retracting it leaves the interview
-  exactly as it was.
-- `answer_to`, `is_refused` and `is_put_off` read back what was recorded.
-- If each question is answered truthfully or refused, and none is put off, an interview ends within
-  one question for each fact. Unless it's stuck, it ends on the true outcome.
-- Two things that the choice of question rests on are exact: the doubt that each answer would
-  remove, and which facts a price has to cover.
 - No call panics, and every call ends.
 
 The proofs don't cover running out of memory, or say how long a call takes. They rely on the claims
