@@ -48,3 +48,79 @@ README.md or NOTES.md names each of these, so I don't count them as bugs, but th
    growth, but its slowest example is 24 s, and it only advises a limit for a stranger's table.
 5. **`:on_hold` is a new case of `Step`.** That's the open question in NOTES.md. It was returned just
    when the model expected it, and I'd keep it.
+
+## 2027-01-07, at 3f5c029
+I found three more bugs, all in the speed of `next()`, and no wrong answer. The code hasn't changed
+since the review above, so its bug and its questions are still open.
+
+All of this went through a caller in another project, built by `stet build`:
+- 400 small random tables, each repeated 15 and 30 times over facts of its own, to compare growth.
+- Lists of exceptions above a general table, truth tables, identification keys and checks that two
+  records agree. I timed some against a twin that gives the same outcomes.
+- 1,000 whole interviews on five such tables, with questions put off and taken up. Each ended on the
+  outcome of its hidden answers, and asked the same questions when 200 tasks shared one table.
+- README.md's example, `stet add`, and the message of every kind of `TableError`. All were right.
+
+Costs are 1 unless they're given, and each time for `next()` is for a new interview's first call.
+
+### Bug 1: `next()` grows by the fourth power on a checklist whose items have a few rows each
+**Input.** An inspection of 150 valves, with 450 facts and 601 rows. Each valve has its own facts
+`state` (open, shut, jammed), `wanted` (open, shut) and `spare` (yes, no), and these four rows. A
+last row gives "pass".
+1. State is open and wanted is shut: "adjust".
+2. State is shut and wanted is open: "adjust".
+3. State is jammed and spare is yes: "repair".
+4. State is jammed and spare is no: "stop".
+
+**Right answer.** A question within seconds. No two valves share a fact, and each has only 12 cases,
+so this isn't README.md's many overlapping rows that only just cover everything. README.md gives
+0.3 s for a checklist of 1,000 reasons, and the cube as the worst known growth on an easy shape. A
+twin that leaves "spare is no" out of each fourth row means just the same, and takes 2 s.
+
+**What it did.** It asked for the first valve's state after 3 minutes. The wait comes back, a little
+shorter, for each question.
+
+| Valves | As above | The twin |
+|-|-:|-:|
+| 50 | 1.7 s | |
+| 100 | 25 s | 0.7 s |
+| 150 | 163 s and 188 s | 2 s |
+| 60, for a whole interview of 120 questions, with every valve open as wanted | 97 s | 5 s |
+
+### Bug 2: `next()` takes minutes on a price list with exceptions above its general rows
+**Input.** Three facts: `postcode` has 10,000 choices, `service` is standard or express, and
+`weight` has 500 bands. The first 5,000 postcodes have two rows each, for that postcode with express
+and then with standard, which give one of 14 prices. Below those, each band has a row that tests
+only the weight, and gives a price of its own. That's 10,500 rows.
+
+**Right answer.** A question within seconds. README.md gives 2.4 s for a row for each of 20,000
+postcodes, and says that twice the rows take four times as long, except on two shapes that this
+isn't. A twin that leaves "service is standard" out of each second row means just the same, and
+takes 3 s.
+
+**What it did.** It asked for the postcode after 2 minutes. Twice the table takes about ten times as
+long.
+
+| Postcodes with rows, of twice as many | Bands | As above | The twin |
+|-:|-:|-:|-:|
+| 2,500 | 250 | 12 s | 0.5 s |
+| 5,000 | 100 | 29 s | 2 s |
+| 5,000 | 500 | 109 s and 133 s | 3 s |
+| 10,000 | 100 | 140 s | 8 s |
+
+### Bug 3: `next()` takes minutes on a full truth table whose cheap facts don't matter
+**Input.** 14 facts of yes or no, and a row for each of the 16,384 combinations, counting in binary
+with the first fact changing fastest. The first three facts cost 100, and each of their 8
+combinations has its own outcome. The other eleven make no difference. A table that's exported from
+another system could look like this, though it's the least likely of the three.
+
+**Right answer.** One of the first three facts, within seconds. No two rows overlap. README.md gives
+0.8 s for a row for every combination at 10,000 rows, which by its square would be 2 s here.
+
+**What it did.** It asked the first fact after 180 s and 187 s, in two runs. With 13 facts it took
+32 s, and with 12 it took 7 s. With all 14 costing 100, it still took 29 s. `remaining()` alone took
+18 to 25 s.
+
+### For the owner to decide
+Nothing new. But README.md's "Speed" leads a user to expect seconds on all three of these tables, so
+it needs a warning for any that isn't fixed.
