@@ -1,0 +1,53 @@
+// Large tables that take no hard search, on which every call has to return within seconds.
+
+import nextquestion { Fact, Interview, Row }
+
+import ./timed { numbers }
+
+// Checks that this fact is asked, and answers it.
+fn answer(edit interview: Interview, fact: Str, choice: Str) {
+  if timed.next(interview) is not :ask(question) or question.fact != fact {
+    panic("{fact} wasn't asked")
+  }
+
+  interview.answer(fact, choice)
+}
+
+fn check_settled(interview: Interview, outcome: Str) {
+  if timed.next(interview) != :settled(outcome) { panic("it wasn't settled on {outcome}") }
+}
+
+fn check_first_rows_remain(interview: Interview, count: Size) {
+  if timed.remaining(interview).rows != List.filled_by(count, row => Size(row)) {
+    panic("the first {count} rows aren't the ones that remain")
+  }
+}
+
+fn firewall() {
+  Console.print("A firewall")
+  facts = [
+    Fact { name: "port", choices: numbers(0, 65_536) },
+    Fact { name: "host", choices: numbers(0, 50) },
+  ]
+
+  var rows = List.filled_by(50, host => Row {
+    when: [("host", ["{host}"]), ("port", numbers(1024, 65_536))],
+    outcome: "allow",
+  })
+
+  rows.push(Row { outcome: "deny" })
+
+  var low = timed.start(facts, rows), high = copy low
+  answer(edit low, "port", "1023")
+  check_settled(low, "deny")
+
+  answer(edit high, "port", "1024")
+  check_settled(high, "allow")
+  check_first_rows_remain(high, 50)
+
+  rows[49].when[1].1.push("65536")
+  _ = timed.start(facts, rows) catch :unknown_choice(49, "port", "65536") { return }
+  panic("a port that doesn't exist was accepted")
+}
+
+fn main() { firewall() }

@@ -1,0 +1,30 @@
+// The package's calls, for scripts that must fail if one keeps its caller waiting. The limit is on
+// CPU time, so a busy machine doesn't count against it.
+
+import nextquestion { Fact, Interview, Remaining, Row, RuleTable, Step }
+import tasks
+
+const time_limit = 10s
+
+pub fn start(facts: [Fact], rows: [Row]) -> Interview {
+  in_time("RuleTable.new", () => Interview.new(RuleTable.new(facts, rows)))
+}
+
+pub fn next(interview: Interview) -> Step { in_time("next()", () => interview.next()) }
+
+pub fn remaining(interview: Interview) -> Remaining {
+  in_time("remaining()", () => interview.remaining())
+}
+
+pub fn in_time<R: Copy + Owned, E: Copy>(title: Str, call: concurrent fn() -> R fails E) -> R fails E {
+  began = Clock.monotonic()
+  answer = tasks.isolated(limits: tasks.Limits { cpu: :total(time_limit) }, call)
+    catch tasks.StopReport(report) { panic("{title} was stopped: {report}") }
+
+  Console.print("  {title} took {(Clock.monotonic() - began).ms()} ms")
+  answer
+}
+
+pub fn numbers(from: Int, to: Int) -> List<Text> {
+  List.filled_by(Size(to - from), n => "{from + n}")
+}
