@@ -1,0 +1,90 @@
+// Draws tables of the kinds in ordinary_tables.stet, at about the same sizes, and with their names,
+// costs and orders mixed up. Every call has to return within seconds, and agree with the truth.
+
+import nextquestion { Condition, Fact, Row }
+import random
+
+import ./timed { numbers }
+
+data Table { facts: List<Fact>, rows: List<Row> }
+
+// Each row accepts a wide range of a fact with many choices, and so does a condition on a fact.
+fn wide_ranges(edit rng: random.Rng) -> Table {
+  port_count = rng.between(20_000, 65_536)
+  host_count = 3_000_000 / port_count
+  facts = [
+    Fact { name: "port", choices: numbers(0, port_count) },
+    Fact { name: "host", choices: numbers(0, host_count) },
+    Fact { name: "user", choices: numbers(0, 2), only_if: [wide_range(port_count, edit rng)] },
+  ]
+
+  var rows = List.filled_by(Size(host_count), host => Row {
+    when: [("host", ["{host}"]), wide_range(port_count, edit rng)],
+    outcome: "zone {rng.below(3)}",
+  })
+
+  rows += [Row { when: [("user", ["0"])], outcome: "allow" }, Row { outcome: "deny" }]
+  Table { facts, rows }
+}
+
+fn wide_range(port_count: Int, edit rng: random.Rng) -> Condition {
+  ("port", numbers(rng.below(2000), port_count - rng.below(2000)))
+}
+
+// None of this changes what the table means.
+fn Table.mix_up(edit self, edit rng: random.Rng) {
+  prefix = "x".repeat(Size(rng.below(20)))
+  rng.shuffle(edit @facts)
+  for edit fact in @facts {
+    fact.name = prefix + fact.name
+    fact.cost = [0, 1, 1, 100][rng.below(4)]
+    rng.shuffle(edit fact.choices)
+    for edit condition in fact.only_if { condition.0 = prefix + condition.0 }
+  }
+
+  for edit row in @rows {
+    rng.shuffle(edit row.when)
+    for edit condition in row.when { condition.0 = prefix + condition.0 }
+  }
+}
+
+// The first questions are the slowest, so it stops after a few. It refuses one of them.
+fn Table.try_out(self, edit rng: random.Rng) {
+  truth = Map.of(@facts, fact => (fact.name, fact.choices[rng.below(fact.choices.size)]))
+  true_row = @rows.find_where(row => row.when.all(((fact, choices)) => choices.has(truth[fact])))
+  outcome = true_row.map(at => @rows[at].outcome)
+
+  var interview = timed.start(@facts, @rows)
+  remaining = timed.remaining(interview)
+  is_listed = if true_row is some(at) {
+    remaining.rows.has(at)
+  } else {
+    remaining.may_match_nothing
+  }
+
+  if not is_listed { panic("the true row doesn't remain") }
+
+  for turn in 0..3 {
+    match timed.next(interview) {
+      :ask(question) if turn == 1 => interview.refuse(question.fact)
+      :ask(question) => interview.answer(question.fact, truth[question.fact])
+      :settled(early) => if outcome != early { panic("it settled on the wrong outcome") }
+      :no_match => if outcome is not none { panic("a row does match") }
+      :stuck(_) | :on_hold(_) => {}
+    }
+  }
+
+  _ = timed.in_time("blocked()", () => interview.blocked())
+}
+
+fn try_kind(title: Str, draws: Int, draw: fn(edit random.Rng) -> Table) {
+  for seed in 0..draws {
+    var rng = random.new(u64(seed))
+    var drawn = draw(edit rng)
+    drawn.mix_up(edit rng)
+    Console.print("{title}, seed {seed}: {drawn.facts.size} facts and {drawn.rows.size} rows")
+    drawn.try_out(edit rng)
+  }
+}
+
+fn main() { try_kind("Wide ranges", 3, wide_ranges) }
