@@ -106,10 +106,11 @@ pub fn RuleTable.new(facts: [Fact], rows: [Row]) -> RuleTable fails TableError {
   claim if fails TableError(mistake) { mistake.is_in(facts, rows) }
   claim if succeeds { result.facts == facts and result.rows == rows }
 
-  check_facts(facts)
-  conditions = facts.map(fact => conditions_of(fact, facts))
+  names = Names.new(facts)
+  check_facts(facts, names)
+  conditions = facts.map(fact => conditions_of(fact, facts, names))
   prerequisites =
-    List.filled_by(facts.size, at => prerequisites_of(facts[at], conditions[at], facts))
+    List.filled_by(facts.size, at => prerequisites_of(facts[at], conditions[at], facts, names))
   order = order_of(facts, prerequisites)
 
   var patterns = List<Pattern>()
@@ -117,7 +118,7 @@ pub fn RuleTable.new(facts: [Fact], rows: [Row]) -> RuleTable fails TableError {
     invariant patterns.size == number
     invariant every earlier in 0..number { rows[earlier].is_sound(facts) }
 
-    patterns.push(pattern_of(row, number, facts))
+    patterns.push(pattern_of(row, number, facts, names))
   }
 
   patterns.push(Pattern.new([]))
@@ -141,36 +142,65 @@ internal fn find_choice(fact: Fact, name: Str) -> Size? {
   Size(try fact.choices.find_where(choice => choice == name))
 }
 
-fn check_facts(facts: [Fact]) fails TableError {
+// The position of each fact, and of each fact's choices. A table can use millions of names, so they
+// aren't searched for one by one.
+type Names { facts: Map<Text, Size>, choices: List<Map<Text, Size>> }
+
+fn Names.new(facts: [Fact]) -> Names {
+  claim result.are_of(facts)
+
+  Names {
+    facts: first_positions(facts.map(fact => fact.name)),
+    choices: facts.map(fact => first_positions(fact.choices)),
+  }
+}
+
+fn first_positions(names: [Text]) -> Map<Text, Size> {
+  claim are_first_positions(result, names)
+
+  var positions = Map<Text, Size>()
+  for at, name in names {
+    invariant are_first_positions(positions, names[..at])
+
+    if not positions.has(name) { positions[name] = at }
+  }
+
+  positions
+}
+
+fn check_facts(facts: [Fact], names: Names) fails TableError {
+  proved require names.are_of(facts)
   claim succeeds == (are_well_named(facts) and every fact in facts { fact.cost >= 0 })
   claim if fails TableError(mistake) { mistake.is_in_facts(facts) }
 
   for at, fact in facts {
-    if find_fact(facts, fact.name) != at { fail :repeated_fact(fact.name) }
+    if names.facts.get(fact.name) != at { fail :repeated_fact(fact.name) }
     if fact.choices.is_empty() { fail :no_choices(fact.name) }
     if fact.cost < 0 { fail :negative_cost(fact.name) }
     for position, choice in fact.choices {
-      if find_choice(fact, choice) != position { fail :repeated_choice(fact.name, choice) }
+      if names.choices[at].get(choice) != position { fail :repeated_choice(fact.name, choice) }
     }
   }
 }
 
-fn conditions_of(fact: Fact, facts: [Fact]) -> List<Test> fails TableError {
-  proved require are_well_named(facts)
+fn conditions_of(fact: Fact, facts: [Fact], names: Names) -> List<Test> fails TableError {
+  proved require are_well_named(facts) and names.are_of(facts)
   claim succeeds == are_sound_conditions(fact.only_if, facts)
   claim if fails TableError(mistake) { mistake.is_in_conditions_of(fact, facts) }
   claim if succeeds { are_tests_of(result, fact.only_if, facts) }
 
-  tests_of(fact.only_if, facts) catch mistake { fail mistake.in_fact(fact.name) }
+  tests_of(fact.only_if, facts, names) catch mistake { fail mistake.in_fact(fact.name) }
 }
 
-fn prerequisites_of(fact: Fact, conditions: [Test], facts: [Fact]) -> List<Size> fails TableError {
-  proved require are_well_named(facts) and are_tests_of(conditions, fact.only_if, facts)
+fn prerequisites_of(fact: Fact, conditions: [Test], facts: [Fact], names: Names) -> List<Size>
+    fails TableError {
+  proved require are_well_named(facts) and names.are_of(facts)
+  proved require are_tests_of(conditions, fact.only_if, facts)
   claim succeeds == fact.has_known_prerequisites(facts)
   claim if succeeds { are_prerequisites_of(result, fact, facts) }
 
   listed = fact.after.map(name => {
-    find_fact(facts, name) else fail TableError.unknown_prerequisite(fact.name, name)
+    names.facts.get(name) else fail TableError.unknown_prerequisite(fact.name, name)
   })
 
   listed + conditions.map(condition => condition.fact)
@@ -201,13 +231,13 @@ fn order_of(facts: [Fact], prerequisites: [List<Size>]) -> List<Size> fails Tabl
   fail :circular_prerequisites(cycle.map(fact => facts[fact].name))
 }
 
-fn pattern_of(row: Row, number: Int, facts: [Fact]) -> Pattern fails TableError {
-  proved require are_well_named(facts)
+fn pattern_of(row: Row, number: Int, facts: [Fact], names: Names) -> Pattern fails TableError {
+  proved require are_well_named(facts) and names.are_of(facts)
   claim succeeds == row.is_sound(facts)
   claim if fails TableError(mistake) { mistake.is_in_row(row, number, facts) }
   claim if succeeds { stands_for(result, row, facts) }
 
-  tests = tests_of(row.when, facts) catch mistake { fail mistake.in_row(number) }
+  tests = tests_of(row.when, facts, names) catch mistake { fail mistake.in_row(number) }
   Pattern.new(tests)
 }
 
@@ -236,8 +266,9 @@ fn ConditionError.in_fact(self, fact: Str) -> TableError {
   }
 }
 
-fn tests_of(conditions: [Condition], facts: [Fact]) -> List<Test> fails ConditionError {
-  proved require are_well_named(facts)
+fn tests_of(conditions: [Condition], facts: [Fact], names: Names) -> List<Test>
+    fails ConditionError {
+  proved require are_well_named(facts) and names.are_of(facts)
   claim succeeds == are_sound_conditions(conditions, facts)
   claim if fails ConditionError(mistake) { mistake.is_in(conditions, facts) }
   claim if succeeds { are_tests_of(result, conditions, facts) }
@@ -251,7 +282,7 @@ fn tests_of(conditions: [Condition], facts: [Fact]) -> List<Test> fails Conditio
         and every above in 0..i { conditions[above].0 != conditions[i].0 }
     }
 
-    next = test_of(condition, facts)
+    next = test_of(condition, facts, names)
 
     // The author may have meant "either", and we'd silently read it as "both".
     if tests.any(other => other.fact == next.fact) { fail :repeated(condition.0) }
@@ -261,13 +292,13 @@ fn tests_of(conditions: [Condition], facts: [Fact]) -> List<Test> fails Conditio
   tests
 }
 
-fn test_of(condition: Condition, facts: [Fact]) -> Test fails ConditionError {
-  proved require are_well_named(facts)
+fn test_of(condition: Condition, facts: [Fact], names: Names) -> Test fails ConditionError {
+  proved require are_well_named(facts) and names.are_of(facts)
   claim succeeds == is_sound_condition(condition, facts)
   claim if succeeds { is_test_of(result, condition, facts) }
 
   (name, accepted) = condition
-  fact = find_fact(facts, name) else fail :unknown_fact(name)
+  fact = names.facts.get(name) else fail :unknown_fact(name)
 
   // The author may have meant "any choice", and the condition would silently never be satisfied.
   if accepted.is_empty() { fail :empty(name) }
@@ -279,7 +310,7 @@ fn test_of(condition: Condition, facts: [Fact]) -> Test fails ConditionError {
         == (n < facts[fact].choices.size and accepted[..at].has(facts[fact].choices[n]))
     }
 
-    choices.add(find_choice(facts[fact], choice) else fail :unknown_choice(name, choice))
+    choices.add(names.choices[fact].get(choice) else fail :unknown_choice(name, choice))
   }
 
   Test.new(fact, choices)
@@ -563,4 +594,14 @@ spec fn are_well_named(facts: [Fact]) -> Bool {
         every i in 0..j { fact.choices[i] != fact.choices[j] }
       }
     }
+}
+
+spec fn Names.are_of(self, facts: [Fact]) -> Bool {
+  are_first_positions(@facts, facts.map(fact => fact.name))
+    and @choices.size == facts.size
+    and every at, fact in facts { are_first_positions(@choices[at], fact.choices) }
+}
+
+spec fn are_first_positions(positions: Map<Text, Size>, names: [Text]) -> Bool {
+  every name: Text { positions.get(name) == names.find(name) }
 }

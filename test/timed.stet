@@ -16,10 +16,15 @@ pub fn remaining(interview: Interview) -> Remaining {
   in_time("remaining()", () => interview.remaining())
 }
 
-pub fn in_time<R: Copy + Owned, E: Copy>(title: Str, call: concurrent fn() -> R fails E) -> R fails E {
+pub fn in_time<R: Copy + Owned, E: Copy>(title: Str, call: concurrent fn() -> R fails E) -> R
+    fails E {
   began = Clock.monotonic()
-  answer = tasks.isolated(limits: tasks.Limits { cpu: :total(time_limit) }, call)
-    catch tasks.StopReport(report) { panic("{title} was stopped: {report}") }
+  answer = tasks.isolated(
+    limits: tasks.Limits { cpu: :total(time_limit) },
+    call,
+  ) catch tasks.StopReport(report) {
+    panic("{title} was stopped: {report}")
+  }
 
   Console.print("  {title} took {(Clock.monotonic() - began).ms()} ms")
   answer
