@@ -50,4 +50,25 @@ fn firewall() {
   panic("a port that doesn't exist was accepted")
 }
 
-fn main() { firewall() }
+// Only the first three facts make a difference, and they're the dear ones.
+fn truth_table() {
+  Console.print("A truth table")
+  choices: List<Text> = ["no", "yes"]
+  facts = List.filled_by(14, n => Fact { name: "f{n}", choices, cost: if n < 3 { 100 } else { 1 } })
+  rows = List.filled_by(16_384, k => Row {
+    when: List.filled_by(14, n => ("f{n}", [choices[(k >> n) & 1]])),
+    outcome: "grade{k % 8}",
+  })
+
+  var interview = timed.start(facts, rows)
+  check_first_rows_remain(interview, 16_384)
+  answer(edit interview, "f0", "yes")
+  answer(edit interview, "f1", "no")
+  answer(edit interview, "f2", "yes")
+  check_settled(interview, "grade5")
+}
+
+fn main() {
+  firewall()
+  truth_table()
+}
