@@ -31,13 +31,39 @@ fn wide_range(port_count: Int, edit rng: random.Rng) -> Condition {
   ("port", numbers(rng.below(2000), port_count - rng.below(2000)))
 }
 
+// A row for each combination, in which only a few dear facts make a difference. The rows may be in
+// any order, and those of one outcome may be left to a last row.
+fn truth_table(edit rng: random.Rng) -> Table {
+  deciding = rng.between(1, 3)
+  most_choices = [2, 2, 4, 12][rng.below(4)]
+  var facts = List<Fact>(), rows: List<Row> = [Row { outcome: "grade" }]
+  while rows.size * 2 <= 20_000 {
+    name = "f{facts.size}"
+    decides = facts.size < deciding
+    choices = numbers(0, rng.between(2, min(most_choices, 20_000 / rows.size)))
+    facts.push(Fact { name, choices, cost: if decides { 1000 } else { 1 } })
+    rows = choices.flat_map(choice => rows.map(row => Row {
+      when: row.when + [(name, [choice])],
+      outcome: if decides { "{row.outcome} {choice}" } else { row.outcome },
+    }))
+  }
+
+  if rng.chance(0.5) { rng.shuffle(edit rows) }
+  if rng.chance(0.3) {
+    outcome = rows[0].outcome
+    rows = rows.filter(row => row.outcome != outcome) + [Row { outcome }]
+  }
+
+  Table { facts, rows }
+}
+
 // None of this changes what the table means.
 fn Table.mix_up(edit self, edit rng: random.Rng) {
   prefix = "x".repeat(Size(rng.below(20)))
   rng.shuffle(edit @facts)
   for edit fact in @facts {
     fact.name = prefix + fact.name
-    fact.cost = [0, 1, 1, 100][rng.below(4)]
+    fact.cost *= [0, 1, 1, 100][rng.below(4)]
     rng.shuffle(edit fact.choices)
     for edit condition in fact.only_if { condition.0 = prefix + condition.0 }
   }
@@ -87,4 +113,7 @@ fn try_kind(title: Str, draws: Int, draw: fn(edit random.Rng) -> Table) {
   }
 }
 
-fn main() { try_kind("Wide ranges", 3, wide_ranges) }
+fn main() {
+  try_kind("Wide ranges", 3, wide_ranges)
+  try_kind("A truth table", 6, truth_table)
+}
