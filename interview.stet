@@ -396,7 +396,7 @@ fn Interview.live_rows(self) -> List<Size> {
   known = @known()
   proof live_rows_agree(self, known)
   proof live.first_match_decides(known.sample(), @rules)
-  live.live_rows(known, @rules.patterns)
+  live.live_rows(known, @rules)
 }
 
 fn Interview.known(self) -> Region {

@@ -5,33 +5,47 @@ import ./rule_table { RuleTable }
 import ./search
 
 // The positions of the live patterns, in order.
-pub fn live_rows(known: Region, patterns: [Pattern]) -> List<Size> {
-  proved require known.fits(patterns)
+pub fn live_rows(known: Region, rules: RuleTable) -> List<Size> {
+  proved require known.choices.size == rules.facts.size
   claim every row: Size {
-    result.has(row) == (row < patterns.size and is_live(row, known, patterns))
+    result.has(row) == (row < rules.patterns.size and is_live(row, known, rules.patterns))
   }
 
   claim is_ascending(result)
 
   var live = List<Size>()
-  for at in 0..patterns.size {
-    if can_be_first(at, known, patterns) { live.push(at) }
+  for at in 0..rules.patterns.size {
+    if can_be_first(at, known, rules) { live.push(at) }
   }
 
   live
 }
 
-fn can_be_first(row: Size, known: Region, patterns: [Pattern]) -> Bool {
-  require row < patterns.size
-  proved require known.fits(patterns)
-  claim result == is_live(row, known, patterns)
+fn can_be_first(row: Size, known: Region, rules: RuleTable) -> Bool {
+  require row < rules.patterns.size
+  proved require known.choices.size == rules.facts.size
+  claim result == is_live(row, known, rules.patterns)
 
-  inside = known.matching(patterns[row]) else return false
-  found = search.find_unmatched(inside, rivals(inside, patterns[..row])) else return false
+  inside = known.matching(rules.patterns[row]) else return false
+  found = search.find_unmatched(inside, rivals_above(row, inside, rules)) else return false
 
   // Any world that was found shows that the row is live.
-  prove known.has(found.sample()) and is_first(row, found.sample(), patterns)
+  prove known.has(found.sample()) and is_first(row, found.sample(), rules.patterns)
   true
+}
+
+// The patterns above a row that a search has to consider, in a region where that row matches.
+pub fn rivals_above(row: Size, region: Region, rules: RuleTable) -> List<Pattern> {
+  proved require row < rules.patterns.size and region.choices.size >= rules.facts.size
+  claim region.fits(result)
+  claim every world: World {
+    search.is_wanted(world, region, result)
+      == search.is_wanted(world, region, rules.patterns[..row])
+  }
+
+  rules.index.candidates(row, region, rules.patterns[row].facts())
+    .filter(above => region.may_match(rules.patterns[above]))
+    .map(above => rules.patterns[above])
 }
 
 // The patterns that a search of this region has to consider.

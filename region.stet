@@ -32,6 +32,8 @@ pub data Pattern { tests: Frozen<List<Test>> }
 
 pub fn Pattern.new(take tests: List<Test>) -> Pattern { Pattern { tests: Frozen.of(tests) } }
 
+pub fn Pattern.facts(self) -> List<Size> { @tests.value.map(condition => condition.fact) }
+
 pub fn Pattern.has_test_of(self, fact: Size) -> Bool {
   @tests.value.any(condition => condition.fact == fact)
 }

@@ -1,6 +1,8 @@
 // Finds out whether a fact could change the outcome. A live row may test one that can't, as when a
 // later row gives the same outcome without that test, and asking it would be a waste.
 
+import bitset { BitSet }
+
 import ./live { is_first }
 import ./region { Pattern, Region, Test, World }
 import ./rule_table { RuleTable }
@@ -25,6 +27,7 @@ pub fn matters(fact: Size, rules: RuleTable, known: Region, live_rows: [Size]) -
 
   // The first world is decided by the upper row. The second gets past that row, which therefore has
   // to test the fact, and is decided by the lower one.
+  lowers = BitSet.of(live_rows)
   for at, upper in live_rows {
     invariant every i in 0..at {
       every lower in live_rows[i + 1..] {
@@ -35,7 +38,7 @@ pub fn matters(fact: Size, rules: RuleTable, known: Region, live_rows: [Size]) -
     if not rules.patterns[upper].has_test_of(fact) { continue }
     proof tested_by_name(upper, fact, rules, live_rows)
     proof live_row_matches(upper, both, twin_patterns, fact, known, rules)
-    if splits_from_any(upper, live_rows[at + 1..], both, twin_patterns, rules) { return true }
+    if splits_from_any(upper, lowers, fact, both, twin_patterns, rules) { return true }
   }
 
   // Only live rows can be first, so every pair that could split has been tried.
@@ -48,71 +51,47 @@ pub fn matters(fact: Size, rules: RuleTable, known: Region, live_rows: [Size]) -
 
 fn splits_from_any(
   upper: Size,
-  lowers: [Size],
+  lowers: BitSet,
+  fact: Size,
   both: Region,
   twin_patterns: [Pattern],
   rules: RuleTable,
 ) -> Bool {
-  proved require both.fits(rules.patterns)
-    and both.fits(twin_patterns)
-    and twin_patterns.size == rules.patterns.size
-  proved require upper < rules.patterns.size
-    and every lower in lowers { upper < lower < rules.patterns.size }
-  proved require live.is_ascending(lowers)
-  proved require any world: World { both.has(world) and rules.patterns[upper].matches(world) }
-  claim result == any lower in lowers { splits(upper, lower, both, twin_patterns, rules) }
-  claim never panics
-
   first = both.matching(rules.patterns[upper]) else never
-  above = live.rivals(first, rules.patterns[..upper])
-  prove every world: World {
-    search.is_wanted(world, first, above)
-      == (both.has(world) and is_first(upper, world, rules.patterns))
-  }
+  above = live.rivals_above(upper, first, rules)
+
+  // The second world passes the upper row's other tests, which rules out most rows at once.
+  shared_facts = rules.patterns[upper].facts().filter(other => other != fact)
+  near = rules.index.candidates(rules.patterns.size, first, shared_facts)
+  below = near.partition_point(row => row <= upper)
 
   // Each row that the second world gets past leaves it less room, which spares most of the
   // searches.
-  var room = copy first
-  if search.propagate(edit room, twin_patterns[..upper + 1]) is not none { return false }
-  for at, lower in lowers {
-    invariant every world: World {
-      if room.has(world) { first.has(world) }
-    }
-
-    invariant every done in 0..at { not splits(upper, lowers[done], both, twin_patterns, rules) }
-    invariant every world: World {
-      every later in at..lowers.size {
-        if first.has(world) and is_first(lowers[later], world, twin_patterns) { room.has(world) }
-      }
-    }
-
+  var room = copy first, passed = near[..below].map(row => twin_patterns[row])
+  if search.propagate(edit room, passed) is not none { return false }
+  for lower in near[below..] {
     if not room.may_match(twin_patterns[lower]) { continue }
-    if rules.outcomes[lower] != rules.outcomes[upper]
-        and can_be_first_too(lower, twin_patterns, room, above) {
+    if lowers.has(lower)
+        and rules.outcomes[lower] != rules.outcomes[upper]
+        and can_match_after(twin_patterns[lower], passed, room, above) {
       return true
     }
 
     if search.propagate(edit room, twin_patterns[lower..lower + 1]) is not none { return false }
+    passed.push(twin_patterns[lower])
   }
 
   false
 }
 
-// Whether a row is the first to match in some world here that also gets past the patterns above.
-fn can_be_first_too(row: Size, patterns: [Pattern], region: Region, above: [Pattern]) -> Bool {
-  proved require row < patterns.size and region.fits(patterns) and region.fits(above)
-  claim result == any world: World {
-    search.is_wanted(world, region, above) and is_first(row, world, patterns)
-  }
-
-  claim never panics
-
-  inside = region.matching(patterns[row]) else return false
-  var rivals = live.rivals(inside, patterns[..row])
+// Whether a pattern matches in some world here that gets past both lists of others.
+fn can_match_after(pattern: Pattern, passed: [Pattern], region: Region, above: [Pattern]) -> Bool {
+  inside = region.matching(pattern) else return false
+  var rivals = live.rivals(inside, passed)
   rivals.extend(above)
 
   found = search.find_unmatched(inside, rivals) else return false
-  prove search.is_wanted(found.sample(), region, above) and is_first(row, found.sample(), patterns)
+  prove search.is_wanted(found.sample(), region, rivals) and pattern.matches(found.sample())
   true
 }
 

@@ -5,6 +5,7 @@ import bitset { BitSet }
 import ./bars
 import ./cycles
 import ./region { Pattern, Test, World }
+import ./row_index { RowIndex }
 
 part proofs/rule_table
 
@@ -86,6 +87,9 @@ pub type RuleTable {
 
   // Each pattern's outcome, which is none for the last.
   internal readonly outcomes: List<Text?>,
+
+  // Finds the patterns that might match, without trying each.
+  internal readonly index: RowIndex,
 }
   claim are_well_named(@facts)
   claim @patterns.size == @rows.size + 1 and @outcomes.size == @rows.size + 1
@@ -126,7 +130,8 @@ pub fn RuleTable.new(facts: [Fact], rows: [Row]) -> RuleTable fails TableError {
   var outcomes: List<Text?> = rows.map(row => some(row.outcome))
   outcomes.push(none)
 
-  rules = RuleTable { facts, rows, conditions, prerequisites, order, patterns, outcomes }
+  index = RowIndex.new(patterns, facts.size)
+  rules = RuleTable { facts, rows, conditions, prerequisites, order, patterns, outcomes, index }
   if bars.find_conflict(rules) is some((fact, tested)) {
     fail :conflicting_requirements(facts[fact].name, facts[tested].name)
   }

@@ -12,53 +12,62 @@ pub fn find_unmatched(start: Region, patterns: [Pattern]) -> Region? {
   proved require start.fits(patterns)
   claim never panics
   claim terminates
-  claim if result is some(found) { found.choices.size == start.choices.size }
-  claim every world: World {
-    match result {
-      some(found) => if found.has(world) { is_wanted(world, start, patterns) }
-      none => not is_wanted(world, start, patterns)
-    }
-  }
+  claim is_answer(result, start, patterns)
 
-  var pending: List<Region> = [start]
+  var region = copy start
+  if propagate(edit region, patterns) is not none { return none }
+
+  var guess = copy region
+  if dodge(edit guess, patterns) is none { return guess }
+  backtrack(region, patterns)
+}
+
+// A region that's still to be searched, and the positions of the patterns that may match in it.
+type Branch { region: Region, rows: List<Size> }
+
+fn backtrack(start: Region, patterns: [Pattern]) -> Region? {
+  proved require start.fits(patterns)
+  claim never panics
+  claim terminates
+  claim is_answer(result, start, patterns)
+
+  var pending: List<Branch> = [
+    Branch { region: start, rows: List.filled_by(patterns.size, row => row) },
+  ]
 
   // How often each pattern has been in the way. Splitting on those first keeps the search from
   // meeting the same dead end under every combination of facts that have nothing to do with it.
   var trouble = List.filled(patterns.size, 1.0)
 
   while pending.pop() is some(popped) {
-    decreases pending.sum(region => most_steps(region.choice_count()))
-    invariant every region in pending { region.choices.size == start.choices.size }
-    invariant every world: World {
-      every region in pending {
-        if region.has(world) { start.has(world) }
-      }
-    }
-
+    decreases pending.sum(branch => most_steps(branch.region.choice_count()))
+    invariant every branch in pending { branch.is_of(start, patterns) }
     invariant every world: World {
       if is_wanted(world, start, patterns) {
-        any region in pending { region.has(world) }
+        any branch in pending { branch.region.has(world) }
       }
     }
 
-    spec popped_count = popped.choice_count()
-    var region = popped
-    if propagate(edit region, patterns) is some(covering) {
-      trouble[covering] += 1.0
+    spec popped_count = popped.region.choice_count()
+    var region = popped.region
+    rows = popped.rows.filter(row => region.may_match(patterns[row]))
+    left = rows.map(row => patterns[row])
+    if propagate(edit region, left) is some(covering) {
+      trouble[rows[covering]] += 1.0
       continue
     }
 
     var guess = copy region
-    blocking = dodge(edit guess, patterns) else return guess
-    trouble[blocking] += 1.0
+    blocking = dodge(edit guess, left) else return guess
+    trouble[rows[blocking]] += 1.0
 
-    split = choose_split(region, patterns, trouble)
+    split = choose_split(region, left, rows.map(row => trouble[row]))
     var passing = copy region
     passing.keep_passing(split)
     region.keep_failing(split)
     proof split_takes_fewer_steps(passing.choice_count(), region.choice_count(), popped_count)
-    pending.push(passing)
-    pending.push(region)
+    pending.push(Branch { region: passing, rows })
+    pending.push(Branch { region, rows })
   }
 
   none
@@ -192,6 +201,29 @@ proof fn split_takes_fewer_steps(one: Int, other: Int, whole: Int) {
 
 pub spec fn is_wanted(world: [Size], region: Region, patterns: [Pattern]) -> Bool {
   region.has(world) and every pattern in patterns { not pattern.matches(world) }
+}
+
+// Whether these are some of the wanted worlds, or none just when there aren't any.
+pub spec fn is_answer(answer: Region?, start: Region, patterns: [Pattern]) -> Bool {
+  match answer {
+    some(found) => found.choices.size == start.choices.size and every world: World {
+      if found.has(world) { is_wanted(world, start, patterns) }
+    }
+    none => every world: World { not is_wanted(world, start, patterns) }
+  }
+}
+
+// Whether the branch is within the start, and has left out no pattern that matches in it.
+spec fn Branch.is_of(self, start: Region, patterns: [Pattern]) -> Bool {
+  @region.choices.size == start.choices.size
+    and (every row in @rows { row < patterns.size })
+    and every world: World {
+      if @region.has(world) {
+        start.has(world) and every row, pattern in patterns {
+          if pattern.matches(world) { @rows.has(row) }
+        }
+      }
+    }
 }
 
 spec fn has_open_test(pattern: Pattern, region: Region) -> Bool {

@@ -26,7 +26,7 @@ pub fn count_survivors(rules: RuleTable, known: Region, rows: [Size]) -> List<Li
       }
     }
 
-    count_each(edit counts, answers_survived(known, rules.patterns, row))
+    count_each(edit counts, answers_survived(known, rules, row))
   }
 
   counts
@@ -78,24 +78,25 @@ fn count_members(edit counts: List<Int>, choices: BitSet) {
 }
 
 // For each fact, the answers after which this live row would still be live.
-fn answers_survived(known: Region, patterns: [Pattern], row: Size) -> List<BitSet> {
-  proved require known.fits(patterns) and live.is_live(row, known, patterns)
+fn answers_survived(known: Region, rules: RuleTable, row: Size) -> List<BitSet> {
+  proved require known.choices.size == rules.facts.size and live.is_live(row, known, rules.patterns)
   claim result.size == known.choices.size
   claim every fact, choices in result { known.choices[fact].has_all(choices) }
   claim every fact, choices in result {
     every choice: Size {
-      choices.has(choice) == survives(row, fact, choice, known, patterns)
+      choices.has(choice) == survives(row, fact, choice, known, rules.patterns)
     }
   }
 
   claim never panics
 
-  var inside = known.matching(patterns[row]) else never
-  _ = search.propagate(edit inside, patterns[..row])
-  rivals = live.rivals(inside, patterns[..row])
+  var inside = known.matching(rules.patterns[row]) else never
+  above = live.rivals_above(row, inside, rules)
+  _ = search.propagate(edit inside, above)
+  rivals = live.rivals(inside, above)
   prove every world: World {
     search.is_wanted(world, inside, rivals)
-      == (known.has(world) and live.is_first(row, world, patterns))
+      == (known.has(world) and live.is_first(row, world, rules.patterns))
   }
 
   unmatched_choices(inside, rivals)
