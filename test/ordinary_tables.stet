@@ -68,7 +68,39 @@ fn truth_table() {
   check_settled(interview, "grade5")
 }
 
+// Half of the postcodes have prices of their own, and the rest go by weight.
+fn price_list() {
+  Console.print("A price list")
+  facts = [
+    Fact { name: "postcode", choices: numbers(0, 10_000) },
+    Fact { name: "service", choices: ["standard", "express"] },
+    Fact { name: "weight", choices: numbers(0, 500) },
+  ]
+
+  var rows = List<Row>()
+  for code in 0..5000 {
+    for service in ["express", "standard"] {
+      rows.push(Row {
+        when: [("postcode", ["{code}"]), ("service", [service])],
+        outcome: "{service}{code % 7}",
+      })
+    }
+  }
+
+  rows += List.filled_by(500, w => Row { when: [("weight", ["{w}"])], outcome: "band{w}" })
+
+  var listed = timed.start(facts, rows), unlisted = copy listed
+  answer(edit listed, "postcode", "10")
+  answer(edit listed, "service", "standard")
+  check_settled(listed, "standard3")
+
+  unlisted.answer("postcode", "7000")
+  answer(edit unlisted, "weight", "12")
+  check_settled(unlisted, "band12")
+}
+
 fn main() {
   firewall()
   truth_table()
+  price_list()
 }
