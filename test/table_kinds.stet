@@ -57,6 +57,42 @@ fn truth_table(edit rng: random.Rng) -> Table {
   Table { facts, rows }
 }
 
+// Some postcodes, or all, have a row for each service and size. Below those is one for each weight.
+// The service may make no difference, a few exceptions may be missing, and their order may be any.
+fn exceptions(edit rng: random.Rng) -> Table {
+  services = numbers(0, [2, 2, 3, 10, 100][rng.below(5)])
+  sizes = numbers(0, rng.between(1, 2))
+  listed = 10_000 / (services.size * sizes.size)
+  facts = [
+    Fact {
+      name: "postcode",
+      choices: numbers(0, if rng.chance(0.2) { listed } else { 2 * listed }),
+    },
+    Fact { name: "service", choices: services },
+    Fact { name: "size", choices: sizes },
+    Fact { name: "weight", choices: numbers(0, 500) },
+  ]
+
+  has_one_price = rng.chance(0.3)
+  var rows = List<Row>()
+  for code in 0..listed {
+    for service in services {
+      for size in sizes {
+        rows.push(Row {
+          when: [("postcode", ["{code}"]), ("service", [service]), ("size", [size])],
+          outcome: if has_one_price { "{code % 7}" } else { "{service} {size} {code % 7}" },
+        })
+      }
+    }
+  }
+
+  if rng.chance(0.3) { rows.retain(_ => rng.chance(0.99)) }
+  if rng.chance(0.5) { rng.shuffle(edit rows) }
+  rows += numbers(0, 500)
+    .map(weight => Row { when: [("weight", [weight])], outcome: "band{weight}" })
+  Table { facts, rows }
+}
+
 // None of this changes what the table means.
 fn Table.mix_up(edit self, edit rng: random.Rng) {
   prefix = "x".repeat(Size(rng.below(20)))
@@ -116,4 +152,5 @@ fn try_kind(title: Str, draws: Int, draw: fn(edit random.Rng) -> Table) {
 fn main() {
   try_kind("Wide ranges", 3, wide_ranges)
   try_kind("A truth table", 6, truth_table)
+  try_kind("Exceptions", 10, exceptions)
 }
