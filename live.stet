@@ -1,5 +1,6 @@
 // A row is *live* if it's the first to match in some world that agrees with the answers so far.
 
+import ./parts { Memo }
 import ./region { Pattern, Region, World }
 import ./rule_table { RuleTable }
 import ./search
@@ -13,50 +14,51 @@ pub fn live_rows(known: Region, rules: RuleTable) -> List<Size> {
 
   claim is_ascending(result)
 
-  var live = List<Size>()
+  var live = List<Size>(), memo = Memo<Bool>.new()
   for at in 0..rules.patterns.size {
-    if can_be_first(at, known, rules) { live.push(at) }
+    if can_be_first(at, known, rules, edit memo) { live.push(at) }
   }
 
   live
 }
 
-fn can_be_first(row: Size, known: Region, rules: RuleTable) -> Bool {
+fn can_be_first(row: Size, known: Region, rules: RuleTable, edit memo: Memo<Bool>) -> Bool {
   require row < rules.patterns.size
   proved require known.choices.size == rules.facts.size
   claim result == is_live(row, known, rules.patterns)
 
   inside = known.matching(rules.patterns[row]) else return false
-  found = search.find_unmatched(inside, rivals_above(row, inside, rules)) else return false
+  has_unmatched(inside, rules.patterns, rivals_above(row, inside, rules), edit memo)
+}
 
-  // Any world that was found shows that the row is live.
-  prove known.has(found.sample()) and is_first(row, found.sample(), rules.patterns)
+// The rows above this one that a search has to consider, in a region where this one matches.
+pub fn rivals_above(row: Size, region: Region, rules: RuleTable) -> List<Size> {
+  near = rules.index.candidates(row, region, rules.patterns[row].facts())
+  near.filter(above => region.may_match(rules.patterns[above]))
+}
+
+// Whether some world here matches none of these rows.
+pub fn has_unmatched(
+  take region: Region,
+  patterns: [Pattern],
+  rows: [Size],
+  edit memo: Memo<Bool>,
+) -> Bool {
+  rivals = rows.map(row => patterns[row])
+  if search.propagate(edit region, rivals) is not none { return false }
+
+  var guess = copy region
+  if search.dodge(edit guess, rivals) is none { return true }
+
+  for each in parts.split(region, patterns, rows) {
+    has_way = memo.finding_for(each, () => {
+      search.find_unmatched(each.region(), each.patterns(patterns)) is not none
+    })
+
+    if not has_way { return false }
+  }
+
   true
-}
-
-// The patterns above a row that a search has to consider, in a region where that row matches.
-pub fn rivals_above(row: Size, region: Region, rules: RuleTable) -> List<Pattern> {
-  proved require row < rules.patterns.size and region.choices.size >= rules.facts.size
-  claim region.fits(result)
-  claim every world: World {
-    search.is_wanted(world, region, result)
-      == search.is_wanted(world, region, rules.patterns[..row])
-  }
-
-  rules.index.candidates(row, region, rules.patterns[row].facts())
-    .filter(above => region.may_match(rules.patterns[above]))
-    .map(above => rules.patterns[above])
-}
-
-// The patterns that a search of this region has to consider.
-pub fn rivals(region: Region, patterns: [Pattern]) -> List<Pattern> {
-  proved require region.fits(patterns)
-  claim region.fits(result)
-  claim every world: World {
-    search.is_wanted(world, region, result) == search.is_wanted(world, region, patterns)
-  }
-
-  patterns.filter(pattern => region.may_match(pattern))
 }
 
 // The patterns give the same row and outcome as the table that they were made from.

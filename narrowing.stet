@@ -3,7 +3,10 @@
 // The *doubt* is the number of pairs of live rows whose outcomes differ, so it's 0 just when the
 // outcome is settled. A fact's *narrowing* is the doubt that its answer would remove.
 
+import bitset { BitSet }
+
 import ./live
+import ./parts { Memo }
 import ./region { Region, World }
 import ./relevance
 import ./rule_table { RuleTable }
@@ -45,6 +48,7 @@ pub fn doubt_removed(rules: RuleTable, known: Region, live_rows: [Size]) -> List
   }
 
   groups = live_rows.group_by(row => rules.outcomes[row])
+  var memo = Memo<List<BitSet>>.new()
   spec var seen: List<Text?> = []
   for outcome, rows in groups {
     invariant every each: Text? { seen.has(each) == (groups.has(each) and not _rest.has(each)) }
@@ -57,7 +61,7 @@ pub fn doubt_removed(rules: RuleTable, known: Region, live_rows: [Size]) -> List
     proof one_more_outcome(live_rows, seen, outcome, rules)
     now.add_outcome(rows.size)
 
-    counts = count_survivors(rules, known, rows)
+    counts = count_survivors(rules, known, rows, edit memo)
     prove every fact, by_choice in counts {
       every choice, count in by_choice { after[fact][choice].rows + count <= live_rows.size }
     } by {

@@ -27,6 +27,9 @@ pub fn Test.new(fact: Size, take choices: BitSet) -> Test {
   Test { fact, choices, sparse: if is_sparse { listed } else { none } }
 }
 
+// The same test, of another fact.
+pub fn Test.moved_to(self, fact: Size) -> Test { Test { ..self, fact } }
+
 // A row's conditions. They're frozen so that a search can pick out some rows without copying them.
 pub data Pattern { tests: Frozen<List<Test>> }
 

@@ -4,6 +4,7 @@
 import bitset { BitSet }
 
 import ./live { is_first }
+import ./parts { Memo }
 import ./region { Pattern, Region, Test, World }
 import ./rule_table { RuleTable }
 import ./search
@@ -58,7 +59,7 @@ fn splits_from_any(
   rules: RuleTable,
 ) -> Bool {
   first = both.matching(rules.patterns[upper]) else never
-  above = live.rivals_above(upper, first, rules)
+  above = live.rivals_above(upper, first, rules).map(row => rules.patterns[row])
 
   // The second world passes the upper row's other tests, which rules out most rows at once.
   shared_facts = rules.patterns[upper].facts().filter(other => other != fact)
@@ -87,12 +88,9 @@ fn splits_from_any(
 // Whether a pattern matches in some world here that gets past both lists of others.
 fn can_match_after(pattern: Pattern, passed: [Pattern], region: Region, above: [Pattern]) -> Bool {
   inside = region.matching(pattern) else return false
-  var rivals = live.rivals(inside, passed)
-  rivals.extend(above)
-
-  found = search.find_unmatched(inside, rivals) else return false
-  prove search.is_wanted(found.sample(), region, rivals) and pattern.matches(found.sample())
-  true
+  rivals = passed + above
+  var memo = Memo<Bool>.new()
+  live.has_unmatched(inside, rivals, List.filled_by(rivals.size, at => at), edit memo)
 }
 
 fn with_twin(pattern: Pattern, fact: Size, twin: Size) -> Pattern {
@@ -100,11 +98,9 @@ fn with_twin(pattern: Pattern, fact: Size, twin: Size) -> Pattern {
   claim is_twin_of(result, pattern, fact, twin)
 
   if not pattern.has_test_of(fact) { return pattern }
-  Pattern.new(pattern.tests.value.map(it => if it.fact == fact {
-    Test.new(twin, it.choices)
-  } else {
-    it
-  }))
+  Pattern.new(
+    pattern.tests.value.map(it => it.moved_to(if it.fact == fact { twin } else { it.fact }))
+  )
 }
 
 // The claims are written in terms of these definitions, which are never compiled.

@@ -7,25 +7,11 @@
 
 import ./region { Pattern, Region, Test, World }
 
-// Returns some of the worlds in `start` that match no pattern, or none if there aren't any.
-pub fn find_unmatched(start: Region, patterns: [Pattern]) -> Region? {
-  proved require start.fits(patterns)
-  claim never panics
-  claim terminates
-  claim is_answer(result, start, patterns)
-
-  var region = copy start
-  if propagate(edit region, patterns) is not none { return none }
-
-  var guess = copy region
-  if dodge(edit guess, patterns) is none { return guess }
-  backtrack(region, patterns)
-}
-
 // A region that's still to be searched, and the positions of the patterns that may match in it.
 type Branch { region: Region, rows: List<Size> }
 
-fn backtrack(start: Region, patterns: [Pattern]) -> Region? {
+// Returns some of the worlds in `start` that match no pattern, or none if there aren't any.
+pub fn find_unmatched(start: Region, patterns: [Pattern]) -> Region? {
   proved require start.fits(patterns)
   claim never panics
   claim terminates
@@ -133,7 +119,7 @@ pub fn propagate(edit region: Region, patterns: [Pattern]) -> Size? {
 
 // Makes each pattern fail at the first test that can, with no thought for those that follow. It
 // returns the position of one that can no longer fail, or none if it has dodged them all.
-fn dodge(edit region: Region, patterns: [Pattern]) -> Size? {
+pub fn dodge(edit region: Region, patterns: [Pattern]) -> Size? {
   proved require region.fits(patterns)
   claim region.choices.size == old region.choices.size
   claim if result is some(at) { at < patterns.size }
@@ -155,7 +141,8 @@ fn dodge(edit region: Region, patterns: [Pattern]) -> Size? {
 }
 
 // Returns a test that may pass and may fail, from the pattern that has given the most trouble for
-// the number of such tests that it has.
+// the number of such tests that it has. It's the one whose fact has the fewest choices left, since
+// going through two services is quicker than going through thousands of postcodes.
 fn choose_split(region: Region, patterns: [Pattern], trouble: [F64]) -> Test {
   proved require region.fits(patterns) and trouble.size == patterns.size
   proved require any pattern in patterns {
@@ -164,29 +151,17 @@ fn choose_split(region: Region, patterns: [Pattern], trouble: [F64]) -> Test {
 
   claim result.fact < region.choices.size and region.may_pass(result) and region.may_fail(result)
 
-  var best: (Size, Int)? = none, best_urgency = 0.0
+  var best: Size? = none, best_urgency = 0.0
   for at, pattern in patterns {
-    invariant if best is some((row, open)) {
-      row < patterns.size
-        and 0 <= open < patterns[row].tests.size
-        and patterns[row].tests[open].fact < region.choices.size
-        and region.may_pass(patterns[row].tests[open])
-        and region.may_fail(patterns[row].tests[open])
-    }
-
-    invariant best is not none or every earlier in patterns[..at] {
-      not (region.may_match(earlier) and has_open_test(earlier, region))
-    }
-
     if not region.may_match(pattern) { continue }
-    tests = pattern.tests.value
-    open = tests.find_where(condition => region.may_fail(condition)) else continue
-    urgency = trouble[at] / F64(tests.count(condition => region.may_fail(condition)))
-    if best is none or urgency > best_urgency { (best, best_urgency) = ((at, open), urgency) }
+    open_count = pattern.tests.value.count(condition => region.may_fail(condition))
+    if open_count == 0 { continue }
+    urgency = trouble[at] / F64(open_count)
+    if best is none or urgency > best_urgency { (best, best_urgency) = (at, urgency) }
   }
 
-  (at, open) = best else never
-  patterns[at].tests[open]
+  open = patterns[best else never].tests.value.filter(condition => region.may_fail(condition))
+  open.min_by(condition => region.choices[condition.fact].count()) else never
 }
 
 proof fn split_takes_fewer_steps(one: Int, other: Int, whole: Int) {

@@ -3,12 +3,18 @@
 import bitset { BitSet }
 
 import ./live
+import ./parts { Memo }
 import ./region { Pattern, Region, Test, World }
 import ./rule_table { RuleTable }
 import ./search
 
 // For each choice of each fact, how many of these live rows would still be live after that answer.
-pub fn count_survivors(rules: RuleTable, known: Region, rows: [Size]) -> List<List<Int>> {
+pub fn count_survivors(
+  rules: RuleTable,
+  known: Region,
+  rows: [Size],
+  edit memo: Memo<List<BitSet>>,
+) -> List<List<Int>> {
   proved require live.is_region_of(known, rules)
   proved require every row in rows { live.is_live(row, known, rules.patterns) }
   claim is_by_choice(result, rules)
@@ -26,7 +32,7 @@ pub fn count_survivors(rules: RuleTable, known: Region, rows: [Size]) -> List<Li
       }
     }
 
-    count_each(edit counts, answers_survived(known, rules, row))
+    count_each(edit counts, answers_survived(known, rules, row, edit memo))
   }
 
   counts
@@ -78,7 +84,12 @@ fn count_members(edit counts: List<Int>, choices: BitSet) {
 }
 
 // For each fact, the answers after which this live row would still be live.
-fn answers_survived(known: Region, rules: RuleTable, row: Size) -> List<BitSet> {
+fn answers_survived(
+  known: Region,
+  rules: RuleTable,
+  row: Size,
+  edit memo: Memo<List<BitSet>>,
+) -> List<BitSet> {
   proved require known.choices.size == rules.facts.size and live.is_live(row, known, rules.patterns)
   claim result.size == known.choices.size
   claim every fact, choices in result { known.choices[fact].has_all(choices) }
@@ -92,14 +103,17 @@ fn answers_survived(known: Region, rules: RuleTable, row: Size) -> List<BitSet> 
 
   var inside = known.matching(rules.patterns[row]) else never
   above = live.rivals_above(row, inside, rules)
-  _ = search.propagate(edit inside, above)
-  rivals = live.rivals(inside, above)
-  prove every world: World {
-    search.is_wanted(world, inside, rivals)
-      == (known.has(world) and live.is_first(row, world, rules.patterns))
+  _ = search.propagate(edit inside, above.map(rival => rules.patterns[rival]))
+
+  // The row is live, so a fact that's in no part can have any of its choices.
+  var survived = copy inside.choices
+  for each in parts.split(inside, rules.patterns, above) {
+    found =
+      memo.finding_for(each, () => unmatched_choices(each.region(), each.patterns(rules.patterns)))
+    for at, fact in each.facts { survived[fact].retain_all(found[at]) }
   }
 
-  unmatched_choices(inside, rivals)
+  survived
 }
 
 // For each fact, the choices that it has in the worlds here that match no pattern.
@@ -120,15 +134,9 @@ fn unmatched_choices(region: Region, patterns: [Pattern]) -> List<BitSet> {
     invariant are_unmatched(shown, region, patterns)
     invariant every done in 0..fact { has_all_unmatched(shown[done], done, region, patterns) }
 
-    listed = choices.list()
-    for at, choice in listed {
-      invariant every done in 0..fact { has_all_unmatched(shown[done], done, region, patterns) }
-      invariant every tried in listed[..at] {
-        shown[fact].has(tried) or not is_unmatched_with(fact, tried, region, patterns)
-      }
-
-      if shown[fact].has(choice) { continue }
-      found = find_with(fact, choice, region, patterns) else continue
+    // The choices that are left are tried together, since one search may rule out thousands.
+    while not shown[fact].has_all(choices) {
+      found = find_without(fact, shown[fact], region, patterns) else break
       add_choices(edit shown, found.choices)
       add_choices(edit shown, safe_swaps(roomy_world(found, patterns), region, patterns))
     }
@@ -137,22 +145,11 @@ fn unmatched_choices(region: Region, patterns: [Pattern]) -> List<BitSet> {
   shown
 }
 
-fn find_with(fact: Size, choice: Size, region: Region, patterns: [Pattern]) -> Region? {
-  proved require region.fits(patterns)
-    and fact < region.choices.size
-    and region.choices[fact].has(choice)
-  claim match result {
-    some(found) =>
-      are_unmatched(found.choices, region, patterns) and found.choices[fact].has(choice)
-    none => not is_unmatched_with(fact, choice, region, patterns)
-  }
-
-  claim never panics
-
-  var answered = copy region
-  answered.keep_passing(Test.new(fact, BitSet.of([choice])))
-  found = try search.find_unmatched(answered, patterns)
-  prove answered.has(found.sample())
+// Some unmatched worlds in which the fact has none of these choices.
+fn find_without(fact: Size, choices: BitSet, region: Region, patterns: [Pattern]) -> Region? {
+  var rest = copy region
+  rest.keep_failing(Test.new(fact, choices))
+  found = try search.find_unmatched(rest, patterns)
   proof each_choice_is_unmatched(found, region, patterns)
   found
 }
