@@ -99,8 +99,58 @@ fn price_list() {
   check_settled(unlisted, "band12")
 }
 
+fn valves(count: Size) -> Interview {
+  var facts = List<Fact>(), rows = List<Row>()
+  for n in 0..count {
+    (state, wanted, spare) = ("state{n}", "wanted{n}", "spare{n}")
+    facts += [
+      Fact { name: state, choices: ["open", "shut", "jammed"] },
+      Fact { name: wanted, choices: ["open", "shut"] },
+      Fact { name: spare, choices: ["yes", "no"] },
+    ]
+
+    rows += [
+      Row { when: [(state, ["open"]), (wanted, ["shut"])], outcome: "adjust" },
+      Row { when: [(state, ["shut"]), (wanted, ["open"])], outcome: "adjust" },
+      Row { when: [(state, ["jammed"]), (spare, ["yes"])], outcome: "repair" },
+      Row { when: [(state, ["jammed"]), (spare, ["no"])], outcome: "stop" },
+    ]
+  }
+
+  timed.start(facts, rows + [Row { outcome: "pass" }])
+}
+
+fn checklist() {
+  Console.print("A checklist")
+  var interview = valves(150)
+  check_first_rows_remain(interview, 601)
+  answer(edit interview, "state0", "jammed")
+  answer(edit interview, "spare0", "no")
+  check_settled(interview, "stop")
+}
+
+fn whole_checklist() {
+  Console.print("A checklist on which all is well")
+  fresh = valves(60)
+  (asked, ending) = timed.in_time("the whole interview", limit: 20s, () => {
+    var interview = copy fresh, facts = List<Text>()
+    while interview.next() is :ask(question) {
+      facts.push(question.fact)
+      interview.answer(question.fact, "open")
+    }
+
+    (facts, interview.next())
+  })
+
+  expected = numbers(0, 60).flat_map(n => ["state{n}", "wanted{n}"])
+  if asked.sorted() != expected.sorted() { panic("the wrong questions were asked") }
+  if ending != :settled("pass") { panic("it wasn't settled on pass") }
+}
+
 fn main() {
   firewall()
   truth_table()
   price_list()
+  checklist()
+  whole_checklist()
 }

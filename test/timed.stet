@@ -4,8 +4,6 @@
 import nextquestion { Fact, Interview, Remaining, Row, RuleTable, Step }
 import tasks
 
-const time_limit = 10s
-
 pub fn start(facts: [Fact], rows: [Row]) -> Interview {
   in_time("RuleTable.new", () => Interview.new(RuleTable.new(facts, rows)))
 }
@@ -16,11 +14,14 @@ pub fn remaining(interview: Interview) -> Remaining {
   in_time("remaining()", () => interview.remaining())
 }
 
-pub fn in_time<R: Copy + Owned, E: Copy>(title: Str, call: concurrent fn() -> R fails E) -> R
-    fails E {
+pub fn in_time<R: Copy + Owned, E: Copy>(
+  title: Str,
+  limit: Duration = 10s,
+  call: concurrent fn() -> R fails E,
+) -> R fails E {
   began = Clock.monotonic()
   answer = tasks.isolated(
-    limits: tasks.Limits { cpu: :total(time_limit) },
+    limits: tasks.Limits { cpu: :total(limit) },
     call,
   ) catch tasks.StopReport(report) {
     panic("{title} was stopped: {report}")
