@@ -93,6 +93,42 @@ fn exceptions(edit rng: random.Rng) -> Table {
   Table { facts, rows }
 }
 
+// Each item has facts of its own and a few rows on those, which may all test one more fact too.
+// Either every item has the same rows, or each has its own, and they may be listed in any order.
+fn checklist(edit rng: random.Rng) -> Table {
+  is_uniform = rng.chance(0.5)
+  common: List<Condition> = if rng.chance(0.3) { [("site", ["0"])] } else { [] }
+  var whole = Table { facts: [Fact { name: "site", choices: numbers(0, 2) }], rows: [] }
+  var item = checklist_item(edit rng)
+  for n in 0..150 {
+    whole.facts += item.facts.map(fact => Fact { ..fact, name: "{fact.name} of {n}" })
+    whole.rows += item.rows.map(row => Row {
+      when: row.when.map(((fact, choices)) => ("{fact} of {n}", choices)) + common,
+      outcome: row.outcome,
+    })
+
+    if not is_uniform { item = checklist_item(edit rng) }
+  }
+
+  if rng.chance(0.5) { rng.shuffle(edit whole.rows) }
+  whole.rows.push(Row { outcome: "pass" })
+  whole
+}
+
+// One of a's choices is used up by its rows for b. No row matches if every answer is 0.
+fn checklist_item(edit rng: random.Rng) -> Table {
+  facts = ["a", "b", "c"].map(name => Fact { name, choices: numbers(0, rng.between(2, 3)) })
+  var whens: List<List<Condition>> = facts[1].choices.map(it => [("a", ["1"]), ("b", [it])])
+  while whens.size < 5 {
+    when: List<Condition> =
+      rng.sample(facts, 2).map(fact => (fact.name, rng.sample(fact.choices, 1)))
+    if when.any(((_, choices)) => choices != ["0"]) { whens.push(when) }
+  }
+
+  rng.shuffle(edit whens)
+  Table { facts, rows: whens.map(when => Row { when, outcome: "fault {rng.below(3)}" }) }
+}
+
 // None of this changes what the table means.
 fn Table.mix_up(edit self, edit rng: random.Rng) {
   prefix = "x".repeat(Size(rng.below(20)))
@@ -153,4 +189,5 @@ fn main() {
   try_kind("Wide ranges", 3, wide_ranges)
   try_kind("A truth table", 6, truth_table)
   try_kind("Exceptions", 10, exceptions)
+  try_kind("A checklist", 10, checklist)
 }
