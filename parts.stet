@@ -1,8 +1,10 @@
-// The rows above one row are often the same as those above the next, and test none of the same
-// facts. Taken out as a problem of their own, they only have to be searched once.
+// Splits a search into *parts* that have no fact in common, such as the items of a checklist. Each
+// can be searched without the others. The rows above one row mostly make the same parts as those
+// above the next, so what's found is worth keeping too.
 
 import bitset { BitSet }
 
+import ./groups { Groups }
 import ./region { Pattern, Region, Test, World }
 
 // Some rows, the facts on which they may still fail, and the choices that each of those has left.
@@ -15,33 +17,42 @@ pub type Part {
 
 // The parts that a world in this region has to get past, if it's to match none of these rows.
 pub fn split(region: Region, patterns: [Pattern], rows: [Size]) -> List<Part> {
-  left = rows.filter(row => region.may_match(patterns[row]))
-  if left.is_empty() { [] } else { [Part.new(region, patterns, left)] }
-}
-
-fn Part.new(region: Region, patterns: [Pattern], take rows: List<Size>) -> Part {
-  var facts = List<Size>()
+  var groups = Groups.new(region.choices.size), anchored = List<(Size, Size)>()
   for row in rows {
-    for condition in patterns[row].tests.value {
-      if region.may_fail(condition) { facts.push(condition.fact) }
-    }
+    if not region.may_match(patterns[row]) { continue }
+    anchored.push((row, join_open_facts(edit groups, patterns[row], region)))
   }
 
-  facts.sort()
-  facts.dedup()
-  Part { rows, facts, choices: facts.map(fact => region.choices[fact].list()) }
+  anchored.group_by(((_, anchor)) => groups.labels[anchor]).map((label, pairs) => Part {
+    rows: pairs.map(((row, _)) => row),
+    facts: groups.members[label],
+    choices: groups.members[label].map(fact => region.choices[fact].list()),
+  })
+}
+
+// Puts the facts on which a pattern may still fail in one group, and returns one of them.
+fn join_open_facts(edit groups: Groups, pattern: Pattern, region: Region) -> Size {
+  var anchor: Size? = none
+  for condition in pattern.tests.value {
+    if not region.may_fail(condition) { continue }
+    if anchor is some(fact) { groups.join(fact, condition.fact) } else { anchor = condition.fact }
+  }
+
+  anchor else never
 }
 
 pub fn Part.region(self) -> Region { Region.new(@choices.map(listed => BitSet.of(listed))) }
 
 pub fn Part.patterns(self, patterns: [Pattern]) -> List<Pattern> {
-  @rows.map(row => Pattern.new(patterns[row].tests.value.filter_map(it => @renumbered(it))))
-}
+  var positions: List<Size?> = List.filled((@facts.max() else 0) + 1, none)
+  for at, fact in @facts { positions[fact] = at }
 
-// It's none for a test of another fact, which can only pass.
-fn Part.renumbered(self, condition: Test) -> Test? {
-  at = @facts.partition_point(fact => fact < condition.fact)
-  if @facts.get(at) == condition.fact { condition.moved_to(at) } else { none }
+  // A test of any other fact can only pass, so it's left out.
+  @rows.map(
+    row => Pattern.new(
+      patterns[row].tests.value.filter_map(it => it.moved_to(try try positions.get(it.fact)))
+    )
+  )
 }
 
 // What was found out about some parts of one list of patterns. It only keeps the latest part that

@@ -17,6 +17,20 @@ pub fn find_unmatched(start: Region, patterns: [Pattern]) -> Region? {
   claim terminates
   claim is_answer(result, start, patterns)
 
+  // Most searches end at their first guess, and needn't keep track of branches.
+  var region = copy start
+  if propagate(edit region, patterns) is not none { return none }
+
+  var guess = copy region
+  if dodge(edit guess, patterns) is none { guess } else { backtrack(region, patterns) }
+}
+
+fn backtrack(start: Region, patterns: [Pattern]) -> Region? {
+  proved require start.fits(patterns)
+  claim never panics
+  claim terminates
+  claim is_answer(result, start, patterns)
+
   var pending: List<Branch> = [
     Branch { region: start, rows: List.filled_by(patterns.size, row => row) },
   ]

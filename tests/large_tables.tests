@@ -46,11 +46,14 @@ fn narrow_condition(fact: Fact, edit rng: random.Rng) -> Condition? {
   (fact.name, List.filled_by(count, _ => fact.choices[rng.below(fact.choices.size)]))
 }
 
-// Follows an interview to its end. A refusal brings up the next best question, which checks more of
-// the ranking than its top.
 fn compare_with_model(shape: Shape, seed: u64) {
   var rng = random.new(seed)
-  var model = random_table(shape, edit rng)
+  follow_with_model(random_table(shape, edit rng), edit rng)
+}
+
+// Follows an interview to its end. A refusal brings up the next best question, which checks more of
+// the ranking than its top.
+fn follow_with_model(take model: Model, edit rng: random.Rng) {
   var interview = start(model.facts, model.rows)
   for fact, choice in model.answers { interview.answer(fact, choice) }
 
@@ -93,6 +96,24 @@ test "with many choices, an interview agrees with the model" (seed: u64) {
 test "with many rows, an interview agrees with the model" (seed: u64) {
   set_time_limit(120s)
   compare_with_model(Shape { open: [3, 4, 4, 2], rows: 50, outcomes: each(2, 30) }, seed)
+}
+
+// Three items that share no fact, so that the rows above any one fall into separate parts.
+test "with independent items, an interview agrees with the model" (seed: u64) {
+  set_time_limit(120s)
+  var rng = random.new(seed), model = Model { facts: [], rows: [] }
+  for item in 0..3 {
+    facts = [numbered("a{item}", 2 + Size(rng.below(2))), numbered("b{item}", 2)]
+    model.facts += facts.map(fact => Fact { ..fact, cost: rng.below(3) })
+    for _ in 0..3 {
+      when: List<Condition> = facts.map(fact => (fact.name, rng.sample(fact.choices, 1)))
+      model.rows.push(Row { when, outcome: "o{rng.below(3)}" })
+    }
+  }
+
+  rng.shuffle(edit model.facts)
+  rng.shuffle(edit model.rows)
+  follow_with_model(model, edit rng)
 }
 
 test "the unit of cost makes no difference" (seed: u64) {
