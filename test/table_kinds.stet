@@ -15,11 +15,15 @@ fn wide_ranges(edit rng: random.Rng) -> Table {
   facts = [
     Fact { name: "port", choices: numbers(0, port_count) },
     Fact { name: "host", choices: numbers(0, host_count) },
-    Fact { name: "user", choices: numbers(0, 2), only_if: [wide_range(port_count, edit rng)] },
+    Fact {
+      name: "user",
+      choices: numbers(0, 2),
+      only_if: [wide_range("port", port_count, edit rng)],
+    },
   ]
 
   var rows = List.filled_by(Size(host_count), host => Row {
-    when: [("host", ["{host}"]), wide_range(port_count, edit rng)],
+    when: [("host", ["{host}"]), wide_range("port", port_count, edit rng)],
     outcome: "zone {rng.below(3)}",
   })
 
@@ -27,8 +31,8 @@ fn wide_ranges(edit rng: random.Rng) -> Table {
   Table { facts, rows }
 }
 
-fn wide_range(port_count: Int, edit rng: random.Rng) -> Condition {
-  ("port", numbers(rng.below(2000), port_count - rng.below(2000)))
+fn wide_range(fact: Str, choice_count: Int, edit rng: random.Rng) -> Condition {
+  (fact, numbers(rng.below(2000), choice_count - rng.below(2000)))
 }
 
 // A row for each combination, in which only a few dear facts make a difference. The rows may be in
@@ -129,6 +133,46 @@ fn checklist_item(edit rng: random.Rng) -> Table {
   Table { facts, rows: whens.map(when => Row { when, outcome: "fault {rng.below(3)}" }) }
 }
 
+// Each item fails if a is 1. The rows say so in one line for some of x's choices, and spell out
+// every case of b and c for the others, so it takes a search to see that x makes no difference.
+fn needless_checks(edit rng: random.Rng) -> Table {
+  var whole = Table { facts: [], rows: [] }
+  for n in 0..150 {
+    (a, b, c, x) = ("a{n}", "b{n}", "c{n}", "x{n}")
+    whole.facts += [a, b, c, x].map(name => Fact { name, choices: numbers(0, 2) })
+    whole.rows.push(Row { when: [(a, ["1"]), (x, ["0"])], outcome: "fault {n}" })
+    whole.rows += List.filled_by(4, k => Row {
+      when: [(a, ["1"]), (x, ["1"]), (b, ["{k % 2}"]), (c, ["{k / 2}"])],
+      outcome: "fault {n}",
+    })
+  }
+
+  if rng.chance(0.5) { whole.rows.push(Row { outcome: "pass" }) }
+  whole
+}
+
+// Each weight's row only covers a range of postcodes, so no two have the same exceptions above
+// them.
+fn exceptions_above_zones(edit rng: random.Rng) -> Table {
+  facts = [
+    Fact { name: "postcode", choices: numbers(0, 10_000) },
+    Fact { name: "service", choices: numbers(0, 2) },
+    Fact { name: "weight", choices: numbers(0, 500) },
+  ]
+
+  listed = List.filled_by(10_000, n => Row {
+    when: [("postcode", ["{n / 2}"]), ("service", ["{n % 2}"])],
+    outcome: "{n % 14}",
+  })
+
+  general = numbers(0, 500).map(weight => Row {
+    when: [("weight", [weight]), wide_range("postcode", 10_000, edit rng)],
+    outcome: "band{weight}",
+  })
+
+  Table { facts, rows: listed + general }
+}
+
 // None of this changes what the table means.
 fn Table.mix_up(edit self, edit rng: random.Rng) {
   prefix = "x".repeat(Size(rng.below(20)))
@@ -162,6 +206,11 @@ fn Table.try_out(self, edit rng: random.Rng) {
 
   if not is_listed { panic("the true row doesn't remain") }
 
+  // This has to find out whether each fact matters, whatever it costs.
+  var unwilling = copy interview
+  for fact in @facts { unwilling.refuse(fact.name) }
+  _ = timed.in_time("blocked()", () => unwilling.blocked())
+
   for turn in 0..3 {
     match timed.next(interview) {
       :ask(question) if turn == 1 => interview.refuse(question.fact)
@@ -171,8 +220,6 @@ fn Table.try_out(self, edit rng: random.Rng) {
       :stuck(_) | :on_hold(_) => {}
     }
   }
-
-  _ = timed.in_time("blocked()", () => interview.blocked())
 }
 
 fn try_kind(title: Str, draws: Int, draw: fn(edit random.Rng) -> Table) {
@@ -190,4 +237,6 @@ fn main() {
   try_kind("A truth table", 6, truth_table)
   try_kind("Exceptions", 10, exceptions)
   try_kind("A checklist", 10, checklist)
+  try_kind("Needless checks", 2, needless_checks)
+  try_kind("Exceptions above zones", 2, exceptions_above_zones)
 }
