@@ -70,12 +70,16 @@ fn splits_from_any(
   // searches.
   var room = copy first, passed = near[..below].map(row => twin_patterns[row])
   if search.propagate(edit room, passed) is not none { return false }
+  passed.extend(above)
   for lower in near[below..] {
     if not room.may_match(twin_patterns[lower]) { continue }
-    if lowers.has(lower)
-        and rules.outcomes[lower] != rules.outcomes[upper]
-        and can_match_after(twin_patterns[lower], passed, room, above) {
-      return true
+    if lowers.has(lower) and rules.outcomes[lower] != rules.outcomes[upper] {
+      if room.matching(twin_patterns[lower]) is some(inside) and gets_past(inside, passed) {
+        return true
+      }
+
+      // It may be that no world gets this far, and then the rows below needn't each find that out.
+      if not gets_past(room, passed) { return false }
     }
 
     if search.propagate(edit room, twin_patterns[lower..lower + 1]) is not none { return false }
@@ -85,12 +89,10 @@ fn splits_from_any(
   false
 }
 
-// Whether a pattern matches in some world here that gets past both lists of others.
-fn can_match_after(pattern: Pattern, passed: [Pattern], region: Region, above: [Pattern]) -> Bool {
-  inside = region.matching(pattern) else return false
-  rivals = passed + above
+// Whether some world here matches none of these patterns.
+fn gets_past(region: Region, patterns: [Pattern]) -> Bool {
   var memo = Memo<Bool>.new()
-  live.has_unmatched(inside, rivals, List.filled_by(rivals.size, at => at), edit memo)
+  live.has_unmatched(region, patterns, List.filled_by(patterns.size, at => at), edit memo)
 }
 
 fn with_twin(pattern: Pattern, fact: Size, twin: Size) -> Pattern {
