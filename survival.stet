@@ -134,22 +134,32 @@ fn unmatched_choices(region: Region, patterns: [Pattern]) -> List<BitSet> {
     invariant are_unmatched(shown, region, patterns)
     invariant every done in 0..fact { has_all_unmatched(shown[done], done, region, patterns) }
 
-    // The choices that are left are tried together, since one search may rule out thousands.
-    while not shown[fact].has_all(choices) {
-      found = find_without(fact, shown[fact], region, patterns) else break
-      add_choices(edit shown, found.choices)
-      add_choices(edit shown, safe_swaps(roomy_world(found, patterns), region, patterns))
+    // Thousands of choices may be impossible, so the batches grow while they find nothing. They
+    // start small, since a search for one choice can be much easier than a search among many.
+    var untried = choices.list(), batch_size = 1
+    untried.retain(choice => not shown[fact].has(choice))
+    while not untried.is_empty() {
+      batch = untried.last_items(batch_size)
+      if find_with(fact, BitSet.of(batch), region, patterns) is some(found) {
+        add_choices(edit shown, found.choices)
+        add_choices(edit shown, safe_swaps(roomy_world(found, patterns), region, patterns))
+        untried.retain(choice => not shown[fact].has(choice))
+        batch_size = 1
+      } else {
+        batch_size = 16 * batch.size
+        untried.truncate(untried.size - batch.size)
+      }
     }
   }
 
   shown
 }
 
-// Some unmatched worlds in which the fact has none of these choices.
-fn find_without(fact: Size, choices: BitSet, region: Region, patterns: [Pattern]) -> Region? {
-  var rest = copy region
-  rest.keep_failing(Test.new(fact, choices))
-  found = try search.find_unmatched(rest, patterns)
+// Some unmatched worlds in which the fact has one of these choices.
+fn find_with(fact: Size, take choices: BitSet, region: Region, patterns: [Pattern]) -> Region? {
+  var answered = copy region
+  answered.keep_passing(Test.new(fact, choices))
+  found = try search.find_unmatched(answered, patterns)
   proof each_choice_is_unmatched(found, region, patterns)
   found
 }

@@ -15,15 +15,11 @@ fn wide_ranges(edit rng: random.Rng) -> Table {
   facts = [
     Fact { name: "port", choices: numbers(0, port_count) },
     Fact { name: "host", choices: numbers(0, host_count) },
-    Fact {
-      name: "user",
-      choices: numbers(0, 2),
-      only_if: [wide_range("port", port_count, edit rng)],
-    },
+    Fact { name: "user", choices: numbers(0, 2), only_if: [wide_range(port_count, edit rng)] },
   ]
 
   var rows = List.filled_by(Size(host_count), host => Row {
-    when: [("host", ["{host}"]), wide_range("port", port_count, edit rng)],
+    when: [("host", ["{host}"]), wide_range(port_count, edit rng)],
     outcome: "zone {rng.below(3)}",
   })
 
@@ -31,8 +27,8 @@ fn wide_ranges(edit rng: random.Rng) -> Table {
   Table { facts, rows }
 }
 
-fn wide_range(fact: Str, choice_count: Int, edit rng: random.Rng) -> Condition {
-  (fact, numbers(rng.below(2000), choice_count - rng.below(2000)))
+fn wide_range(port_count: Int, edit rng: random.Rng) -> Condition {
+  ("port", numbers(rng.below(2000), port_count - rng.below(2000)))
 }
 
 // A row for each combination, in which only a few dear facts make a difference. The rows may be in
@@ -152,21 +148,22 @@ fn needless_checks(edit rng: random.Rng) -> Table {
 }
 
 // Each weight's row only covers a range of postcodes, so no two have the same exceptions above
-// them.
+// them, and each weight leaves different postcodes with no row at all.
 fn exceptions_above_zones(edit rng: random.Rng) -> Table {
   facts = [
-    Fact { name: "postcode", choices: numbers(0, 10_000) },
+    Fact { name: "postcode", choices: numbers(0, 5000) },
     Fact { name: "service", choices: numbers(0, 2) },
     Fact { name: "weight", choices: numbers(0, 500) },
   ]
 
-  listed = List.filled_by(10_000, n => Row {
+  listed = List.filled_by(3000, n => Row {
     when: [("postcode", ["{n / 2}"]), ("service", ["{n % 2}"])],
     outcome: "{n % 14}",
   })
 
-  general = numbers(0, 500).map(weight => Row {
-    when: [("weight", [weight]), wide_range("postcode", 10_000, edit rng)],
+  step = rng.between(1, 3)
+  general = List.filled_by(500, weight => Row {
+    when: [("weight", ["{weight}"]), ("postcode", numbers(weight * step, 4500 + weight))],
     outcome: "band{weight}",
   })
 
@@ -184,8 +181,10 @@ fn Table.mix_up(edit self, edit rng: random.Rng) {
     for edit condition in fact.only_if { condition.0 = prefix + condition.0 }
   }
 
+  // A search can be misled by an order that every row shares, so they aren't always shuffled.
+  order = rng.below(3)
   for edit row in @rows {
-    rng.shuffle(edit row.when)
+    if order == 1 { row.when.reverse() } else if order == 2 { rng.shuffle(edit row.when) }
     for edit condition in row.when { condition.0 = prefix + condition.0 }
   }
 }
@@ -238,5 +237,5 @@ fn main() {
   try_kind("Exceptions", 10, exceptions)
   try_kind("A checklist", 10, checklist)
   try_kind("Needless checks", 2, needless_checks)
-  try_kind("Exceptions above zones", 2, exceptions_above_zones)
+  try_kind("Exceptions above zones", 3, exceptions_above_zones)
 }
