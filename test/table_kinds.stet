@@ -1,12 +1,10 @@
-// Draws tables of the kinds in ordinary_tables.stet, at about the same sizes, and with their names,
-// costs and orders mixed up. Every call has to return within seconds, and agree with the truth.
+// Draws firewalls, truth tables and checklists, at about the sizes in ordinary_tables.stet.
 
 import nextquestion { Condition, Fact, Row }
 import random
 
+import ./drawn { Table, try_kind }
 import ./timed { numbers }
-
-data Table { facts: List<Fact>, rows: List<Row> }
 
 // Each row accepts a wide range of a fact with many choices, and so does a condition on a fact.
 fn wide_ranges(edit rng: random.Rng) -> Table {
@@ -54,42 +52,6 @@ fn truth_table(edit rng: random.Rng) -> Table {
     rows = rows.filter(row => row.outcome != outcome) + [Row { outcome }]
   }
 
-  Table { facts, rows }
-}
-
-// Some postcodes, or all, have a row for each service and size. Below those is one for each weight.
-// The service may make no difference, a few exceptions may be missing, and their order may be any.
-fn exceptions(edit rng: random.Rng) -> Table {
-  services = numbers(0, [2, 2, 3, 10, 100][rng.below(5)])
-  sizes = numbers(0, rng.between(1, 2))
-  listed = 10_000 / (services.size * sizes.size)
-  facts = [
-    Fact {
-      name: "postcode",
-      choices: numbers(0, if rng.chance(0.2) { listed } else { 2 * listed }),
-    },
-    Fact { name: "service", choices: services },
-    Fact { name: "size", choices: sizes },
-    Fact { name: "weight", choices: numbers(0, 500) },
-  ]
-
-  has_one_price = rng.chance(0.3)
-  var rows = List<Row>()
-  for code in 0..listed {
-    for service in services {
-      for size in sizes {
-        rows.push(Row {
-          when: [("postcode", ["{code}"]), ("service", [service]), ("size", [size])],
-          outcome: if has_one_price { "{code % 7}" } else { "{service} {size} {code % 7}" },
-        })
-      }
-    }
-  }
-
-  if rng.chance(0.3) { rows.retain(_ => rng.chance(0.99)) }
-  if rng.chance(0.5) { rng.shuffle(edit rows) }
-  rows += numbers(0, 500)
-    .map(weight => Row { when: [("weight", [weight])], outcome: "band{weight}" })
   Table { facts, rows }
 }
 
@@ -147,95 +109,9 @@ fn needless_checks(edit rng: random.Rng) -> Table {
   whole
 }
 
-// Each weight's row only covers a range of postcodes, so no two have the same exceptions above
-// them, and each weight leaves different postcodes with no row at all.
-fn exceptions_above_zones(edit rng: random.Rng) -> Table {
-  facts = [
-    Fact { name: "postcode", choices: numbers(0, 5000) },
-    Fact { name: "service", choices: numbers(0, 2) },
-    Fact { name: "weight", choices: numbers(0, 500) },
-  ]
-
-  listed = List.filled_by(3000, n => Row {
-    when: [("postcode", ["{n / 2}"]), ("service", ["{n % 2}"])],
-    outcome: "{n % 14}",
-  })
-
-  step = rng.between(1, 3)
-  general = List.filled_by(500, weight => Row {
-    when: [("weight", ["{weight}"]), ("postcode", numbers(weight * step, 4500 + weight))],
-    outcome: "band{weight}",
-  })
-
-  Table { facts, rows: listed + general }
-}
-
-// None of this changes what the table means.
-fn Table.mix_up(edit self, edit rng: random.Rng) {
-  prefix = "x".repeat(Size(rng.below(20)))
-  rng.shuffle(edit @facts)
-  for edit fact in @facts {
-    fact.name = prefix + fact.name
-    fact.cost *= [0, 1, 1, 100][rng.below(4)]
-    rng.shuffle(edit fact.choices)
-    for edit condition in fact.only_if { condition.0 = prefix + condition.0 }
-  }
-
-  // A search can be misled by an order that every row shares, so they aren't always shuffled.
-  order = rng.below(3)
-  for edit row in @rows {
-    if order == 1 { row.when.reverse() } else if order == 2 { rng.shuffle(edit row.when) }
-    for edit condition in row.when { condition.0 = prefix + condition.0 }
-  }
-}
-
-// The first questions are the slowest, so it stops after a few. It refuses one of them.
-fn Table.try_out(self, edit rng: random.Rng) {
-  truth = Map.of(@facts, fact => (fact.name, fact.choices[rng.below(fact.choices.size)]))
-  true_row = @rows.find_where(row => row.when.all(((fact, choices)) => choices.has(truth[fact])))
-  outcome = true_row.map(at => @rows[at].outcome)
-
-  var interview = timed.start(@facts, @rows)
-  remaining = timed.remaining(interview)
-  is_listed = if true_row is some(at) {
-    remaining.rows.has(at)
-  } else {
-    remaining.may_match_nothing
-  }
-
-  if not is_listed { panic("the true row doesn't remain") }
-
-  // This has to find out whether each fact matters, whatever it costs.
-  var unwilling = copy interview
-  for fact in @facts { unwilling.refuse(fact.name) }
-  _ = timed.in_time("blocked()", () => unwilling.blocked())
-
-  for turn in 0..3 {
-    match timed.next(interview) {
-      :ask(question) if turn == 1 => interview.refuse(question.fact)
-      :ask(question) => interview.answer(question.fact, truth[question.fact])
-      :settled(early) => if outcome != early { panic("it settled on the wrong outcome") }
-      :no_match => if outcome is not none { panic("a row does match") }
-      :stuck(_) | :on_hold(_) => {}
-    }
-  }
-}
-
-fn try_kind(title: Str, draws: Int, draw: fn(edit random.Rng) -> Table) {
-  for seed in 0..draws {
-    var rng = random.new(u64(seed))
-    var drawn = draw(edit rng)
-    drawn.mix_up(edit rng)
-    Console.print("{title}, seed {seed}: {drawn.facts.size} facts and {drawn.rows.size} rows")
-    drawn.try_out(edit rng)
-  }
-}
-
 fn main() {
   try_kind("Wide ranges", 3, wide_ranges)
   try_kind("A truth table", 6, truth_table)
-  try_kind("Exceptions", 10, exceptions)
   try_kind("A checklist", 10, checklist)
   try_kind("Needless checks", 2, needless_checks)
-  try_kind("Exceptions above zones", 3, exceptions_above_zones)
 }
