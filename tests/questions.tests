@@ -1,4 +1,4 @@
-import nextquestion { Fact, Interview, Remaining }
+import nextquestion { Fact, Interview, Remaining, Row }
 
 import ./samples { asked, row, start, yes_or_no }
 
@@ -97,4 +97,17 @@ test "a question isn't asked if an exception above its row makes it pointless" {
   )
 
   expect asked(interview) == "b"
+}
+
+test "six bookings in five slots are settled on a clash, with no question asked" {
+  slots = List.filled_by(5, slot => "{slot}")
+  facts = List.filled_by(6, n => Fact { name: "booking{n}", choices: slots })
+  var rows = List<Row>()
+  for one in 0..6 {
+    for other in one + 1..6 {
+      rows += slots.map(slot => row("booking{one}={slot} booking{other}={slot}", "clash"))
+    }
+  }
+
+  expect start(facts, rows + [row("", "ok")]).next() == :settled("clash")
 }
