@@ -1,6 +1,6 @@
 // A row is *live* if it's the first to match in some world that agrees with the answers so far.
 
-import ./parts { Memo }
+import ./parts { Memo, Part }
 import ./region { Pattern, Region, World }
 import ./rule_table { RuleTable }
 import ./search
@@ -16,6 +16,13 @@ pub fn live_rows(known: Region, rules: RuleTable) -> List<Size> {
 
   var live = List<Size>(), memo = Memo<Bool>.new()
   for at in 0..rules.patterns.size {
+    invariant is_right(memo, rules.patterns)
+    invariant every row: Size {
+      live.has(row) == (row < at and is_live(row, known, rules.patterns))
+    }
+
+    invariant is_ascending(live)
+
     if can_be_first(at, known, rules, edit memo) { live.push(at) }
   }
 
@@ -24,41 +31,93 @@ pub fn live_rows(known: Region, rules: RuleTable) -> List<Size> {
 
 fn can_be_first(row: Size, known: Region, rules: RuleTable, edit memo: Memo<Bool>) -> Bool {
   require row < rules.patterns.size
-  proved require known.choices.size == rules.facts.size
+  proved require known.choices.size == rules.facts.size and is_right(memo, rules.patterns)
   claim result == is_live(row, known, rules.patterns)
+  claim is_right(memo, rules.patterns)
 
   inside = known.matching(rules.patterns[row]) else return false
-  has_unmatched(inside, rules.patterns, rivals_above(row, inside, rules), edit memo)
+  above = rivals_above(row, inside, rules)
+  prove every world: World {
+    search.is_clear(world, inside, rules.patterns, above)
+      == (known.has(world) and is_first(row, world, rules.patterns))
+  }
+
+  has_unmatched(inside, rules.patterns, above, edit memo)
 }
 
 // The rows above this one that a search has to consider, in a region where this one matches.
 pub fn rivals_above(row: Size, region: Region, rules: RuleTable) -> List<Size> {
+  proved require row < rules.patterns.size and region.choices.size >= rules.facts.size
+  claim region.fits_rows(rules.patterns, result)
+  claim every world: World {
+    search.is_clear(world, region, rules.patterns, result)
+      == (region.has(world) and every above in 0..row { not rules.patterns[above].matches(world) })
+  }
+
+  claim never panics
+
+  proof rules.index.ruled_out_fails(region, rules.patterns, rules.facts.size)
   near = rules.index.candidates(row, region, rules.patterns[row].facts())
-  near.filter(above => region.may_match(rules.patterns[above]))
+  prove every world: World {
+    every above in 0..row {
+      if region.has(world) and rules.patterns[above].matches(world) { near.has(above) }
+    }
+  }
+
+  rivals = search.rows_that_may_match(region, rules.patterns, near)
+  prove every above in rivals { above < row }
+  rivals
 }
 
 // Whether some world here matches none of these rows.
 pub fn has_unmatched(
-  take region: Region,
+  start: Region,
   patterns: [Pattern],
   rows: [Size],
   edit memo: Memo<Bool>,
 ) -> Bool {
-  rivals = rows.map(row => patterns[row])
+  proved require start.fits_rows(patterns, rows) and is_right(memo, patterns)
+  claim result == search.has_clear(start, patterns, rows)
+  claim is_right(memo, patterns)
+  claim never panics
+
+  rivals = search.pick(patterns, rows)
+  proof search.wanted_is_clear(rivals, patterns, rows)
+  var region = copy start
   if search.propagate(edit region, rivals) is not none { return false }
+  prove every world: World {
+    search.is_clear(world, region, patterns, rows) == search.is_clear(world, start, patterns, rows)
+  }
 
   var guess = copy region
-  if search.dodge(edit guess, rivals) is none { return true }
+  if search.dodge(edit guess, rivals) is none {
+    prove search.is_clear(guess.sample(), start, patterns, rows)
+    return true
+  }
 
-  for each in parts.split(region, patterns, rows) {
-    has_way = memo.finding_for(each, () => {
-      search.find_unmatched(each.region(), each.patterns(patterns)) is not none
-    })
+  split = parts.split(region, patterns, rows)
+  proof parts.parts_decide(split, region, patterns, rows)
+  for at, each in split {
+    invariant is_right(memo, patterns)
+    invariant every done in 0..at { split[done].has_way(patterns) }
 
-    if not has_way { return false }
+    if not has_way_past(each, patterns, edit memo) { return false }
   }
 
   true
+}
+
+fn has_way_past(each: Part, patterns: [Pattern], edit memo: Memo<Bool>) -> Bool {
+  proved require is_right(memo, patterns) and every row in each.rows { row < patterns.size }
+  claim result == each.has_way(patterns) and is_right(memo, patterns)
+  claim never panics
+
+  memo.finding_for(each, () => {
+    (region, own) = each.alone(patterns)
+    found = search.find_unmatched(region, own) else return false
+    prove each.is_way(found.sample(), patterns)
+    true
+  })
 }
 
 // The patterns give the same row and outcome as the table that they were made from.
@@ -83,6 +142,11 @@ pub spec fn is_first(row: Int, world: [Size], patterns: [Pattern]) -> Bool {
 
 pub spec fn is_live(row: Int, known: Region, patterns: [Pattern]) -> Bool {
   any world: World { known.has(world) and is_first(row, world, patterns) }
+}
+
+// Whether the memo is right about which parts have a way past them.
+pub spec fn is_right(memo: Memo<Bool>, patterns: [Pattern]) -> Bool {
+  every _, kept in memo.latest { kept.1 == kept.0.has_way(patterns) }
 }
 
 pub spec fn is_ascending(rows: [Size]) -> Bool {

@@ -152,6 +152,11 @@ pub spec fn Pattern.matches(self, world: [Size]) -> Bool {
   every condition in @tests.value { condition.passes(world) }
 }
 
+// Whether this choice for the fact fails one of its tests.
+pub spec fn Pattern.rejects(self, fact: Int, choice: Int) -> Bool {
+  any condition in @tests.value { condition.fact == fact and not condition.choices.has(choice) }
+}
+
 // Whether it only tests facts that there are.
 pub spec fn Pattern.fits(self, fact_count: Int) -> Bool {
   every condition in @tests.value { condition.fact < fact_count }
@@ -159,6 +164,10 @@ pub spec fn Pattern.fits(self, fact_count: Int) -> Bool {
 
 pub spec fn Region.fits(self, patterns: [Pattern]) -> Bool {
   every pattern in patterns { pattern.fits(@choices.size) }
+}
+
+pub spec fn Region.fits_rows(self, patterns: [Pattern], rows: [Size]) -> Bool {
+  every row in rows { row < patterns.size and patterns[row].fits(@choices.size) }
 }
 
 pub spec fn Region.has(self, world: [Size]) -> Bool {

@@ -58,20 +58,50 @@ fn splits_from_any(
   twin_patterns: [Pattern],
   rules: RuleTable,
 ) -> Bool {
-  first = both.matching(rules.patterns[upper]) else never
-  above = live.rivals_above(upper, first, rules).map(row => rules.patterns[row])
+  proved require are_twins(both, twin_patterns, fact, rules) and upper < rules.patterns.size
+  proved require any world: World { both.has(world) and rules.patterns[upper].matches(world) }
+  claim result == any lower: Size {
+    lowers.has(lower) and splits(upper, lower, both, twin_patterns, rules)
+  }
 
-  // The second world passes the upper row's other tests, which rules out most rows at once.
-  shared_facts = rules.patterns[upper].facts().filter(other => other != fact)
-  near = rules.index.candidates(rules.patterns.size, first, shared_facts)
-  below = near.partition_point(row => row <= upper)
+  claim never panics
+
+  first = both.matching(rules.patterns[upper]) else never
+  near = near_twins(upper, fact, first, twin_patterns, rules)
 
   // Each row that the second world gets past leaves it less room, which spares most of the
   // searches.
-  var room = copy first, passed = near[..below].map(row => twin_patterns[row])
+  var room = copy first, passed = search.pick(twin_patterns, near.filter(row => row <= upper))
+  prove every world: World {
+    search.is_wanted(world, first, passed)
+      == (first.has(world) and every row in 0..=upper { not twin_patterns[row].matches(world) })
+  }
+
   if search.propagate(edit room, passed) is not none { return false }
-  passed.extend(above)
-  for lower in near[below..] {
+  above = live.rivals_above(upper, first, rules)
+  rivals = search.pick(rules.patterns, above)
+  proof search.wanted_is_clear(rivals, rules.patterns, above)
+  passed.extend(rivals)
+
+  below = near.filter(row => row > upper)
+  spec var reached = upper + 1
+  for at, lower in below {
+    invariant room.choices.size == both.choices.size and room.fits(passed)
+    invariant upper < reached <= twin_patterns.size
+      and every i, row in below { (row < reached) == (i < at) }
+    invariant every world: World {
+      search.is_wanted(world, room, passed)
+        == gets_to(reached, world, upper, both, twin_patterns, rules)
+    }
+
+    invariant every row in 0..reached {
+      not (lowers.has(row) and splits(upper, row, both, twin_patterns, rules))
+    }
+
+    prove every row in reached..lower { not near.has(row) }
+    proof rows_are_skipped(reached, lower, near, upper, first, both, twin_patterns, rules)
+    proof splits_get_there(lower, upper, both, twin_patterns, rules)
+    spec reached = lower + 1
     if not room.may_match(twin_patterns[lower]) { continue }
     if lowers.has(lower) and rules.outcomes[lower] != rules.outcomes[upper] {
       if room.matching(twin_patterns[lower]) is some(inside) and gets_past(inside, passed) {
@@ -86,13 +116,51 @@ fn splits_from_any(
     passed.push(twin_patterns[lower])
   }
 
+  prove every row in reached..twin_patterns.size { not near.has(row) }
+  proof rows_are_skipped(
+    reached, twin_patterns.size, near, upper, first, both, twin_patterns, rules,
+  )
   false
+}
+
+// The rows that might match the second world. It passes all of the upper row's tests of other
+// facts, which rules out most rows at once.
+fn near_twins(
+  upper: Size,
+  fact: Size,
+  first: Region,
+  twin_patterns: [Pattern],
+  rules: RuleTable,
+) -> List<Size> {
+  proved require are_twins(first, twin_patterns, fact, rules) and upper < rules.patterns.size
+  claim live.is_ascending(result) and has_all_near(result, first, twin_patterns)
+  claim never panics
+
+  shared_facts = rules.patterns[upper].facts().filter(other => other != fact)
+  proof rules.index.ruled_out_fails(first, rules.patterns, rules.facts.size)
+  prove every row, pattern in rules.patterns {
+    every other in shared_facts {
+      every world: World {
+        if first.has(world) and pattern.rejects(other, world[other]) {
+          not twin_patterns[row].matches(world)
+        }
+      }
+    }
+  }
+
+  rules.index.candidates(rules.patterns.size, first, shared_facts)
 }
 
 // Whether some world here matches none of these patterns.
 fn gets_past(region: Region, patterns: [Pattern]) -> Bool {
+  proved require region.fits(patterns)
+  claim result == any world: World { search.is_wanted(world, region, patterns) }
+  claim never panics
+
   var memo = Memo<Bool>.new()
-  live.has_unmatched(region, patterns, List.filled_by(patterns.size, at => at), edit memo)
+  rows: List<Size> = List.filled_by(patterns.size, at => at)
+  proof search.wanted_is_clear(patterns, patterns, rows)
+  live.has_unmatched(region, patterns, rows, edit memo)
 }
 
 fn with_twin(pattern: Pattern, fact: Size, twin: Size) -> Pattern {

@@ -97,6 +97,7 @@ pub type RuleTable {
   claim every at, row in @rows { @outcomes[at] == row.outcome }
   claim every at, row in @rows { stands_for(@patterns[at], row, @facts) }
   claim every pattern in @patterns { pattern.fits(@facts.size) }
+  claim @index.is_of(@patterns, @facts.size)
   claim @conditions.size == @facts.size and @prerequisites.size == @facts.size
   claim every at, fact in @facts { are_tests_of(@conditions[at], fact.only_if, @facts) }
   claim every at, fact in @facts { are_prerequisites_of(@prerequisites[at], fact, @facts) }

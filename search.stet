@@ -31,9 +31,9 @@ fn backtrack(start: Region, patterns: [Pattern]) -> Region? {
   claim terminates
   claim is_answer(result, start, patterns)
 
-  var pending: List<Branch> = [
-    Branch { region: start, rows: List.filled_by(patterns.size, row => row) },
-  ]
+  whole = Branch { region: start, rows: List.filled_by(patterns.size, row => row) }
+  prove every row in 0..patterns.size { whole.rows[row] == row and whole.rows.has(row) }
+  var pending: List<Branch> = [whole]
 
   // How often each pattern has been in the way. Splitting on those first keeps the search from
   // meeting the same dead end under every combination of facts that have nothing to do with it.
@@ -49,9 +49,11 @@ fn backtrack(start: Region, patterns: [Pattern]) -> Region? {
     }
 
     spec popped_count = popped.region.choice_count()
+    rows = rows_that_may_match(popped.region, patterns, popped.rows)
+    left = pick(patterns, rows)
+    proof branch_has_all(popped, rows, left, start, patterns)
+
     var region = popped.region
-    rows = popped.rows.filter(row => region.may_match(patterns[row]))
-    left = rows.map(row => patterns[row])
     if propagate(edit region, left) is some(covering) {
       trouble[rows[covering]] += 1.0
       continue
@@ -66,11 +68,43 @@ fn backtrack(start: Region, patterns: [Pattern]) -> Region? {
     passing.keep_passing(split)
     region.keep_failing(split)
     proof split_takes_fewer_steps(passing.choice_count(), region.choice_count(), popped_count)
+    prove Branch { region: passing, rows }.is_of(start, patterns)
+    prove Branch { region, rows }.is_of(start, patterns)
     pending.push(Branch { region: passing, rows })
     pending.push(Branch { region, rows })
   }
 
   none
+}
+
+// Leaves out the rows that can't match here, which a search needn't consider.
+pub fn rows_that_may_match(region: Region, patterns: [Pattern], rows: [Size]) -> List<Size> {
+  proved require region.fits_rows(patterns, rows)
+  claim every row in result { rows.has(row) }
+  claim every row in rows {
+    if region.may_match(patterns[row]) { result.has(row) }
+  }
+
+  claim every world: World {
+    every row in rows {
+      if region.has(world) and patterns[row].matches(world) { result.has(row) }
+    }
+  }
+
+  claim never panics
+  claim terminates
+
+  rows.filter(row => region.may_match(patterns[row]))
+}
+
+// The patterns of these rows.
+pub fn pick(patterns: [Pattern], rows: [Size]) -> List<Pattern> {
+  proved require every row in rows { row < patterns.size }
+  claim result.size == rows.size and every at, row in rows { identical(result[at], patterns[row]) }
+  claim never panics
+  claim terminates
+
+  rows.map(row => patterns[row])
 }
 
 // Where a pattern has only one test that can still fail, drops the worlds that pass it, until there
@@ -155,8 +189,7 @@ pub fn dodge(edit region: Region, patterns: [Pattern]) -> Size? {
 }
 
 // Returns a test that may pass and may fail, from the pattern that has given the most trouble for
-// the number of such tests that it has. It's the one whose fact has the fewest choices left, since
-// going through two services is quicker than going through thousands of postcodes.
+// the number of such tests that it has.
 fn choose_split(region: Region, patterns: [Pattern], trouble: [F64]) -> Test {
   proved require region.fits(patterns) and trouble.size == patterns.size
   proved require any pattern in patterns {
@@ -167,15 +200,77 @@ fn choose_split(region: Region, patterns: [Pattern], trouble: [F64]) -> Test {
 
   var best: Size? = none, best_urgency = 0.0
   for at, pattern in patterns {
+    invariant if best is some(row) {
+      row < patterns.size
+        and region.may_match(patterns[row])
+        and has_open_test(patterns[row], region)
+    }
+
+    invariant best is not none or every earlier in patterns[..at] {
+      not (region.may_match(earlier) and has_open_test(earlier, region))
+    }
+
     if not region.may_match(pattern) { continue }
-    open_count = pattern.tests.value.count(condition => region.may_fail(condition))
-    if open_count == 0 { continue }
-    urgency = trouble[at] / F64(open_count)
+    tests = pattern.tests.value
+    if not tests.any(condition => region.may_fail(condition)) { continue }
+    urgency = trouble[at] / F64(tests.count(condition => region.may_fail(condition)))
     if best is none or urgency > best_urgency { (best, best_urgency) = (at, urgency) }
   }
 
-  open = patterns[best else never].tests.value.filter(condition => region.may_fail(condition))
-  open.min_by(condition => region.choices[condition.fact].count()) else never
+  narrowest_open_test(patterns[best else never], region)
+}
+
+// Of the tests that may fail, the one whose fact has the fewest choices left. Going through two
+// services is quicker than going through thousands of postcodes.
+fn narrowest_open_test(pattern: Pattern, region: Region) -> Test {
+  proved require has_open_test(pattern, region) and region.may_match(pattern)
+  claim result.fact < region.choices.size and region.may_pass(result) and region.may_fail(result)
+
+  open = pattern.tests.value.filter(condition => region.may_fail(condition))
+  prove open.size > 0
+  prove every condition in open {
+    condition.fact < region.choices.size
+      and region.may_pass(condition)
+      and region.may_fail(condition)
+  }
+
+  open[open.find_min_by(condition => region.choices[condition.fact].count()) else never]
+}
+
+proof fn branch_has_all(
+  branch: Branch,
+  rows: [Size],
+  left: [Pattern],
+  start: Region,
+  patterns: [Pattern],
+) {
+  require start.fits(patterns), branch.is_of(start, patterns), left.size == rows.size
+  require every at, row in rows { row < patterns.size and identical(left[at], patterns[row]) }
+  require every row in branch.rows {
+    if branch.region.may_match(patterns[row]) { rows.has(row) }
+  }
+
+  claim branch.region.fits(left)
+  claim every world: World {
+    every row, pattern in patterns {
+      if branch.region.has(world) and pattern.matches(world) { rows.has(row) }
+    }
+  }
+
+  claim every world: World {
+    is_wanted(world, branch.region, left)
+      == (branch.region.has(world) and is_wanted(world, start, patterns))
+  }
+}
+
+pub proof fn wanted_is_clear(picked: [Pattern], patterns: [Pattern], rows: [Size]) {
+  require picked.size == rows.size
+  require every at, row in rows { row < patterns.size and identical(picked[at], patterns[row]) }
+  claim every region: Region {
+    every world: World {
+      is_wanted(world, region, picked) == is_clear(world, region, patterns, rows)
+    }
+  }
 }
 
 proof fn split_takes_fewer_steps(one: Int, other: Int, whole: Int) {
@@ -190,6 +285,28 @@ proof fn split_takes_fewer_steps(one: Int, other: Int, whole: Int) {
 
 pub spec fn is_wanted(world: [Size], region: Region, patterns: [Pattern]) -> Bool {
   region.has(world) and every pattern in patterns { not pattern.matches(world) }
+}
+
+// The same as `is_wanted`, for just some of the patterns.
+pub spec fn is_clear(world: [Size], region: Region, patterns: [Pattern], rows: [Size]) -> Bool {
+  region.has(world)
+    and every row in rows { row < patterns.size and not patterns[row].matches(world) }
+}
+
+pub spec fn has_clear(region: Region, patterns: [Pattern], rows: [Size]) -> Bool {
+  any world: World { is_clear(world, region, patterns, rows) }
+}
+
+pub spec fn has_clear_with(
+  fact: Int,
+  choice: Int,
+  region: Region,
+  patterns: [Pattern],
+  rows: [Size],
+) -> Bool {
+  any world: World {
+    is_clear(world, region, patterns, rows) and 0 <= fact < world.size and world[fact] == choice
+  }
 }
 
 // Whether these are some of the wanted worlds, or none just when there aren't any.
@@ -215,7 +332,7 @@ spec fn Branch.is_of(self, start: Region, patterns: [Pattern]) -> Bool {
     }
 }
 
-spec fn has_open_test(pattern: Pattern, region: Region) -> Bool {
+pub spec fn has_open_test(pattern: Pattern, region: Region) -> Bool {
   pattern.fits(region.choices.size)
     and any condition in pattern.tests.value { region.may_fail(condition) }
 }

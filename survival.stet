@@ -3,7 +3,7 @@
 import bitset { BitSet }
 
 import ./live
-import ./parts { Memo }
+import ./parts { Memo, Part }
 import ./region { Pattern, Region, Test, World }
 import ./rule_table { RuleTable }
 import ./search
@@ -15,9 +15,9 @@ pub fn count_survivors(
   rows: [Size],
   edit memo: Memo<List<BitSet>>,
 ) -> List<List<Int>> {
-  proved require live.is_region_of(known, rules)
+  proved require live.is_region_of(known, rules) and is_right(memo, rules.patterns)
   proved require every row in rows { live.is_live(row, known, rules.patterns) }
-  claim is_by_choice(result, rules)
+  claim is_by_choice(result, rules) and is_right(memo, rules.patterns)
   claim every fact, by_choice in result {
     every choice, count in by_choice { count == survivors(rows, fact, choice, known, rules).size }
   }
@@ -26,6 +26,7 @@ pub fn count_survivors(
 
   var counts = rules.facts.map(fact => List.filled(fact.choices.size, 0))
   for at, row in rows {
+    invariant is_right(memo, rules.patterns)
     invariant every fact, by_choice in counts {
       every choice, count in by_choice {
         count == survivors(rows[..at], fact, choice, known, rules).size and 0 <= count <= at
@@ -91,7 +92,8 @@ fn answers_survived(
   edit memo: Memo<List<BitSet>>,
 ) -> List<BitSet> {
   proved require known.choices.size == rules.facts.size and live.is_live(row, known, rules.patterns)
-  claim result.size == known.choices.size
+  proved require is_right(memo, rules.patterns)
+  claim result.size == known.choices.size and is_right(memo, rules.patterns)
   claim every fact, choices in result { known.choices[fact].has_all(choices) }
   claim every fact, choices in result {
     every choice: Size {
@@ -103,17 +105,107 @@ fn answers_survived(
 
   var inside = known.matching(rules.patterns[row]) else never
   above = live.rivals_above(row, inside, rules)
-  _ = search.propagate(edit inside, above.map(rival => rules.patterns[rival]))
-
-  // The row is live, so a fact that's in no part can have any of its choices.
-  var survived = copy inside.choices
-  for each in parts.split(inside, rules.patterns, above) {
-    found =
-      memo.finding_for(each, () => unmatched_choices(each.region(), each.patterns(rules.patterns)))
-    for at, fact in each.facts { survived[fact].retain_all(found[at]) }
+  rivals = search.pick(rules.patterns, above)
+  proof search.wanted_is_clear(rivals, rules.patterns, above)
+  prove every world: World {
+    search.is_clear(world, inside, rules.patterns, above)
+      == (known.has(world) and live.is_first(row, world, rules.patterns))
   }
 
-  survived
+  _ = search.propagate(edit inside, rivals)
+  prove every world: World {
+    search.is_clear(world, inside, rules.patterns, above)
+      == (known.has(world) and live.is_first(row, world, rules.patterns))
+  }
+
+  choices_by_part(inside, rules.patterns, above, edit memo)
+}
+
+// For each fact, the choices that it has in the worlds here that match none of these rows.
+fn choices_by_part(
+  region: Region,
+  patterns: [Pattern],
+  rows: [Size],
+  edit memo: Memo<List<BitSet>>,
+) -> List<BitSet> {
+  proved require parts.are_open(rows, region, patterns) and search.has_clear(region, patterns, rows)
+  proved require is_right(memo, patterns)
+  claim result.size == region.choices.size and is_right(memo, patterns)
+  claim every fact, choices in result {
+    every choice: Size {
+      choices.has(choice) == search.has_clear_with(fact, choice, region, patterns, rows)
+    }
+  }
+
+  claim never panics
+
+  // There's a way past every part, so each fact is only limited by its own.
+  var left = copy region.choices
+  split = parts.split(region, patterns, rows)
+  for at, each in split {
+    invariant is_right(memo, patterns) and left.size == region.choices.size
+    invariant every fact, choices in left {
+      every choice: Size {
+        choices.has(choice)
+          == (region.choices[fact].has(choice)
+            and every done in 0..at { split[done].allows(fact, choice, patterns) })
+      }
+    }
+
+    keep_allowed(edit left, each, patterns, edit memo)
+  }
+
+  prove every fact, choices in left {
+    every choice: Size {
+      choices.has(choice) == search.has_clear_with(fact, choice, region, patterns, rows)
+    }
+  } by {
+    parts.parts_give_choices(split, fact, choice, region, patterns, rows)
+  }
+
+  left
+}
+
+// Drops the choices of a part's facts that are in no way past it.
+fn keep_allowed(
+  edit sets: List<BitSet>,
+  each: Part,
+  patterns: [Pattern],
+  edit memo: Memo<List<BitSet>>,
+) {
+  proved require is_right(memo, patterns) and every row in each.rows { row < patterns.size }
+  proved require every fact in each.facts { fact < sets.size }
+  claim sets.size == old sets.size and is_right(memo, patterns)
+  claim every fact, set in sets {
+    every choice: Size {
+      set.has(choice) == ((old sets)[fact].has(choice) and each.allows(fact, choice, patterns))
+    }
+  }
+
+  claim never panics
+
+  found = memo.finding_for(each, () => choices_in_ways(each, patterns))
+  prove are_choices_of(found, each, patterns)
+  for at, fact in each.facts {
+    invariant sets.size == old sets.size and every other, set in sets {
+      every choice: Size {
+        set.has(choice)
+          == ((old sets)[other].has(choice)
+            and every done in 0..at { each.facts[done] != other or found[done].has(choice) })
+      }
+    }
+
+    sets[fact].retain_all(found[at])
+  }
+}
+
+fn choices_in_ways(each: Part, patterns: [Pattern]) -> List<BitSet> {
+  proved require every row in each.rows { row < patterns.size }
+  claim are_choices_of(result, each, patterns)
+  claim never panics
+
+  (region, own) = each.alone(patterns)
+  unmatched_choices(region, own)
 }
 
 // For each fact, the choices that it has in the worlds here that match no pattern.
@@ -139,10 +231,21 @@ fn unmatched_choices(region: Region, patterns: [Pattern]) -> List<BitSet> {
     var untried = choices.list(), batch_size = 1
     untried.retain(choice => not shown[fact].has(choice))
     while not untried.is_empty() {
+      decreases untried.size
+      invariant are_unmatched(shown, region, patterns) and batch_size >= 1
+      invariant every done in 0..fact { has_all_unmatched(shown[done], done, region, patterns) }
+      invariant every choice in untried { choices.has(choice) }
+      invariant every choice: Size {
+        if is_unmatched_with(fact, choice, region, patterns) {
+          shown[fact].has(choice) or untried.has(choice)
+        }
+      }
+
       batch = untried.last_items(batch_size)
-      if find_with(fact, BitSet.of(batch), region, patterns) is some(found) {
+      if find_with(fact, batch, region, patterns) is some(found) {
         add_choices(edit shown, found.choices)
         add_choices(edit shown, safe_swaps(roomy_world(found, patterns), region, patterns))
+        prove any choice in untried { shown[fact].has(choice) }
         untried.retain(choice => not shown[fact].has(choice))
         batch_size = 1
       } else {
@@ -156,10 +259,22 @@ fn unmatched_choices(region: Region, patterns: [Pattern]) -> List<BitSet> {
 }
 
 // Some unmatched worlds in which the fact has one of these choices.
-fn find_with(fact: Size, take choices: BitSet, region: Region, patterns: [Pattern]) -> Region? {
+fn find_with(fact: Size, choices: [Size], region: Region, patterns: [Pattern]) -> Region? {
+  proved require region.fits(patterns) and fact < region.choices.size
+  proved require choices.size > 0 and every choice in choices { region.choices[fact].has(choice) }
+  claim match result {
+    some(found) => are_unmatched(found.choices, region, patterns)
+      and any choice in choices { found.choices[fact].has(choice) }
+    none => every choice in choices { not is_unmatched_with(fact, choice, region, patterns) }
+  }
+
+  claim never panics
+
   var answered = copy region
-  answered.keep_passing(Test.new(fact, choices))
+  prove region.choices[fact].has(choices[0])
+  answered.keep_passing(Test.new(fact, BitSet.of(choices)))
   found = try search.find_unmatched(answered, patterns)
+  prove answered.has(found.sample())
   proof each_choice_is_unmatched(found, region, patterns)
   found
 }
@@ -287,6 +402,19 @@ pub spec fn survives(row: Int, fact: Int, choice: Int, known: Region, patterns: 
       and live.is_first(row, world, patterns)
       and 0 <= fact < world.size
       and world[fact] == choice
+  }
+}
+
+// Whether the memo is right about the choices in each part's ways.
+pub spec fn is_right(memo: Memo<List<BitSet>>, patterns: [Pattern]) -> Bool {
+  opaque
+
+  every _, kept in memo.latest { are_choices_of(kept.1, kept.0, patterns) }
+}
+
+spec fn are_choices_of(sets: [BitSet], each: Part, patterns: [Pattern]) -> Bool {
+  sets.size == each.facts.size and every at, set in sets {
+    every choice: Size { set.has(choice) == each.has_way_with(at, choice, patterns) }
   }
 }
 

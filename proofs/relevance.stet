@@ -11,6 +11,15 @@ spec fn is_twin_of(twinned: Pattern, pattern: Pattern, fact: Size, twin: Size) -
     }
 }
 
+spec fn are_twins(region: Region, twins: [Pattern], fact: Size, rules: RuleTable) -> Bool {
+  region.choices.size == rules.facts.size + 1
+    and region.fits(twins)
+    and twins.size == rules.patterns.size
+    and every at, pattern in rules.patterns {
+      is_twin_of(twins[at], pattern, fact, rules.facts.size)
+    }
+}
+
 spec fn is_twinned(
   both: Region,
   twins: [Pattern],
@@ -39,6 +48,81 @@ spec fn splits(upper: Int, lower: Int, both: Region, twins: [Pattern], rules: Ru
         and is_first(upper, joined, rules.patterns)
         and is_first(lower, joined, twins)
     }
+}
+
+// Whether these rows include each that matches somewhere in the region.
+spec fn has_all_near(rows: [Size], region: Region, twins: [Pattern]) -> Bool {
+  (every row in rows { row < twins.size }) and every world: World {
+    every row, twin in twins {
+      if region.has(world) and twin.matches(world) { rows.has(row) }
+    }
+  }
+}
+
+// Whether the upper row decides the first world, while the second gets past every row above this.
+spec fn gets_to(
+  row: Int,
+  joined: [Size],
+  upper: Int,
+  both: Region,
+  twins: [Pattern],
+  rules: RuleTable,
+) -> Bool {
+  both.has(joined)
+    and is_first(upper, joined, rules.patterns)
+    and every above, twin in twins { above >= row or not twin.matches(joined) }
+}
+
+// The rows that aren't near stop no world, and so split from none.
+proof fn rows_are_skipped(
+  from: Int,
+  to: Int,
+  near: [Size],
+  upper: Size,
+  first: Region,
+  both: Region,
+  twins: [Pattern],
+  rules: RuleTable,
+) {
+  require upper < rules.patterns.size,
+    0 <= from <= to <= twins.size,
+    has_all_near(near, first, twins)
+  require every row in from..to { not near.has(row) }
+  require every world: World {
+    first.has(world) == (both.has(world) and rules.patterns[upper].matches(world))
+  }
+
+  claim every world: World {
+    gets_to(from, world, upper, both, twins, rules) == gets_to(to, world, upper, both, twins, rules)
+  }
+
+  claim every row in from..to { not splits(upper, row, both, twins, rules) }
+}
+
+// A row splits just when a world gets to it and matches it. The rows below need one that gets past.
+proof fn splits_get_there(
+  lower: Int,
+  upper: Size,
+  both: Region,
+  twins: [Pattern],
+  rules: RuleTable,
+) {
+  require upper < lower < twins.size, twins.size == rules.patterns.size
+  claim splits(upper, lower, both, twins, rules)
+    == (rules.outcomes[upper] != rules.outcomes[lower] and any world: World {
+      gets_to(lower, world, upper, both, twins, rules) and twins[lower].matches(world)
+    })
+
+  claim every world: World {
+    gets_to(lower + 1, world, upper, both, twins, rules)
+      == (gets_to(lower, world, upper, both, twins, rules) and not twins[lower].matches(world))
+  }
+
+  claim every later: Size {
+    if later > lower and splits(upper, later, both, twins, rules) {
+      any world: World { gets_to(lower + 1, world, upper, both, twins, rules) }
+    }
+  }
 }
 
 spec fn is_joined(joined: [Size], one: [Size], other: [Size], fact: Size) -> Bool {
