@@ -16,13 +16,6 @@ pub fn live_rows(known: Region, rules: RuleTable) -> List<Size> {
 
   var live = List<Size>(), memo = Memo<Bool>.new()
   for at in 0..rules.patterns.size {
-    invariant is_right(memo, rules.patterns)
-    invariant every row: Size {
-      live.has(row) == (row < at and is_live(row, known, rules.patterns))
-    }
-
-    invariant is_ascending(live)
-
     if can_be_first(at, known, rules, edit memo) { live.push(at) }
   }
 
@@ -36,13 +29,7 @@ fn can_be_first(row: Size, known: Region, rules: RuleTable, edit memo: Memo<Bool
   claim is_right(memo, rules.patterns)
 
   inside = known.matching(rules.patterns[row]) else return false
-  above = rivals_above(row, inside, rules)
-  prove every world: World {
-    search.is_clear(world, inside, rules.patterns, above)
-      == (known.has(world) and is_first(row, world, rules.patterns))
-  }
-
-  has_unmatched(inside, rules.patterns, above, edit memo)
+  has_unmatched(inside, rules.patterns, rivals_above(row, inside, rules), edit memo)
 }
 
 // The rows above this one that a search has to consider, in a region where this one matches.
@@ -58,15 +45,7 @@ pub fn rivals_above(row: Size, region: Region, rules: RuleTable) -> List<Size> {
 
   proof rules.index.ruled_out_fails(region, rules.patterns, rules.facts.size)
   near = rules.index.candidates(row, region, rules.patterns[row].facts())
-  prove every world: World {
-    every above in 0..row {
-      if region.has(world) and rules.patterns[above].matches(world) { near.has(above) }
-    }
-  }
-
-  rivals = search.rows_that_may_match(region, rules.patterns, near)
-  prove every above in rivals { above < row }
-  rivals
+  search.rows_that_may_match(region, rules.patterns, near)
 }
 
 // Whether some world here matches none of these rows.
@@ -85,9 +64,6 @@ pub fn has_unmatched(
   proof search.wanted_is_clear(rivals, patterns, rows)
   var region = copy start
   if search.propagate(edit region, rivals) is not none { return false }
-  prove every world: World {
-    search.is_clear(world, region, patterns, rows) == search.is_clear(world, start, patterns, rows)
-  }
 
   var guess = copy region
   if search.dodge(edit guess, rivals) is none {
@@ -98,7 +74,6 @@ pub fn has_unmatched(
   split = parts.split(region, patterns, rows)
   proof parts.parts_decide(split, region, patterns, rows)
   for at, each in split {
-    invariant is_right(memo, patterns)
     invariant every done in 0..at { split[done].has_way(patterns) }
 
     if not has_way_past(each, patterns, edit memo) { return false }

@@ -34,13 +34,12 @@ pub fn split(region: Region, patterns: [Pattern], rows: [Size]) -> List<Part> {
       each < label and every i in 0..j { labels[i] < each }
     }
 
+    // Each part is made from one label's rows and facts, so no two have a fact in common.
     invariant every at, each in found {
       each.rows == rows_by_label[labels[at]]
         and each.facts == groups.members[labels[at]]
         and each.has_choices_of(region)
     }
-
-    invariant every done in 0..label { rows_by_label[done].size == 0 or labels.has(done) }
 
     if grouped.is_empty() { continue }
     found.push(Part.new(grouped, groups.members[label], region))
@@ -59,7 +58,6 @@ fn group_rows(region: Region, patterns: [Pattern], rows: [Size]) -> (Groups, Lis
 
   var groups = Groups.new(region.choices.size), anchored = List<(Size, Size)>()
   for at, row in rows {
-    invariant groups.labels.size == region.choices.size
     invariant every pair in anchored {
       rows.has(pair.0) and is_anchor(pair.1, patterns[pair.0], groups, region)
     }
@@ -76,7 +74,6 @@ fn group_rows(region: Region, patterns: [Pattern], rows: [Size]) -> (Groups, Lis
 
   var rows_by_label = List.filled(groups.labels.size, List<Size>())
   for at, pair in anchored {
-    invariant rows_by_label.size == groups.labels.size
     invariant every label, grouped in rows_by_label {
       every each in grouped {
         rows.has(each) and is_in_group(patterns[each], label, groups, region)
@@ -100,7 +97,6 @@ fn join_open_facts(edit groups: Groups, pattern: Pattern, region: Region) -> Siz
 
   var anchor: Size? = none
   for at, condition in pattern.tests.value {
-    invariant groups.keeps_together(old groups)
     invariant if anchor is some(fact) { fact < groups.labels.size }
     invariant every i in 0..at {
       if region.may_fail(pattern.tests[i]) {
@@ -154,9 +150,7 @@ fn set_of(listed: [Size]) -> BitSet {
   proved require listed.size > 0
   claim is_inhabited(result) and every choice: Size { result.has(choice) == listed.has(choice) }
 
-  set = BitSet.of(listed)
-  prove set.has(listed[0])
-  set
+  BitSet.of(listed)
 }
 
 // A test of any other fact can only pass, so it's left out.
@@ -174,15 +168,7 @@ fn Part.renumbered(self, pattern: Pattern, positions: [Size?]) -> Pattern {
   claim never panics
 
   var tests = List<Test>()
-  for done, condition in pattern.tests.value {
-    invariant every each in tests { each.fact < @facts.size }
-    invariant every way: World {
-      if way.size == @facts.size {
-        (every each in tests { each.passes(way) })
-          == every i in 0..done { not @fails_test(pattern.tests[i], way) }
-      }
-    }
-
+  for condition in pattern.tests.value {
     if positions.get(condition.fact) is some(some(at)) { tests.push(condition.moved_to(at)) }
   }
 
@@ -207,7 +193,7 @@ pub inline fn Memo.finding_for(edit self, wanted: Part, find: fn() -> Finding) -
 
 // The claims are written in terms of these definitions, which are never compiled.
 
-// Whether these are all rows of the region, and none matches in the whole of it.
+// Whether each of these rows can still fail somewhere in the region.
 pub spec fn are_open(rows: [Size], region: Region, patterns: [Pattern]) -> Bool {
   region.fits_rows(patterns, rows) and every row in rows {
     if region.may_match(patterns[row]) { has_open_test(patterns[row], region) }

@@ -78,6 +78,8 @@ fn splits_from_any(
   }
 
   if search.propagate(edit room, passed) is not none { return false }
+
+  // The first world has to get past the rows above too.
   above = live.rivals_above(upper, first, rules)
   rivals = search.pick(rules.patterns, above)
   proof search.wanted_is_clear(rivals, rules.patterns, above)
@@ -158,9 +160,7 @@ fn gets_past(region: Region, patterns: [Pattern]) -> Bool {
   claim never panics
 
   var memo = Memo<Bool>.new()
-  rows: List<Size> = List.filled_by(patterns.size, at => at)
-  proof search.wanted_is_clear(patterns, patterns, rows)
-  live.has_unmatched(region, patterns, rows, edit memo)
+  live.has_unmatched(region, patterns, List.filled_by(patterns.size, at => at), edit memo)
 }
 
 fn with_twin(pattern: Pattern, fact: Size, twin: Size) -> Pattern {

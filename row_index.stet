@@ -20,11 +20,7 @@ pub fn RowIndex.new(patterns: [Pattern], fact_count: Size) -> RowIndex {
   for row, pattern in patterns {
     invariant columns.size == fact_count and are_columns_of(columns, patterns)
 
-    for condition in pattern.tests.value {
-      invariant columns.size == fact_count and are_columns_of(columns, patterns)
-
-      columns[condition.fact].add(row, condition.choices)
-    }
+    for condition in pattern.tests.value { columns[condition.fact].add(row, condition.choices) }
   }
 
   RowIndex { columns: Frozen.of(columns) }
@@ -75,11 +71,6 @@ fn Column.add(edit self, row: Size, choices: BitSet) {
   listed = choices.list()
   for at, choice in listed {
     invariant every done in listed[..at] { @accepts(row, done) }
-    invariant every each: Size {
-      every other: Size {
-        if (old self).accepts(each, other) { @accepts(each, other) }
-      }
-    }
 
     @accepting.grow_to(choice + 1, BitSet.new())
     @accepting[choice].add(row)

@@ -166,8 +166,6 @@ fn first_positions(names: [Text]) -> Map<Text, Size> {
 
   var positions = Map<Text, Size>()
   for at, name in names {
-    invariant are_first_positions(positions, names[..at])
-
     if not positions.has(name) { positions[name] = at }
   }
 

@@ -31,9 +31,9 @@ fn backtrack(start: Region, patterns: [Pattern]) -> Region? {
   claim terminates
   claim is_answer(result, start, patterns)
 
-  whole = Branch { region: start, rows: List.filled_by(patterns.size, row => row) }
-  prove every row in 0..patterns.size { whole.rows[row] == row and whole.rows.has(row) }
-  var pending: List<Branch> = [whole]
+  var pending: List<Branch> = [
+    Branch { region: start, rows: List.filled_by(patterns.size, row => row) },
+  ]
 
   // How often each pattern has been in the way. Splitting on those first keeps the search from
   // meeting the same dead end under every combination of facts that have nothing to do with it.

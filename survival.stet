@@ -26,7 +26,6 @@ pub fn count_survivors(
 
   var counts = rules.facts.map(fact => List.filled(fact.choices.size, 0))
   for at, row in rows {
-    invariant is_right(memo, rules.patterns)
     invariant every fact, by_choice in counts {
       every choice, count in by_choice {
         count == survivors(rows[..at], fact, choice, known, rules).size and 0 <= count <= at
@@ -107,10 +106,6 @@ fn answers_survived(
   above = live.rivals_above(row, inside, rules)
   rivals = search.pick(rules.patterns, above)
   proof search.wanted_is_clear(rivals, rules.patterns, above)
-  prove every world: World {
-    search.is_clear(world, inside, rules.patterns, above)
-      == (known.has(world) and live.is_first(row, world, rules.patterns))
-  }
 
   _ = search.propagate(edit inside, rivals)
   prove every world: World {
@@ -143,7 +138,6 @@ fn choices_by_part(
   var left = copy region.choices
   split = parts.split(region, patterns, rows)
   for at, each in split {
-    invariant is_right(memo, patterns) and left.size == region.choices.size
     invariant every fact, choices in left {
       every choice: Size {
         choices.has(choice)
@@ -243,8 +237,10 @@ fn unmatched_choices(region: Region, patterns: [Pattern]) -> List<BitSet> {
 
       batch = untried.last_items(batch_size)
       if find_with(fact, batch, region, patterns) is some(found) {
+        world = roomy_world(found, patterns)
+        prove search.is_wanted(world, region, patterns)  // The proof is slow without this.
         add_choices(edit shown, found.choices)
-        add_choices(edit shown, safe_swaps(roomy_world(found, patterns), region, patterns))
+        add_choices(edit shown, safe_swaps(world, region, patterns))
         prove any choice in untried { shown[fact].has(choice) }
         untried.retain(choice => not shown[fact].has(choice))
         batch_size = 1
@@ -266,6 +262,10 @@ fn find_with(fact: Size, choices: [Size], region: Region, patterns: [Pattern]) -
     some(found) => are_unmatched(found.choices, region, patterns)
       and any choice in choices { found.choices[fact].has(choice) }
     none => every choice in choices { not is_unmatched_with(fact, choice, region, patterns) }
+  }
+
+  claim every world: World {
+    if result is some(found) and found.has(world) { search.is_wanted(world, region, patterns) }
   }
 
   claim never panics

@@ -59,8 +59,6 @@ proof fn groups_are_parts(
 
   require every label, grouped in rows_by_label { grouped.size == 0 or labels.has(label) }
   claim is_split(list, region, patterns, rows)
-
-  prove every each in list { each.is_in(region, patterns, rows) }
 }
 
 // The choices that a world gives the part's facts.
@@ -92,7 +90,6 @@ proof fn view_is_way(each: Part, world: World, region: Region, patterns: [Patter
 
   way = each.view(world)
   prove every row in each.rows { each.fails(patterns[row], way) }
-  prove each.is_way(way, patterns)
 }
 
 // Taking a way past one part gets past its rows, and makes no difference to the other parts' rows.
@@ -154,7 +151,6 @@ proof fn ways_make_a_world(
     prove is_past(region.sample(), 0, list, region, patterns)
   } else {
     ways_make_a_world(list, count - 1, region, patterns, rows)
-    prove list[count - 1].has_way(patterns)
     prove every world: World {
       every way: World {
         if is_past(world, count - 1, list, region, patterns)
@@ -164,20 +160,8 @@ proof fn ways_make_a_world(
       }
     } by {
       way_is_taken(list, count - 1, way, world, region, patterns, rows)
-      prove is_past(list[count - 1].put(way, world), count, list, region, patterns)
     }
   }
-}
-
-proof fn past_is_clear(
-  world: World,
-  list: [Part],
-  region: Region,
-  patterns: [Pattern],
-  rows: [Size],
-) {
-  require is_split(list, region, patterns, rows)
-  claim is_past(world, list.size, list, region, patterns) == is_clear(world, region, patterns, rows)
 }
 
 // Some world matches none of the rows just when each part has a way past it.
@@ -195,13 +179,6 @@ pub proof fn parts_decide(list: [Part], region: Region, patterns: [Pattern], row
 
   if every each in list { each.has_way(patterns) } {
     ways_make_a_world(list, list.size, region, patterns, rows)
-    prove every world: World {
-      if is_past(world, list.size, list, region, patterns) {
-        is_clear(world, region, patterns, rows)
-      }
-    } by {
-      past_is_clear(world, list, region, patterns, rows)
-    }
   }
 }
 
@@ -259,19 +236,13 @@ proof fn choice_in_part(
     list[owner].allows(fact, choice, patterns)
   claim search.has_clear_with(fact, choice, region, patterns, rows)
 
-  past_is_clear(world, list, region, patterns, rows)
   if list[owner].facts.find_where(each => each == fact) is some(at) {
-    prove list[owner].has_way_with(at, choice, patterns)
     prove every way: World {
       if list[owner].is_way(way, patterns) and way[at] == choice {
         search.has_clear_with(fact, choice, region, patterns, rows)
       }
     } by {
-      changed = list[owner].put(way, world)
       way_is_taken(list, owner, way, world, region, patterns, rows)
-      prove is_past(changed, list.size, list, region, patterns)
-      past_is_clear(changed, list, region, patterns, rows)
-      prove changed[fact] == choice
     }
   }
 }
@@ -292,6 +263,4 @@ proof fn choice_in_no_part(
 
   changed = world.with_item_at(fact, choice)
   prove region.has(changed)
-  prove is_past(changed, list.size, list, region, patterns)
-  past_is_clear(changed, list, region, patterns, rows)
 }
