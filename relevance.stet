@@ -69,21 +69,21 @@ fn splits_from_any(
   first = both.matching(rules.patterns[upper]) else never
   near = near_twins(upper, fact, first, twin_patterns, rules)
 
-  // Each row that the second world gets past leaves it less room, which spares most of the
-  // searches.
-  var room = copy first, passed = search.pick(twin_patterns, near.filter(row => row <= upper))
+  // The second world has to get past the upper row, and both have to get past those above it.
+  var passed = search.pick(twin_patterns, near.filter(row => row <= upper))
   prove every world: World {
     search.is_wanted(world, first, passed)
       == (first.has(world) and every row in 0..=upper { not twin_patterns[row].matches(world) })
   }
 
-  if search.propagate(edit room, passed) is not none { return false }
-
-  // The first world has to get past the rows above too.
   above = live.rivals_above(upper, first, rules)
   rivals = search.pick(rules.patterns, above)
   proof search.wanted_is_clear(rivals, rules.patterns, above)
   passed.extend(rivals)
+
+  // Each row that they get past leaves them less room, which spares most of the searches.
+  var room = copy first
+  if search.propagate(edit room, passed) is not none { return false }
 
   below = near.filter(row => row > upper)
   spec var reached = upper + 1

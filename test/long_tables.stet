@@ -28,6 +28,12 @@ fn offers() -> RuleTable {
   RuleTable.new(flags(1500) + [member], rows.flat_map(pair => pair))
 }
 
+// The same offers, with all the members' rows first.
+fn far_offers() -> RuleTable {
+  rules = offers()
+  RuleTable.new(rules.facts, rules.rows.sorted_by(row => -row.when.size))
+}
+
 // A rate for each postcode.
 fn rates() -> RuleTable {
   codes = List.filled_by(20_000, n => "{n}")
@@ -54,6 +60,7 @@ fn main() -> u8 {
   passed = [
     asks_in_time("checklist", checklist(), "f0"),
     asks_in_time("offers", offers(), "f0"),
+    asks_in_time("far offers", far_offers(), "f0"),
     asks_in_time("rates", rates(), "postcode"),
     asks_in_time("skipped steps", skipped_steps(), "f1"),
   ]
