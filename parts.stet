@@ -150,7 +150,9 @@ fn set_of(listed: [Size]) -> BitSet {
   proved require listed.size > 0
   claim is_inhabited(result) and every choice: Size { result.has(choice) == listed.has(choice) }
 
-  BitSet.of(listed)
+  set = BitSet.of(listed)
+  prove set.has(listed[0])  // An importer's proof needs this.
+  set
 }
 
 // A test of any other fact can only pass, so it's left out.

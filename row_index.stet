@@ -106,7 +106,7 @@ fn Column.rejecting(self, choices: BitSet) -> BitSet {
 
 // A row that a fact rules out fails its test of that fact, in every world of the region.
 pub proof fn RowIndex.ruled_out_fails(self, region: Region, patterns: [Pattern], fact_count: Int) {
-  require @is_of(patterns, fact_count)
+  require @is_of(patterns, fact_count), patterns.size <= 1 << 48
   claim @fact_count() == fact_count
   claim every row, pattern in patterns {
     every fact: Size {
@@ -130,7 +130,7 @@ pub spec fn RowIndex.is_of(self, patterns: [Pattern], fact_count: Int) -> Bool {
 }
 
 // Whether the row rejects every choice that the fact has here.
-pub spec fn RowIndex.rules_out(self, row: Int, fact: Size, region: Region) -> Bool {
+pub spec fn RowIndex.rules_out(self, row: Size, fact: Size, region: Region) -> Bool {
   fact < @columns.size and fact < region.choices.size and every choice: Size {
     if region.choices[fact].has(choice) { @columns[fact].rejects(row, choice) }
   }
@@ -146,10 +146,10 @@ spec fn are_columns_of(columns: [Column], patterns: [Pattern]) -> Bool {
   }
 }
 
-spec fn Column.rejects(self, row: Int, choice: Size) -> Bool {
+spec fn Column.rejects(self, row: Size, choice: Size) -> Bool {
   @testing.has(row) and not @accepts(row, choice)
 }
 
-spec fn Column.accepts(self, row: Int, choice: Size) -> Bool {
+spec fn Column.accepts(self, row: Size, choice: Size) -> Bool {
   choice < @accepting.size and @accepting[choice].has(row)
 }
