@@ -1,10 +1,7 @@
 # Notes
 
 ## Open questions
-- What should `next()` say when every question that's left to ask is put off, or waits for one that
-  is? The ticket doesn't say. Asking one anyway would go against the ticket, and `:stuck` would
-  break rule 8. So it returns a new case, `:on_hold(remaining)`. The price is that a caller's
-  `match` that lists every case of `Step` needs one more arm, even if it never puts anything off.
+None.
 
 ## Rules that must always hold
 1. An early outcome is the one that the table would give however the unasked questions were
@@ -22,6 +19,9 @@
 10. No question is asked while an answer bars it, or bars the fact that it's needed for.
 11. Putting a question off never changes which rows remain, or the outcome that my answers settle.
 12. Once I take a question up again, the interview goes on as if I had never put it off.
+13. No call keeps me waiting more than 10 seconds on a checklist of separate items, a price list
+    with exceptions, a firewall with wide ranges or an exported truth table, at the sizes in
+    README.md's "Speed", whatever its names, costs or order of facts.
 
 ## Other rules
 - After a refusal or a bar, questions go on while an answer could affect the outcome, even if it can

@@ -127,23 +127,38 @@ compared to about 15 digits, so 2^53 + 1 ties with 2^53.
 
 ## Speed
 There's no limit on facts, choices or rows. But exact answers take a satisfiability search, whose
-time can grow exponentially if many rows overlap and only just cover every case between them. So give
-a table from a stranger a CPU limit. These times are from bench/main.stet:
+time can grow exponentially if many rows overlap and only just cover every case between them.
+
+**Even a small table of your own can meet that limit.** Say that eleven bookings each pick one of
+ten slots, with a "clash" row for each pair of bookings and each slot, and then an "ok" row. That's
+only 551 rows, but `next()` takes 18 s to settle on "clash". Ten bookings in nine slots take 2 s,
+and each further booking takes about ten times as long. So give the calls a CPU limit, with
+`tasks.isolated`, if a table is such a puzzle or comes from a stranger.
+
+These times are from bench/main.stet and test/ordinary_tables.stet:
 
 | Table | Facts | Rows | Slowest `next()` |
 |-|-:|-:|-:|
-| Random overlapping rows | 20 | 100 | 1 ms |
-| Random overlapping rows | 40 | 300 | 20 ms |
-| Random overlapping rows | 100 | 1,000 | 0.2 s |
-| A row for every combination | 4 | 10,000 | 0.8 s |
+| Random overlapping rows | 20 | 100 | 4 ms |
+| Random overlapping rows | 40 | 300 | 45 ms |
+| Random overlapping rows | 100 | 1,000 | 0.6 s |
 | Random rows that only just cover everything | 30 | 1,000 | 24 s |
+| A row for every combination | 4 | 10,000 | 60 ms |
+| The same, where 11 cheap facts make no difference | 14 | 16,384 | 2 s |
+| A checklist of 150 items, with four rows each | 450 | 601 | 0.1 s |
+| Two rows for each of 5,000 postcodes, above 500 weight bands | 3 | 10,500 | 1.2 s |
+| A firewall whose rows each accept 64,512 ports | 2 | 51 | 20 ms |
 
-Even on an easy table, `next()` and `remaining()` compare each row with those above it, so twice the
-rows take four times as long. `next()` takes 0.3 s on a checklist of 1,000 reasons, and 2.4 s on a
-row for each of 20,000 postcodes. Two easy shapes are known to grow by the cube, and take 2 s for 500
-links or repeats, and 14 to 19 s for 1,000:
-- A long chain of facts, with a row for each link: one fact is "yes" and the next is "no".
-- Many rows with different outcomes, each repeated far below without a cheap fact that it tested.
+Even on an easy table, `next()` and `remaining()` may compare each row with those above it, so twice
+the rows can take four times as long. `next()` takes 0.4 s on a checklist of 1,000 reasons, and
+1.2 s on a row for each of 20,000 postcodes. Three easy shapes are known to be slower:
+- A long chain of facts, with a row for each link: one fact is "yes" and the next is "no". That
+  grows by the cube, and takes 3 s for 500 links and 25 s for 1,000.
+- A checklist whose items have several rows each, if just some of each item's rows also test a fact
+  that the items share. That can grow by the fourth power, and takes 2 s for 50 items and 26 s for
+  100.
+- Exceptions above general rows that each test a different range of the same fact. With 500 weight
+  bands that each cover their own postcodes, 3,000 exceptions take 2 s and 10,000 take 12 s.
 
 A long chain adds little, even with a condition on every link: `next()` takes about 20 ms for 4,000
 lab tests below 10,000 answered steps, even once the top of the chain is retracted, refused or put
@@ -151,13 +166,13 @@ off, or bars them all. Pricing a fact walks the unanswered part of its chain, an
 at which two unanswered branches meet.
 
 `blocked()` takes about as long as `next()`, and then a search and a pass over the table for each
-blocked fact that narrows. That's 0.8 s to list the 2,000 facts of a checklist, and 5 s for 4,000
+blocked fact that narrows. That's 0.9 s to list the 2,000 facts of a checklist, and 8 s for 4,000
 lab tests below a chain of 10,000.
 
-`RuleTable.new` grows by the square of the facts, and of one fact's choices. It takes 4 s for
-100,000 choices. If each of a fact's choices fails some fact's condition, checking that fact takes a
-pass over the table for each choice. That's 4 s in all for a chain of 10,000 with a side branch for
-each "no".
+`RuleTable.new` takes time for each name in the table: 0.3 s for the firewall's 3.2 million, and
+10 ms for a fact with 100,000 choices. If each of a fact's choices fails some fact's condition,
+checking that fact takes a pass over the table for each choice. That's 3 s in all for a chain of
+10,000 with a side branch for each "no".
 
 ## What's proved
 These hold for every table, in terms of its rows and names as you wrote them. A fact *could change
@@ -214,7 +229,7 @@ The calls:
 The proofs don't cover running out of memory, or say how long a call takes. They rely on the claims
 of Stet's own std and bitset.
 
-`stet add` mentions 4 loops that may not terminate, because it counts them without the claims that
+`stet add` mentions 5 loops that may not terminate, because it counts them without the claims that
 show that they do. To have your own project prove that a function's calls are safe, give it
 `claim never panics` and `claim terminates`, as slow/importer.sh does. With this version of Stet, a
 `must not panic` or `must terminate` line in your project isn't accepted for `next()` or
@@ -233,3 +248,7 @@ have costs up to the millions. Examples go further.
   lookups in test/growth.stet.
 - That a long chain adds little to that time, with or without conditions, on the chains in
   test/long_chains.stet.
+- That each call takes at most 10 s on checklists of separate items, exceptions above general rows,
+  rows with wide ranges and full truth tables. test/ordinary_tables.stet has one of each, and
+  test/table_kinds.stet and test/price_list_kinds.stet draw others, with mixed names, costs and
+  orders.
