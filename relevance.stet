@@ -67,7 +67,7 @@ fn splits_from_any(
   claim never panics
 
   first = both.matching(rules.patterns[upper]) else never
-  near = near_twins(upper, fact, first, twin_patterns, rules)
+  near = near_rows(upper, fact, first, twin_patterns, rules)
 
   // The second world has to get past the upper row, and both have to get past those above it.
   var passed = search.pick(twin_patterns, near.filter(row => row <= upper))
@@ -76,9 +76,14 @@ fn splits_from_any(
       == (first.has(world) and every row in 0..=upper { not twin_patterns[row].matches(world) })
   }
 
-  above = live.rivals_above(upper, first, rules)
+  above = search.rows_that_may_match(first, rules.patterns, near.filter(row => row < upper))
   rivals = search.pick(rules.patterns, above)
   proof search.wanted_is_clear(rivals, rules.patterns, above)
+  prove every world: World {
+    search.is_clear(world, first, rules.patterns, above)
+      == (both.has(world) and is_first(upper, world, rules.patterns))
+  }
+
   passed.extend(rivals)
 
   // Each row that they get past leaves them less room, which spares most of the searches.
@@ -125,9 +130,9 @@ fn splits_from_any(
   false
 }
 
-// The rows that might match the second world. It passes all of the upper row's tests of other
-// facts, which rules out most rows at once.
-fn near_twins(
+// The rows that might match either world. Both pass the upper row's tests of the other facts, which
+// rules out most rows at once.
+fn near_rows(
   upper: Size,
   fact: Size,
   first: Region,
@@ -136,6 +141,7 @@ fn near_twins(
 ) -> List<Size> {
   proved require are_twins(first, twin_patterns, fact, rules) and upper < rules.patterns.size
   claim live.is_ascending(result) and has_all_near(result, first, twin_patterns)
+  claim has_all_near(result, first, rules.patterns)
   claim never panics
 
   shared_facts = rules.patterns[upper].facts().filter(other => other != fact)
