@@ -135,7 +135,7 @@ only 551 rows, but `next()` takes 18 s to settle on "clash". Ten bookings in nin
 and each further booking takes about ten times as long. So give the calls a CPU limit, with
 `tasks.isolated`, if a table is such a puzzle or comes from a stranger.
 
-These times are from bench/main.stet and test/ordinary_tables.stet:
+These times are from bench/main.stet and test/speed/ordinary_tables.stet:
 
 | Table | Facts | Rows | Slowest `next()` |
 |-|-:|-:|-:|
@@ -144,7 +144,7 @@ These times are from bench/main.stet and test/ordinary_tables.stet:
 | Random overlapping rows | 100 | 1,000 | 0.6 s |
 | Random rows that only just cover everything | 30 | 1,000 | 24 s |
 | A row for every combination | 4 | 10,000 | 60 ms |
-| The same, where 11 cheap facts make no difference | 14 | 16,384 | 2 s |
+| The same, where 11 cheap facts make no difference | 14 | 16,384 | 1.2 s |
 | A checklist of 150 items, with four rows each | 450 | 601 | 0.1 s |
 | Two rows for each of 5,000 postcodes, above 500 weight bands | 3 | 10,500 | 1.2 s |
 | A firewall whose rows each accept 64,512 ports | 2 | 51 | 20 ms |
@@ -249,6 +249,5 @@ have costs up to the millions. Examples go further.
 - That a long chain adds little to that time, with or without conditions, on the chains in
   test/long_chains.stet.
 - That each call takes at most 10 s on checklists of separate items, exceptions above general rows,
-  rows with wide ranges and full truth tables. test/ordinary_tables.stet has one of each, and
-  test/table_kinds.stet and test/price_list_kinds.stet draw others, with mixed names, costs and
-  orders.
+  rows with wide ranges and full truth tables. test/speed.sh tries one of each, and draws others
+  with mixed names, costs and orders.

@@ -1,4 +1,4 @@
-// The package's calls, for scripts that must fail if one keeps its caller waiting. The limit is on
+// The package's calls, for tests that must fail if one keeps its caller waiting. The limit is on
 // CPU time, so a busy machine doesn't count against it.
 
 import nextquestion { Fact, Interview, Remaining, Row, RuleTable, Step }
