@@ -135,7 +135,7 @@ only 551 rows, but `next()` takes 18 s to settle on "clash". Ten bookings in nin
 and each further booking takes about ten times as long. So give the calls a CPU limit, with
 `tasks.isolated`, if a table is such a puzzle or comes from a stranger.
 
-These times are from bench/main.stet and test/speed/ordinary_tables.stet:
+These times are from bench/main.stet and speed/ordinary_tables.stet:
 
 | Table | Facts | Rows | Slowest `next()` |
 |-|-:|-:|-:|
@@ -158,7 +158,7 @@ the rows can take four times as long. `next()` takes 0.4 s on a checklist of 1,0
   that the items share. That can grow by the fourth power, and takes 2 s for 50 items and 26 s for
   100.
 - Exceptions above general rows that each test a different range of the same fact. With 500 weight
-  bands that each cover their own postcodes, 3,000 exceptions take 2 s and 10,000 take 12 s.
+  bands that each cover their own postcodes, 3,000 exceptions take 2 s and 10,000 up to 12 s.
 
 A long chain adds little, even with a condition on every link: `next()` takes about 20 ms for 4,000
 lab tests below 10,000 answered steps, even once the top of the chain is retracted, refused or put

@@ -7,7 +7,7 @@ programs="ordinary_tables table_kinds price_list_kinds"
 builds=$(mktemp -d)
 trap 'rm -rf "$builds"' EXIT
 
-for name in $programs; do stet build "test/speed/$name.stet" -o "$builds/$name"; done
+for name in $programs; do stet build "speed/$name.stet" -o "$builds/$name"; done
 
 pids=
 for name in $programs; do
