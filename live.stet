@@ -29,7 +29,7 @@ fn can_be_first(row: Size, known: Region, rules: RuleTable, edit memo: Memo<Bool
   claim is_right(memo, rules.patterns)
 
   inside = known.matching(rules.patterns[row]) else return false
-  has_unmatched(inside, rules.patterns, rivals_above(row, inside, rules), edit memo)
+  any_clear(inside, rules.patterns, rivals_above(row, inside, rules), edit memo)
 }
 
 // The rows above this one that a search has to consider, in a region where this one matches.
@@ -48,25 +48,18 @@ pub fn rivals_above(row: Size, region: Region, rules: RuleTable) -> List<Size> {
   search.rows_that_may_match(region, rules.patterns, near)
 }
 
-// Whether some world here matches none of these rows.
-pub fn has_unmatched(
-  start: Region,
-  patterns: [Pattern],
-  rows: [Size],
-  edit memo: Memo<Bool>,
-) -> Bool {
+// Whether some world here is clear.
+pub fn any_clear(start: Region, patterns: [Pattern], rows: [Size], edit memo: Memo<Bool>) -> Bool {
   proved require start.fits_rows(patterns, rows) and is_right(memo, patterns)
   claim result == search.has_clear(start, patterns, rows)
   claim is_right(memo, patterns)
   claim never panics
 
-  rivals = search.pick(patterns, rows)
-  proof search.wanted_is_clear(rivals, patterns, rows)
   var region = copy start
-  if search.propagate(edit region, rivals) is not none { return false }
+  if search.propagate(edit region, patterns, rows) is not none { return false }
 
   var guess = copy region
-  if search.dodge(edit guess, rivals) is none {
+  if search.dodge(edit guess, patterns, rows) is none {
     prove search.is_clear(guess.sample(), start, patterns, rows)
     return true
   }
@@ -76,20 +69,20 @@ pub fn has_unmatched(
   for at, each in split {
     invariant every done in 0..at { split[done].has_way(patterns) }
 
-    if not has_way_past(each, patterns, edit memo) { return false }
+    if not find_way(each, patterns, edit memo) { return false }
   }
 
   true
 }
 
-fn has_way_past(each: Part, patterns: [Pattern], edit memo: Memo<Bool>) -> Bool {
+fn find_way(each: Part, patterns: [Pattern], edit memo: Memo<Bool>) -> Bool {
   proved require is_right(memo, patterns) and every row in each.rows { row < patterns.size }
   claim result == each.has_way(patterns) and is_right(memo, patterns)
   claim never panics
 
   memo.finding_for(each, () => {
     (region, own) = each.alone(patterns)
-    found = search.find_unmatched(region, own) else return false
+    found = search.find_clear(region, own, search.every_row(own)) else return false
     prove each.is_way(found.sample(), patterns)
     true
   })
@@ -119,7 +112,7 @@ pub spec fn is_live(row: Int, known: Region, patterns: [Pattern]) -> Bool {
   any world: World { known.has(world) and is_first(row, world, patterns) }
 }
 
-// Whether the memo is right about which parts have a way past them.
+// Whether the memo is right about which parts have a way.
 pub spec fn is_right(memo: Memo<Bool>, patterns: [Pattern]) -> Bool {
   every _, kept in memo.latest { kept.1 == kept.0.has_way(patterns) }
 }

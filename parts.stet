@@ -6,7 +6,7 @@ import bitset { BitSet }
 
 import ./groups { Groups }
 import ./region { Pattern, Region, Test, World, is_inhabited }
-import ./search { has_open_test, is_clear }
+import ./search { are_open, has_open_test, is_clear }
 
 part proofs/parts
 
@@ -20,7 +20,7 @@ pub type Part {
   claim @facts.all_distinct(fact => fact) and every fact in @facts { fact < 1 << 48 }
   claim @choices.size == @facts.size and every listed in @choices { listed.size > 0 }
 
-// The parts that a world in this region has to get past, if it's to match none of these rows.
+// The parts of these rows. A world in this region is clear just when it's clear of each part.
 pub fn split(region: Region, patterns: [Pattern], rows: [Size]) -> List<Part> {
   proved require are_open(rows, region, patterns)
   claim is_split(result, region, patterns, rows)
@@ -125,7 +125,7 @@ pub fn Part.alone(self, patterns: [Pattern]) -> (Region, List<Pattern>) {
   proved require every row in @rows { row < patterns.size }
   claim result.0.choices.size == @facts.size and result.0.fits(result.1)
   claim every way: World {
-    search.is_wanted(way, result.0, result.1) == @is_way(way, patterns)
+    is_clear(way, result.0, result.1, search.every_row(result.1)) == @is_way(way, patterns)
   }
 
   claim never panics
@@ -195,13 +195,6 @@ pub inline fn Memo.finding_for(edit self, wanted: Part, find: fn() -> Finding) -
 
 // The claims are written in terms of these definitions, which are never compiled.
 
-// Whether each of these rows can still fail somewhere in the region.
-pub spec fn are_open(rows: [Size], region: Region, patterns: [Pattern]) -> Bool {
-  region.fits_rows(patterns, rows) and every row in rows {
-    if region.may_match(patterns[row]) { has_open_test(patterns[row], region) }
-  }
-}
-
 // The parts have no fact in common, and between them have each row that may match.
 pub spec fn is_split(list: [Part], region: Region, patterns: [Pattern], rows: [Size]) -> Bool {
   region.fits_rows(patterns, rows)
@@ -234,7 +227,7 @@ spec fn Part.has_choices_of(self, region: Region) -> Bool {
   }
 }
 
-// A *way* past a part is a choice for each of its facts that fails all its rows.
+// A *way* of a part is a choice for each of its facts that's clear of its rows.
 pub spec fn Part.is_way(self, way: [Size], patterns: [Pattern]) -> Bool {
   way.size == @facts.size
     and (every at, listed in @choices { listed.has(way[at]) })
@@ -266,7 +259,7 @@ spec fn Part.fails_test(self, condition: Test, way: [Size]) -> Bool {
   }
 }
 
-// Whether the fact is either none of this part's, or has this choice in some way past it.
+// Whether the fact is either none of this part's, or has this choice in one of its ways.
 pub spec fn Part.allows(self, fact: Int, choice: Int, patterns: [Pattern]) -> Bool {
   every at, each in @facts {
     if each == fact { @has_way_with(at, choice, patterns) }

@@ -19,10 +19,10 @@ pub fn matters(fact: Size, rules: RuleTable, known: Region, live_rows: [Size]) -
   claim never panics
 
   // One search finds both worlds. They share the other facts, and the second has a twin of this
-  // one.
+  // one. The patterns are listed as the second world sees them, and then as the first does.
   twin = known.choices.size
   both = Region.new(known.choices + [known.choices[fact]])
-  twin_patterns = rules.patterns.map(pattern => with_twin(pattern, fact, twin))
+  twin_patterns = rules.patterns.map(pattern => with_twin(pattern, fact, twin)) + rules.patterns
   prove is_twinned(both, twin_patterns, fact, known, rules)
   proof splits_are_changes(both, twin_patterns, fact, known, rules)
 
@@ -69,35 +69,22 @@ fn splits_from_any(
   first = both.matching(rules.patterns[upper]) else never
   near = near_rows(upper, fact, first, twin_patterns, rules)
 
-  // The second world has to get past the upper row, and both have to get past those above it.
-  var passed = search.pick(twin_patterns, near.filter(row => row <= upper))
-  prove every world: World {
-    search.is_wanted(world, first, passed)
-      == (first.has(world) and every row in 0..=upper { not twin_patterns[row].matches(world) })
-  }
-
+  // The second world has to be clear of the upper row, and both of those above it.
   above = search.rows_that_may_match(first, rules.patterns, near.filter(row => row < upper))
-  rivals = search.pick(rules.patterns, above)
-  proof search.wanted_is_clear(rivals, rules.patterns, above)
-  prove every world: World {
-    search.is_clear(world, first, rules.patterns, above)
-      == (both.has(world) and is_first(upper, world, rules.patterns))
-  }
+  var passed = near.filter(row => row <= upper) + above.map(row => Size(rules.patterns.size + row))
 
-  passed.extend(rivals)
-
-  // Each row that they get past leaves them less room, which spares most of the searches.
+  // Each row that they are clear of leaves them less room, which spares most of the searches.
   var room = copy first
-  if search.propagate(edit room, passed) is not none { return false }
+  if search.propagate(edit room, twin_patterns, passed) is not none { return false }
 
   below = near.filter(row => row > upper)
   spec var reached = upper + 1
   for at, lower in below {
-    invariant room.choices.size == both.choices.size and room.fits(passed)
+    invariant room.choices.size == both.choices.size and room.fits_rows(twin_patterns, passed)
     invariant upper < reached <= twin_patterns.size
       and every i, row in below { (row < reached) == (i < at) }
     invariant every world: World {
-      search.is_wanted(world, room, passed)
+      search.is_clear(world, room, twin_patterns, passed)
         == gets_to(reached, world, upper, both, twin_patterns, rules)
     }
 
@@ -111,16 +98,17 @@ fn splits_from_any(
     spec reached = lower + 1
     if not room.may_match(twin_patterns[lower]) { continue }
     if lowers.has(lower) and rules.outcomes[lower] != rules.outcomes[upper] {
-      if room.matching(twin_patterns[lower]) is some(inside) and gets_past(inside, passed) {
+      if room.matching(twin_patterns[lower]) is some(inside)
+          and any_clear(inside, twin_patterns, passed) {
         return true
       }
 
       // It may be that no world gets this far, and then the rows below needn't each find that out.
-      if not gets_past(room, passed) { return false }
+      if not any_clear(room, twin_patterns, passed) { return false }
     }
 
-    if search.propagate(edit room, twin_patterns[lower..lower + 1]) is not none { return false }
-    passed.push(twin_patterns[lower])
+    if search.propagate(edit room, twin_patterns, [lower]) is not none { return false }
+    passed.push(lower)
   }
 
   prove every row in reached..twin_patterns.size { not near.has(row) }
@@ -159,14 +147,13 @@ fn near_rows(
   rules.index.candidates(rules.patterns.size, first, shared_facts)
 }
 
-// Whether some world here matches none of these patterns.
-fn gets_past(region: Region, patterns: [Pattern]) -> Bool {
-  proved require region.fits(patterns)
-  claim result == any world: World { search.is_wanted(world, region, patterns) }
+fn any_clear(region: Region, patterns: [Pattern], rows: [Size]) -> Bool {
+  proved require region.fits_rows(patterns, rows)
+  claim result == search.has_clear(region, patterns, rows)
   claim never panics
 
   var memo = Memo<Bool>.new()
-  live.has_unmatched(region, patterns, List.filled_by(patterns.size, at => at), edit memo)
+  live.any_clear(region, patterns, rows, edit memo)
 }
 
 fn with_twin(pattern: Pattern, fact: Size, twin: Size) -> Pattern {

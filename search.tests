@@ -19,14 +19,18 @@ fn worlds_in(region: Region) -> List<List<Size>> {
   worlds
 }
 
-fn is_unmatched(world: [Size], patterns: [Pattern]) -> Bool {
+fn matches_none(world: [Size], patterns: [Pattern]) -> Bool {
   patterns.all(row => row.tests.value.any(it => not it.choices.has(world[it.fact])))
+}
+
+fn search_all(region: Region, patterns: [Pattern]) -> Region? {
+  find_clear(region, patterns, every_row(patterns))
 }
 
 test "patterns can cover between them what none covers alone" {
   corners = [(0, 0), (0, 1), (1, 1), (1, 0)].map(((a, b)) => pattern([(0, Size(a)), (1, Size(b))]))
-  expect find_unmatched(everything(2, 2), corners) is none
-  expect find_unmatched(everything(2, 2), corners[..3]).map(found => worlds_in(found)) == [[1, 0]]
+  expect search_all(everything(2, 2), corners) is none
+  expect search_all(everything(2, 2), corners[..3]).map(found => worlds_in(found)) == [[1, 0]]
 }
 
 test "the search agrees with a look at every world" (seed: u64) {
@@ -34,11 +38,11 @@ test "the search agrees with a look at every world" (seed: u64) {
   start = everything(5, 3)
 
   // Patterns are added until they cover everything, since the last few searches are the hard ones.
-  var unmatched = worlds_in(start)
-  while not unmatched.is_empty() {
-    found = find_unmatched(start, patterns) else panic("the search missed a world")
+  var clear = worlds_in(start)
+  while not clear.is_empty() {
+    found = search_all(start, patterns) else panic("the search missed a world")
     expect not worlds_in(found).is_empty()
-    expect worlds_in(found).all(world => is_unmatched(world, patterns))
+    expect worlds_in(found).all(world => matches_none(world, patterns))
 
     added = Pattern.new(
       List.filled_by(
@@ -47,11 +51,11 @@ test "the search agrees with a look at every world" (seed: u64) {
       )
     )
 
-    unmatched.retain(world => is_unmatched(world, [added]))
+    clear.retain(world => matches_none(world, [added]))
     patterns.push(added)
   }
 
-  expect find_unmatched(start, patterns) is none
+  expect search_all(start, patterns) is none
 }
 
 test "a dead end isn't explored again for each combination of unrelated facts" {
@@ -59,10 +63,10 @@ test "a dead end isn't explored again for each combination of unrelated facts" {
   var patterns = List<Pattern>()
   for a in 0..180 by 2 { patterns.push(pattern([(a, 0), (a + 1, 0)])) }
 
-  expect find_unmatched(everything(183, 2), patterns) is not none
+  expect search_all(everything(183, 2), patterns) is not none
   for bits in 0..8 {
     patterns.push(pattern([(180, bits & 1), (181, bits / 2 % 2), (182, bits / 4)]))
   }
 
-  expect find_unmatched(everything(183, 2), patterns) is none
+  expect search_all(everything(183, 2), patterns) is none
 }

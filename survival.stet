@@ -104,10 +104,7 @@ fn answers_survived(
 
   var inside = known.matching(rules.patterns[row]) else never
   above = live.rivals_above(row, inside, rules)
-  rivals = search.pick(rules.patterns, above)
-  proof search.wanted_is_clear(rivals, rules.patterns, above)
-
-  _ = search.propagate(edit inside, rivals)
+  _ = search.propagate(edit inside, rules.patterns, above)
   prove every world: World {
     search.is_clear(world, inside, rules.patterns, above)
       == (known.has(world) and live.is_first(row, world, rules.patterns))
@@ -116,14 +113,15 @@ fn answers_survived(
   choices_by_part(inside, rules.patterns, above, edit memo)
 }
 
-// For each fact, the choices that it has in the worlds here that match none of these rows.
+// For each fact, the choices that it has in the clear worlds here.
 fn choices_by_part(
   region: Region,
   patterns: [Pattern],
   rows: [Size],
   edit memo: Memo<List<BitSet>>,
 ) -> List<BitSet> {
-  proved require parts.are_open(rows, region, patterns) and search.has_clear(region, patterns, rows)
+  proved require search.are_open(rows, region, patterns)
+    and search.has_clear(region, patterns, rows)
   proved require is_right(memo, patterns)
   claim result.size == region.choices.size and is_right(memo, patterns)
   claim every fact, choices in result {
@@ -134,7 +132,7 @@ fn choices_by_part(
 
   claim never panics
 
-  // There's a way past every part, so each fact is only limited by its own.
+  // Every part has a way, so each fact is only limited by its own.
   var left = copy region.choices
   split = parts.split(region, patterns, rows)
   for at, each in split {
@@ -160,7 +158,7 @@ fn choices_by_part(
   left
 }
 
-// Drops the choices of a part's facts that are in no way past it.
+// Drops the choices of a part's facts that are in none of its ways.
 fn keep_allowed(
   edit sets: List<BitSet>,
   each: Part,
@@ -199,16 +197,16 @@ fn choices_in_ways(each: Part, patterns: [Pattern]) -> List<BitSet> {
   claim never panics
 
   (region, own) = each.alone(patterns)
-  unmatched_choices(region, own)
+  clear_choices(region, own, search.every_row(own))
 }
 
-// For each fact, the choices that it has in the worlds here that match no pattern.
-fn unmatched_choices(region: Region, patterns: [Pattern]) -> List<BitSet> {
-  proved require region.fits(patterns)
+// For each fact, the choices that it has in the clear worlds here.
+fn clear_choices(region: Region, patterns: [Pattern], rows: [Size]) -> List<BitSet> {
+  proved require region.fits_rows(patterns, rows)
   claim result.size == region.choices.size
   claim every fact, choices in result {
     every choice: Size {
-      choices.has(choice) == is_unmatched_with(fact, choice, region, patterns)
+      choices.has(choice) == search.has_clear_with(fact, choice, region, patterns, rows)
     }
   }
 
@@ -217,8 +215,8 @@ fn unmatched_choices(region: Region, patterns: [Pattern]) -> List<BitSet> {
   // What one search finds, and what's one swap away from it, usually shows most other choices too.
   var shown = List.filled(region.choices.size, BitSet.new())
   for fact, choices in region.choices {
-    invariant are_unmatched(shown, region, patterns)
-    invariant every done in 0..fact { has_all_unmatched(shown[done], done, region, patterns) }
+    invariant are_clear(shown, region, patterns, rows)
+    invariant every done in 0..fact { has_all_clear(shown[done], done, region, patterns, rows) }
 
     // Thousands of choices may be impossible, so the batches grow while they find nothing. They
     // start small, since a search for one choice can be much easier than a search among many.
@@ -226,21 +224,21 @@ fn unmatched_choices(region: Region, patterns: [Pattern]) -> List<BitSet> {
     untried.retain(choice => not shown[fact].has(choice))
     while not untried.is_empty() {
       decreases untried.size
-      invariant are_unmatched(shown, region, patterns) and batch_size >= 1
-      invariant every done in 0..fact { has_all_unmatched(shown[done], done, region, patterns) }
+      invariant are_clear(shown, region, patterns, rows) and batch_size >= 1
+      invariant every done in 0..fact { has_all_clear(shown[done], done, region, patterns, rows) }
       invariant every choice in untried { choices.has(choice) }
       invariant every choice: Size {
-        if is_unmatched_with(fact, choice, region, patterns) {
+        if search.has_clear_with(fact, choice, region, patterns, rows) {
           shown[fact].has(choice) or untried.has(choice)
         }
       }
 
       batch = untried.last_items(batch_size)
-      if find_with(fact, batch, region, patterns) is some(found) {
-        world = roomy_world(found, patterns)
-        prove search.is_wanted(world, region, patterns)  // The proof is slow without this.
+      if find_with(fact, batch, region, patterns, rows) is some(found) {
+        world = roomy_world(found, patterns, rows)
+        prove search.is_clear(world, region, patterns, rows)  // The proof is slow without this.
         add_choices(edit shown, found.choices)
-        add_choices(edit shown, safe_swaps(world, region, patterns))
+        add_choices(edit shown, safe_swaps(world, region, patterns, rows))
         prove any choice in untried { shown[fact].has(choice) }
         untried.retain(choice => not shown[fact].has(choice))
         batch_size = 1
@@ -254,18 +252,26 @@ fn unmatched_choices(region: Region, patterns: [Pattern]) -> List<BitSet> {
   shown
 }
 
-// Some unmatched worlds in which the fact has one of these choices.
-fn find_with(fact: Size, choices: [Size], region: Region, patterns: [Pattern]) -> Region? {
-  proved require region.fits(patterns) and fact < region.choices.size
+// Some clear worlds in which the fact has one of these choices.
+fn find_with(
+  fact: Size,
+  choices: [Size],
+  region: Region,
+  patterns: [Pattern],
+  rows: [Size],
+) -> Region? {
+  proved require region.fits_rows(patterns, rows) and fact < region.choices.size
   proved require choices.size > 0 and every choice in choices { region.choices[fact].has(choice) }
   claim match result {
-    some(found) => are_unmatched(found.choices, region, patterns)
+    some(found) => are_clear(found.choices, region, patterns, rows)
       and any choice in choices { found.choices[fact].has(choice) }
-    none => every choice in choices { not is_unmatched_with(fact, choice, region, patterns) }
+    none => every choice in choices {
+      not search.has_clear_with(fact, choice, region, patterns, rows)
+    }
   }
 
   claim every world: World {
-    if result is some(found) and found.has(world) { search.is_wanted(world, region, patterns) }
+    if result is some(found) and found.has(world) { search.is_clear(world, region, patterns, rows) }
   }
 
   claim never panics
@@ -273,23 +279,23 @@ fn find_with(fact: Size, choices: [Size], region: Region, patterns: [Pattern]) -
   var answered = copy region
   prove region.choices[fact].has(choices[0])
   answered.keep_passing(Test.new(fact, BitSet.of(choices)))
-  found = try search.find_unmatched(answered, patterns)
+  found = try search.find_clear(answered, patterns, rows)
   prove answered.has(found.sample())
-  proof each_choice_is_unmatched(found, region, patterns)
+  proof each_choice_is_clear(found, region, patterns, rows)
   found
 }
 
-// One of the region's worlds, picked to fail many tests, so that few patterns come near matching.
-fn roomy_world(region: Region, patterns: [Pattern]) -> World {
-  proved require region.fits(patterns)
+// One of the region's worlds, picked to fail many tests, so that few rows come near matching.
+fn roomy_world(region: Region, patterns: [Pattern], rows: [Size]) -> World {
+  proved require region.fits_rows(patterns, rows)
   claim region.has(result)
   claim never panics
 
   var narrowed = copy region
-  for pattern in patterns {
+  for row in rows {
     invariant is_within(narrowed, region)
 
-    for condition in pattern.tests.value {
+    for condition in patterns[row].tests.value {
       if narrowed.may_fail(condition) { narrowed.keep_failing(condition) }
     }
   }
@@ -297,24 +303,24 @@ fn roomy_world(region: Region, patterns: [Pattern]) -> World {
   narrowed.choices.map(choices => choices.first_from(0) else never)
 }
 
-// For each fact, choices that could take the place of this world's own with no pattern matching.
-fn safe_swaps(world: [Size], region: Region, patterns: [Pattern]) -> List<BitSet> {
-  proved require region.fits(patterns) and search.is_wanted(world, region, patterns)
-  claim are_unmatched(result, region, patterns)
+// For each fact, choices that could take the place of this world's own with no row matching.
+fn safe_swaps(world: [Size], region: Region, patterns: [Pattern], rows: [Size]) -> List<BitSet> {
+  proved require region.fits_rows(patterns, rows) and search.is_clear(world, region, patterns, rows)
+  claim are_clear(result, region, patterns, rows)
   claim never panics
 
   var swaps = copy region.choices
-  for at, pattern in patterns {
+  for at, row in rows {
     invariant swaps.size == world.size and every fact, choices in swaps {
       every choice: Size {
         if choices.has(choice) {
           region.choices[fact].has(choice)
-            and every done in 0..at { fails_after_swap(patterns[done], world, fact, choice) }
+            and every done in 0..at { fails_after_swap(patterns[rows[done]], world, fact, choice) }
         }
       }
     }
 
-    tests = pattern.tests.value
+    tests = patterns[row].tests.value
     failed = tests.first_where(it => not it.choices.has(world[it.fact])) else never
 
     // If it fails on another fact too, no one swap can make it match.
@@ -325,10 +331,10 @@ fn safe_swaps(world: [Size], region: Region, patterns: [Pattern]) -> List<BitSet
 
   prove every fact, choices in swaps {
     every choice: Size {
-      if choices.has(choice) { is_unmatched_with(fact, choice, region, patterns) }
+      if choices.has(choice) { search.has_clear_with(fact, choice, region, patterns, rows) }
     }
   } by {
-    swap_is_unmatched(world, fact, choice, region, patterns)
+    swap_is_clear(world, fact, choice, region, patterns, rows)
   }
 
   swaps
@@ -349,36 +355,40 @@ fn add_choices(edit sets: List<BitSet>, more: [BitSet]) {
 }
 
 // A region holds every combination of its choices, so each of them is in one of its worlds.
-proof fn each_choice_is_unmatched(found: Region, region: Region, patterns: [Pattern]) {
+proof fn each_choice_is_clear(found: Region, region: Region, patterns: [Pattern], rows: [Size]) {
   require found.choices.size == region.choices.size
   require every world: World {
-    if found.has(world) { search.is_wanted(world, region, patterns) }
+    if found.has(world) { search.is_clear(world, region, patterns, rows) }
   }
 
   claim every fact, set in found.choices {
     every choice: Size {
-      if set.has(choice) { is_unmatched_with(fact, choice, region, patterns) }
+      if set.has(choice) { search.has_clear_with(fact, choice, region, patterns, rows) }
     }
   } by {
     prove found.has(found.sample().with_item_at(fact, choice))
   }
 }
 
-proof fn swap_is_unmatched(
+proof fn swap_is_clear(
   world: [Size],
   fact: Int,
   choice: Size,
   region: Region,
   patterns: [Pattern],
+  rows: [Size],
 ) {
   require region.has(world),
     world.size <= 1 << 48,
     0 <= fact < world.size,
     region.choices[fact].has(choice)
-  require every pattern in patterns { fails_after_swap(pattern, world, fact, choice) }
-  claim is_unmatched_with(fact, choice, region, patterns)
+  require every row in rows {
+    row < patterns.size and fails_after_swap(patterns[row], world, fact, choice)
+  }
 
-  prove search.is_wanted(world.with_item_at(fact, choice), region, patterns)
+  claim search.has_clear_with(fact, choice, region, patterns, rows)
+
+  prove search.is_clear(world.with_item_at(fact, choice), region, patterns, rows)
 }
 
 // The claims are written in terms of these definitions, which are never compiled.
@@ -424,25 +434,23 @@ pub spec fn is_by_choice<T: Exact>(items: [List<T>], rules: RuleTable) -> Bool {
     and every fact in 0..items.size { items[fact].size == rules.facts[fact].choices.size }
 }
 
-spec fn is_unmatched_with(fact: Int, choice: Int, region: Region, patterns: [Pattern]) -> Bool {
-  opaque
-
-  any world: World {
-    search.is_wanted(world, region, patterns) and 0 <= fact < world.size and world[fact] == choice
-  }
-}
-
-spec fn are_unmatched(sets: [BitSet], region: Region, patterns: [Pattern]) -> Bool {
+spec fn are_clear(sets: [BitSet], region: Region, patterns: [Pattern], rows: [Size]) -> Bool {
   sets.size == region.choices.size and every fact, set in sets {
     every choice: Size {
-      if set.has(choice) { is_unmatched_with(fact, choice, region, patterns) }
+      if set.has(choice) { search.has_clear_with(fact, choice, region, patterns, rows) }
     }
   }
 }
 
-spec fn has_all_unmatched(set: BitSet, fact: Int, region: Region, patterns: [Pattern]) -> Bool {
+spec fn has_all_clear(
+  set: BitSet,
+  fact: Int,
+  region: Region,
+  patterns: [Pattern],
+  rows: [Size],
+) -> Bool {
   every choice: Size {
-    if is_unmatched_with(fact, choice, region, patterns) { set.has(choice) }
+    if search.has_clear_with(fact, choice, region, patterns, rows) { set.has(choice) }
   }
 }
 

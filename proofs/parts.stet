@@ -1,4 +1,4 @@
-// Why ways past each part, found separately, make up a world that matches none of the rows.
+// Why a way of each part, found separately, makes up a world that's clear of all the rows.
 
 part of parts
 
@@ -92,7 +92,7 @@ proof fn view_is_way(each: Part, world: World, region: Region, patterns: [Patter
   prove every row in each.rows { each.fails(patterns[row], way) }
 }
 
-// Taking a way past one part gets past its rows, and makes no difference to the other parts' rows.
+// Taking a way of one part clears its rows, and makes no difference to the other parts' rows.
 proof fn way_is_taken(
   list: [Part],
   taken: Int,
@@ -121,7 +121,7 @@ proof fn way_is_taken(
   }
 }
 
-spec fn is_past(
+spec fn is_clear_of_first(
   world: [Size],
   count: Int,
   list: [Part],
@@ -144,18 +144,18 @@ proof fn ways_make_a_world(
 ) {
   require is_split(list, region, patterns, rows), 0 <= count <= list.size
   require every each in list { each.has_way(patterns) }
-  claim any world: World { is_past(world, count, list, region, patterns) }
+  claim any world: World { is_clear_of_first(world, count, list, region, patterns) }
   decreases count
 
   if count == 0 {
-    prove is_past(region.sample(), 0, list, region, patterns)
+    prove is_clear_of_first(region.sample(), 0, list, region, patterns)
   } else {
     ways_make_a_world(list, count - 1, region, patterns, rows)
     prove every world: World {
       every way: World {
-        if is_past(world, count - 1, list, region, patterns)
+        if is_clear_of_first(world, count - 1, list, region, patterns)
             and list[count - 1].is_way(way, patterns) {
-          any changed: World { is_past(changed, count, list, region, patterns) }
+          any changed: World { is_clear_of_first(changed, count, list, region, patterns) }
         }
       }
     } by {
@@ -164,7 +164,7 @@ proof fn ways_make_a_world(
   }
 }
 
-// Some world matches none of the rows just when each part has a way past it.
+// Some world is clear just when each part has a way.
 pub proof fn parts_decide(list: [Part], region: Region, patterns: [Pattern], rows: [Size]) {
   require is_split(list, region, patterns, rows)
   claim search.has_clear(region, patterns, rows) == every each in list { each.has_way(patterns) }
@@ -182,8 +182,7 @@ pub proof fn parts_decide(list: [Part], region: Region, patterns: [Pattern], row
   }
 }
 
-// If some world matches none of the rows, then a choice is in such a world unless its own part has
-// no way with it.
+// If some world is clear, then a choice is in a clear world unless its own part has no way with it.
 pub proof fn parts_give_choices(
   list: [Part],
   fact: Int,
