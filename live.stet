@@ -24,12 +24,12 @@ pub fn live_rows(known: Region, rules: RuleTable) -> List<Size> {
 
 fn can_be_first(row: Size, known: Region, rules: RuleTable, edit memo: Memo<Bool>) -> Bool {
   require row < rules.patterns.size
-  proved require known.choices.size == rules.facts.size and is_right(memo, rules.patterns)
+  proved require known.choices.size == rules.facts.size and search.knows_ways(memo, rules.patterns)
   claim result == is_live(row, known, rules.patterns)
-  claim is_right(memo, rules.patterns)
+  claim search.knows_ways(memo, rules.patterns)
 
   inside = known.matching(rules.patterns[row]) else return false
-  any_clear(inside, rules.patterns, rivals_above(row, inside, rules), edit memo)
+  search.any_clear_with_memo(inside, rules.patterns, rivals_above(row, inside, rules), edit memo)
 }
 
 // The rows above this one that a search has to consider, in a region where this one matches.
@@ -46,46 +46,6 @@ pub fn rivals_above(row: Size, region: Region, rules: RuleTable) -> List<Size> {
   proof rules.index.ruled_out_fails(region, rules.patterns, rules.facts.size)
   near = rules.index.candidates(row, region, rules.patterns[row].facts())
   search.rows_that_may_match(region, rules.patterns, near)
-}
-
-// Whether some world here is clear.
-pub fn any_clear(start: Region, patterns: [Pattern], rows: [Size], edit memo: Memo<Bool>) -> Bool {
-  proved require start.fits_rows(patterns, rows) and is_right(memo, patterns)
-  claim result == search.has_clear(start, patterns, rows)
-  claim is_right(memo, patterns)
-  claim never panics
-
-  var region = copy start
-  if search.propagate(edit region, patterns, rows) is not none { return false }
-
-  var guess = copy region
-  if search.dodge(edit guess, patterns, rows) is none {
-    prove search.is_clear(guess.sample(), start, patterns, rows)
-    return true
-  }
-
-  split = parts.split(region, patterns, rows)
-  proof parts.parts_decide(split, region, patterns, rows)
-  for at, each in split {
-    invariant every done in 0..at { split[done].has_way(patterns) }
-
-    if not find_way(each, patterns, edit memo) { return false }
-  }
-
-  true
-}
-
-fn find_way(each: Part, patterns: [Pattern], edit memo: Memo<Bool>) -> Bool {
-  proved require is_right(memo, patterns) and every row in each.rows { row < patterns.size }
-  claim result == each.has_way(patterns) and is_right(memo, patterns)
-  claim never panics
-
-  memo.finding_for(each, () => {
-    (region, own) = each.alone(patterns)
-    found = search.find_clear(region, own, search.every_row(own)) else return false
-    prove each.is_way(found.sample(), patterns)
-    true
-  })
 }
 
 // The patterns give the same row and outcome as the table that they were made from.
@@ -110,11 +70,6 @@ pub spec fn is_first(row: Int, world: [Size], patterns: [Pattern]) -> Bool {
 
 pub spec fn is_live(row: Int, known: Region, patterns: [Pattern]) -> Bool {
   any world: World { known.has(world) and is_first(row, world, patterns) }
-}
-
-// Whether the memo is right about which parts have a way.
-pub spec fn is_right(memo: Memo<Bool>, patterns: [Pattern]) -> Bool {
-  every _, kept in memo.latest { kept.1 == kept.0.has_way(patterns) }
 }
 
 pub spec fn is_ascending(rows: [Size]) -> Bool {

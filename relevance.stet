@@ -99,12 +99,12 @@ fn splits_from_any(
     if not room.may_match(twin_patterns[lower]) { continue }
     if lowers.has(lower) and rules.outcomes[lower] != rules.outcomes[upper] {
       if room.matching(twin_patterns[lower]) is some(inside)
-          and any_clear(inside, twin_patterns, passed) {
+          and search.any_clear(inside, twin_patterns, passed) {
         return true
       }
 
       // It may be that no world gets this far, and then the rows below needn't each find that out.
-      if not any_clear(room, twin_patterns, passed) { return false }
+      if not search.any_clear(room, twin_patterns, passed) { return false }
     }
 
     if search.propagate(edit room, twin_patterns, [lower]) is not none { return false }
@@ -145,15 +145,6 @@ fn near_rows(
   }
 
   rules.index.candidates(rules.patterns.size, first, shared_facts)
-}
-
-fn any_clear(region: Region, patterns: [Pattern], rows: [Size]) -> Bool {
-  proved require region.fits_rows(patterns, rows)
-  claim result == search.has_clear(region, patterns, rows)
-  claim never panics
-
-  var memo = Memo<Bool>.new()
-  live.any_clear(region, patterns, rows, edit memo)
 }
 
 fn with_twin(pattern: Pattern, fact: Size, twin: Size) -> Pattern {

@@ -2,14 +2,87 @@
 // in a region, and is given its rows as positions in a list of patterns. Trying the rows one at a
 // time isn't enough, since several can cover between them what none covers alone.
 //
-// This is the satisfiability problem, so no method is quick on every input. We use backtracking
-// with unit propagation (DPLL), and try a greedy guess before each branch, which is enough for most
-// rule tables.
+// Which entry to use:
+// - `any_clear` says whether there's a clear world.
+// - `any_clear_with_memo` says the same, and is quicker when asked often about the same patterns.
+// - `propagate` cheaply drops some of the worlds that aren't clear, to spare later searches.
+//
+// The first two split the rows into parts that share no fact, and search each with `find_clear`.
 
+import ./parts { Memo, Part }
 import ./region { Pattern, Region, Test, World }
 
-// A region that's still to be searched, and the rows that may match in it.
-type Branch { region: Region, rows: List<Size> }
+part search/backtracking
+
+pub fn any_clear(region: Region, patterns: [Pattern], rows: [Size]) -> Bool {
+  proved require region.fits_rows(patterns, rows)
+  claim result == has_clear(region, patterns, rows)
+  claim never panics
+
+  left = parts_to_search(region, patterns, rows) else return false
+  left.all(each => any_way(each, patterns))
+}
+
+pub fn any_clear_with_memo(
+  region: Region,
+  patterns: [Pattern],
+  rows: [Size],
+  edit memo: Memo<Bool>,
+) -> Bool {
+  proved require region.fits_rows(patterns, rows) and knows_ways(memo, patterns)
+  claim result == has_clear(region, patterns, rows)
+  claim knows_ways(memo, patterns)
+  claim never panics
+
+  left = parts_to_search(region, patterns, rows) else return false
+  for at, each in left {
+    invariant every done in 0..at { left[done].has_way(patterns) }
+
+    if not memo.finding_for(each, () => any_way(each, patterns)) { return false }
+  }
+
+  true
+}
+
+// The parts that must each have a way, if any world is to be clear. It's empty if a guess finds a
+// clear world, and none if a guess shows that there isn't one.
+fn parts_to_search(start: Region, patterns: [Pattern], rows: [Size]) -> List<Part>? {
+  proved require start.fits_rows(patterns, rows)
+  claim has_clear(start, patterns, rows)
+    == (result is some(left) and every each in left { each.has_way(patterns) })
+  claim if result is some(left) {
+    every each in left {
+      every row in each.rows { row < patterns.size }
+    }
+  }
+
+  claim never panics
+
+  var region = copy start
+  match guess(edit region, patterns, rows) {
+    :clear(found) => {
+      prove is_clear(found.sample(), start, patterns, rows)
+      some([])
+    }
+    :covered(_) => none
+    :failed(_) => {
+      split = parts.split(region, patterns, rows)
+      proof parts.parts_decide(split, region, patterns, rows)
+      split
+    }
+  }
+}
+
+fn any_way(each: Part, patterns: [Pattern]) -> Bool {
+  proved require every row in each.rows { row < patterns.size }
+  claim result == each.has_way(patterns)
+  claim never panics
+
+  (region, own) = each.alone(patterns)
+  found = find_clear(region, own, every_row(own)) else return false
+  prove each.is_way(found.sample(), patterns)
+  true
+}
 
 // Returns some of the clear worlds, or none if there aren't any.
 pub fn find_clear(start: Region, patterns: [Pattern], rows: [Size]) -> Region? {
@@ -20,88 +93,37 @@ pub fn find_clear(start: Region, patterns: [Pattern], rows: [Size]) -> Region? {
 
   // Most searches end at their first guess, and needn't keep track of branches.
   var region = copy start
-  if propagate(edit region, patterns, rows) is not none { return none }
-
-  var guess = copy region
-  if dodge(edit guess, patterns, rows) is none { guess } else { backtrack(region, patterns, rows) }
-}
-
-fn backtrack(start: Region, patterns: [Pattern], rows: [Size]) -> Region? {
-  proved require start.fits_rows(patterns, rows)
-  claim never panics
-  claim terminates
-  claim is_answer(result, start, patterns, rows)
-
-  var pending: List<Branch> = [Branch { region: start, rows }]
-
-  // How often each row has been in the way. Branching on those first keeps the search from meeting
-  // the same dead end under every combination of facts that have nothing to do with it.
-  var trouble = List.filled(patterns.size, 1.0)
-
-  while pending.pop() is some(popped) {
-    decreases pending.sum(branch => most_steps(branch.region.choice_count()))
-    invariant every branch in pending { branch.is_of(start, patterns, rows) }
-    invariant every world: World {
-      if is_clear(world, start, patterns, rows) {
-        any branch in pending { branch.region.has(world) }
-      }
-    }
-
-    spec popped_count = popped.region.choice_count()
-    left = rows_that_may_match(popped.region, patterns, popped.rows)
-    proof branch_has_all(popped, left, start, patterns, rows)
-
-    var region = popped.region
-    if propagate(edit region, patterns, left) is some(covering) {
-      trouble[covering] += 1.0
-      continue
-    }
-
-    var guess = copy region
-    blocking = dodge(edit guess, patterns, left) else return guess
-    trouble[blocking] += 1.0
-
-    condition = test_to_branch_on(region, patterns, left, trouble)
-    var passing = copy region
-    passing.keep_passing(condition)
-    region.keep_failing(condition)
-    proof branches_take_fewer_steps(passing.choice_count(), region.choice_count(), popped_count)
-    prove Branch { region: passing, rows: left }.is_of(start, patterns, rows)
-    prove Branch { region, rows: left }.is_of(start, patterns, rows)
-    pending.push(Branch { region: passing, rows: left })
-    pending.push(Branch { region, rows: left })
+  match guess(edit region, patterns, rows) {
+    :clear(found) => found
+    :covered(_) => none
+    :failed(_) => backtrack(region, patterns, rows)
   }
-
-  none
 }
 
-// Leaves out the rows that can't match here, which a search needn't consider.
-pub fn rows_that_may_match(region: Region, patterns: [Pattern], rows: [Size]) -> List<Size> {
+type Guess =
+  | clear(Region)       // All of these worlds are clear.
+  | covered(row: Size)  // No world is clear, since this row matches all that the others leave.
+  | failed(row: Size)   // The guess ran into this row, so it takes a search to tell.
+
+// Propagates, and then tries to dodge every row, which is enough for most rule tables. The region
+// is left as it was after propagating, for a search to go on from.
+fn guess(edit region: Region, patterns: [Pattern], rows: [Size]) -> Guess {
   proved require region.fits_rows(patterns, rows)
-  claim every row in result { rows.has(row) }
-  claim every row in rows {
-    if region.may_match(patterns[row]) { result.has(row) }
+  claim region.choices.size == old region.choices.size
+  claim region.choice_count() <= (old region).choice_count()
+  claim keeps_clear(old region, region, patterns, rows)
+  claim match result {
+    :clear(found) => is_answer(found, old region, patterns, rows)
+    :covered(row) => row < patterns.size and is_answer(none, old region, patterns, rows)
+    :failed(row) => row < patterns.size
+      and are_open(rows, region, patterns)
+      and any other in rows { region.may_match(patterns[other]) }
   }
 
-  claim every world: World {
-    every row in rows {
-      if region.has(world) and patterns[row].matches(world) { result.has(row) }
-    }
-  }
+  if propagate(edit region, patterns, rows) is some(row) { return :covered(row) }
 
-  claim never panics
-  claim terminates
-
-  rows.filter(row => region.may_match(patterns[row]))
-}
-
-// For a search of a whole list of patterns.
-pub fn every_row(patterns: [Pattern]) -> List<Size> {
-  claim every row: Size { result.has(row) == (row < patterns.size) }
-  claim never panics
-  claim terminates
-
-  List.filled_by(patterns.size, row => row)
+  var dodged = copy region
+  if dodge(edit dodged, patterns, rows) is some(row) { :failed(row) } else { :clear(dodged) }
 }
 
 // Where a row has only one test that can still fail, drops the worlds that pass it, until there are
@@ -157,7 +179,7 @@ pub fn propagate(edit region: Region, patterns: [Pattern], rows: [Size]) -> Size
 
 // Makes each row fail at the first test that can, with no thought for those that follow. It returns
 // one that can no longer fail, or none if it has dodged them all.
-pub fn dodge(edit region: Region, patterns: [Pattern], rows: [Size]) -> Size? {
+fn dodge(edit region: Region, patterns: [Pattern], rows: [Size]) -> Size? {
   proved require region.fits_rows(patterns, rows)
   claim region.choices.size == old region.choices.size
   claim if result is some(row) { row < patterns.size }
@@ -179,87 +201,33 @@ pub fn dodge(edit region: Region, patterns: [Pattern], rows: [Size]) -> Size? {
   none
 }
 
-// Returns a test that may pass and may fail, from the row that has given the most trouble for the
-// number of such tests that it has.
-fn test_to_branch_on(region: Region, patterns: [Pattern], rows: [Size], trouble: [F64]) -> Test {
-  proved require region.fits_rows(patterns, rows) and trouble.size == patterns.size
-  proved require any row in rows {
-    region.may_match(patterns[row]) and has_open_test(patterns[row], region)
+// Leaves out the rows that can't match here, which a search needn't consider.
+pub fn rows_that_may_match(region: Region, patterns: [Pattern], rows: [Size]) -> List<Size> {
+  proved require region.fits_rows(patterns, rows)
+  claim every row in result { rows.has(row) }
+  claim every row in rows {
+    if region.may_match(patterns[row]) { result.has(row) }
   }
 
-  claim result.fact < region.choices.size and region.may_pass(result) and region.may_fail(result)
-
-  var best: Size? = none, best_urgency = 0.0
-  for at, row in rows {
-    invariant if best is some(chosen) {
-      chosen < patterns.size
-        and has_open_test(patterns[chosen], region)
-        and region.may_match(patterns[chosen])
-    }
-
-    invariant best is not none or every earlier in rows[..at] {
-      not (region.may_match(patterns[earlier]) and has_open_test(patterns[earlier], region))
-    }
-
-    if not region.may_match(patterns[row]) { continue }
-    tests = patterns[row].tests.value
-    if not tests.any(condition => region.may_fail(condition)) { continue }
-    urgency = trouble[row] / F64(tests.count(condition => region.may_fail(condition)))
-    if best is none or urgency > best_urgency { (best, best_urgency) = (row, urgency) }
-  }
-
-  narrowest_open_test(patterns[best else never], region)
-}
-
-// Of the tests that may fail, the one whose fact has the fewest choices left. Going through two
-// services is quicker than going through thousands of postcodes.
-fn narrowest_open_test(pattern: Pattern, region: Region) -> Test {
-  proved require has_open_test(pattern, region) and region.may_match(pattern)
-  claim result.fact < region.choices.size and region.may_pass(result) and region.may_fail(result)
-
-  open = pattern.tests.value.filter(condition => region.may_fail(condition))
-  prove open.size > 0
-  prove every condition in open {
-    condition.fact < region.choices.size
-      and region.may_pass(condition)
-      and region.may_fail(condition)
-  }
-
-  open[open.find_min_by(condition => region.choices[condition.fact].count()) else never]
-}
-
-proof fn branch_has_all(
-  branch: Branch,
-  left: [Size],
-  start: Region,
-  patterns: [Pattern],
-  rows: [Size],
-) {
-  require start.fits_rows(patterns, rows), branch.is_of(start, patterns, rows)
-  require every row in left { branch.rows.has(row) }
-  require every row in branch.rows {
-    if branch.region.may_match(patterns[row]) { left.has(row) }
-  }
-
-  claim branch.region.fits_rows(patterns, left)
   claim every world: World {
     every row in rows {
-      if branch.region.has(world) and patterns[row].matches(world) { left.has(row) }
+      if region.has(world) and patterns[row].matches(world) { result.has(row) }
     }
   }
 
-  claim every world: World {
-    is_clear(world, branch.region, patterns, left)
-      == (branch.region.has(world) and is_clear(world, start, patterns, rows))
-  }
+  claim never panics
+  claim terminates
+
+  rows.filter(row => region.may_match(patterns[row]))
 }
 
-proof fn branches_take_fewer_steps(one: Int, other: Int, whole: Int) {
-  require 0 <= one < whole, 0 <= other < whole
-  claim most_steps(one) + most_steps(other) < most_steps(whole)
-  decreases whole
+// For a search of a whole list of patterns.
+pub fn every_row(patterns: [Pattern]) -> List<Size> {
+  claim every row: Size { result.has(row) == (row < patterns.size) }
+  claim never panics
+  claim terminates
 
-  if one > 0 and other > 0 { branches_take_fewer_steps(one - 1, other - 1, whole - 1) }
+  List.filled_by(patterns.size, row => row)
 }
 
 // The claims are written in terms of these definitions, which are never compiled.
@@ -285,6 +253,11 @@ pub spec fn has_clear_with(
   }
 }
 
+// Whether the memo is right about which parts have a way.
+pub spec fn knows_ways(memo: Memo<Bool>, patterns: [Pattern]) -> Bool {
+  every _, kept in memo.latest { kept.1 == kept.0.has_way(patterns) }
+}
+
 // Whether these are some of the clear worlds, or none just when there aren't any.
 pub spec fn is_answer(answer: Region?, start: Region, patterns: [Pattern], rows: [Size]) -> Bool {
   match answer {
@@ -293,20 +266,6 @@ pub spec fn is_answer(answer: Region?, start: Region, patterns: [Pattern], rows:
     }
     none => every world: World { not is_clear(world, start, patterns, rows) }
   }
-}
-
-// Whether the branch is within the start, and has left out no row that matches in it.
-spec fn Branch.is_of(self, start: Region, patterns: [Pattern], rows: [Size]) -> Bool {
-  @region.choices.size == start.choices.size
-    and start.fits_rows(patterns, rows)
-    and (every row in @rows { rows.has(row) })
-    and every world: World {
-      if @region.has(world) {
-        start.has(world) and every row in rows {
-          if patterns[row].matches(world) { @rows.has(row) }
-        }
-      }
-    }
 }
 
 // Whether each of these rows can still fail somewhere in the region.
@@ -326,11 +285,4 @@ spec fn keeps_clear(before: Region, after: Region, patterns: [Pattern], rows: [S
   every world: World {
     if after.has(world) { before.has(world) } else { not is_clear(world, before, patterns, rows) }
   }
-}
-
-// The most regions that a search could look at, starting from one that has this many choices.
-spec fn most_steps(choice_count: Int) -> Int {
-  claim result >= 1
-
-  if choice_count <= 0 { 1 } else { 1 + 2 * most_steps(choice_count - 1) }
 }
