@@ -1,6 +1,6 @@
 // A row is *live* if it's the first to match in some world that agrees with the answers so far.
 
-import ./parts { Memo, Part }
+import ./parts { Memo }
 import ./region { Pattern, Region, World }
 import ./rule_table { RuleTable }
 import ./search

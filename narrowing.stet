@@ -10,6 +10,7 @@ import ./parts { Memo }
 import ./region { Region, World }
 import ./relevance
 import ./rule_table { RuleTable }
+import ./search
 import ./survival { count_survivors, is_by_choice, survives, survivors }
 
 part proofs/narrowing
@@ -54,7 +55,7 @@ pub fn doubt_removed(rules: RuleTable, known: Region, live_rows: [Size]) -> List
     invariant every each: Text? { seen.has(each) == (groups.has(each) and not _rest.has(each)) }
     invariant is_by_choice(after, rules) and now.is_of(with_outcomes(live_rows, seen, rules), rules)
     invariant are_tallies(after, seen, live_rows, known, rules)
-    invariant survival.is_right(memo, rules.patterns)
+    invariant search.knows_choices(memo, rules.patterns)
 
     proof group_has_one_outcome(live_rows, outcome, rules)
     prove identical(rows, live_rows.filter(row => rules.outcomes[row] == outcome))

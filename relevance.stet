@@ -4,8 +4,8 @@
 import bitset { BitSet }
 
 import ./live { is_first }
-import ./parts { Memo }
-import ./region { Pattern, Region, Test, World }
+import ./parts
+import ./region { Pattern, Region, World }
 import ./rule_table { RuleTable }
 import ./search
 

@@ -5,14 +5,17 @@
 // Which entry to use:
 // - `any_clear` says whether there's a clear world.
 // - `any_clear_with_memo` says the same, and is quicker when asked often about the same patterns.
+// - `clear_choices` says which choices the clear worlds have, once it's known that there are some.
 // - `propagate` cheaply drops some of the worlds that aren't clear, to spare later searches.
 //
-// The first two split the rows into parts that share no fact, and search each with `find_clear`.
+// The first three split the rows into parts that share no fact, and search each with `find_clear`.
+
+import bitset { BitSet }
 
 import ./parts { Memo, Part }
 import ./region { Pattern, Region, Test, World }
 
-part search/backtracking
+part search/backtracking, search/choices
 
 pub fn any_clear(region: Region, patterns: [Pattern], rows: [Size]) -> Bool {
   proved require region.fits_rows(patterns, rows)
@@ -85,7 +88,7 @@ fn any_way(each: Part, patterns: [Pattern]) -> Bool {
 }
 
 // Returns some of the clear worlds, or none if there aren't any.
-pub fn find_clear(start: Region, patterns: [Pattern], rows: [Size]) -> Region? {
+fn find_clear(start: Region, patterns: [Pattern], rows: [Size]) -> Region? {
   proved require start.fits_rows(patterns, rows)
   claim never panics
   claim terminates
@@ -259,7 +262,7 @@ pub spec fn knows_ways(memo: Memo<Bool>, patterns: [Pattern]) -> Bool {
 }
 
 // Whether these are some of the clear worlds, or none just when there aren't any.
-pub spec fn is_answer(answer: Region?, start: Region, patterns: [Pattern], rows: [Size]) -> Bool {
+spec fn is_answer(answer: Region?, start: Region, patterns: [Pattern], rows: [Size]) -> Bool {
   match answer {
     some(found) => found.choices.size == start.choices.size and every world: World {
       if found.has(world) { is_clear(world, start, patterns, rows) }
