@@ -11,140 +11,190 @@ import ./search
 
 part proofs/relevance
 
-// Whether two worlds that differ only in this fact have different outcomes.
+// Two worlds that differ only in one fact, held as one so that a single search finds both. They
+// share the other facts, and the second world has a *twin* of that one, after the table's own.
+data Twins {
+  fact: Size,
+  region: Region,
+
+  // Each row's pattern as the second world sees it, and then each again as the first world does.
+  patterns: List<Pattern>,
+}
+
+fn Twins.new(fact: Size, known: Region, rules: RuleTable) -> Twins {
+  proved require known.choices.size == rules.facts.size and fact < rules.facts.size
+  claim result.fact == fact and result.are_of(known, rules)
+  claim never panics
+
+  twin = known.choices.size
+  Twins {
+    fact,
+    region: Region.new(known.choices + [known.choices[fact]]),
+    patterns: rules.patterns.map(pattern => with_twin(pattern, fact, twin)) + rules.patterns,
+  }
+}
+
+// Whether two worlds that differ only in this fact have different outcomes. The fact then *decides
+// between* their rows: an upper one that's first to match in the first world, and a lower one
+// that's first to match in the second.
 pub fn matters(fact: Size, rules: RuleTable, known: Region, live_rows: [Size]) -> Bool {
   proved require live.are_live_rows(live_rows, known, rules) and fact < rules.facts.size
   claim result == could_change_outcome(fact, known, rules)
   claim if result { is_tested(fact, rules, live_rows) }
   claim never panics
 
-  // One search finds both worlds. They share the other facts, and the second has a twin of this
-  // one. The patterns are listed as the second world sees them, and then as the first does.
-  twin = known.choices.size
-  both = Region.new(known.choices + [known.choices[fact]])
-  twin_patterns = rules.patterns.map(pattern => with_twin(pattern, fact, twin)) + rules.patterns
-  prove is_twinned(both, twin_patterns, fact, known, rules)
-  proof splits_are_changes(both, twin_patterns, fact, known, rules)
+  twins = Twins.new(fact, known, rules)
+  proof deciding_is_changing(twins, known, rules)
 
-  // The first world is decided by the upper row. The second gets past that row, which therefore has
-  // to test the fact, and is decided by the lower one.
   lowers = BitSet.of(live_rows)
   for at, upper in live_rows {
     invariant every i in 0..at {
-      every lower in live_rows[i + 1..] {
-        not splits(live_rows[i], lower, both, twin_patterns, rules)
-      }
+      every lower in live_rows[i + 1..] { not decides_between(live_rows[i], lower, twins, rules) }
     }
 
+    // The upper row matches only the first world, so it has to test the fact.
     if not rules.patterns[upper].has_test_of(fact) { continue }
     proof tested_by_name(upper, fact, rules, live_rows)
-    proof live_row_matches(upper, both, twin_patterns, fact, known, rules)
-    if splits_from_any(upper, lowers, fact, both, twin_patterns, rules) { return true }
+    proof live_row_matches(upper, twins, known, rules)
+    if decides_against_any(upper, lowers, twins, rules) { return true }
   }
 
-  // Only live rows can be first, so every pair that could split has been tried.
-  prove not has_split(both, twin_patterns, known, rules) by {
-    no_pair_splits(live_rows, both, twin_patterns, known, rules)
+  // Only live rows can be first, so every pair has been tried.
+  prove not decides_some_pair(twins, known, rules) by {
+    no_pair_is_decided(live_rows, twins, known, rules)
   }
 
   false
 }
 
-fn splits_from_any(
-  upper: Size,
-  lowers: BitSet,
-  fact: Size,
-  both: Region,
-  twin_patterns: [Pattern],
-  rules: RuleTable,
-) -> Bool {
-  proved require are_twins(both, twin_patterns, fact, rules) and upper < rules.patterns.size
-  proved require any world: World { both.has(world) and rules.patterns[upper].matches(world) }
+// Whether the fact decides between the upper row and any of these lower ones.
+fn decides_against_any(upper: Size, lowers: BitSet, twins: Twins, rules: RuleTable) -> Bool {
+  proved require twins.fit(rules) and upper < rules.patterns.size
+  proved require any world: World {
+    twins.region.has(world) and rules.patterns[upper].matches(world)
+  }
+
   claim result == any lower: Size {
-    lowers.has(lower) and splits(upper, lower, both, twin_patterns, rules)
+    lowers.has(lower) and decides_between(upper, lower, twins, rules)
   }
 
   claim never panics
 
-  first = both.matching(rules.patterns[upper]) else never
-  near = near_rows(upper, fact, first, twin_patterns, rules)
-
-  // The second world has to be clear of the upper row, and both of those above it.
-  above = search.rows_that_may_match(first, rules.patterns, near.filter(row => row < upper))
-  var passed = near.filter(row => row <= upper) + above.map(row => Size(rules.patterns.size + row))
-
-  // Each row that they are clear of leaves them less room, which spares most of the searches.
-  var room = copy first
-  if search.propagate(edit room, twin_patterns, passed) is not none { return false }
-
+  inside = twins.region.matching(rules.patterns[upper]) else never
+  near = near_rows(upper, inside, twins, rules)
+  above = rows_to_clear(upper, near, inside, twins, rules)
   below = near.filter(row => row > upper)
-  spec var reached = upper + 1
-  for at, lower in below {
-    invariant room.choices.size == both.choices.size and room.fits_rows(twin_patterns, passed)
-    invariant upper < reached <= twin_patterns.size
-      and every i, row in below { (row < reached) == (i < at) }
-    invariant every world: World {
-      search.is_clear(world, room, twin_patterns, passed)
-        == gets_to(reached, world, upper, both, twin_patterns, rules)
-    }
-
-    invariant every row in 0..reached {
-      not (lowers.has(row) and splits(upper, row, both, twin_patterns, rules))
-    }
-
-    prove every row in reached..lower { not near.has(row) }
-    proof rows_are_skipped(reached, lower, near, upper, first, both, twin_patterns, rules)
-    proof splits_get_there(lower, upper, both, twin_patterns, rules)
-    spec reached = lower + 1
-    if not room.may_match(twin_patterns[lower]) { continue }
-    if lowers.has(lower) and rules.outcomes[lower] != rules.outcomes[upper] {
-      if room.matching(twin_patterns[lower]) is some(inside)
-          and search.any_clear(inside, twin_patterns, passed) {
-        return true
-      }
-
-      // It may be that no world gets this far, and then the rows below needn't each find that out.
-      if not search.any_clear(room, twin_patterns, passed) { return false }
-    }
-
-    if search.propagate(edit room, twin_patterns, [lower]) is not none { return false }
-    passed.push(lower)
-  }
-
-  prove every row in reached..twin_patterns.size { not near.has(row) }
-  proof rows_are_skipped(
-    reached, twin_patterns.size, near, upper, first, both, twin_patterns, rules,
-  )
-  false
+  proof deciding_is_stopping(upper, near, above, below, inside, twins, rules)
+  any_stops_at(inside, twins.patterns, above, below, lower => {
+    lowers.has(lower) and rules.outcomes.get(lower) != rules.outcomes.get(upper)
+  })
 }
 
-// The rows that might match either world. Both pass the upper row's tests of the other facts, which
-// rules out most rows at once.
-fn near_rows(
-  upper: Size,
-  fact: Size,
-  first: Region,
-  twin_patterns: [Pattern],
-  rules: RuleTable,
-) -> List<Size> {
-  proved require are_twins(first, twin_patterns, fact, rules) and upper < rules.patterns.size
-  claim live.is_ascending(result) and has_all_near(result, first, twin_patterns)
-  claim has_all_near(result, first, rules.patterns)
+// The rows that might match either world, in a region where the upper row matches the first. Both
+// worlds pass that row's tests of the other facts, which rules out most rows at once.
+fn near_rows(upper: Size, inside: Region, twins: Twins, rules: RuleTable) -> List<Size> {
+  proved require twins.fit(rules) and upper < rules.patterns.size
+  proved require inside.choices.size == twins.region.choices.size
+  claim live.is_ascending(result) and has_all_near(result, inside, twins, rules)
   claim never panics
 
-  shared_facts = rules.patterns[upper].facts().filter(other => other != fact)
-  proof rules.index.ruled_out_fails(first, rules.patterns, rules.facts.size)
+  shared_facts = rules.patterns[upper].facts().filter(other => other != twins.fact)
+  proof rules.index.ruled_out_fails(inside, rules.patterns, rules.facts.size)
   prove every row, pattern in rules.patterns {
     every other in shared_facts {
       every world: World {
-        if first.has(world) and pattern.rejects(other, world[other]) {
-          not twin_patterns[row].matches(world)
+        if inside.has(world) and pattern.rejects(other, world[other]) {
+          not twins.patterns[row].matches(world)
         }
       }
     }
   }
 
-  rules.index.candidates(rules.patterns.size, first, shared_facts)
+  rules.index.candidates(rules.patterns.size, inside, shared_facts)
+}
+
+// The positions in `twins.patterns` that mustn't match: the rows above the upper one for both
+// worlds, and that row itself for the second.
+fn rows_to_clear(
+  upper: Size,
+  near: [Size],
+  inside: Region,
+  twins: Twins,
+  rules: RuleTable,
+) -> List<Size> {
+  proved require twins.fit(rules) and upper < rules.patterns.size
+  proved require inside.choices.size == twins.region.choices.size
+  proved require has_all_near(near, inside, twins, rules)
+  claim inside.fits_rows(twins.patterns, result)
+  claim every world: World {
+    search.is_clear(world, inside, twins.patterns, result)
+      == (inside.has(world) and is_clear_to(upper, world, twins, rules))
+  }
+
+  claim never panics
+
+  var positions = near.filter(row => row <= upper)
+  spec for_second = positions
+  for_first = search.rows_that_may_match(inside, rules.patterns, near.filter(row => row < upper))
+  positions += for_first.map(row => Size(rules.patterns.size + row))
+  proof clear_for_both(positions, for_first, for_second, inside, twins, rules)
+  prove every world: World {
+    search.is_clear(world, inside, rules.patterns, for_first)
+      == (inside.has(world) and every row in 0..upper { not rules.patterns[row].matches(world) })
+  }
+
+  prove every world: World {
+    search.is_clear(world, inside, twins.patterns, for_second)
+      == (inside.has(world) and every row in 0..=upper { not twins.patterns[row].matches(world) })
+  }
+
+  positions
+}
+
+// Takes the worlds that are clear of the rows `above` down the rows `below`, where each world
+// *stops at* the first that it matches. Returns whether any stops at a row that's sought.
+fn any_stops_at(
+  take region: Region,
+  patterns: [Pattern],
+  take above: List<Size>,
+  below: [Size],
+  is_sought: pure fn(Size) -> Bool,
+) -> Bool {
+  proved require region.fits_rows(patterns, above) and region.fits_rows(patterns, below)
+  claim result == any at, row in below {
+    is_sought(row) and can_stop_at(at, old region, patterns, old above, below)
+  }
+
+  claim never panics
+
+  // Each row that the worlds have to be clear of narrows them, which spares most of the searches.
+  if search.propagate(edit region, patterns, above) is not none { return false }
+  for at, row in below {
+    invariant region.choices.size == old region.choices.size and region.fits_rows(patterns, above)
+    invariant every world: World {
+      search.is_clear(world, region, patterns, above)
+        == gets_to(at, world, old region, patterns, old above, below)
+    }
+
+    invariant every done in 0..at {
+      not (is_sought(below[done]) and can_stop_at(done, old region, patterns, old above, below))
+    }
+
+    proof one_row_down(at, old region, patterns, old above, below)
+    if not region.may_match(patterns[row]) { continue }
+    if is_sought(row) {
+      matching = region.matching(patterns[row])
+      if matching is some(inside) and search.any_clear(inside, patterns, above) { return true }
+
+      // It may be that no world gets this far, and then the rows below needn't each find that out.
+      if not search.any_clear(region, patterns, above) { return false }
+    }
+
+    if search.propagate(edit region, patterns, [row]) is not none { return false }
+    above.push(row)
+  }
+
+  false
 }
 
 fn with_twin(pattern: Pattern, fact: Size, twin: Size) -> Pattern {
