@@ -27,13 +27,13 @@ pub fn any_clear(region: Region, patterns: [Pattern], rows: [Size]) -> Bool {
 }
 
 pub fn any_clear_with_memo(
-  region: Region,
+  take region: Region,
   patterns: [Pattern],
   rows: [Size],
   edit memo: Memo<Bool>,
 ) -> Bool {
   proved require region.fits_rows(patterns, rows) and knows_ways(memo, patterns)
-  claim result == has_clear(region, patterns, rows)
+  claim result == has_clear(old region, patterns, rows)
   claim knows_ways(memo, patterns)
   claim never panics
 
@@ -49,9 +49,9 @@ pub fn any_clear_with_memo(
 
 // The parts that must each have a way, if any world is to be clear. It's empty if a guess finds a
 // clear world, and none if a guess shows that there isn't one.
-fn parts_to_search(start: Region, patterns: [Pattern], rows: [Size]) -> List<Part>? {
-  proved require start.fits_rows(patterns, rows)
-  claim has_clear(start, patterns, rows)
+fn parts_to_search(take region: Region, patterns: [Pattern], rows: [Size]) -> List<Part>? {
+  proved require region.fits_rows(patterns, rows)
+  claim has_clear(old region, patterns, rows)
     == (result is some(left) and every each in left { each.has_way(patterns) })
   claim if result is some(left) {
     every each in left {
@@ -61,10 +61,9 @@ fn parts_to_search(start: Region, patterns: [Pattern], rows: [Size]) -> List<Par
 
   claim never panics
 
-  var region = copy start
   match guess(edit region, patterns, rows) {
     :clear(found) => {
-      prove is_clear(found.sample(), start, patterns, rows)
+      prove is_clear(found.sample(), old region, patterns, rows)
       some([])
     }
     :covered(_) => none
@@ -88,14 +87,13 @@ fn any_way(each: Part, patterns: [Pattern]) -> Bool {
 }
 
 // Returns some of the clear worlds, or none if there aren't any.
-fn find_clear(start: Region, patterns: [Pattern], rows: [Size]) -> Region? {
-  proved require start.fits_rows(patterns, rows)
+fn find_clear(take region: Region, patterns: [Pattern], rows: [Size]) -> Region? {
+  proved require region.fits_rows(patterns, rows)
   claim never panics
   claim terminates
-  claim is_answer(result, start, patterns, rows)
+  claim is_answer(result, old region, patterns, rows)
 
   // Most searches end at their first guess, and needn't keep track of branches.
-  var region = copy start
   match guess(edit region, patterns, rows) {
     :clear(found) => found
     :covered(_) => none
@@ -164,20 +162,51 @@ pub fn propagate(edit region: Region, patterns: [Pattern], rows: [Size]) -> Size
       }
 
       row = rows[if is_upward { rows.size - 1 - step } else { step }]
-      pattern = patterns[row]
-      if not region.may_match(pattern) { continue }
-      tests = pattern.tests.value
-      open = tests.find_where(condition => region.may_fail(condition)) else return row
-      if tests[open + 1..].any(condition => region.may_fail(condition)) { continue }
-      prove region.may_pass(tests[open])
-      region.keep_failing(tests[open])
-      has_narrowed = true
+      match effect_of(patterns[row], region) {
+        :covers => return row
+        :forces(at) => {
+          region.keep_failing(patterns[row].tests[at])
+          has_narrowed = true
+        }
+        :nothing => {}
+      }
     }
 
     is_upward = not is_upward
   }
 
   none
+}
+
+// What one row, by itself, says about the clear worlds of a region.
+type Effect =
+  | covers        // It matches every world.
+  | forces(Size)  // The test at this position is the only one that can fail, so it has to.
+  | nothing       // It can't match, or it has several tests that can fail.
+
+// Hard searches spend most of their time here, so it takes just one pass over the tests.
+fn effect_of(pattern: Pattern, region: Region) -> Effect {
+  proved require pattern.fits(region.choices.size)
+  claim match result {
+    :covers => every condition in pattern.tests.value { not region.may_fail(condition) }
+    :forces(open) => open < pattern.tests.size
+      and region.may_pass(pattern.tests[open])
+      and every at, condition in pattern.tests.value { region.may_fail(condition) == (at == open) }
+    :nothing => not region.may_match(pattern) or has_open_test(pattern, region)
+  }
+
+  var open: Size? = none
+  for at, condition in pattern.tests.value {
+    invariant if open is some(i) { i < at and region.may_pass(pattern.tests[i]) }
+    invariant every i in 0..at { region.may_fail(pattern.tests[i]) == (open == i) }
+
+    if not region.may_pass(condition) { return :nothing }
+    if not region.may_fail(condition) { continue }
+    if open is not none { return :nothing }
+    open = at
+  }
+
+  if open is some(at) { :forces(at) } else { :covers }
 }
 
 // Makes each row fail at the first test that can, with no thought for those that follow. It returns

@@ -88,9 +88,9 @@ fn choices_in_ways(each: Part, patterns: [Pattern]) -> List<BitSet> {
   search_each_choice(region, own, every_row(own))
 }
 
-// For each fact, the choices that it has in the clear worlds here.
+// The same as `clear_choices`, for rows that are already one part.
 fn search_each_choice(region: Region, patterns: [Pattern], rows: [Size]) -> List<BitSet> {
-  proved require region.fits_rows(patterns, rows)
+  proved require region.fits(patterns) and region.fits_rows(patterns, rows)
   claim result.size == region.choices.size
   claim every fact, choices in result {
     every choice: Size {
@@ -123,7 +123,7 @@ fn search_each_choice(region: Region, patterns: [Pattern], rows: [Size]) -> List
 
       batch = untried.last_items(batch_size)
       if find_with(fact, batch, region, patterns, rows) is some(found) {
-        world = roomy_world(found, patterns, rows)
+        world = roomy_world(found, patterns)
         prove is_clear(world, region, patterns, rows)  // The proof is slow without this.
         add_choices(edit shown, found.choices)
         add_choices(edit shown, safe_swaps(world, region, patterns, rows))
@@ -165,23 +165,24 @@ fn find_with(
   var answered = copy region
   prove region.choices[fact].has(choices[0])
   answered.keep_passing(Test.new(fact, BitSet.of(choices)))
+  spec searched = answered
   found = try find_clear(answered, patterns, rows)
-  prove answered.has(found.sample())
+  prove searched.has(found.sample())
   proof each_choice_is_clear(found, region, patterns, rows)
   found
 }
 
-// One of the region's worlds, picked to fail many tests, so that few rows come near matching.
-fn roomy_world(region: Region, patterns: [Pattern], rows: [Size]) -> World {
-  proved require region.fits_rows(patterns, rows)
+// One of the region's worlds, picked to fail many tests, so that few patterns come near matching.
+fn roomy_world(region: Region, patterns: [Pattern]) -> World {
+  proved require region.fits(patterns)
   claim region.has(result)
   claim never panics
 
   var narrowed = copy region
-  for row in rows {
+  for pattern in patterns {
     invariant is_within(narrowed, region)
 
-    for condition in patterns[row].tests.value {
+    for condition in pattern.tests.value {
       if narrowed.may_fail(condition) { narrowed.keep_failing(condition) }
     }
   }
