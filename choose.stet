@@ -3,7 +3,7 @@
 import ./bars
 import ./chains
 import ./live
-import ./narrowing
+import ./narrowing { Narrowing }
 import ./plan {
   Standing, are_all_holdups, find_holdups, is_exact_plan, is_ready, is_step_to, is_within_reach,
   plan_for, plan_has_a_start, ready_without_holdups,
@@ -21,7 +21,7 @@ pub type Pick =
   | stuck    // No fact is useful.
 
 type Rank = (F64, F64, F64, Size)
-data Offer { rank: Rank, plan: List<Size> }
+data Offer { goal: Size, rank: Rank }
 
 // Finds the fact that promises the most narrowing for its cost, counting the cost of all that it
 // waits for, and proposes a first step toward it. It passes over the facts that are `held`.
@@ -57,80 +57,67 @@ pub fn propose(
 
   claim never panics
 
-  gains = narrowing.doubt_removed(rules, known, live_rows)
+  Narrowing { gains, candidates } = narrowing.measure(rules, known, live_rows)
   holdups = find_holdups(rules, standings)
-  offers = offers_for(rules, standings, held, holdups, gains).sorted_by(offer => offer.rank)
-  prove every offer in offers { is_exact_plan(offer.plan, rules, standings) }
-  prove every goal in 0..standings.size {
-    if is_useful(goal, rules, known, standings) and not held[goal] {
-      any offer in offers { offer.plan[0] == goal }
-    }
-  } by {
-    narrowing.what_matters_narrows(goal, rules, known, live_rows)
-  }
+  goals = best_first(candidates, rules, standings, held, holdups, gains)
+  for at, goal in goals {
+    invariant every done in 0..at { not is_useful(goals[done], rules, known, standings) }
 
-  for offer in offers {
+    plan = plan_for(goal, rules, standings, holdups) else continue
+
     // This takes a search, so it's left until last.
-    goal = offer.plan[0]
     if not relevance.matters(goal, rules, known, live_rows) { continue }
+    if held[goal] { return :on_hold }
 
-    fact = first_step(offer.plan, rules, known, standings, holdups, gains)
+    fact = first_step(plan, rules, known, standings, holdups, gains)
     return :ask(Proposal { fact, goal })
-  }
-
-  // A held fact only keeps the interview from being stuck if it could otherwise have been chosen.
-  for goal, gain in gains {
-    // The loop above has ruled out the facts that aren't held, and this one rules out the rest.
-    invariant every done in 0..goal { not is_useful(done, rules, known, standings) }
-
-    prove if is_useful(goal, rules, known, standings) {
-      any pairs in gain { pairs > 0 }
-    } by {
-      narrowing.what_matters_narrows(goal, rules, known, live_rows)
-    }
-
-    if held[goal]
-        and gain.any(pairs => pairs > 0)
-        and plan_for(goal, rules, standings, holdups) is not none
-        and relevance.matters(goal, rules, known, live_rows) {
-      return :on_hold
-    }
   }
 
   :stuck
 }
 
-// An offer for each fact that narrows at all, unless it's held or a refusal or a bar is in its way.
-fn offers_for(
+// The order in which to try these facts as goals. It may leave out any that's out of reach. Those
+// that are held come last, and needn't be priced, since none of them will be asked for.
+fn best_first(
+  candidates: [Size],
   rules: RuleTable,
   standings: [Standing],
   held: [Bool],
   holdups: [List<Size>],
   gains: [List<i128>],
-) -> List<Offer> {
+) -> List<Size> {
   proved require are_all_holdups(holdups, rules, standings) and gains.size == rules.facts.size
-  proved require held.size == rules.facts.size
-  claim every offer in result {
-    is_exact_plan(offer.plan, rules, standings) and not held[offer.plan[0]]
+  proved require held.size == rules.facts.size and every goal in candidates { goal < held.size }
+  claim every goal in result { goal < held.size }
+  claim every goal in candidates {
+    if is_within_reach(goal, rules, standings) { result.has(goal) }
   }
 
-  claim every goal, gain in gains {
-    if (any pairs in gain { pairs > 0 })
-        and is_within_reach(goal, rules, standings)
-        and not held[goal] {
-      any offer in result { offer.plan[0] == goal }
-    }
+  claim every later, goal in result {
+    every earlier in 0..later { held[goal] or not held[result[earlier]] }
   }
+
+  claim never panics
 
   var offers = List<Offer>()
-  for goal, gain in gains {
-    if held[goal] { continue }
-    if gain.any(pairs => pairs > 0) and plan_for(goal, rules, standings, holdups) is some(plan) {
-      offers.push(Offer { rank: rank(plan, rules, gains), plan })
+  for at, goal in candidates {
+    invariant every offer in offers { offer.goal < held.size and not held[offer.goal] }
+    invariant every done in candidates[..at] {
+      if is_within_reach(done, rules, standings) and not held[done] {
+        any offer in offers { offer.goal == done }
+      }
+    }
+
+    if not held[goal] and plan_for(goal, rules, standings, holdups) is some(plan) {
+      offers.push(Offer { goal, rank: rank(plan, rules, gains) })
     }
   }
 
-  offers
+  offers.sort_by(offer => offer.rank)
+  ranked = offers.map(offer => offer.goal)
+  prove every goal in ranked { goal < held.size and not held[goal] }
+  prove every offer in offers { ranked.has(offer.goal) }
+  ranked + candidates.filter(goal => held[goal])
 }
 
 // The best of a plan's facts that can be asked now. Those that could bar its goal go first, with

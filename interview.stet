@@ -309,26 +309,20 @@ fn Interview.blocked_facts(self, known: Region) -> List<Size> {
 
   if not out_of_reach.has(true) { return [] }
 
-  // Whether a fact matters takes a search, which is spared for all those that narrow nothing.
   live_rows = @live_rows()
   proof live_rows_agree(self, known)
   proof changes_agree(self, known)
-  gains = narrowing.doubt_removed(@rules, known, live_rows)
+  candidates = narrowing.measure(@rules, known, live_rows).candidates
   var blocked = List<Size>()
-  for fact, gain in gains {
-    invariant every other: Size { blocked.has(other) == (other < fact and @is_blocked(other)) }
+  for at, fact in candidates {
+    invariant every other: Size {
+      blocked.has(other) == (candidates[..at].has(other) and @is_blocked(other))
+    }
+
     invariant live.is_ascending(blocked)
 
-    prove if relevance.could_change_outcome(fact, known, @rules) {
-      any pairs in gain { pairs > 0 }
-    } by {
-      narrowing.what_matters_narrows(fact, @rules, known, live_rows)
-    }
-
     if @answers[fact] is not none or not out_of_reach[fact] { continue }
-    if gain.any(pairs => pairs > 0) and relevance.matters(fact, @rules, known, live_rows) {
-      blocked.push(fact)
-    }
+    if relevance.matters(fact, @rules, known, live_rows) { blocked.push(fact) }
   }
 
   blocked

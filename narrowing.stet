@@ -15,6 +15,42 @@ import ./survival { count_survivors, is_by_choice, survives, survivors }
 
 part proofs/narrowing
 
+pub data Narrowing {
+  // For each choice of each fact, the doubt that this answer would remove.
+  gains: List<List<i128>>,
+
+  // The facts that narrow at all, in order. Whether a fact could change the outcome takes a search,
+  // but no others could, so only these need one.
+  candidates: List<Size>,
+}
+
+pub fn measure(rules: RuleTable, known: Region, live_rows: [Size]) -> Narrowing {
+  proved require live.are_live_rows(live_rows, known, rules)
+  claim is_by_choice(result.gains, rules) and live.is_ascending(result.candidates)
+  claim every fact in result.candidates { fact < rules.facts.size }
+  claim every fact in 0..rules.facts.size {
+    if relevance.could_change_outcome(fact, known, rules) { result.candidates.has(fact) }
+  }
+
+  claim never panics
+
+  gains = doubt_removed(rules, known, live_rows)
+  prove every fact, gain in gains {
+    if relevance.could_change_outcome(fact, known, rules) {
+      any pairs in gain { pairs > 0 }
+    }
+  } by {
+    what_matters_narrows(fact, rules, known, live_rows)
+  }
+
+  var candidates = List<Size>()
+  for fact, gain in gains {
+    if gain.any(pairs => pairs > 0) { candidates.push(fact) }
+  }
+
+  Narrowing { gains, candidates }
+}
+
 // Counts the doubt among rows that are added an outcome at a time.
 type Doubt { rows: Size = 0, pairs: i128 = 0 }
   claim 0 <= @pairs <= @rows * @rows
@@ -29,7 +65,7 @@ fn Doubt.add_outcome(edit self, rows: Int) {
 }
 
 // For each choice of each fact, the doubt that this answer would remove.
-pub fn doubt_removed(rules: RuleTable, known: Region, live_rows: [Size]) -> List<List<i128>> {
+fn doubt_removed(rules: RuleTable, known: Region, live_rows: [Size]) -> List<List<i128>> {
   proved require live.are_live_rows(live_rows, known, rules)
   claim is_by_choice(result, rules)
   claim every fact, removed in result {

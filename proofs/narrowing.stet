@@ -183,7 +183,7 @@ proof fn all_seen(rows: [Size], seen: [Text?], rules: RuleTable) {
 
 // A fact that could change the outcome has an answer that removes some doubt, so the facts that
 // narrow nothing can be passed over without a search.
-pub proof fn what_matters_narrows(fact: Size, rules: RuleTable, known: Region, rows: [Size]) {
+proof fn what_matters_narrows(fact: Size, rules: RuleTable, known: Region, rows: [Size]) {
   require live.are_live_rows(rows, known, rules), fact < rules.facts.size
   require relevance.could_change_outcome(fact, known, rules)
   claim narrows(fact, rules, known, rows)
