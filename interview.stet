@@ -19,10 +19,10 @@ pub type Interview {
   rules: RuleTable,
   answers: List<Size?>,
   refused: List<Bool>,
-  postponed: List<Bool>,  // Which facts are put off, whether or not they have answers.
+  put_off: List<Bool>,  // Which facts are put off, whether or not they have answers.
 }
   claim @answers.size == @rules.facts.size and @refused.size == @rules.facts.size
-  claim @postponed.size == @rules.facts.size
+  claim @put_off.size == @rules.facts.size
   claim every at, answer in @answers {
     if answer is some(choice) { choice < @rules.facts[at].choices.size }
   }
@@ -67,12 +67,12 @@ AnswerError is Shown {
 pub fn Interview.new(take rules: RuleTable) -> Interview {
   claim identical(result.rules, old rules)
   claim result.answers.all(answer => answer is none) and not result.refused.has(true)
-  claim not result.postponed.has(true)
+  claim not result.put_off.has(true)
 
   answers: List<Size?> = List.filled(rules.facts.size, none)
   refused = List.filled(rules.facts.size, false)
-  postponed = List.filled(rules.facts.size, false)
-  Interview { rules, answers, refused, postponed }
+  put_off = List.filled(rules.facts.size, false)
+  Interview { rules, answers, refused, put_off }
 }
 
 // Records an answer, in place of any earlier one. The question needn't have been proposed.
@@ -86,7 +86,7 @@ pub fn Interview.answer(edit self, fact: Str, choice: Str) fails AnswerError {
     }
   }
 
-  claim @refused == old @refused and @postponed == old @postponed
+  claim @refused == old @refused and @put_off == old @put_off
   claim every at, each in @rules.facts {
     if succeeds and each.name == fact {
       @answers[at] is some(given) and each.choices[given] == choice
@@ -103,7 +103,7 @@ pub fn Interview.answer(edit self, fact: Str, choice: Str) fails AnswerError {
 pub fn Interview.retract(edit self, fact: Str) fails AnswerError {
   claim succeeds == any each in @rules.facts { each.name == fact }
   claim if fails { fails :unknown_fact(fact) }
-  claim @refused == old @refused and @postponed == old @postponed
+  claim @refused == old @refused and @put_off == old @put_off
   claim every at, each in @rules.facts {
     @answers[at] == if each.name == fact { none } else { (old @answers)[at] }
   }
@@ -117,7 +117,7 @@ pub fn Interview.retract(edit self, fact: Str) fails AnswerError {
 pub fn Interview.refuse(edit self, fact: Str) fails AnswerError {
   claim succeeds == any each in @rules.facts { each.name == fact }
   claim if fails { fails :unknown_fact(fact) }
-  claim @answers == old @answers and @postponed == old @postponed
+  claim @answers == old @answers and @put_off == old @put_off
   claim every at, each in @rules.facts { @refused[at] == (each.name == fact or (old @refused)[at]) }
 
   at = @position_of(fact)
@@ -138,12 +138,10 @@ pub fn Interview.put_off(edit self, fact: Str) fails AnswerError {
   claim succeeds == any each in @rules.facts { each.name == fact }
   claim if fails { fails :unknown_fact(fact) }
   claim @answers == old @answers and @refused == old @refused
-  claim every at, each in @rules.facts {
-    @postponed[at] == (each.name == fact or (old @postponed)[at])
-  }
+  claim every at, each in @rules.facts { @put_off[at] == (each.name == fact or (old @put_off)[at]) }
 
   at = @position_of(fact)
-  @postponed[at] = true
+  @put_off[at] = true
 }
 
 // Stops putting this question off, if it was put off.
@@ -152,11 +150,11 @@ pub fn Interview.take_up(edit self, fact: Str) fails AnswerError {
   claim if fails { fails :unknown_fact(fact) }
   claim @answers == old @answers and @refused == old @refused
   claim every at, each in @rules.facts {
-    @postponed[at] == (each.name != fact and (old @postponed)[at])
+    @put_off[at] == (each.name != fact and (old @put_off)[at])
   }
 
   at = @position_of(fact)
-  @postponed[at] = false
+  @put_off[at] = false
 }
 
 // Whether this fact itself is put off. Waiting for one that is doesn't count.
@@ -165,7 +163,7 @@ pub fn Interview.is_put_off(self, fact: Str) -> Bool fails AnswerError {
   claim if fails { fails :unknown_fact(fact) }
   claim if succeeds { result == @has_put_off(fact) }
 
-  @postponed[@position_of(fact)]
+  @put_off[@position_of(fact)]
 }
 
 // The choice that was given for a fact, or none if it has no answer.
@@ -222,7 +220,9 @@ pub fn Interview.next(self) -> Step {
   claim if result is :on_hold(_) { @is_on_hold() }
 
   // No question is asked while it's held, or the fact that it's needed for is.
-  claim if result is :ask(question) { @is_free(question.fact) and @is_free(question.needed_for) }
+  claim if result is :ask(question) {
+    @is_not_held(question.fact) and @is_not_held(question.needed_for)
+  }
 
   // No question is asked while an answer bars it, or bars the fact that it's needed for.
   claim if result is :ask(question) {
@@ -267,7 +267,10 @@ fn Interview.unsettled_step(self, live_rows: [Size]) -> Step {
   }
 
   claim if result is :ask(question) { @is_in_turn(question) }
-  claim if result is :ask(question) { @is_free(question.fact) and @is_free(question.needed_for) }
+  claim if result is :ask(question) {
+    @is_not_held(question.fact) and @is_not_held(question.needed_for)
+  }
+
   claim match result {
     :ask(_) => true
     :stuck(remaining) => @has_no_useful_fact() and @is_described_by(remaining)
@@ -363,7 +366,7 @@ fn Interview.standings(self) -> List<Standing> {
 fn Interview.held(self) -> List<Bool> {
   claim result.size == @answers.size and every fact, is_held in result { is_held == @is_held(fact) }
 
-  marks = List.filled_by(@answers.size, fact => @postponed[fact] and @answers[fact] is none)
+  marks = List.filled_by(@answers.size, fact => @put_off[fact] and @answers[fact] is none)
   chains.spread_down(marks, @rules)
 }
 
@@ -470,14 +473,13 @@ pub spec fn Interview.has_refused(self, name: Str) -> Bool {
 }
 
 pub spec fn Interview.has_put_off(self, name: Str) -> Bool {
-  any at, fact in @rules.facts { fact.name == name and @postponed[at] }
+  any at, fact in @rules.facts { fact.name == name and @put_off[at] }
 }
 
 // The two are the same, except perhaps in whether this one fact is put off.
 pub spec fn Interview.differs_only_in_putting_off(self, name: Str, other: Interview) -> Bool {
-  @has_same_replies(other) and every at, fact in @rules.facts {
-    fact.name == name or @postponed[at] == other.postponed[at]
-  }
+  @has_same_replies(other)
+    and every at, fact in @rules.facts { fact.name == name or @put_off[at] == other.put_off[at] }
 }
 
 // The two are the same, except perhaps in what's put off.
@@ -506,8 +508,7 @@ pub spec fn Interview.is_allowed(self, name: Str) -> Bool {
 
 spec fn Interview.is_barred(self, fact: Int) -> Bool { bars.is_barred(fact, @rules, @answers) }
 
-// The fact isn't held.
-pub spec fn Interview.is_free(self, name: Str) -> Bool {
+pub spec fn Interview.is_not_held(self, name: Str) -> Bool {
   every at, fact in @rules.facts {
     if fact.name == name { not @is_held(at) }
   }
@@ -515,7 +516,7 @@ pub spec fn Interview.is_free(self, name: Str) -> Bool {
 
 spec fn Interview.is_held(self, fact: Int) -> Bool {
   any earlier, answer in @answers {
-    answer is none and @postponed[earlier] and @rules.leads_to(earlier, fact)
+    answer is none and @put_off[earlier] and @rules.leads_to(earlier, fact)
   }
 }
 
