@@ -248,36 +248,6 @@ pub fn Interview.next(self) -> Step {
     unsettled_by(self, row, live_rows[0])
   }
 
-  step = @unsettled_step(live_rows)
-  if step is :stuck(_) {
-    proof stuck_takes_a_refusal_or_bar(self)
-  }
-
-  step
-}
-
-// The best question, or else the reason that there's none.
-fn Interview.unsettled_step(self, live_rows: [Size]) -> Step {
-  proved require live.is_ascending(live_rows)
-  proved require every row: Size { live_rows.has(row) == @is_live(row) }
-  claim if result is :ask(question) { @may_ask(question.fact) and @is_needed(question) }
-  claim if result is :ask(question) { @is_worth_asking(question) and @is_as_in_table(question) }
-  claim if result is :ask(question) {
-    @is_allowed(question.fact) and @is_allowed(question.needed_for)
-  }
-
-  claim if result is :ask(question) { @is_in_turn(question) }
-  claim if result is :ask(question) {
-    @is_not_held(question.fact) and @is_not_held(question.needed_for)
-  }
-
-  claim match result {
-    :ask(_) => true
-    :stuck(remaining) => @has_no_useful_fact() and @is_described_by(remaining)
-    :on_hold(remaining) => @is_on_hold() and @is_described_by(remaining)
-    :settled(_) | :no_match => false
-  }
-
   known = @known()
   standings = @standings()
   proof live_rows_agree(self, known)
@@ -291,7 +261,10 @@ fn Interview.unsettled_step(self, live_rows: [Size]) -> Step {
       :ask(@question_for(proposal))
     }
     :on_hold => :on_hold(@describe(live_rows))
-    :stuck => :stuck(@describe(live_rows))
+    :stuck => {
+      proof stuck_takes_a_refusal_or_bar(self)
+      :stuck(@describe(live_rows))
+    }
   }
 }
 
