@@ -12,7 +12,7 @@ import ./region { Region, World }
 import ./relevance { differ_only_in }
 import ./rule_table { RuleTable, find_choice, find_fact }
 
-part proofs/interview
+part interview/putting_off, interview/remaining, proofs/interview
 
 // Everything else is worked out from these when it's wanted, so a retraction has nothing to undo.
 pub type Interview {
@@ -42,10 +42,6 @@ pub type Step =
   | no_match                // No row matches, however the other questions are answered.
   | stuck(Remaining)        // Refusals or bars block every question that could matter.
   | on_hold(Remaining)      // Every question that's left is put off, or waits for one that is.
-
-// What could still happen. `rows` has the positions of the live rows, and `outcomes` has each of
-// their outcomes once. Both are in the table's order.
-pub data Remaining { rows: List<Size>, outcomes: List<Text>, may_match_nothing: Bool }
 
 // A fact that could change the outcome, but can't be asked. `refused` has the refused facts with no
 // answer, among itself and its chain. `barred_by` has the facts whose answers fail its conditions,
@@ -132,40 +128,6 @@ pub fn Interview.is_refused(self, fact: Str) -> Bool fails AnswerError {
   @refused[@position_of(fact)]
 }
 
-// Puts this question off until it's taken up. It can still be answered, and while it has an answer,
-// being put off holds nothing up.
-pub fn Interview.put_off(edit self, fact: Str) fails AnswerError {
-  claim succeeds == any each in @rules.facts { each.name == fact }
-  claim if fails { fails :unknown_fact(fact) }
-  claim @answers == old @answers and @refused == old @refused
-  claim every at, each in @rules.facts { @put_off[at] == (each.name == fact or (old @put_off)[at]) }
-
-  at = @position_of(fact)
-  @put_off[at] = true
-}
-
-// Stops putting this question off, if it was put off.
-pub fn Interview.take_up(edit self, fact: Str) fails AnswerError {
-  claim succeeds == any each in @rules.facts { each.name == fact }
-  claim if fails { fails :unknown_fact(fact) }
-  claim @answers == old @answers and @refused == old @refused
-  claim every at, each in @rules.facts {
-    @put_off[at] == (each.name != fact and (old @put_off)[at])
-  }
-
-  at = @position_of(fact)
-  @put_off[at] = false
-}
-
-// Whether this fact itself is put off. Waiting for one that is doesn't count.
-pub fn Interview.is_put_off(self, fact: Str) -> Bool fails AnswerError {
-  claim succeeds == any each in @rules.facts { each.name == fact }
-  claim if fails { fails :unknown_fact(fact) }
-  claim if succeeds { result == @has_put_off(fact) }
-
-  @put_off[@position_of(fact)]
-}
-
 // The choice that was given for a fact, or none if it has no answer.
 pub fn Interview.answer_to(self, fact: Str) -> Text? fails AnswerError {
   claim succeeds == any each in @rules.facts { each.name == fact }
@@ -181,12 +143,6 @@ pub fn Interview.answer_to(self, fact: Str) -> Text? fails AnswerError {
 
   at = @position_of(fact)
   @rules.facts[at].choices[try @answers[at]]
-}
-
-pub fn Interview.remaining(self) -> Remaining {
-  claim @is_described_by(result)
-
-  @describe(@live_rows())
 }
 
 // Each unanswered fact that could change the outcome, but is refused, cut off by a refusal or
@@ -335,14 +291,6 @@ fn Interview.standings(self) -> List<Standing> {
   })
 }
 
-// A fact is *held* while it, or one in its chain, is put off and has no answer.
-fn Interview.held(self) -> List<Bool> {
-  claim result.size == @answers.size and every fact, is_held in result { is_held == @is_held(fact) }
-
-  marks = List.filled_by(@answers.size, fact => @put_off[fact] and @answers[fact] is none)
-  chains.spread_down(marks, @rules)
-}
-
 fn Interview.question_for(self, proposal: Proposal) -> Question {
   proved require proposal.fact < @rules.facts.size and proposal.goal < @rules.facts.size
 
@@ -355,78 +303,7 @@ fn Interview.position_of(self, fact: Str) -> Size fails AnswerError {
   find_fact(@rules.facts, fact) else fail :unknown_fact(fact)
 }
 
-fn Interview.live_rows(self) -> List<Size> {
-  claim every row: Size { result.has(row) == @is_live(row) }
-  claim live.is_ascending(result)
-  claim result.size > 0
-  claim every world: World {
-    if @allows(world) { result.has(@rules.first_match(world)) }
-  }
-
-  known = @known()
-  proof live_rows_agree(self, known)
-  proof live.first_match_decides(known.sample(), @rules)
-  live.live_rows(known, @rules)
-}
-
-fn Interview.known(self) -> Region {
-  claim @is_known(result)
-
-  var choices = List<BitSet>()
-  for at, fact in @rules.facts {
-    invariant choices.size == at
-    invariant every i in 0..at {
-      every choice: Size { choices[i].has(choice) == @may_be(i, choice) }
-    }
-
-    choices.push(match @answers[at] {
-      some(choice) => BitSet.of([choice])
-      none => BitSet.new().complement(fact.choices.size)
-    })
-  }
-
-  Region.new(choices)
-}
-
-fn Interview.describe(self, live_rows: [Size]) -> Remaining {
-  proved require every row: Size { live_rows.has(row) == @is_live(row) }
-  proved require live.is_ascending(live_rows)
-  claim @is_described_by(result)
-
-  rows = live_rows.filter(row => row < @rules.rows.size)
-  var outcomes = List<Text>()
-  for at, row in rows {
-    invariant every outcome: Text {
-      outcomes.has(outcome) == any done in rows[..at] { @rules.rows[done].outcome == outcome }
-    }
-
-    invariant @are_in_order(outcomes, rows)
-
-    outcomes.push_unique(@rules.rows[row].outcome)
-  }
-
-  Remaining { rows, outcomes, may_match_nothing: live_rows.has(@rules.rows.size) }
-}
-
 // The claims are written in terms of these definitions, which are never compiled.
-
-// Whether this world keeps the answers so far, and gives each other fact one of its choices.
-pub spec fn Interview.allows(self, world: [Size]) -> Bool {
-  world.size == @answers.size and every fact in 0..world.size { @may_be(fact, world[fact]) }
-}
-
-// Whether this row could still be the first to match.
-pub spec fn Interview.is_live(self, row: Int) -> Bool {
-  any world: World { @allows(world) and @rules.first_match(world) == row }
-}
-
-pub spec fn Interview.is_unsettled(self) -> Bool {
-  any one: World {
-    any other: World {
-      @allows(one) and @allows(other) and @rules.outcome_in(one) != @rules.outcome_in(other)
-    }
-  }
-}
 
 pub spec fn Interview.is_about(self, rules: RuleTable) -> Bool { identical(@rules, rules) }
 
@@ -443,21 +320,6 @@ spec fn Interview.is_open(self, fact: Int) -> Bool {
 
 pub spec fn Interview.has_refused(self, name: Str) -> Bool {
   any at, fact in @rules.facts { fact.name == name and @refused[at] }
-}
-
-pub spec fn Interview.has_put_off(self, name: Str) -> Bool {
-  any at, fact in @rules.facts { fact.name == name and @put_off[at] }
-}
-
-// The two are the same, except perhaps in whether this one fact is put off.
-pub spec fn Interview.differs_only_in_putting_off(self, name: Str, other: Interview) -> Bool {
-  @has_same_replies(other)
-    and every at, fact in @rules.facts { fact.name == name or @put_off[at] == other.put_off[at] }
-}
-
-// The two are the same, except perhaps in what's put off.
-pub spec fn Interview.has_same_replies(self, other: Interview) -> Bool {
-  identical(@rules, other.rules) and @answers == other.answers and @refused == other.refused
 }
 
 // The fact hasn't been answered or refused, and every fact in its chain has an answer.
@@ -480,25 +342,6 @@ pub spec fn Interview.is_allowed(self, name: Str) -> Bool {
 }
 
 spec fn Interview.is_barred(self, fact: Int) -> Bool { bars.is_barred(fact, @rules, @answers) }
-
-pub spec fn Interview.is_not_held(self, name: Str) -> Bool {
-  every at, fact in @rules.facts {
-    if fact.name == name { not @is_held(at) }
-  }
-}
-
-spec fn Interview.is_held(self, fact: Int) -> Bool {
-  any earlier, answer in @answers {
-    answer is none and @put_off[earlier] and @rules.leads_to(earlier, fact)
-  }
-}
-
-// Some facts are useful, but all of those are held.
-pub spec fn Interview.is_on_hold(self) -> Bool {
-  not @has_no_useful_fact() and every fact in 0..@rules.facts.size {
-    if @is_useful(fact) { @is_held(fact) }
-  }
-}
 
 spec fn Interview.has_standings(self, standings: [Standing]) -> Bool {
   standings.size == @answers.size and every fact, standing in standings {
@@ -581,19 +424,6 @@ spec fn Interview.is_useful(self, fact: Size) -> Bool {
   @could_change_outcome(fact) and @is_within_reach(fact)
 }
 
-spec fn Interview.could_change_outcome(self, fact: Int) -> Bool {
-  opaque
-
-  any one: World {
-    any other: World {
-      @allows(one)
-        and @allows(other)
-        and differ_only_in(fact, one, other)
-        and @rules.outcome_in(one) != @rules.outcome_in(other)
-    }
-  }
-}
-
 // The fact isn't answered, refused or barred, and each refused fact in its chain has an answer.
 spec fn Interview.is_within_reach(self, fact: Size) -> Bool {
   @is_open(fact) and not @is_barred(fact) and every earlier, answer in @answers {
@@ -657,49 +487,4 @@ spec fn Interview.has_answer_that_bars(self, tested: Int, fact: Int) -> Bool {
 
 spec fn Interview.name_of(self, fact: Int) -> Text {
   if 0 <= fact < @rules.facts.size { @rules.facts[fact].name } else { "" }
-}
-
-spec fn Interview.is_known(self, known: Region) -> Bool {
-  live.is_region_of(known, @rules)
-    and (every world: World { known.has(world) == @allows(world) })
-    and every fact, choices in known.choices {
-      every choice: Size { choices.has(choice) == @may_be(fact, choice) }
-    }
-}
-
-pub spec fn Interview.is_described_by(self, remaining: Remaining) -> Bool {
-  (every row: Size {
-    remaining.rows.has(row) == (row < @rules.rows.size and @is_live(row))
-  })
-    and live.is_ascending(remaining.rows)
-    and remaining.outcomes.all_distinct(outcome => outcome)
-    and @are_in_order(remaining.outcomes, remaining.rows)
-    and remaining.may_match_nothing == @is_live(@rules.rows.size)
-    and every outcome: Text {
-      remaining.outcomes.has(outcome)
-        == any row in remaining.rows { @rules.rows[row].outcome == outcome }
-    }
-}
-
-// Each outcome has a row that's above all the rows of the outcomes that are listed after it.
-spec fn Interview.are_in_order(self, outcomes: [Text], rows: [Size]) -> Bool {
-  every j in 0..outcomes.size {
-    every i in 0..j {
-      any above in rows {
-        @rules.rows.get(above)?.outcome == outcomes[i] and every row in rows {
-          if @rules.rows.get(row)?.outcome == outcomes[j] { above < row }
-        }
-      }
-    }
-  }
-}
-
-spec fn Interview.may_be(self, fact: Int, choice: Int) -> Bool {
-  require 0 <= fact < @answers.size
-
-  if @answers[fact] is some(given) {
-    choice == given
-  } else {
-    choice < @rules.facts[fact].choices.size
-  }
 }
