@@ -24,7 +24,7 @@ test "a table may be empty, and a fact may be free or have one choice" {
   expect mistake_in([Fact { name: "greeted", choices: ["done"], cost: 0 }]) is none
 }
 
-test "a mistake in a fact is refused" {
+test "a mistake in a fact is rejected" {
   expect mistake_in([yes_or_no("rain"), yes_or_no("rain")]) == "two facts are named rain"
   expect mistake_in([Fact { name: "rain", choices: [] }]) == "rain has no choices"
   expect mistake_in([Fact { name: "rain", choices: ["no", "yes", "no"] }])
@@ -59,7 +59,7 @@ test mistake_in_conditions {
   [("rain", ["yes"]), ("rain", ["no"])] => "flood tests rain twice"
 }
 
-test "a fact that could never be asked is refused" {
+test "a fact that could never be asked is rejected" {
   flood = Fact { ..yes_or_no("flood"), only_if: [("rain", ["yes"])] }
   drought = Fact { ..yes_or_no("drought", ["flood"]), only_if: [("rain", ["no"])] }
   expect mistake_in([yes_or_no("rain"), flood, drought])

@@ -42,7 +42,7 @@ test "an answer can be corrected or retracted" {
   expect interview.answer_to("wind") is none and interview.remaining() == weather().remaining()
 }
 
-test "a name that isn't in the table is refused, and changes nothing" {
+test "a name that isn't in the table is rejected, and changes nothing" {
   var interview = weather()
   interview.answer("wind", "gale")
   expect interview.answer("wind", "Calm") fails :unknown_choice("wind", "Calm")

@@ -1,24 +1,9 @@
 // A fact's conditions say which earlier answers allow it to be asked.
 
-import nextquestion { Blocked, Condition, Fact, Interview, Remaining, Row, Step }
+import nextquestion { Blocked, Condition, Fact, Interview }
 
-import ./samples { asked, asks, conditions, finding, row, start, yes_or_no }
-
-// A work-up for a clot. Either scan can find it, but the CT needs consent and a healthy kidney.
-data WorkUp {
-  consent: Fact = yes_or_no("consent", 1),
-  kidney: Fact = Fact { name: "kidney", choices: ["ok", "poor"], cost: 15 },
-  ct: Fact = Fact { ..finding("ct", 400), only_if: conditions("consent=yes kidney=ok") },
-  vq: Fact = finding("vq", 600),
-  added: List<Fact> = [],
-  rows: List<Row> = [row("ct=positive", "treat"), row("vq=positive", "treat"), row("", "home")],
-}
-
-fn WorkUp.start(self) -> Interview { start([@consent, @kidney, @ct, @vq] + @added, @rows) }
-
-fn stuck_with(rows: [Size]) -> Step {
-  :stuck(Remaining { rows, outcomes: ["treat", "home"], may_match_nothing: false })
-}
+import ./samples { asked, asks, conditions, row, start, treat_or_home, yes_or_no }
+import ./work_up { WorkUp }
 
 test "a fact comes after those that its conditions test" {
   var interview = WorkUp {}.start()
@@ -37,7 +22,7 @@ test "a no bars the CT, until it's replaced or retracted" {
   expect not interview.is_refused("ct")
 
   interview.answer("vq", "negative")
-  expect interview.next() == stuck_with([0, 2])
+  expect interview.next() == :stuck(treat_or_home([0, 2]))
 
   interview.answer("consent", "yes")
   expect asks(interview, "kidney", "ct")
@@ -53,7 +38,7 @@ test "a barred fact can still be answered, and its answer counts" {
   interview.answer("kidney", "poor")
   interview.answer("consent", "no")
   interview.refuse("vq")
-  expect interview.next() == stuck_with([0, 1, 2])
+  expect interview.next() == :stuck(treat_or_home([0, 1, 2]))
   expect interview.blocked() == [
     Blocked { fact: "ct", refused: [], barred_by: ["consent", "kidney"] },
     Blocked { fact: "vq", refused: ["vq"], barred_by: [] },
@@ -65,9 +50,7 @@ test "a barred fact can still be answered, and its answer counts" {
 }
 
 test "a fact is barred by the conditions of an answered fact in its chain" {
-  var work_up = WorkUp { added: [Fact { ..finding("report", 20), after: ["ct"] }] }
-  work_up.rows[0] = row("report=positive", "treat")
-  var interview = work_up.start()
+  var interview = WorkUp {}.with_report().start()
   interview.answer("consent", "yes")
   interview.answer("kidney", "ok")
   interview.answer("ct", "positive")
@@ -121,10 +104,7 @@ test "a condition that every choice passes is only a preparation" {
 }
 
 test "the conditions of an answered fact in the chain are checked before preparations too" {
-  var work_up = with_preparations()
-  work_up.added.push(Fact { ..finding("report", 20), after: ["ct"] })
-  work_up.rows[0] = row("report=positive", "treat")
-  var interview = work_up.start()
+  var interview = with_preparations().with_report().start()
   interview.answer("ct", "positive")
   expect questions(interview) == ["consent", "blood", "kidney", "drip", "report"]
 }

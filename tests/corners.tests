@@ -2,7 +2,7 @@
 
 import nextquestion { Blocked, Fact, Interview, Remaining, Row }
 
-import ./samples { asked, asks, conditions, finding, row, start, yes_or_no }
+import ./samples { asked, asks, conditions, finding, row, start, treat_or_home, yes_or_no }
 
 // The CT needs consent. These rows go above the one for its result.
 fn ct_with_consent(first_rows: [Row] = []) -> Interview {
@@ -19,8 +19,7 @@ test "refusing consent after giving it stops nothing, until it's retracted too" 
   expect interview.answer_to("consent") == "yes"
 
   interview.retract("consent")
-  expect interview.next()
-    == :stuck(Remaining { rows: [0, 1], outcomes: ["treat", "home"], may_match_nothing: false })
+  expect interview.next() == :stuck(treat_or_home([0, 1]))
   expect interview.blocked() == [Blocked { fact: "ct", refused: ["consent"], barred_by: [] }]
 }
 
@@ -30,15 +29,14 @@ test "a step to a fact that's put off is asked for its own sake, and a copy goes
   expect asks(interview, "consent", "consent")
 
   interview.answer("consent", "yes")
-  left = Remaining { rows: [1, 2], outcomes: ["treat", "home"], may_match_nothing: false }
-  expect interview.next() == :on_hold(left)
+  expect interview.next() == :on_hold(treat_or_home([1, 2]))
 
   var other = copy interview
   other.answer("consent", "no")
   other.take_up("ct")
   other.refuse("ct")
   expect other.next() == :settled("refer")
-  expect interview.next() == :on_hold(left)
+  expect interview.next() == :on_hold(treat_or_home([1, 2]))
   expect interview.answer_to("consent") == "yes"
   expect interview.is_put_off("ct") and not interview.is_refused("ct")
 }

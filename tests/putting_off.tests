@@ -1,27 +1,16 @@
 // A question can be put off for now, and taken up again later.
 
-import nextquestion { Blocked, Fact, Interview, Remaining, Row }
+import nextquestion { Blocked, Interview }
 
-import ./samples { asks, conditions, finding, row, start, yes_or_no }
+import ./samples { asks, finding, row, start, treat_or_home }
+import ./work_up { WorkUp }
 
-// A work-up for a clot. Any of three scans can find it, but the CT needs consent and a healthy
-// kidney.
-data WorkUp {
-  consent: Fact = yes_or_no("consent", 1),
-  kidney: Fact = Fact { name: "kidney", choices: ["ok", "poor"], cost: 15 },
-  ct: Fact = Fact { ..finding("ct", 400), only_if: conditions("consent=yes kidney=ok") },
-  vq: Fact = finding("vq", 600),
-  echo: Fact = finding("echo", 900),
-  added: List<Fact> = [],
-  rows: List<Row> = [
-    row("ct=positive", "treat"),
-    row("vq=positive", "treat"),
-    row("echo=positive", "treat"),
-    row("", "home"),
-  ],
+// A third scan, so that there's still a question when two are put off.
+fn with_echo() -> WorkUp {
+  var work_up = WorkUp { added: [finding("echo", 900)] }
+  work_up.rows.insert(2, row("echo=positive", "treat"))
+  work_up
 }
-
-fn WorkUp.start(self) -> Interview { start([@consent, @kidney, @ct, @vq, @echo] + @added, @rows) }
 
 const names: List<Text> = ["consent", "kidney", "ct", "vq", "echo"]
 
@@ -30,7 +19,7 @@ fn all_put_off(interview: Interview) -> List<Text> {
 }
 
 test "a fact reads back as put off until it's taken up, whatever else is done to it" {
-  var interview = WorkUp {}.start()
+  var interview = with_echo().start()
   interview.put_off("kidney")
   interview.put_off("vq")
   interview.answer("kidney", "ok")
@@ -44,7 +33,7 @@ test "a fact reads back as put off until it's taken up, whatever else is done to
 }
 
 test "a fact that's put off is passed over, and so is one that waits for it" {
-  var interview = WorkUp {}.start()
+  var interview = with_echo().start()
   expect asks(interview, "consent", "ct")
 
   interview.put_off("kidney")
@@ -60,7 +49,7 @@ test "a fact that's put off is passed over, and so is one that waits for it" {
 }
 
 test "putting off twice is the same as once, and taking up what isn't put off does nothing" {
-  var interview = WorkUp {}.start()
+  var interview = with_echo().start()
   for name in ["ct", "vq", "vq"] { interview.put_off(name) }
   expect asks(interview, "echo", "echo")
 
@@ -72,7 +61,7 @@ test "putting off twice is the same as once, and taking up what isn't put off do
 }
 
 test "being put off holds nothing up while the fact has an answer" {
-  var interview = WorkUp {}.start()
+  var interview = with_echo().start()
   interview.put_off("kidney")
   interview.answer("kidney", "ok")
   expect asks(interview, "consent", "ct")
@@ -83,7 +72,7 @@ test "being put off holds nothing up while the fact has an answer" {
 }
 
 test "a fact that's put off can still be answered, and its answer counts" {
-  var interview = WorkUp {}.start()
+  var interview = with_echo().start()
   interview.answer("consent", "yes")
   interview.answer("kidney", "ok")
   interview.put_off("ct")
@@ -94,7 +83,7 @@ test "a fact that's put off can still be answered, and its answer counts" {
 }
 
 test "what's blocked is the same whatever is put off" {
-  var interview = WorkUp {}.start()
+  var interview = with_echo().start()
   only_ct = [Blocked { fact: "ct", refused: [], barred_by: ["consent"] }]
   interview.answer("consent", "no")
   interview.put_off("ct")
@@ -108,9 +97,7 @@ test "what's blocked is the same whatever is put off" {
 }
 
 test "a fact is passed over even if there's an answer between it and the one that's put off" {
-  var work_up = WorkUp { added: [Fact { ..finding("report", 20), after: ["ct"] }] }
-  work_up.rows[0] = row("report=positive", "treat")
-  var interview = work_up.start()
+  var interview = with_echo().with_report().start()
   interview.answer("kidney", "ok")
   interview.answer("ct", "positive")
   interview.put_off("consent")
@@ -121,7 +108,7 @@ test "a fact is passed over even if there's an answer between it and the one tha
 }
 
 test "a step on the way to a fact that's put off is only asked for another's sake" {
-  var work_up = WorkUp {}
+  var work_up = with_echo()
   work_up.vq.after.push("consent")
   var interview = work_up.start()
   interview.put_off("ct")
@@ -131,16 +118,12 @@ test "a step on the way to a fact that's put off is only asked for another's sak
   expect asks(interview, "vq", "vq")
 }
 
-fn left_with(rows: [Size]) -> Remaining {
-  Remaining { rows, outcomes: ["treat", "home"], may_match_nothing: false }
-}
-
 test "an interview is on hold, and not stuck, when all that's left to ask has to wait" {
-  var interview = WorkUp {}.start()
+  var interview = with_echo().start()
   interview.put_off("kidney")
   interview.answer("vq", "negative")
   interview.refuse("echo")
-  expect interview.next() == :on_hold(left_with([0, 2, 3]))
+  expect interview.next() == :on_hold(treat_or_home([0, 2, 3]))
   expect interview.blocked() == [Blocked { fact: "echo", refused: ["echo"], barred_by: [] }]
 
   interview.take_up("kidney")
@@ -148,7 +131,7 @@ test "an interview is on hold, and not stuck, when all that's left to ask has to
 }
 
 test "an interview is stuck if what's put off is blocked too" {
-  var interview = WorkUp {}.start()
+  var interview = with_echo().start()
   interview.answer("vq", "negative")
   interview.answer("echo", "negative")
   interview.put_off(each("kidney", "ct"))
@@ -158,19 +141,19 @@ test "an interview is stuck if what's put off is blocked too" {
     interview.answer("consent", "no")
   }
 
-  expect interview.next() == :stuck(left_with([0, 3]))
+  expect interview.next() == :stuck(treat_or_home([0, 3]))
 }
 
 test "an interview is stuck if what's put off can't change the outcome, though a live row tests it" {
   rows = [row("echo=positive vq=positive", "treat"), row("vq=positive", "treat"), row("", "home")]
-  var interview = WorkUp { rows }.start()
+  var interview = WorkUp { ..with_echo(), rows }.start()
   interview.put_off("echo")
   interview.refuse("vq")
-  expect interview.next() == :stuck(left_with([0, 1, 2]))
+  expect interview.next() == :stuck(treat_or_home([0, 1, 2]))
 }
 
 test "an unknown fact can't be put off, taken up or read back" {
-  var interview = WorkUp {}.start()
+  var interview = with_echo().start()
   expect interview.put_off("liver") fails :unknown_fact("liver")
   expect interview.take_up("liver") fails :unknown_fact("liver")
   expect interview.is_put_off("liver") fails :unknown_fact("liver")

@@ -1,6 +1,6 @@
 // Shorthand for writing tables, and random ones.
 
-import nextquestion { Condition, Fact, Interview, Row, RuleTable }
+import nextquestion { Condition, Fact, Interview, Remaining, Row, RuleTable }
 import random
 
 pub fn yes_or_no(name: Str, cost: Int = 1, after: [Text] = []) -> Fact {
@@ -22,8 +22,13 @@ pub fn row(when: Str, outcome: Str) -> Row { Row { when: conditions(when), outco
 
 pub fn start(facts: [Fact], rows: [Row]) -> Interview { Interview.new(RuleTable.new(facts, rows)) }
 
-pub fn finding(name: Str, cost: Int) -> Fact {
-  Fact { name, choices: ["positive", "negative"], cost }
+pub fn finding(name: Str, cost: Int, after: [Text] = []) -> Fact {
+  Fact { name, choices: ["positive", "negative"], cost, after }
+}
+
+// What remains of a table of findings, while these rows leave both of its outcomes open.
+pub fn treat_or_home(rows: [Size]) -> Remaining {
+  Remaining { rows, outcomes: ["treat", "home"], may_match_nothing: false }
 }
 
 // Up to five facts, whose prerequisites may come earlier or later in the list.

@@ -1,18 +1,14 @@
 // An answer in the middle of a chain of prerequisites doesn't stand in for those above it.
 
-import nextquestion { Fact, Interview, Remaining, Row, Step }
+import nextquestion { Fact, Interview, Row }
 
-import ./samples { row, start, yes_or_no }
-
-fn lab_test(name: Str, cost: Int, after: [Text]) -> Fact {
-  Fact { name, choices: ["positive", "negative"], cost, after }
-}
+import ./samples { asks, finding, row, start, treat_or_home, yes_or_no }
 
 fn clinic(scan_cost: Int? = none, lab_after: [Text] = ["sample"]) -> Interview {
   var facts: List<Fact> = [
     yes_or_no("consent", 10),
     Fact { name: "sample", choices: ["blood", "saliva"], cost: 5, after: ["consent"] },
-    lab_test("lab", 50, lab_after),
+    finding("lab", 50, lab_after),
   ]
 
   if lab_after.has("culture") { facts.push(yes_or_no("culture", 1, after: ["sample"])) }
@@ -20,19 +16,11 @@ fn clinic(scan_cost: Int? = none, lab_after: [Text] = ["sample"]) -> Interview {
 
   var rows: List<Row> = [row("lab=positive", "treat")]
   if scan_cost is some(cost) {
-    facts.push(lab_test("scan", cost, []))
+    facts.push(finding("scan", cost))
     rows.push(row("scan=positive", "treat"))
   }
 
-  start(facts, rows + [row("", "discharge")])
-}
-
-fn asks(interview: Interview, fact: Str, needed_for: Str) -> Bool {
-  interview.next() is :ask(question) and question.fact == fact and question.needed_for == needed_for
-}
-
-fn stuck_with(rows: [Size]) -> Step {
-  :stuck(Remaining { rows, outcomes: ["treat", "discharge"], may_match_nothing: false })
+  start(facts, rows + [row("", "home")])
 }
 
 test "consent that's withdrawn and refused stops the lab test, until it's given again" {
@@ -41,7 +29,7 @@ test "consent that's withdrawn and refused stops the lab test, until it's given 
   interview.answer("sample", "blood")
   interview.retract("consent")
   interview.refuse("consent")
-  expect interview.next() == stuck_with([0, 1])
+  expect interview.next() == :stuck(treat_or_home([0, 1]))
 
   interview.answer("consent", "yes")
   expect asks(interview, "lab", "lab")
@@ -83,7 +71,7 @@ test "a refusal above an answer leaves only the other way" {
   expect asks(interview, "scan", "scan")
 
   interview.answer("scan", "negative")
-  expect interview.next() == stuck_with([0, 2])
+  expect interview.next() == :stuck(treat_or_home([0, 2]))
 }
 
 test "a step on the way waits for its own chain, however cheap it is" {
