@@ -1,38 +1,22 @@
-import nextquestion { Fact, Interview, Row, RuleTable }
+import nextquestion { Fact, Row, RuleTable }
 import random
 
 import ./model { Model }
+import ./paired { Paired }
 import ./samples { random_facts, random_facts_with_conditions, random_rows, row, start, yes_or_no }
 
-// Makes the same random change to both.
-fn change_both(edit interview: Interview, edit model: Model, edit rng: random.Rng) {
-  fact = model.facts[rng.below(model.facts.size)]
+fn change_at_random(edit both: Paired, facts: [Fact], edit rng: random.Rng) {
+  fact = facts[rng.below(facts.size)]
   match rng.below(5) {
-    0 | 1 => {
-      choice = fact.choices[rng.below(fact.choices.size)]
-      interview.answer(fact.name, choice)
-      model.answers[fact.name] = choice
-    }
-    2 => {
-      interview.refuse(fact.name)
-      model.refused.add(fact.name)
-    }
-    else => {
-      interview.retract(fact.name)
-      _ = model.answers.swap_remove(fact.name)
-    }
+    0 | 1 => both.answer(fact.name, fact.choices[rng.below(fact.choices.size)])
+    2 => both.refuse(fact.name)
+    else => both.retract(fact.name)
   }
 }
 
-fn put_off_or_take_up(edit interview: Interview, edit model: Model, edit rng: random.Rng) {
-  name = model.facts[rng.below(model.facts.size)].name
-  if rng.below(2) == 0 {
-    interview.put_off(name)
-    model.put_off.add(name)
-  } else {
-    interview.take_up(name)
-    _ = model.put_off.swap_remove(name)
-  }
+fn put_off_or_take_up(edit both: Paired, facts: [Fact], edit rng: random.Rng) {
+  name = facts[rng.below(facts.size)].name
+  if rng.below(2) == 0 { both.put_off(name) } else { both.take_up(name) }
 }
 
 test "after any changes, an interview agrees with the model" (seed: u64) {
@@ -92,19 +76,11 @@ fn compare_through_changes(
   edit rng: random.Rng,
   puts_off: Bool = false,
 ) {
-  var interview = start(facts, rows), model = Model { facts, rows }
+  var both = Paired.new(Model { facts, rows })
   for _ in 0..8 {
-    expect interview.remaining() == model.remaining()
-    expect interview.next() == model.next()
-    expect interview.blocked() == model.blocked()
-    for fact in facts {
-      expect interview.is_refused(fact.name) == model.refused.has(fact.name)
-      expect interview.answer_to(fact.name) == model.answers.get(fact.name)
-      expect interview.is_put_off(fact.name) == model.put_off.has(fact.name)
-    }
-
-    change_both(edit interview, edit model, edit rng)
-    if puts_off { put_off_or_take_up(edit interview, edit model, edit rng) }
+    both.compare()
+    change_at_random(edit both, facts, edit rng)
+    if puts_off { put_off_or_take_up(edit both, facts, edit rng) }
   }
 }
 
@@ -148,38 +124,15 @@ test "with facts put off anywhere in its chains, an interview agrees with the mo
 // Answers most of the facts yes, and up to `noes` of them no, and then follows the interview.
 fn compare_with_gaps(facts: [Fact], edit rng: random.Rng, noes: Int = 0, puts_off: Bool = false) {
   rows = [row("f11=no", "x"), row("f10=no", "y"), row("f{rng.below(10)}=no", "x")]
-  var interview = start(facts, rows), model = Model { facts, rows }
+  var both = Paired.new(Model { facts, rows })
   for fact in facts {
-    if rng.below(10) == 0 {
-      interview.refuse(fact.name)
-      model.refused.add(fact.name)
-    }
-
-    if puts_off and rng.below(4) == 0 {
-      interview.put_off(fact.name)
-      model.put_off.add(fact.name)
-    }
-
-    if fact.name != "f11" and rng.below(3) > 0 {
-      interview.answer(fact.name, "yes")
-      model.answers[fact.name] = "yes"
-    }
+    if rng.below(10) == 0 { both.refuse(fact.name) }
+    if puts_off and rng.below(4) == 0 { both.put_off(fact.name) }
+    if fact.name != "f11" and rng.below(3) > 0 { both.answer(fact.name, "yes") }
   }
 
-  for _ in 0..noes {
-    name = "f{rng.below(10)}"
-    interview.answer(name, "no")
-    model.answers[name] = "no"
-  }
-
-  loop {
-    step = interview.next()
-    expect step == model.next()
-    expect interview.blocked() == model.blocked()
-    :ask(question) = step else return
-    interview.answer(question.fact, "yes")
-    model.answers[question.fact] = "yes"
-  }
+  for _ in 0..noes { both.answer("f{rng.below(10)}", "no") }
+  both.follow(_ => some("yes"))
 }
 
 // This one knows nothing of how questions are chosen. It only watches for harm.

@@ -5,6 +5,7 @@ import nextquestion { Condition, Fact, Interview, Row }
 import random
 
 import ./model { Model }
+import ./paired { Paired }
 import ./samples { asked, random_facts, random_rows, row, start, yes_or_no }
 
 // `open` has the number of choices of each fact that's left open. `known` more are answered first.
@@ -54,27 +55,11 @@ fn compare_with_model(shape: Shape, seed: u64) {
 // Follows an interview to its end. A refusal brings up the next best question, which checks more of
 // the ranking than its top.
 fn follow_with_model(take model: Model, edit rng: random.Rng) {
-  var interview = start(model.facts, model.rows)
-  for fact, choice in model.answers { interview.answer(fact, choice) }
-
-  loop {
-    step = interview.next()
-    expect step == model.next()
-    expect interview.remaining() == model.remaining()
-    :ask(question) = step else {
-      expect interview.blocked() == model.blocked()
-      return
-    }
-
-    if rng.below(3) == 0 {
-      interview.refuse(question.fact)
-      model.refused.add(question.fact)
-    } else {
-      choice = question.choices[rng.below(question.choices.size)]
-      interview.answer(question.fact, choice)
-      model.answers[question.fact] = choice
-    }
-  }
+  var both = Paired.new(model)
+  both.follow(question => {
+    if rng.below(3) == 0 { return none }
+    some(question.choices[rng.below(question.choices.size)])
+  })
 }
 
 test "with many facts, an interview agrees with the model" (seed: u64) {
