@@ -4,6 +4,7 @@
 import nextquestion { Fact, Row }
 import random
 
+import ./samples { Truth }
 import ./timed
 
 pub data Table { facts: List<Fact>, rows: List<Row> }
@@ -29,13 +30,10 @@ fn Table.mix_up(edit self, edit rng: random.Rng) {
 
 // The first questions are the slowest, so it stops after a few. It refuses one of them.
 fn Table.try_out(self, edit rng: random.Rng) {
-  truth = Map.of(@facts, fact => (fact.name, fact.choices[rng.below(fact.choices.size)]))
-  true_row = @rows.find_where(row => row.when.all(((fact, choices)) => choices.has(truth[fact])))
-  outcome = true_row.map(at => @rows[at].outcome)
-
+  truth = Truth.draw(@facts, @rows, edit rng)
   var interview = timed.start(@facts, @rows)
   remaining = timed.remaining(interview)
-  is_listed = if true_row is some(at) {
+  is_listed = if truth.row is some(at) {
     remaining.rows.has(at)
   } else {
     remaining.may_match_nothing
@@ -51,9 +49,9 @@ fn Table.try_out(self, edit rng: random.Rng) {
   for turn in 0..3 {
     match timed.next(interview) {
       :ask(question) if turn == 1 => interview.refuse(question.fact)
-      :ask(question) => interview.answer(question.fact, truth[question.fact])
-      :settled(early) => if outcome != early { panic("it settled on the wrong outcome") }
-      :no_match => if outcome is not none { panic("a row does match") }
+      :ask(question) => interview.answer(question.fact, truth.answers[question.fact])
+      :settled(early) => if truth.outcome != early { panic("it settled on the wrong outcome") }
+      :no_match => if truth.outcome is not none { panic("a row does match") }
       :stuck(_) | :on_hold(_) => {}
     }
   }

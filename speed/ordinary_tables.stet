@@ -2,7 +2,8 @@
 
 import nextquestion { Fact, Interview, Row }
 
-import ./timed { numbers }
+import ./samples { numbers }
+import ./timed
 
 // Checks that this fact is asked, and answers it.
 fn answer(edit interview: Interview, fact: Str, choice: Str) {

@@ -30,7 +30,3 @@ pub fn in_time<R: Copy + Owned, E: Copy>(
   Console.print("  {title} took {(Clock.monotonic() - began).ms()} ms")
   answer
 }
-
-pub fn numbers(from: Int, to: Int) -> List<Text> {
-  List.filled_by(Size(to - from), n => "{from + n}")
-}

@@ -4,6 +4,8 @@
 
 import nextquestion { Condition, Fact, Interview, Row, RuleTable }
 
+import ../speed/samples { numbered, numbers }
+
 const scale = 8
 
 // This is near the geometric mean of 64 and 512, so that noise can't easily tip it either way.
@@ -17,8 +19,8 @@ data Reasons { width: Size, step: Size }
 type Copies = without | sharing | separate
 
 fn reasons_table(reasons: Reasons, copies: Copies, outcomes: Size, count: Size) -> RuleTable {
-  var facts = List.filled_by(Size(count * reasons.step + reasons.width), n => fact_of("f{n}", 1))
-  facts += List.filled_by(count, n => fact_of("free{n}", 0))
+  var facts = List.filled_by(Size(count * reasons.step + reasons.width), n => numbered("f{n}", 3))
+  facts += List.filled_by(count, n => numbered("free{n}", 3, cost: 0))
 
   var rows = List<Row>()
   for n in 0..count {
@@ -36,13 +38,11 @@ fn reasons_table(reasons: Reasons, copies: Copies, outcomes: Size, count: Size) 
   RuleTable.new(facts, rows)
 }
 
-fn fact_of(name: Str, cost: Int) -> Fact { Fact { name, choices: ["0", "1", "2"], cost } }
-
 fn condition_on(fact: Int) -> Condition { ("f{fact}", ["{fact % 3}"]) }
 
 // Each row has a few choices of one fact, which so has more choices the more rows there are.
 fn lookup_table(per_row: Size, count: Size) -> RuleTable {
-  codes = List.filled_by(Size(count * per_row), n => "{n}")
+  codes = numbers(0, count * per_row)
   rows = List.filled_by(count, n => Row {
     when: [("code", List.filled_by(per_row, at => codes[n + at * count]))],
     outcome: "{n % 10}",

@@ -5,20 +5,23 @@
 
 import nextquestion { Fact, Interview, Row, RuleTable }
 
+import ../speed/samples { yes_or_no }
+
 const step_count = 10_000
 const most_slowdown = 8
 
-fn fact_of(name: Str, after: [Text]) -> Fact { Fact { name, choices: ["yes", "no"], after } }
-
 // Each step comes after the two before it and a form of its own, and the lab tests come last.
 fn facts_with(lab_count: Size) -> List<Fact> {
-  var facts: List<Fact> = [fact_of("step0", ["form0"]), fact_of("step1", ["step0", "form1"])]
+  var facts: List<Fact> = [
+    yes_or_no("step0", after: ["form0"]),
+    yes_or_no("step1", after: ["step0", "form1"]),
+  ]
   for n in 2..step_count {
-    facts.push(fact_of("step{n}", ["step{n - 1}", "step{n - 2}", "form{n}"]))
+    facts.push(yes_or_no("step{n}", after: ["step{n - 1}", "step{n - 2}", "form{n}"]))
   }
 
-  facts += List.filled_by(step_count, n => fact_of("form{n}", []))
-  facts + List.filled_by(lab_count, n => fact_of("lab{n}", ["step{step_count - 1}"]))
+  facts += List.filled_by(step_count, n => yes_or_no("form{n}"))
+  facts + List.filled_by(lab_count, n => yes_or_no("lab{n}", after: ["step{step_count - 1}"]))
 }
 
 fn with_conditions(fact: Fact) -> Fact {

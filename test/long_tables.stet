@@ -3,11 +3,11 @@
 
 import nextquestion { Condition, Fact, Interview, Row, RuleTable }
 
+import ../speed/samples { numbers, yes_or_no }
+
 const time_limit = 30s
 
-fn flags(count: Size) -> List<Fact> {
-  List.filled_by(count, n => Fact { name: "f{n}", choices: ["yes", "no"] })
-}
+fn flags(count: Size) -> List<Fact> { List.filled_by(count, n => yes_or_no("f{n}")) }
 
 fn yes(flag: Int) -> Condition { ("f{flag}", ["yes"]) }
 
@@ -24,7 +24,7 @@ fn offers() -> RuleTable {
     Row { when: [yes(n)], outcome: "offer {n}" },
   ])
 
-  member = Fact { name: "member", choices: ["yes", "no"], cost: 0 }
+  member = yes_or_no("member", cost: 0)
   RuleTable.new(flags(1500) + [member], rows.flat_map(pair => pair))
 }
 
@@ -36,7 +36,7 @@ fn far_offers() -> RuleTable {
 
 // A rate for each postcode.
 fn rates() -> RuleTable {
-  codes = List.filled_by(20_000, n => "{n}")
+  codes = numbers(0, 20_000)
   rows = codes.map(code => Row { when: [("postcode", [code])], outcome: "rate {code}" })
   RuleTable.new([Fact { name: "postcode", choices: codes }], rows)
 }

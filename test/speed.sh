@@ -1,9 +1,9 @@
 #!/bin/sh
-# Runs the programs in speed/ side by side. Their limits are in seconds that a user would wait, so
-# they're built here. As scripts of their own they wouldn't be optimized.
+# Runs two of the programs in speed/ side by side. Their limits are in seconds that a user would
+# wait, so they're built here. As scripts of their own they wouldn't be optimized.
 set -eu
 
-programs="ordinary_tables table_kinds price_list_kinds"
+programs="ordinary_tables table_kinds"
 builds=$(mktemp -d)
 trap 'rm -rf "$builds"' EXIT
 

@@ -1,11 +1,13 @@
-// Times a whole interview on large tables of several shapes, and checks how each one ends.
+// Times a whole interview on large tables of several shapes, and checks how each one ends. It has
+// no limit, and the gate doesn't run it. README.md's "Speed" takes times from it.
 
 import nextquestion { Condition, Fact, Interview, Row, RuleTable, Step }
 import random
 
+import ./samples { Truth, any_choice, numbered }
+
 fn facts_of(count: Size, choice_count: Size, edit rng: random.Rng) -> List<Fact> {
-  choices = List.filled_by(choice_count, n => "{n}")
-  List.filled_by(count, n => Fact { name: "f{n}", choices, cost: 1 + rng.below(20) })
+  List.filled_by(count, n => numbered("f{n}", choice_count, cost: 1 + rng.below(20)))
 }
 
 // A row for every combination of choices, as in a price list.
@@ -54,12 +56,9 @@ fn redundant(edit rng: random.Rng) -> RuleTable {
   RuleTable.new(facts, rows + others)
 }
 
-fn any_choice(fact: Fact, edit rng: random.Rng) -> Text {
-  fact.choices[rng.below(fact.choices.size)]
-}
-
 fn time(title: Str, rules: RuleTable, edit rng: random.Rng) {
-  truth = Map.of(rules.facts, fact => (fact.name, any_choice(fact, edit rng)))
+  truth = Truth.draw(rules.facts, rules.rows, edit rng)
+  ending: Step = if truth.outcome is some(outcome) { :settled(outcome) } else { :no_match }
   var interview = Interview.new(rules), questions = 0, slowest = 0s
   began = Clock.monotonic()
   loop {
@@ -67,11 +66,11 @@ fn time(title: Str, rules: RuleTable, edit rng: random.Rng) {
     step = interview.next()
     slowest = max(slowest, Clock.monotonic() - before)
     :ask(question) = step else {
-      if step != true_ending(rules, truth) { panic("the interview ended on the wrong outcome") }
+      if step != ending { panic("the interview ended on the wrong outcome") }
       break
     }
 
-    interview.answer(question.fact, truth[question.fact])
+    interview.answer(question.fact, truth.answers[question.fact])
     questions += 1
   }
 
@@ -80,11 +79,6 @@ fn time(title: Str, rules: RuleTable, edit rng: random.Rng) {
       + "in {(Clock.monotonic() - began).ms()} ms, the slowest in {slowest.ms()} ms"
   )
   _ = Stdout.flush()
-}
-
-fn true_ending(rules: RuleTable, truth: Map<Text, Text>) -> Step {
-  row = rules.rows.first_where(row => row.when.all(((fact, choices)) => choices.has(truth[fact])))
-  if row is some(first) { :settled(first.outcome) } else { :no_match }
 }
 
 fn main() {
