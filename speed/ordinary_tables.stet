@@ -2,15 +2,12 @@
 
 import nextquestion { Fact, Interview, Row }
 
-import ./samples { numbers }
+import ./samples { check_asks, numbers }
 import ./timed
 
 // Checks that this fact is asked, and answers it.
 fn answer(edit interview: Interview, fact: Str, choice: Str) {
-  if timed.next(interview) is not :ask(question) or question.fact != fact {
-    panic("{fact} wasn't asked")
-  }
-
+  check_asks(timed.next(interview), fact)
   interview.answer(fact, choice)
 }
 

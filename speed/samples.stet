@@ -1,6 +1,6 @@
-// Shorthand for writing large tables, and the truth to check an interview against.
+// Shorthand for writing large tables, and for checking what an interview on one says.
 
-import nextquestion { Fact, Row }
+import nextquestion { Fact, Row, Step }
 import random
 
 pub fn numbers(from: Int, to: Int) -> List<Text> {
@@ -17,6 +17,18 @@ pub fn yes_or_no(name: Str, cost: Int = 1, after: [Text] = []) -> Fact {
 
 pub fn any_choice(fact: Fact, edit rng: random.Rng) -> Text {
   fact.choices[rng.below(fact.choices.size)]
+}
+
+// Checks that this fact is asked, or with none, that nothing is.
+pub fn check_asks(step: Step, expected: Str?) {
+  asked: Str? = if step is :ask(question) { question.fact } else { none }
+  if asked != expected {
+    panic("it asked {asked else "nothing"}, not {expected else "nothing"}")
+  }
+}
+
+pub fn check_asks_something(step: Step) {
+  if step is not :ask(_) { panic("this table needs a question") }
 }
 
 // An answer for every fact, and the row and outcome that those give, unless no row matches.

@@ -4,7 +4,8 @@
 
 import nextquestion { Condition, Fact, Interview, Row, RuleTable }
 
-import ../speed/samples { numbered, numbers }
+import ../speed/samples { check_asks_something, numbered, numbers }
+import ../speed/timed
 
 const scale = 8
 
@@ -51,23 +52,16 @@ fn lookup_table(per_row: Size, count: Size) -> RuleTable {
   RuleTable.new([Fact { name: "code", choices: codes }], rows)
 }
 
-fn time_to_ask(interview: Interview) -> Duration {
-  began = Clock.monotonic()
-  if interview.next() is not :ask(_) { panic("each of these tables needs a question") }
-  Clock.monotonic() - began
-}
-
-// The machine may be busy for a moment, so a table is timed up to three times.
-fn grows_gently<E>(title: Str, count: Size, table_of: fn(Size) -> RuleTable fails E) -> Bool {
+fn check_growth<E>(title: Str, count: Size, table_of: fn(Size) -> RuleTable fails E) {
   short = Interview.new(table_of(count))
   long = Interview.new(table_of(Size(count * scale)))
-  for _ in 0..3 {
-    growth = time_to_ask(long).micros() / max(1, time_to_ask(short).micros())
-    Console.print("{title}: {growth} times as long")
-    if growth <= most_growth { return true }
-  }
-
-  false
+  timed.in_proportion(
+    title,
+    most: most_growth,
+    tries: 3,
+    call: () => check_asks_something(long.next()),
+    baseline: () => check_asks_something(short.next()),
+  )
 }
 
 const all_reasons: List<Reasons> = [
@@ -79,20 +73,17 @@ const all_reasons: List<Reasons> = [
   Reasons { width: 3, step: 3 },
 ]
 
-fn main() -> u8 {
-  var passed = List<Bool>()
+fn main() {
   for reasons in all_reasons {
     for copies in Copies.all {
       for outcomes in [Size(1), Size(1000)] {
         title = "{reasons}, {copies} copies, up to {outcomes} outcomes"
-        passed.push(grows_gently(title, 30, n => reasons_table(reasons, copies, outcomes, n)))
+        check_growth(title, 30, n => reasons_table(reasons, copies, outcomes, n))
       }
     }
   }
 
   for per_row in [Size(1), Size(3)] {
-    passed.push(grows_gently("{per_row} codes a row", 1200, n => lookup_table(per_row, n)))
+    check_growth("{per_row} codes a row", 1200, n => lookup_table(per_row, n))
   }
-
-  if passed.has(false) { 1 } else { 0 }
 }

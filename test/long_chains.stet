@@ -5,7 +5,8 @@
 
 import nextquestion { Fact, Interview, Row, RuleTable }
 
-import ../speed/samples { yes_or_no }
+import ../speed/samples { check_asks, check_asks_something, yes_or_no }
+import ../speed/timed
 
 const step_count = 10_000
 const most_slowdown = 8
@@ -44,71 +45,58 @@ fn Pair.answer_all(edit self, prefix: Str) {
   for n in 0..step_count { @chained.answer("{prefix}{n}", "yes") }
 }
 
-fn time_to_ask(interview: Interview) -> (Text, Int) {
-  began = Clock.monotonic()
-  asked: Text = if interview.next() is :ask(question) { question.fact } else { "nothing" }
-  (asked, (Clock.monotonic() - began).micros())
+// Times a call against a question on the table with no chain.
+fn Pair.check_time(self, title: Str, call: fn()) {
+  timed.in_proportion(
+    title,
+    most: most_slowdown,
+    tries: 5,
+    call,
+    baseline: () => check_asks_something(@loose.next()),
+  )
 }
 
-// The machine may be busy for a moment, so they're timed up to five times.
-fn Pair.asks_in_time(self, title: Str, expected: Str) -> Bool {
-  for _ in 0..5 {
-    (asked, taken) = time_to_ask(@chained)
-    (_, usual) = time_to_ask(@loose)
-    Console.print("{title}: asked {asked} after {taken} us, against {usual} us with no chain")
-    if asked != expected { return false }
-    if taken <= most_slowdown * usual { return true }
-  }
-
-  false
+fn Pair.check_question(self, title: Str, expected: Str?) {
+  @check_time(title, () => check_asks(@chained.next(), expected))
 }
 
 // The whole chain is below a refusal, but only the lab test could change the outcome.
-fn Pair.lists_in_time(self, title: Str) -> Bool {
-  for _ in 0..5 {
-    began = Clock.monotonic()
+fn Pair.check_blocked(self, title: Str) {
+  @check_time(title, () => {
     listed = @chained.blocked().map(blocked => blocked.fact)
-    taken = (Clock.monotonic() - began).micros()
-    (_, usual) = time_to_ask(@loose)
-    Console.print("{title}: listed {listed} after {taken} us, against {usual} us for a question")
-    if listed != ["lab0"] { return false }
-    if taken <= most_slowdown * usual { return true }
-  }
-
-  false
+    if listed != ["lab0"] { panic("it listed {listed} as blocked") }
+  })
 }
 
-fn all_are_in_time(has_conditions: Bool) -> Bool {
+fn check_chain(has_conditions: Bool) {
   Console.print(if has_conditions { "A condition on every link" } else { "Plain prerequisites" })
-  var passed = List<Bool>(), one_lab = Pair.new(1, has_conditions)
-  passed.push(one_lab.asks_in_time("nothing answered", "form0"))
+  var one_lab = Pair.new(1, has_conditions)
+  one_lab.check_question("nothing answered", "form0")
   one_lab.answer_all("step")
-  passed.push(one_lab.asks_in_time("a form missing at every step", "form0"))
+  one_lab.check_question("a form missing at every step", "form0")
   one_lab.chained.refuse("form0")
-  passed.push(one_lab.lists_in_time("the first form refused"))
+  one_lab.check_blocked("the first form refused")
 
   var many_labs = Pair.new(4000, has_conditions)
   many_labs.answer_all("step")
   many_labs.answer_all("form")
-  passed.push(many_labs.asks_in_time("all answered", "lab0"))
+  many_labs.check_question("all answered", "lab0")
   many_labs.chained.retract("form0")
-  passed.push(many_labs.asks_in_time("the top retracted", "form0"))
+  many_labs.check_question("the top retracted", "form0")
   many_labs.chained.put_off("form0")
-  passed.push(many_labs.asks_in_time("the top put off", "nothing"))
+  many_labs.check_question("the top put off", none)
   many_labs.chained.take_up("form0")
   many_labs.chained.refuse("form0")
-  passed.push(many_labs.asks_in_time("the top refused", "nothing"))
+  many_labs.check_question("the top refused", none)
   many_labs.chained.put_off("form0")
-  passed.push(many_labs.asks_in_time("the top refused and put off", "nothing"))
+  many_labs.check_question("the top refused and put off", none)
   many_labs.chained.take_up("form0")
   many_labs.chained.answer("form0", "no")
-  expected = if has_conditions { "nothing" } else { "lab0" }
-  passed.push(many_labs.asks_in_time("the top answered no", expected))
-
-  not passed.has(false)
+  expected: Str? = if has_conditions { none } else { "lab0" }
+  many_labs.check_question("the top answered no", expected)
 }
 
-fn main() -> u8 {
-  passed = [all_are_in_time(has_conditions: false), all_are_in_time(has_conditions: true)]
-  if passed.has(false) { 1 } else { 0 }
+fn main() {
+  check_chain(has_conditions: false)
+  check_chain(has_conditions: true)
 }

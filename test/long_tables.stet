@@ -3,7 +3,8 @@
 
 import nextquestion { Condition, Fact, Interview, Row, RuleTable }
 
-import ../speed/samples { numbers, yes_or_no }
+import ../speed/samples { check_asks, numbers, yes_or_no }
+import ../speed/timed
 
 const time_limit = 30s
 
@@ -47,23 +48,16 @@ fn skipped_steps() -> RuleTable {
   RuleTable.new(flags(551), rows)
 }
 
-fn asks_in_time(title: Str, rules: RuleTable, expected: Str) -> Bool {
-  began = Clock.monotonic()
-  step = Interview.new(rules).next()
-  taken = Clock.monotonic() - began
-  asked: Text = if step is :ask(question) { question.fact } else { "nothing" }
-  Console.print("{title}: asked {asked} after {taken.ms()} ms")
-  asked == expected and taken <= time_limit
+fn check_first_question(title: Str, rules: RuleTable, expected: Str) {
+  taken = timed.time_of(() => check_asks(Interview.new(rules).next(), expected))
+  Console.print("{title}: asked {expected} after {taken.ms()} ms")
+  if taken > time_limit { panic("{title} took more than {time_limit}") }
 }
 
-fn main() -> u8 {
-  passed = [
-    asks_in_time("checklist", checklist(), "f0"),
-    asks_in_time("offers", offers(), "f0"),
-    asks_in_time("far offers", far_offers(), "f0"),
-    asks_in_time("rates", rates(), "postcode"),
-    asks_in_time("skipped steps", skipped_steps(), "f1"),
-  ]
-
-  if passed.has(false) { 1 } else { 0 }
+fn main() {
+  check_first_question("checklist", checklist(), "f0")
+  check_first_question("offers", offers(), "f0")
+  check_first_question("far offers", far_offers(), "f0")
+  check_first_question("rates", rates(), "postcode")
+  check_first_question("skipped steps", skipped_steps(), "f1")
 }
