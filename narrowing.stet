@@ -26,6 +26,7 @@ pub data Narrowing {
 
 pub fn measure(rules: RuleTable, known: Region, live_rows: [Size]) -> Narrowing {
   proved require live.are_live_rows(live_rows, known, rules)
+  claim identical(result.gains, doubt_removed(rules, known, live_rows))
   claim is_by_choice(result.gains, rules) and live.is_ascending(result.candidates)
   claim every fact in result.candidates { fact < rules.facts.size }
   claim every fact in 0..rules.facts.size {
