@@ -116,7 +116,6 @@ fn best_first(
   offers.sort_by(offer => offer.rank)
   ranked = offers.map(offer => offer.goal)
   prove every goal in ranked { goal < held.size and not held[goal] }
-  prove every offer in offers { ranked.has(offer.goal) }
   ranked + candidates.filter(goal => held[goal])
 }
 

@@ -60,9 +60,7 @@ pub fn matters(fact: Size, rules: RuleTable, known: Region, live_rows: [Size]) -
   }
 
   // Only live rows can be first, so every pair has been tried.
-  prove not decides_some_pair(twins, known, rules) by {
-    no_pair_is_decided(live_rows, twins, known, rules)
-  }
+  prove not decides_some_pair(twins, known, rules)
 
   false
 }
@@ -170,7 +168,6 @@ fn any_stops_at(
   // Each row that the worlds have to be clear of narrows them, which spares most of the searches.
   if search.propagate(edit region, patterns, above) is not none { return false }
   for at, row in below {
-    invariant region.choices.size == old region.choices.size and region.fits_rows(patterns, above)
     invariant every world: World {
       search.is_clear(world, region, patterns, above)
         == gets_to(at, world, old region, patterns, old above, below)

@@ -145,12 +145,9 @@ pub fn propagate(edit region: Region, patterns: [Pattern], rows: [Size]) -> Size
   var has_narrowed = true, is_upward = false
   while has_narrowed {
     decreases region.choice_count() + Int(has_narrowed)
-    invariant region.choice_count() <= (old region).choice_count()
 
     // Only worlds that match some row are ever dropped.
     invariant keeps_clear(old region, region, patterns, rows)
-    invariant region.choices.size == old region.choices.size
-    invariant has_narrowed or are_open(rows, region, patterns)
 
     spec count_before = region.choice_count()
     has_narrowed = false

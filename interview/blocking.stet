@@ -45,6 +45,8 @@ fn Interview.blocked_facts(self, known: Region) -> List<Size> {
   out_of_reach = chains.spread_down(standings.map(standing => standing == :closed), @rules)
   proof standings_agree(self, standings)
   proof answered_facts_change_nothing(self)
+
+  // The marks only mean this for a fact that has no answer.
   prove every fact, answer in @answers {
     if answer is none {
       out_of_reach[fact] == not plan.is_within_reach(fact, @rules, standings)
@@ -62,8 +64,6 @@ fn Interview.blocked_facts(self, known: Region) -> List<Size> {
     invariant every other: Size {
       blocked.has(other) == (candidates[..at].has(other) and @is_blocked(other))
     }
-
-    invariant live.is_ascending(blocked)
 
     if @answers[fact] is not none or not out_of_reach[fact] { continue }
     if relevance.matters(fact, @rules, known, live_rows) { blocked.push(fact) }

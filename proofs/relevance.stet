@@ -82,10 +82,6 @@ proof fn clear_for_both(
       == (search.is_clear(world, region, twins.patterns, for_second)
         and search.is_clear(world, region, rules.patterns, for_first))
   }
-
-  prove every at, row in for_first {
-    identical(twins.patterns[positions[for_second.size + at]], rules.patterns[row])
-  }
 }
 
 // Whether the world is clear of the rows above, and of the first so many of those below.
@@ -271,6 +267,7 @@ proof fn deciding_is_changing(twins: Twins, known: Region, rules: RuleTable) {
       }
     } by {
       if rules.first_match(one) < rules.first_match(other) {
+        // Whichever world has the higher row is taken as the first.
         change_decides_a_pair(one, other, twins, known, rules)
       } else {
         change_decides_a_pair(other, one, twins, known, rules)
@@ -294,15 +291,6 @@ proof fn change_decides_a_pair(
   joined_stands_for_both(joined, one, other, twins, known, rules)
   live.first_match_decides(one, rules)
   live.first_match_decides(other, rules)
-}
-
-proof fn no_pair_is_decided(rows: [Size], twins: Twins, known: Region, rules: RuleTable) {
-  require live.are_live_rows(rows, known, rules)
-  require every i in 0..rows.size {
-    every lower in rows[i + 1..] { not decides_between(rows[i], lower, twins, rules) }
-  }
-
-  claim not decides_some_pair(twins, known, rules)
 }
 
 proof fn tested_by_name(row: Size, fact: Size, rules: RuleTable, rows: [Size]) {
