@@ -207,7 +207,7 @@ spec fn narrows(fact: Size, rules: RuleTable, known: Region, rows: [Size]) -> Bo
   }
 }
 
-// The second world gets past the first one's row only because of this fact, so its answer rules
+// The second world is clear of the first one's row only because of this fact, so its answer rules
 // that row out.
 proof fn change_narrows(
   one: World,

@@ -32,10 +32,10 @@ pub fn check_asks_something(step: Step) {
 }
 
 // An answer for every fact, and the row and outcome that those give, unless no row matches.
-pub data Truth { answers: Map<Text, Text>, row: Int?, outcome: Text? }
+pub data Truth { answers: Map<Text, Text>, row: Size?, outcome: Text? }
 
 pub fn Truth.draw(facts: [Fact], rows: [Row], edit rng: random.Rng) -> Truth {
   answers = Map.of(facts, fact => (fact.name, any_choice(fact, edit rng)))
   first = rows.find_where(row => row.when.all(((fact, choices)) => choices.has(answers[fact])))
-  Truth { answers, row: first, outcome: first.map(at => rows[at].outcome) }
+  Truth { answers, row: first.map(at => Size(at)), outcome: first.map(at => rows[at].outcome) }
 }
